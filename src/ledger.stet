@@ -1,0 +1,115 @@
+// What the keeper has to remember across restarts: each pump's starts and wear, and the faults.
+import json { Json }
+import time
+
+// A time on the keeper's own clock, which counts how long keepers have run on this ledger. It
+// ignores the date and stands still between runs, so it's never ahead of the time that really
+// passed, and neither a restart nor a new date makes a start look older than it is.
+pub type Uptime = time.Milliseconds
+
+// How long a start counts against its pump. The two minutes over the hour allow for the time that
+// a start may take to be saved, and then to reach the panel.
+pub const start_window = 62m
+
+pub data Start { pump: Text, at: Uptime }
+
+pub type Problem = dry_running | weak_pump | line_leak | burst_line | blocked_line | cistern_leak
+
+// `subject` names the pump or the tank that has the problem. `evidence` is for the manager to read.
+pub data Finding { problem: Problem, subject: Text, evidence: Text, filling: Text? = none }
+
+// A number is never used twice, so clearing one fault can't clear a later one.
+pub data Fault { number: Int, found: Moment, finding: Finding }
+
+// Pumps are kept by name, and stay here when they leave the site's file, so that taking one out of
+// that file and putting it back clears nothing.
+pub type Ledger {
+  pub readonly clock: Uptime = 0s,
+  pub readonly starts: List<Start> = [],
+  pub readonly run_times: Map<Text, time.Milliseconds> = Map(),
+  pub readonly faults: List<Fault> = [],
+  pub readonly faults_found: Size = 0,
+}
+  // Only `clear` takes a fault off the list.
+  claim every method except [clear] {
+    every fault in old @faults { @faults.has(fault) }
+  }
+
+pub Ledger is Json { is_saved = true }
+
+pub fn Ledger.new() -> Ledger { Ledger {} }
+
+pub fn Ledger.advance_to(edit self, now: Uptime) { @clock = max(@clock, now) }
+
+// ## Starts and wear
+
+// How many of the pump's starts were at this time or later.
+pub spec fn starts_since(starts: [Start], pump: Str, since: Uptime) -> Int {
+  starts.count(start => start.pump == pump and start.at >= since)
+}
+
+pub fn Ledger.recent_starts(self, pump: Str) -> Int {
+  claim result == starts_since(@starts, pump, @clock - start_window)
+
+  since = @clock - start_window
+  @starts.count(start => start.pump == pump and start.at >= since)
+}
+
+pub fn Ledger.may_start(self, pump: Str, starts_per_hour: Int) -> Bool {
+  not @is_out(pump) and @recent_starts(pump) < starts_per_hour
+}
+
+pub fn Ledger.record_start(edit self, pump: Str, starts_per_hour: Int) {
+  require @may_start(pump, starts_per_hour)
+
+  // With this start, the pump is still within its allowance.
+  claim starts_since(@starts, pump, @clock - start_window) <= starts_per_hour
+
+  // This start is counted, and no pump's start is forgotten while it still counts.
+  claim @starts
+    == (old @starts).filter(start => start.at >= @clock - 62m) + [Start { pump, at: @clock }]
+
+  since = @clock - start_window
+  @starts.retain(start => start.at >= since)
+  @starts.push(Start { pump, at: @clock })
+}
+
+pub fn Ledger.run_time(self, pump: Str) -> Duration { @run_times.get(pump) else 0s }
+
+pub fn Ledger.add_run_time(edit self, pump: Str, ran: Duration) {
+  @run_times[pump] = @run_time(pump) + ran
+}
+
+// ## Faults
+
+pub fn Ledger.has(self, problem: Problem, subject: Str) -> Bool {
+  @faults.any(fault => fault.finding.problem == problem and fault.finding.subject == subject)
+}
+
+pub fn Ledger.is_out(self, pump: Str) -> Bool { @has(:dry_running, pump) or @has(:weak_pump, pump) }
+
+// Whether the tank's line is too bad to pump into.
+pub fn Ledger.is_cut_off(self, tank: Str) -> Bool {
+  @has(:burst_line, tank) or @has(:blocked_line, tank)
+}
+
+// Lists the fault and returns it, unless its subject is already listed with that problem.
+pub fn Ledger.add_fault(edit self, take finding: Finding, found: Moment) -> Fault? {
+  claim @has((old finding).problem, (old finding).subject)
+
+  if @has(finding.problem, finding.subject) { return none }
+  @faults_found += 1
+  fault = Fault { number: @faults_found, found, finding }
+  @faults.push(fault)
+  fault
+}
+
+// Returns whether such a fault was listed.
+pub fn Ledger.clear(edit self, number: Int) -> Bool {
+  claim @faults == (old @faults).filter(fault => fault.number != number)
+  claim @starts == old @starts
+
+  listed = @faults.size
+  @faults.retain(fault => fault.number != number)
+  @faults.size < listed
+}
