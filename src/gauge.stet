@@ -1,0 +1,59 @@
+// The recent readings of one level sensor, and how fast they're changing.
+import ./ledger { Uptime }
+import ./site { Flow, Litres, Timing }
+
+pub data Reading { litres: Litres, taken: Uptime }
+
+pub type Gauge {
+  pub readonly readings: List<Reading> = [],  // Oldest first.
+  // How the level moves when no pump affects it, as last measured: a tank falls as its tower draws
+  // water, and the cistern rises with the street's supply.
+  pub readonly drift: Flow? = none,
+  // No pump has affected the level since this time.
+  pub readonly calm_since: Uptime,
+}
+
+pub fn Gauge.new(calm_since: Uptime) -> Gauge { Gauge { calm_since } }
+
+// The drift is measured over this long, once the level has been calm for that long.
+pub fn memory(timing: Timing) -> Duration { timing.check * 5 }
+
+// Ignores a reading that's no newer than the latest, as a gateway may repeat one.
+pub fn Gauge.add(edit self, reading: Reading, timing: Timing) {
+  claim @latest()
+    == if (old self).latest() is some(was) and was.taken >= reading.taken { was } else { reading }
+
+  if @latest() is some(latest) and latest.taken >= reading.taken { return }
+  oldest = reading.taken - memory(timing)
+  @readings.retain(kept => kept.taken >= oldest)
+  @readings.push(reading)
+  if @rate_since(@calm_since, timing) is some(rate) { @drift = rate }
+}
+
+pub fn Gauge.latest(self) -> Reading? { @readings.last() }
+
+// The latest reading, unless it's stale.
+pub fn Gauge.fresh(self, now: Uptime, timing: Timing) -> Reading? {
+  latest = try @latest()
+  if now - latest.taken < timing.stale { latest } else { none }
+}
+
+// Notes that a pump may affect the level until this time.
+pub fn Gauge.disturb_until(edit self, until: Uptime) { @calm_since = until }
+
+// How fast the level has changed since this time, or none if the readings cover less than half of a
+// check. It pairs each reading with the one half a run later, and takes the median of their slopes,
+// so a few wild readings don't move it.
+pub fn Gauge.rate_since(self, since: Uptime, timing: Timing) -> Flow? {
+  run = @readings[@readings.partition_point(reading => reading.taken < since)..]
+  if (try run.last()).taken - (try run.first()).taken < timing.check / 2 { return none }
+
+  half = run.size / 2
+  var slopes = List.filled_by(run.size - half, at => slope(run[at], run[at + half]))
+  slopes.sort()
+  slopes[slopes.size / 2]
+}
+
+fn slope(from: Reading, to: Reading) -> Flow {
+  (to.litres - from.litres) * 1h.micros() / (to.taken - from.taken).micros()
+}

@@ -1,0 +1,60 @@
+const timing = Timing {}
+
+// A gauge that has had a reading every five seconds, from time zero.
+fn gauge_of(count: Int, level: fn(Int) -> Int) -> Gauge {
+  var gauge = Gauge.new(0s)
+  for i in 0..count {
+    gauge.add(Reading { litres: level(i), taken: 5s * i }, timing)
+  }
+
+  gauge
+}
+
+test "a steady fall is measured once the readings cover half of a check" {
+  expect gauge_of(18, i => 5000 - i).drift is none
+  expect gauge_of(19, i => 5000 - i).drift == -720
+}
+
+test "a wild reading doesn't change the rate" {
+  wild = each(0..36)
+  expect gauge_of(36, i => if i == wild { each(0, 65535) } else { 5000 + 10 * i }).drift == 7200
+}
+
+test "a reading is stale at thirty seconds" {
+  gauge = gauge_of(1, _ => 70)
+  expect gauge.fresh(29999ms, timing)?.litres == 70
+  expect gauge.fresh(30s, timing) is none
+  expect Gauge.new(0s).fresh(0s, timing) is none
+}
+
+test "the drift leaves out what a pump did" {
+  var gauge = gauge_of(36, i => 5000 - i)
+  gauge.disturb_until(5s * 72)
+  for i in 36..72 {
+    gauge.add(Reading { litres: 20 * i + 4245, taken: 5s * i }, timing)
+  }
+
+  expect gauge.drift == -720
+  for i in 72..100 {
+    gauge.add(Reading { litres: 5800 - 2 * i, taken: 5s * i }, timing)
+  }
+
+  expect gauge.drift == -1440
+}
+
+test "old readings are dropped" { expect gauge_of(1000, _ => 1).readings.size == 181 }
+
+test "readings in any order and of any size are safe" (readings: List<(Litres, u32)>) {
+  var gauge = Gauge.new(0s)
+  for (litres, ms) in readings { gauge.add(Reading { litres, taken: 1ms * Int(ms) }, timing) }
+  expect gauge.latest()?.taken == readings.map(((_, ms)) => 1ms * Int(ms)).max()
+}
+
+test "the largest jump in the shortest time is safe" {
+  var gauge = Gauge.new(0s)
+  for (litres, taken) in [(0, 0s), (1_000_000_000, 1us), (0, 2m)] {
+    gauge.add(Reading { litres, taken }, timing)
+  }
+
+  expect gauge.drift is not none
+}
