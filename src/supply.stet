@@ -1,0 +1,42 @@
+// How long the water will last if the street sends no more.
+import ./site { Flow, Litres }
+
+pub type Draw = Flow where it >= 1
+
+// One tower's tank, and how fast the tower is emptying it.
+pub data Tower { litres: Litres, draw: Draw, can_be_filled: Bool }
+
+// A tower is taken to draw at least what it usually does. Otherwise a quiet night, or a tank that
+// has run dry, would promise water for ever.
+pub fn expected_draw(usual: Draw, drift: Flow?) -> Draw {
+  if drift is some(rate) { max(usual, -rate) } else { usual }
+}
+
+fn time_to_use(litres: Int, draw: Draw) -> Duration { Duration.from_seconds(litres * 3600 / draw) }
+
+// How long the tank lasts by itself.
+pub fn Tower.time_left(self) -> Duration {
+  // It's the exact time, rounded down to a second.
+  claim result.seconds() * @draw <= @litres * 3600 < (result.seconds() + 1) * @draw
+
+  time_to_use(@litres, @draw)
+}
+
+// How long until the first tower goes dry, if the cistern's spare water goes where it's needed.
+// Adding up all the water would promise too much, since one roof can't give any to another.
+pub fn time_left(towers: [Tower], spare: Litres) -> Duration {
+  var shortest = forever, litres: Int = spare, draw = 0
+
+  // The spare water is shared by the towers that run out first, however many those turn out to be.
+  for tower in towers.sorted_by(tower => F64(tower.litres) / F64(tower.draw)) {
+    if tower.can_be_filled {
+      litres += tower.litres
+      draw += tower.draw
+      shortest = min(shortest, time_to_use(litres, draw))
+    } else {
+      shortest = min(shortest, tower.time_left())
+    }
+  }
+
+  shortest
+}

@@ -1,0 +1,38 @@
+fn tower(litres: Litres, draw: Draw, can_be_filled: Bool = true) -> Tower {
+  Tower { litres, draw, can_be_filled }
+}
+
+expect expected_draw(500, none) == 500
+expect expected_draw(500, 30) == 500
+expect expected_draw(500, -800) == 800
+
+test "the cistern's water is shared, but a roof's isn't" {
+  expect time_left([tower(1000, 500), tower(1000, 500)], 8000) == 10h
+  expect time_left([tower(1000, 500), tower(90_000, 500)], 1000) == 4h
+}
+
+test "a tower that can't be filled has only its own water" {
+  expect time_left([tower(1000, 500, can_be_filled: false), tower(1000, 500)], 8000) == 2h
+}
+
+// Whether every tower has water for this long. It counts in 3,600ths of a litre.
+fn all_last(towers: [Tower], spare: Int, seconds: Int) -> Bool {
+  var needed = 0
+  for tower in towers {
+    lack = tower.draw * seconds - tower.litres * 3600
+    if lack > 0 and not tower.can_be_filled { return false }
+    if lack > 0 { needed += lack }
+  }
+
+  needed <= spare * 3600
+}
+
+test "every tower lasts as long as promised, and not a second longer" (
+  drawn: List<(u16, u8, Bool)>,
+  spare: u16,
+) {
+  towers =
+    drawn.map(((litres, draw, is_open)) => tower(litres, Int(draw) + 1, is_open)) + [tower(9000, 3)]
+  seconds = time_left(towers, spare).seconds()
+  expect all_last(towers, spare, seconds) and not all_last(towers, spare, seconds + 1)
+}
