@@ -52,7 +52,7 @@ test "readings in any order and of any size are safe" (readings: List<(Litres, u
 
 test "the largest jump in the shortest time is safe" {
   var gauge = Gauge.new(0s)
-  for (litres, taken) in [(0, 0s), (1_000_000_000, 1us), (0, 2m)] {
+  for (litres, taken) in [(0, 0s), (100_000_000, 1us), (0, 2m)] {
     gauge.add(Reading { litres, taken }, timing)
   }
 

@@ -4,8 +4,8 @@ import system { Setting }
 import time
 
 // These ranges are far beyond any building. They're here to keep the arithmetic from overflowing.
-pub type Litres = Int where 0 <= it <= 1_000_000_000
-pub type Rate = Int where 1 <= it <= 1_000_000_000
+pub type Litres = Int where 0 <= it <= 100_000_000
+pub type Rate = Int where 1 <= it <= 100_000_000
 
 // Litres per hour. For a level, it's positive when the level rises.
 pub type Flow = Int
