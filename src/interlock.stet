@@ -1,0 +1,66 @@
+// When it's safe to pump. Every order that runs a pump has to pass here.
+import ./gauge { Gauge, Reading }
+import ./ledger { Uptime }
+import ./site { Cistern, Pump, Tank, Timing }
+
+pub table Hazard | reason: Str {
+  tank_stale     | "the tank's reading is stale"
+  tank_full      | "the tank is full"
+  cistern_stale  | "the cistern's reading is stale"
+  reserve        | "the cistern has reached its reserve"
+}
+
+// The tank has a reading that isn't stale, and that's below its full mark.
+pub spec fn has_room(tank: Tank, latest: Reading?, now: Uptime, timing: Timing) -> Bool {
+  latest is some(level) and now - level.taken < timing.stale and level.litres < tank.full_litres
+}
+
+// The cistern has a reading that isn't stale, and that's above its reserve.
+pub spec fn has_water(cistern: Cistern, latest: Reading?, now: Uptime, timing: Timing) -> Bool {
+  latest is some(level)
+    and now - level.taken < timing.stale
+    and level.litres > cistern.reserve_litres
+}
+
+pub fn tank_hazard(tank: Tank, levels: Gauge, now: Uptime, timing: Timing) -> Hazard? {
+  claim (result is none) == has_room(tank, levels.readings.last(), now, timing)
+
+  level = levels.fresh(now, timing) else return :tank_stale
+  if level.litres >= tank.full_litres { :tank_full } else { none }
+}
+
+// Whether the pump could reach the reserve if it ran for this long from now.
+pub fn cistern_hazard(
+  cistern: Cistern,
+  levels: Gauge,
+  pump: Pump,
+  run: Duration,
+  now: Uptime,
+  timing: Timing,
+) -> Hazard? {
+  claim if result is none { has_water(cistern, levels.readings.last(), now, timing) }
+
+  // The reserve is untouched, even if the pump has run at its rated flow since the reading was
+  // taken and nothing stops it early.
+  claim if result is none and levels.readings.last() is some(level) {
+    level.litres * 3_600_000_000 - pump.litres_per_hour * (now - level.taken + run).micros()
+      > cistern.reserve_litres * 3_600_000_000
+  }
+
+  level = levels.fresh(now, timing) else return :cistern_stale
+  spare = level.litres - cistern.reserve_litres
+  if spare <= 0 { return :reserve }
+  lasts = 1us * (spare * 1h.micros() / pump.litres_per_hour)
+  if lasts <= now - level.taken + run { :reserve } else { none }
+}
+
+test "pumping stops just early enough to leave the reserve" {
+  cistern = Cistern { sensor: "cistern", reserve_litres: 5000 }
+  pump = Pump { name: "P1", litres_per_hour: 3600, starts_per_hour: 6 }
+  var levels = Gauge.new(0s)
+  expect cistern_hazard(cistern, levels, pump, 30s, 0s, Timing {}) == :cistern_stale
+  levels.add(Reading { litres: 5040, taken: 0s }, Timing {})
+  expect cistern_hazard(cistern, levels, pump, 30s, 9s, Timing {}) is none
+  expect cistern_hazard(cistern, levels, pump, 30s, 10s, Timing {}) == :reserve
+  expect cistern_hazard(cistern, levels, pump, 0s, 30s, Timing {}) == :cistern_stale
+}
