@@ -8,6 +8,7 @@ pub table Hazard | reason: Str {
   tank_full      | "the tank is full"
   cistern_stale  | "the cistern's reading is stale"
   reserve        | "the cistern has reached its reserve"
+  pump_out       | "it was judged faulty"
 }
 
 // The tank has a reading that isn't stale, and that's below its full mark.

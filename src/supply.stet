@@ -1,4 +1,5 @@
 // How long the water will last if the street sends no more.
+import ./ledger { Uptime }
 import ./site { Flow, Litres }
 
 pub type Draw = Flow where it >= 1
@@ -39,4 +40,17 @@ pub fn time_left(towers: [Tower], spare: Litres) -> Duration {
   }
 
   shortest
+}
+
+// A tank that needs water, how long it lasts, and when it was last filled.
+pub data Waiting { tank: Size, lasts: Duration, filled: Uptime? }
+
+// Of two that are both dry, the one that has waited longer goes first, so neither is starved.
+pub fn most_urgent(waiting: [Waiting]) -> Waiting? {
+  claim (result is none) == waiting.is_empty()
+  claim if result is some(chosen) {
+    waiting.has(chosen) and every other in waiting { chosen.lasts <= other.lasts }
+  }
+
+  waiting.min_by(tank => (tank.lasts, tank.filled else -forever))
 }

@@ -1,0 +1,238 @@
+// The keeper's decisions. It uses no ports: it's given readings, the time and the panel's answers,
+// and returns one order in each round.
+import ./gauge { Gauge, Reading }
+import ./interlock { Hazard }
+import ./ledger { Ledger, Uptime }
+import ./site { Site }
+import ./supply { Tower }
+
+// How long a tank is filled before one that will run out sooner may take its place.
+const tank_turn = 15m
+
+// How long a pump runs before the pumps are chosen from again.
+const pump_turn = 1h
+
+// A pump that didn't run when it was told to is the last choice for this long.
+const balk_memory = 1h
+
+// Tanks and pumps are numbered by their places in the site's lists.
+pub type Vessel = cistern | tank(Size)
+pub data Job { pump: Size, tank: Size }
+
+// `keep` renews the lease of a pump that's running, and never starts one.
+pub type Order = start(Job) | keep(Job) | stop
+
+// After `unknown`, the panel may or may not have followed the order.
+pub type Answer = done | refused | unknown
+
+pub data TankState {
+  levels: Gauge,
+  needs_water: Bool = false,  // From when it reaches its low mark until it's full.
+  last_filled: Uptime? = none,
+}
+
+// The first and the latest times at which the panel said that the pump was running.
+pub data Confirmed { first: Uptime, latest: Uptime }
+pub data Fill { job: Job, began: Uptime, confirmed: Confirmed? = none }
+
+// Only one pump runs at a time, so the water that leaves the cistern has just one place to go.
+pub type Phase =
+  | filling(Fill)
+  | stopping(tank: Size?)  // The panel has yet to say that every pump is off.
+  | resting(since: Uptime)
+
+pub type Keeper {
+  pub readonly site: Site,
+  pub readonly ledger: Ledger,
+  pub readonly cistern: Gauge,
+  pub readonly tanks: List<TankState>,
+  pub readonly phase: Phase = :stopping(none),
+  pub readonly last_answer: Answer = :unknown,
+  // The pumps that didn't run when they were last told to, and when that was.
+  pub readonly balked: Map<Size, Uptime> = Map(),
+  news: List<Text> = [],
+}
+
+pub fn Keeper.new(take site: Site, take ledger: Ledger) -> Keeper {
+  // An earlier keeper may have left a pump running.
+  levels = Gauge.new(ledger.clock + site.timing.settle())
+  tanks = site.tanks.map(_ => TankState { levels })
+  Keeper { site, ledger, cistern: levels, tanks }
+}
+
+pub fn Keeper.now(self) -> Uptime { @ledger.clock }
+
+// Returns a line for each thing that has happened since the last call.
+pub fn Keeper.take_news(edit self) -> List<Text> { replace(edit @news, []) }
+
+pub fn Keeper.observe(edit self, vessel: Vessel, reading: Reading) {
+  match vessel {
+    :cistern => @cistern.add(reading, @site.timing)
+    :tank(at) => {
+      edit state = @tanks[at]
+      state.levels.add(reading, @site.timing)
+      litres = (state.levels.latest() else panic("a reading was just added")).litres
+      if litres <= @site.tanks[at].low_litres { state.needs_water = true }
+      if litres >= @site.tanks[at].full_litres { state.needs_water = false }
+    }
+  }
+}
+
+// ## Choosing a tank and a pump
+
+// None if the tank's reading is stale.
+pub fn Keeper.tower(self, at: Size) -> Tower? {
+  tank = @site.tanks[at]
+  levels = @tanks[at].levels
+  Tower {
+    litres: (try levels.fresh(@now(), @site.timing)).litres,
+    draw: supply.expected_draw(tank.usual_litres_per_hour, levels.drift),
+    can_be_filled: not @ledger.is_cut_off(tank.name),
+  }
+}
+
+fn Keeper.tank_hazard(self, at: Size) -> Hazard? {
+  interlock.tank_hazard(@site.tanks[at], @tanks[at].levels, @now(), @site.timing)
+}
+
+fn Keeper.cistern_hazard(self, pump: Size, run: Duration) -> Hazard? {
+  interlock.cistern_hazard(@site.cistern, @cistern, @site.pumps[pump], run, @now(), @site.timing)
+}
+
+// A pump isn't started unless the cistern has water for this long, so that a trickle from the
+// street doesn't use up its starts.
+pub fn Keeper.shortest_run(self) -> Duration {
+  @site.timing.lease() + @site.timing.settle() + @site.timing.check
+}
+
+fn Keeper.next_tank(self) -> Size? {
+  var waiting = List<supply.Waiting>()
+  for at, state in @tanks {
+    tower = @tower(at) else continue
+    if state.needs_water and tower.can_be_filled and @tank_hazard(at) is none {
+      waiting.push(supply.Waiting { tank: at, lasts: tower.time_left(), filled: state.last_filled })
+    }
+  }
+
+  supply.most_urgent(waiting)?.tank
+}
+
+// The pump that has run least, of those that may start.
+fn Keeper.next_pump(self) -> Size? {
+  ready = List.filled_by(@site.pumps.size, at => at).filter(at => @is_ready(at))
+  ready.min_by(at => (@has_just_balked(at), @ledger.run_time(@site.pumps[at].name)))
+}
+
+fn Keeper.is_ready(self, at: Size) -> Bool {
+  pump = @site.pumps[at]
+  @ledger.may_start(pump.name, pump.starts_per_hour)
+    and @cistern_hazard(at, @shortest_run()) is none
+}
+
+fn Keeper.has_just_balked(self, pump: Size) -> Bool {
+  @balked.get(pump) is some(when) and @now() - when < balk_memory
+}
+
+// ## A round
+
+// Whether the pump may run into the tank for one more lease.
+fn Keeper.hazard(self, job: Job) -> Hazard? {
+  if @ledger.is_out(@site.pumps[job.pump].name) { return :pump_out }
+  @tank_hazard(job.tank) else @cistern_hazard(job.pump, @site.timing.lease())
+}
+
+// Decides what the panel should be told now. A `start` is already counted in the ledger, which has
+// to be saved before it's sent, so pass false for `may_start` while saves are failing.
+pub fn Keeper.decide(edit self, now: Uptime, may_start: Bool) -> Order {
+  @ledger.advance_to(now)
+  order: Order = match copy @phase {
+    :filling(fill) => @continue_fill(fill)
+    :stopping(_) => :stop
+    :resting(since) => {
+      is_settled = @last_answer is :done and @now() - since >= @site.timing.settle()
+      if may_start and is_settled { @begin_fill() } else { :stop }
+    }
+  }
+
+  @disturb_gauges()
+  order
+}
+
+fn Keeper.begin_fill(edit self) -> Order {
+  job = Job { tank: @next_tank() else return :stop, pump: @next_pump() else return :stop }
+  pump = copy @site.pumps[job.pump]
+  @ledger.record_start(pump.name, pump.starts_per_hour)
+  @phase = :filling(Fill { job, began: @now() })
+  @news.push("Starting {pump.name} to fill {@site.tanks[job.tank].name}.")
+  :start(job)
+}
+
+fn Keeper.continue_fill(edit self, fill: Fill) -> Order {
+  reason = @reason_to_stop(fill) else return :keep(fill.job)
+  @end_fill(reason)
+  :stop
+}
+
+fn Keeper.reason_to_stop(self, fill: Fill) -> Text? {
+  if @hazard(fill.job) is some(hazard) { return hazard.reason }
+  if @now() - (fill.confirmed?.latest else fill.began) >= @site.timing.lease() {
+    return "the panel hasn't confirmed that it's running"
+  }
+
+  // Water is better than none, so a turn only ends when a pump can start the next.
+  if @next_pump() is none { return none }
+  ran = @now() - fill.began
+  if ran >= tank_turn and @next_tank() is some(next) and next != fill.job.tank {
+    return "{@site.tanks[next].name} will run out sooner"
+  }
+
+  if ran >= pump_turn { "it has had its turn" } else { none }
+}
+
+// Ends the fill that's under way, if there is one. The caller then has to order a stop.
+pub fn Keeper.end_fill(edit self, reason: Str) {
+  :filling(fill) = copy @phase else return
+  @count_run_time(fill)
+  @tanks[fill.job.tank].last_filled = @now()
+  @phase = :stopping(fill.job.tank)
+  @news.push("Stopping {@site.pumps[fill.job.pump].name}: {reason}.")
+}
+
+fn Keeper.count_run_time(edit self, fill: Fill) {
+  confirmed = fill.confirmed else return
+  @ledger.add_run_time(@site.pumps[fill.job.pump].name, @now() - confirmed.latest)
+}
+
+fn Keeper.disturb_gauges(edit self) {
+  tank: Size? = match @phase {
+    :filling(fill) => fill.job.tank
+    :stopping(tank) => tank
+    :resting(_) => return
+  }
+
+  until = @now() + @site.timing.settle()
+  @cistern.disturb_until(until)
+  if tank is some(at) { @tanks[at].levels.disturb_until(until) }
+}
+
+// Takes the panel's answer to the latest order.
+pub fn Keeper.hear(edit self, answer: Answer, now: Uptime) {
+  @ledger.advance_to(now)
+  @last_answer = answer
+  match (copy @phase, answer) {
+    (:filling(fill), :done) => {
+      @count_run_time(fill)
+      confirmed = Confirmed { first: fill.confirmed?.first else @now(), latest: @now() }
+      @phase = :filling(Fill { ..fill, confirmed })
+      _ = @balked.swap_remove(fill.job.pump)
+    }
+    (:filling(fill), :refused) => {
+      @balked[fill.job.pump] = @now()
+      @end_fill("the panel says that it isn't running")
+    }
+    (:stopping(_), :done) => @phase = :resting(@now())
+    // Someone is running a pump by hand.
+    (:resting(_), :refused) => @phase = :stopping(none)
+    (_, :unknown) | (:stopping(_), :refused) | (:resting(_), :done) => {}
+  }
+}
