@@ -1,0 +1,66 @@
+// Tells a bad pump from a bad pipe, by comparing the water that leaves the cistern with the water
+// that arrives.
+import ./ledger { Problem }
+import ./site { Flow, Rate }
+
+// How fast the cistern's level and the tank's were rising.
+pub data Rates { cistern: Flow, tank: Flow }
+
+pub data Flows { rated: Rate, left: Flow, arrived: Flow }
+
+// The street and the tower move the levels too, so the pump's part is the difference between how
+// they move with it and without it.
+pub fn flows(rated: Rate, pumping: Rates, idle: Rates) -> Flows {
+  Flows { rated, left: idle.cistern - pumping.cistern, arrived: pumping.tank - idle.tank }
+}
+
+pub fn Flows.problem(self) -> Problem? {
+  // A pump is never blamed while either level shows it moving 70% of its rated flow, however little
+  // arrives, and it's always blamed otherwise.
+  claim (result is some(:dry_running | :weak_pump))
+    == (@left * 10 < @rated * 7 and @arrived * 10 < @rated * 7)
+
+  // A sound pump on a sound line raises no alarm, even if each flow is measured a tenth wrong.
+  claim if (@left - @rated).abs() * 10 <= @rated and (@arrived - @rated).abs() * 10 <= @rated {
+    result is none
+  }
+
+  // Losing over a quarter of the rated flow never goes unnoticed.
+  claim if (@left - @arrived) * 4 > @rated { result is not none }
+
+  // A leak hides water from the tank, and the street's float valve hides it from the cistern, so
+  // the pump gets credit for the larger.
+  moved = max(@left, @arrived)
+  if moved * 100 < @rated * 15 { return :dry_running }
+  if moved * 100 < @rated * 70 { return :weak_pump }
+  if @arrived * 100 < @left * 15 { return :burst_line }
+  if (@left - @arrived) * 100 > @rated * 25 { :line_leak } else { none }
+}
+
+pub fn Flows.evidence(self, pump: Str, tank: Str) -> Text {
+  "{pump} should move {@rated.with_commas()} L/h; {@left.with_commas()} L/h left the cistern and "
+    + "{@arrived.with_commas()} L/h reached {tank}"
+}
+
+// `drift` is the cistern's, with every pump off. The sensors are chosen to measure a pump's flow,
+// so that sets the smallest loss that they can show.
+pub fn is_cistern_leaking(drift: Flow, smallest_pump: Rate) -> Bool { -drift * 20 > smallest_pump }
+
+fn problem_with(left: Flow, arrived: Flow) -> Problem? {
+  Flows { rated: 1000, left, arrived }.problem()
+}
+
+expect problem_with(149, 149) == :dry_running
+expect problem_with(-20, -300) == :dry_running
+expect problem_with(150, 0) == :weak_pump
+expect problem_with(699, 699) == :weak_pump
+expect problem_with(700, 700) is none
+expect problem_with(0, 1000) is none
+expect problem_with(1000, 750) is none
+expect problem_with(1000, 749) == :line_leak
+expect problem_with(1000, 150) == :line_leak
+expect problem_with(1000, 149) == :burst_line
+expect is_cistern_leaking(-51, 1000) and not is_cistern_leaking(-50, 1000)
+
+expect flows(1000, Rates { cistern: -700, tank: 800 }, Rates { cistern: 300, tank: -200 })
+  == Flows { rated: 1000, left: 1000, arrived: 1000 }
