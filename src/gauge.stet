@@ -39,7 +39,7 @@ pub fn Gauge.fresh(self, now: Uptime, timing: Timing) -> Reading? {
 }
 
 // Notes that a pump may affect the level until this time.
-pub fn Gauge.disturb_until(edit self, until: Uptime) { @calm_since = until }
+pub fn Gauge.disturb_until(edit self, until: Uptime) { @calm_since = max(@calm_since, until) }
 
 // How fast the level has changed since this time, or none if the readings cover less than half of a
 // check. It pairs each reading with the one half a run later, and takes the median of their slopes,

@@ -1,8 +1,9 @@
 // The keeper's decisions. It uses no ports: it's given readings, the time and the panel's answers,
 // and returns one order in each round.
+import ./diagnosis { Flows, Rates }
 import ./gauge { Gauge, Reading }
 import ./interlock { Hazard }
-import ./ledger { Ledger, Uptime }
+import ./ledger { Finding, Ledger, Uptime }
 import ./site { Site }
 import ./supply { Tower }
 
@@ -33,7 +34,17 @@ pub data TankState {
 
 // The first and the latest times at which the panel said that the pump was running.
 pub data Confirmed { first: Uptime, latest: Uptime }
-pub data Fill { job: Job, began: Uptime, confirmed: Confirmed? = none }
+
+pub data Fill {
+  job: Job,
+  began: Uptime,
+  confirmed: Confirmed? = none,
+  doubted_since: Uptime? = none,  // The flows have looked wrong since this time.
+}
+
+// A fill that was stopped because its flows looked wrong. That may only mean that the tower or the
+// street changed, so nothing is blamed until the levels have been watched with the pump off.
+pub data Suspicion { job: Job, pumping: Rates }
 
 // Only one pump runs at a time, so the water that leaves the cistern has just one place to go.
 pub type Phase =
@@ -50,6 +61,7 @@ pub type Keeper {
   pub readonly last_answer: Answer = :unknown,
   // The pumps that didn't run when they were last told to, and when that was.
   pub readonly balked: Map<Size, Uptime> = Map(),
+  pub readonly suspicion: Suspicion? = none,
   news: List<Text> = [],
 }
 
@@ -143,14 +155,16 @@ fn Keeper.hazard(self, job: Job) -> Hazard? {
 
 // Decides what the panel should be told now. A `start` is already counted in the ledger, which has
 // to be saved before it's sent, so pass false for `may_start` while saves are failing.
-pub fn Keeper.decide(edit self, now: Uptime, may_start: Bool) -> Order {
+pub fn Keeper.decide(edit self, now: Uptime, date: Moment, may_start: Bool) -> Order {
   @ledger.advance_to(now)
   order: Order = match copy @phase {
     :filling(fill) => @continue_fill(fill)
     :stopping(_) => :stop
     :resting(since) => {
+      @settle_suspicion(since, date)
+      @check_cistern(date)
       is_settled = @last_answer is :done and @now() - since >= @site.timing.settle()
-      if may_start and is_settled { @begin_fill() } else { :stop }
+      if may_start and is_settled and @suspicion is none { @begin_fill() } else { :stop }
     }
   }
 
@@ -168,7 +182,7 @@ fn Keeper.begin_fill(edit self) -> Order {
 }
 
 fn Keeper.continue_fill(edit self, fill: Fill) -> Order {
-  reason = @reason_to_stop(fill) else return :keep(fill.job)
+  reason = @watch_flows(fill) else @reason_to_stop(fill) else return :keep(fill.job)
   @end_fill(reason)
   :stop
 }
@@ -235,4 +249,111 @@ pub fn Keeper.hear(edit self, answer: Answer, now: Uptime) {
     (:resting(_), :refused) => @phase = :stopping(none)
     (_, :unknown) | (:stopping(_), :refused) | (:resting(_), :done) => {}
   }
+}
+
+// ## Finding faults
+
+// How the job's two levels have moved since this time.
+fn Keeper.rates_since(self, job: Job, since: Uptime) -> Rates? {
+  Rates {
+    cistern: try @cistern.rate_since(since, @site.timing),
+    tank: try @tanks[job.tank].levels.rate_since(since, @site.timing),
+  }
+}
+
+// Returns a reason to stop, if the flows over the last check have looked wrong for long enough.
+fn Keeper.watch_flows(edit self, fill: Fill) -> Text? {
+  // A pump that has stopped without the keeper's knowing would look dry.
+  if @last_answer is not :done { return none }
+  steady_since = (try fill.confirmed).first + @site.timing.settle()
+  pumping = try @rates_since(fill.job, max(steady_since, @now() - @site.timing.check))
+
+  if not @looks_wrong(fill.job, pumping) {
+    @phase = :filling(Fill { ..fill, doubted_since: none })
+    return none
+  }
+
+  // A sudden failure looks like a partial one until it fills the whole check, so the doubt has
+  // to last for a while.
+  doubted_since = fill.doubted_since else @now()
+  if @now() - doubted_since < @site.timing.check / 2 {
+    @phase = :filling(Fill { ..fill, doubted_since })
+    return none
+  }
+
+  @suspicion = Suspicion { job: fill.job, pumping }
+  "the flows look wrong, so the levels will be watched with it off"
+}
+
+// Whether the flows suggest a new problem, if the street and the tower are as before the fill.
+fn Keeper.looks_wrong(self, job: Job, pumping: Rates) -> Bool {
+  idle = Rates { cistern: @cistern.drift else 0, tank: @tanks[job.tank].levels.drift else 0 }
+  flows = diagnosis.flows(@site.pumps[job.pump].litres_per_hour, pumping, idle)
+  problem = flows.problem() else return false
+  not (problem is :line_leak and @ledger.has(problem, @site.tanks[job.tank].name))
+}
+
+fn Keeper.settle_suspicion(edit self, resting_since: Uptime, date: Moment) {
+  calm_since = resting_since + @site.timing.settle()
+  if @now() - calm_since < @site.timing.check { return }
+  Suspicion { job, pumping } = @suspicion.take() else return
+  idle = @rates_since(job, calm_since) else {
+    @news.push("There were too few readings to judge the flows.")
+    return
+  }
+
+  flows = diagnosis.flows(@site.pumps[job.pump].litres_per_hour, pumping, idle)
+  if @blame(job, flows) is some(finding) {
+    @report(finding, date)
+  } else {
+    @news.push("The flows were right after all.")
+  }
+}
+
+fn Keeper.blame(self, job: Job, flows: Flows) -> Finding? {
+  (pump, tank) = (@site.pumps[job.pump].name, @site.tanks[job.tank].name)
+  problem = try flows.problem()
+  evidence = flows.evidence(pump, tank)
+  if problem is not :dry_running | :weak_pump {
+    return Finding { problem, subject: tank, evidence, filling: tank }
+  }
+
+  // One shut valve mustn't take out every pump in turn, and leave the other towers dry. If this
+  // pump is bad too, it will be caught on the next tank.
+  if @site.tanks.size > 1 and @ledger.has_pump_failed_on(tank) {
+    return Finding {
+      problem: :blocked_line,
+      subject: tank,
+      evidence: "{evidence}, and another pump failed there too",
+      filling: tank,
+    }
+  }
+
+  Finding { problem, subject: pump, evidence, filling: tank }
+}
+
+// Water that leaves the cistern while no pump runs isn't arriving anywhere.
+fn Keeper.check_cistern(edit self, date: Moment) {
+  since = @now() - gauge.memory(@site.timing)
+  if since < @cistern.calm_since { return }
+  drift = @cistern.rate_since(since, @site.timing) else return
+  smallest = @site.pumps.map(pump => pump.litres_per_hour).min() else panic("a site has a pump")
+  if diagnosis.is_cistern_leaking(drift, smallest) {
+    evidence = "it lost {(-drift).with_commas()} L/h with every pump off"
+    @report(Finding { problem: :cistern_leak, subject: "the cistern", evidence }, date)
+  }
+}
+
+fn Keeper.report(edit self, take finding: Finding, date: Moment) {
+  fault = @ledger.add_fault(finding, date) else return
+  @news.push("Fault {fault.number}. {fault.describe()}")
+}
+
+// Only the manager's request may lead here.
+pub fn Keeper.clear(edit self, number: Int) {
+  if not @ledger.clear(number) { return }
+  @news.push("The manager cleared fault {number}.")
+
+  // Readings from before a repair mustn't list the cistern's leak again.
+  @cistern.disturb_until(@now())
 }

@@ -58,7 +58,7 @@ pub fn Rig.run(edit self, time: Duration) {
       if roof.has_sensor { @keeper.observe(:tank(at), @reading(roof.litres)) }
     }
 
-    answer = @send(@keeper.decide(@world.now, true))
+    answer = @send(@keeper.decide(@world.now, Moment.epoch(), true))
     @keeper.hear(answer, @world.now)
   }
 }
@@ -112,10 +112,10 @@ test "over three days nobody runs dry, and the pumps wear evenly" {
 }
 
 test "a long fill is shared between the pumps" {
-  var rig = rig_of(with_tanks([3000]))
+  var rig = rig_of(with_tanks([5000]))
   rig.world.roofs[0].draw = 9000.0
   rig.run(90m)
-  expect rig.world.runs.last()?.pump == "P2" and rig.world.running() is not none
+  expect rig.world.history() == "P1>A P2>A" and rig.world.running() is not none
 }
 
 test "pumping stops at the reserve, and goes on when the street brings water" {
@@ -179,4 +179,155 @@ test "no starts are spent on a panel that doesn't answer" {
   rig.link = each(Link.loses_orders, Link.loses_answers)
   rig.run(1h)
   expect rig.world.running() is none and rig.keeper.ledger.starts.size == 1
+}
+
+// ## Faults
+
+// The listed faults, as in "weak_pump P1, line_leak A".
+fn Rig.faults(self) -> Text {
+  @keeper.ledger.faults.map(it => "{it.finding.problem.name} {it.finding.subject}").join(", ")
+}
+
+// A building whose tower A needs water, with coarse or fine sensors, and a street that's on or off.
+fn varied_rig() -> Rig {
+  var rig = rig_of(with_tanks([1000, 8000]))
+  rig.sensor_step = each(1, 20)
+  rig.world.street = each(0.0, 7000.0)
+  rig.world.cistern = 30_000.0
+  rig
+}
+
+table Failure | faults: Str      | history: Str {
+  dry         | "dry_running P1" | "P1>A P2>A"
+  weak        | "weak_pump P1"   | "P1>A P2>A"
+  leak        | "line_leak A"    | "P1>A P2>A"
+  burst       | "burst_line A"   | "P1>A"
+}
+
+test "each failure is named, whether it's there at the start or comes in the middle of a fill" {
+  var rig = varied_rig()
+  rig.run(20s * each(0..16))
+  failure = each(Failure.all)
+  match failure {
+    :dry => rig.world.motors[0].strength = 0.0
+    :weak => rig.world.motors[0].strength = 0.5
+    :leak => rig.world.roofs[0].line_loses = 0.5
+    :burst => rig.world.roofs[0].line_loses = 1.0
+  }
+
+  rig.run(30m)
+  expect rig.faults() == failure.faults and rig.world.history() == failure.history
+}
+
+test "a dry pump is stopped within four minutes, and stays out until it's cleared" {
+  var rig = rig_of(with_tanks([1000]))
+  rig.world.street = 1000.0
+  rig.world.motors[0].strength = 0.0
+  rig.run(10m)
+  expect rig.world.runs[0].until - rig.world.runs[0].began < 4m
+
+  rig.world.motors[0].strength = 1.0
+  rig.run(12h)
+  expect rig.world.history() == "P1>A P2>A P2>A"
+  rig.keeper.clear(1)
+  rig.run(12h)
+  expect rig.world.history() == "P1>A P2>A P2>A P1>A" and rig.faults() == ""
+}
+
+test "a rush of showers, or the street's going on or off, is no fault" {
+  var rig = varied_rig()
+  rig.run(each(1m, 8m))
+  rig.world.roofs[0].draw = each(500.0, 6000.0)
+  rig.world.street = each(0.0, 7000.0)
+  rig.run(40m)
+  expect rig.faults() == "" and rig.world.roofs[0].litres > 3000.0
+}
+
+test "a street that keeps the cistern full doesn't make a pump look dry" {
+  var rig = rig_of(Building { ..with_tanks([1000]), cistern: 50_000.0, street: 20_000.0 })
+  rig.run(1h)
+  expect rig.faults() == "" and rig.world.history() == "P1>A"
+}
+
+test "a shut valve costs one pump and one tower, and not all of them" {
+  var rig = rig_of(with_tanks([1000, 2000]))
+  rig.world.roofs[0].is_blocked = true
+  rig.run(1h)
+  expect rig.faults() == "dry_running P1, blocked_line A" and rig.world.roofs[1].litres > 8000.0
+}
+
+test "two dry pumps are both caught" {
+  towers = each(1, 2)
+  var rig = rig_of(with_tanks(List.filled(towers, 1000)))
+  for edit motor in rig.world.motors { motor.strength = 0.0 }
+  rig.run(1h)
+  expect rig.keeper.ledger.is_out("P1") and rig.keeper.ledger.is_out("P2")
+  expect rig.world.runs.size == towers + 1
+}
+
+test "nothing is blamed without readings from the pause" {
+  var rig = rig_of(with_tanks([1000]))
+  rig.world.motors[0].strength = 0.0
+  rig.run(270s)
+  expect rig.keeper.suspicion is not none
+  rig.world.has_cistern_sensor = false
+  rig.run(10m)
+  expect rig.faults() == "" and rig.keeper.suspicion is none
+}
+
+test "a cistern that falls by itself is listed, and isn't listed again after its repair" {
+  var rig = rig_of(Building { ..with_tanks([8000]), street: -1500.0 })
+  rig.run(20m)
+  expect rig.faults() == "cistern_leak the cistern"
+  rig.world.street = 0.0
+  rig.keeper.clear(1)
+  rig.run(30m)
+  expect rig.faults() == ""
+}
+
+// ## Anything at all
+
+type Happening =
+  | cistern_sensor(is_working: Bool)
+  | tank_sensor(is_first: Bool, is_working: Bool)
+  | link(Link)
+  | pump(is_first: Bool, is_strong: Bool)
+  | leak(is_first: Bool, percent: u8)
+  | draw(is_first: Bool, tens: u8)
+  | street(hundreds: u8)
+  | restart
+  | clear(u8)
+
+type Pause = Int where 1 <= it <= 120
+
+// The building checks the starts, the reserve and the overflow.
+test "whatever happens, the building comes to no harm" (story: List<(Happening, Pause)>) {
+  var rig = rig_of(Building { ..with_tanks([3900, 500]), cistern: 12_000.0, starts_per_hour: 2 })
+  for (happening, rounds) in story {
+    match happening {
+      :cistern_sensor(is_working) => rig.world.has_cistern_sensor = is_working
+      :tank_sensor(is_first, is_working) => rig.world.roofs[pick(is_first)].has_sensor = is_working
+      :link(link) => rig.link = link
+      :pump(is_first, is_strong) => rig.world.motors[pick(is_first)].strength = if is_strong {
+        1.0
+      } else {
+        0.3
+      }
+      :leak(is_first, percent) =>
+        rig.world.roofs[pick(is_first)].line_loses = F64(percent % 101) / 100.0
+      :draw(is_first, tens) => rig.world.roofs[pick(is_first)].draw = F64(tens) * 10.0
+      :street(hundreds) => rig.world.street = F64(hundreds) * 100.0
+      :restart => rig.keeper = Keeper.new(rig.keeper.site, rig.keeper.ledger)
+      :clear(number) => rig.keeper.clear(number % 4)
+    }
+
+    out = rig.world.motors.map(motor => motor.name).filter(name => rig.keeper.ledger.is_out(name))
+    earlier = rig.world.runs.size
+    rig.run(5s * rounds)
+    expect not rig.world.runs[earlier..].any(run => out.has(run.pump))
+  }
+}
+
+fn pick(is_first: Bool) -> Size {
+  if is_first { 0 } else { 1 }
 }

@@ -13,13 +13,25 @@ pub const start_window = 62m
 
 pub data Start { pump: Text, at: Uptime }
 
-pub type Problem = dry_running | weak_pump | line_leak | burst_line | blocked_line | cistern_leak
+pub table Problem | title: Str                   | effect: Str {
+  dry_running     | "Dry running"                | "The pump is out of service."
+  weak_pump       | "Weak pump"                  | "The pump is out of service."
+  line_leak       | "Likely leak"                | "The tank is still being filled."
+  burst_line      | "Burst pipe or stuck sensor" | "The tank isn't being filled."
+  blocked_line    | "Blocked pipe or valve"      | "The tank isn't being filled."
+  cistern_leak    | "Likely leak"                | "Pumping goes on."
+}
 
-// `subject` names the pump or the tank that has the problem. `evidence` is for the manager to read.
+// `subject` names the pump or the tank that has the problem, and `filling` the tank that was being
+// filled when it showed. `evidence` is for the manager to read.
 pub data Finding { problem: Problem, subject: Text, evidence: Text, filling: Text? = none }
 
 // A number is never used twice, so clearing one fault can't clear a later one.
 pub data Fault { number: Int, found: Moment, finding: Finding }
+
+pub fn Fault.describe(self) -> Text {
+  "{@finding.problem.title} at {@finding.subject}: {@finding.evidence}. {@finding.problem.effect}"
+}
 
 // Pumps are kept by name, and stay here when they leave the site's file, so that taking one out of
 // that file and putting it back clears nothing.
@@ -91,6 +103,12 @@ pub fn Ledger.is_out(self, pump: Str) -> Bool { @has(:dry_running, pump) or @has
 // Whether the tank's line is too bad to pump into.
 pub fn Ledger.is_cut_off(self, tank: Str) -> Bool {
   @has(:burst_line, tank) or @has(:blocked_line, tank)
+}
+
+pub fn Ledger.has_pump_failed_on(self, tank: Str) -> Bool {
+  @faults.any(fault => {
+    fault.finding.problem is :dry_running | :weak_pump and fault.finding.filling == tank
+  })
 }
 
 // Lists the fault and returns it, unless its subject is already listed with that problem.
