@@ -172,6 +172,12 @@ pub fn Keeper.decide(edit self, now: Uptime, date: Moment, may_start: Bool) -> O
   order
 }
 
+// Whether a start that was decided earlier may still be sent.
+pub fn Keeper.is_still_safe(edit self, job: Job, now: Uptime) -> Bool {
+  @ledger.advance_to(now)
+  @hazard(job) is none
+}
+
 fn Keeper.begin_fill(edit self) -> Order {
   job = Job { tank: @next_tank() else return :stop, pump: @next_pump() else return :stop }
   pump = copy @site.pumps[job.pump]
@@ -232,6 +238,14 @@ fn Keeper.disturb_gauges(edit self) {
 // Takes the panel's answer to the latest order.
 pub fn Keeper.hear(edit self, answer: Answer, now: Uptime) {
   @ledger.advance_to(now)
+  if answer != @last_answer and @phase is not :filling(_) {
+    @news.push(match answer {
+      :done => "The panel is ready."
+      :refused => "The panel refuses to stop the pumps."
+      :unknown => "The panel isn't answering."
+    })
+  }
+
   @last_answer = answer
   match (copy @phase, answer) {
     (:filling(fill), :done) => {

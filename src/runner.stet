@@ -1,0 +1,164 @@
+// Runs the keeper. Each sensor is polled by a task of its own, so a dead one delays nothing else.
+// One more task owns the keeper's state, and gives the panel an order in each round.
+import system
+import tasks
+import ./devices { Panel, Sensor }
+import ./folder { Folder }
+import ./gauge { Reading }
+import ./keeper { Keeper, Order, Vessel }
+import ./ledger { Fault, Ledger, Uptime }
+import ./site { Site }
+
+// Starts and faults are saved at once. Wear and the clock can wait this long, to spare the disk.
+const save_interval = 1m
+
+// Time for the last stop and the last save, after a signal.
+pub const grace = 30s
+
+// Carries the ledger's clock on from where the last keeper left it.
+data Stopwatch { began: MonotonicTime, base: Uptime }
+
+fn Stopwatch.now(self) -> Uptime { @base + (Clock.monotonic() - @began) }
+
+fn log(line: Str) {
+  Log.line("{Clock.now().round_down(1s)} {system.unquoted_line(line)}")
+}
+
+// ## Polling
+
+// Has the latest reading of each vessel that the keeper hasn't taken yet.
+type Readings { latest: Map<Vessel, Reading> = Map() }
+
+shared port Inbox = Readings { post, take_all }
+
+fn Readings.post(edit self, vessel: Vessel, reading: Reading) { @latest[vessel] = reading }
+fn Readings.take_all(edit self) -> Map<Vessel, Reading> { replace(edit @latest, Map()) }
+
+data Source { vessel: Vessel, name: Text, sensor: Sensor }
+
+pub type Equipment { panel: Panel, sources: List<Source> }
+
+// Fails if one of the site's addresses isn't valid.
+pub fn Equipment.new(plan: Site) -> Equipment {
+  sensor = Sensor.new(plan.cistern.sensor, plan.timing)
+  var sources: List<Source> = [Source { vessel: :cistern, name: "the cistern", sensor }]
+  for at, tank in plan.tanks {
+    tank_sensor = Sensor.new(tank.sensor, plan.timing)
+    sources.push(Source { vessel: :tank(at), name: tank.name, sensor: tank_sensor })
+  }
+
+  Equipment { panel: Panel.new(plan), sources }
+}
+
+fn Source.poll(self, interval: Duration, clock: Stopwatch) {
+  var is_failing = false
+  loop {
+    // A slow reply is taken to be as old as the question.
+    asked = clock.now()
+    {
+      level = @sensor.read()
+      Inbox.post(@vessel, Reading { litres: level.litres, taken: asked - level.age })
+      if replace(edit is_failing, false) { log("The sensor of {@name} is answering again.") }
+    } catch e {
+      if tasks.is_canceled() { return }
+      if not replace(edit is_failing, true) {
+        log("Can't read the sensor of {@name}: {e.operator_message()}")
+      }
+    }
+
+    if tasks.sleep(interval) is not :woke { return }
+  }
+}
+
+// ## Giving orders
+
+// What the latest save held.
+data Saved { faults: List<Fault>, at: Uptime }
+
+type Runner {
+  keeper: Keeper,
+  panel: Panel,
+  state: Folder,
+  clock: Stopwatch,
+  saved: Saved?,  // None while saves are failing.
+}
+
+// Keeps the tanks filled until the task is canceled, and then stops the pump.
+pub fn run(plan: Site, take equipment: Equipment, state: Folder) {
+  Equipment { panel, sources } = take equipment
+  _lock = state.claim_for_keeper()
+  book = state.load_ledger() else Ledger.new()
+  state.save_ledger(book)
+
+  clock = Stopwatch { began: Clock.monotonic(), base: book.clock }
+  saved = Saved { faults: book.faults, at: book.clock }
+  var runner = Runner { keeper: Keeper.new(plan, book), panel, state, clock, saved }
+  log("The keeper has started.")
+
+  with Inbox = Readings {} {
+    _ = tasks.all(
+      () => while tasks.sleep(plan.timing.poll) is :woke { runner.round() },
+      () => tasks.each_index(sources.size, at => sources[at].poll(plan.timing.poll, clock)),
+    )
+  }
+
+  tasks.uncanceled(grace, () => runner.shut_down())
+}
+
+fn Runner.round(edit self) {
+  for vessel, reading in Inbox.take_all() { @keeper.observe(vessel, reading) }
+  match @keeper.decide(@clock.now(), Clock.now(), @saved is not none) {
+    :start(job) => {
+      // The start is saved first, so that no crash can leave it uncounted. A slow save may have let
+      // the readings go stale.
+      if @save() and @keeper.is_still_safe(job, @clock.now()) {
+        @send(:start(job))
+      } else {
+        @keeper.end_fill("its start couldn't be saved in time")
+        @send(:stop)
+      }
+    }
+    :keep(job) => @send(:keep(job))
+    :stop => @send(:stop)
+  }
+
+  if @needs_save() { _ = @save() }
+  for line in @keeper.take_news() { log(line) }
+}
+
+fn Runner.send(edit self, order: Order) {
+  answer = @panel.send(@keeper.site, order)
+  @keeper.hear(answer, @clock.now())
+}
+
+fn Runner.needs_save(self) -> Bool {
+  saved = @saved else return true
+  saved.faults != @keeper.ledger.faults or @keeper.now() - saved.at >= save_interval
+}
+
+// A failure doesn't end the keeper, which would forget any fault that it couldn't save.
+fn Runner.save(edit self) -> Bool {
+  @state.save_ledger(@keeper.ledger) catch e {
+    if @saved.take() is not none and not tasks.is_canceled() {
+      log("No pump will start until the ledger can be saved: {e}")
+    }
+
+    return false
+  }
+
+  if @saved is none and not tasks.is_canceled() { log("The ledger has been saved.") }
+  @saved = Saved { faults: @keeper.ledger.faults, at: @keeper.now() }
+  true
+}
+
+fn Runner.shut_down(edit self) {
+  @keeper.end_fill("the keeper is shutting down")
+  @send(:stop)
+  _ = @save()
+  for line in @keeper.take_news() { log(line) }
+  if @keeper.last_answer is not :done {
+    log("The panel didn't confirm the stop. A pump may run until its lease ends.")
+  }
+
+  log("The keeper has stopped.")
+}
