@@ -23,3 +23,34 @@ pub fn Folder.load_ledger(self) -> Ledger? {
 }
 
 pub fn Folder.save_ledger(self, book: Ledger) { io.save("{@path}/ledger.json", json.encode(book)) }
+
+// ## The manager's requests
+// Each is an empty file in clear/, named for its fault's number.
+
+pub fn Folder.request_clear(self, number: Int) {
+  io.make_folders("{@path}/clear")
+  io.save("{@path}/clear/{number}", "")
+}
+
+pub fn Folder.clear_requests(self) -> List<Int> {
+  names = io.list_names("{@path}/clear") catch io.Error { reason: :missing, .. } { return [] }
+  names.filter_map(name => name.to_int())  // The other names are of saves that are under way.
+}
+
+pub fn Folder.remove_clear_request(self, number: Int) { io.remove("{@path}/clear/{number}") }
+
+// ## The overview
+
+pub fn Folder.save_overview(self, text: Str) {
+  io.save("{@path}/overview.txt", text, durable: false)
+}
+
+pub fn Folder.remove_overview(self) { io.remove("{@path}/overview.txt", durable: false) }
+
+// The overview, and when it was written. It isn't synced, so a power cut may leave any bytes there.
+pub fn Folder.load_overview(self) -> (Text, Moment)? {
+  file: Path = "{@path}/overview.txt"
+  written = (try io.stat(file)).modified.moment()
+  contents = io.read(file) catch io.Error { reason: :missing, .. } { return none }
+  (contents.utf8_lossy(), written)
+}

@@ -4,8 +4,8 @@ import ./diagnosis { Flows, Rates }
 import ./gauge { Gauge, Reading }
 import ./interlock { Hazard }
 import ./ledger { Finding, Ledger, Uptime }
-import ./site { Site }
-import ./supply { Tower }
+import ./site { Flow, Litres, Site }
+import ./supply { Forecast, Tower }
 
 // How long a tank is filled before one that will run out sooner may take its place.
 const tank_turn = 15m
@@ -24,7 +24,11 @@ pub data Job { pump: Size, tank: Size }
 pub type Order = start(Job) | keep(Job) | stop
 
 // After `unknown`, the panel may or may not have followed the order.
-pub type Answer = done | refused | unknown
+pub table Answer | panel_state: Str {
+  done           | "answering"
+  refused        | "refusing orders"
+  unknown        | "not answering"
+}
 
 pub data TankState {
   levels: Gauge,
@@ -74,6 +78,10 @@ pub fn Keeper.new(take site: Site, take ledger: Ledger) -> Keeper {
 
 pub fn Keeper.now(self) -> Uptime { @ledger.clock }
 
+pub fn Keeper.job(self) -> Job? {
+  if @phase is :filling(fill) { fill.job } else { none }
+}
+
 // Returns a line for each thing that has happened since the last call.
 pub fn Keeper.take_news(edit self) -> List<Text> { replace(edit @news, []) }
 
@@ -98,6 +106,7 @@ pub fn Keeper.tower(self, at: Size) -> Tower? {
   levels = @tanks[at].levels
   Tower {
     litres: (try levels.fresh(@now(), @site.timing)).litres,
+    full: tank.full_litres,
     draw: supply.expected_draw(tank.usual_litres_per_hour, levels.drift),
     can_be_filled: not @ledger.is_cut_off(tank.name),
   }
@@ -113,7 +122,7 @@ fn Keeper.cistern_hazard(self, pump: Size, run: Duration) -> Hazard? {
 
 // A pump isn't started unless the cistern has water for this long, so that a trickle from the
 // street doesn't use up its starts.
-pub fn Keeper.shortest_run(self) -> Duration {
+fn Keeper.shortest_run(self) -> Duration {
   @site.timing.lease() + @site.timing.settle() + @site.timing.check
 }
 
@@ -143,6 +152,40 @@ fn Keeper.is_ready(self, at: Size) -> Bool {
 
 fn Keeper.has_just_balked(self, pump: Size) -> Bool {
   @balked.get(pump) is some(when) and @now() - when < balk_memory
+}
+
+// ## The supply
+
+// None if a reading is stale.
+pub fn Keeper.forecast(self) -> Forecast? {
+  var towers = List<Tower>()
+  for at in 0..@tanks.size { towers.push(try @tower(at)) }
+  spare = try @spare_litres()
+  Forecast {
+    worst: supply.worst_time(towers, if @can_deliver(towers) { spare } else { 0 }),
+    best: supply.best_time(towers, spare),
+  }
+}
+
+// Whether the cistern's water can be counted on to reach the towers in time.
+fn Keeper.can_deliver(self, towers: [Tower]) -> Bool {
+  is_leaking = @ledger.faults.any(fault => fault.finding.problem is :line_leak | :cistern_leak)
+  keeps_up = @slowest_flow() is some(flow) and flow > towers.sum(tower => Int(tower.draw))
+  keeps_up and not is_leaking and @last_answer is :done
+}
+
+// None if every pump is out.
+fn Keeper.slowest_flow(self) -> Flow? {
+  in_service = @site.pumps.filter(pump => not @ledger.is_out(pump.name))
+  in_service.map(pump => Int(pump.litres_per_hour)).min()
+}
+
+// The cistern's water that a pump in service could be started for.
+fn Keeper.spare_litres(self) -> Litres? {
+  level = try @cistern.fresh(@now(), @site.timing)
+  slowest = @slowest_flow() else return 0
+  margin = slowest * @shortest_run().ms() / 1h.ms()
+  max(level.litres - @site.cistern.reserve_litres - margin, 0)
 }
 
 // ## A round
@@ -239,11 +282,7 @@ fn Keeper.disturb_gauges(edit self) {
 pub fn Keeper.hear(edit self, answer: Answer, now: Uptime) {
   @ledger.advance_to(now)
   if answer != @last_answer and @phase is not :filling(_) {
-    @news.push(match answer {
-      :done => "The panel is ready."
-      :refused => "The panel refuses to stop the pumps."
-      :unknown => "The panel isn't answering."
-    })
+    @news.push("The panel is {answer.panel_state}.")
   }
 
   @last_answer = answer

@@ -331,3 +331,38 @@ test "whatever happens, the building comes to no harm" (story: List<(Happening, 
 fn pick(is_first: Bool) -> Size {
   if is_first { 0 } else { 1 }
 }
+
+// ## The supply
+
+test "the first tower goes dry within the hours that were forecast" {
+  cistern = each(5000.0, 12_000.0, 20_000.0, 33_000.0)
+  var rig = rig_of(Building { ..with_tanks([4500, each(4400, 6000, 9000)]), cistern })
+  rig.world.roofs[0].draw = each(720.0, 1440.0)
+  rig.run(10m)
+  forecast = rig.keeper.forecast() else panic("the readings are fresh")
+  rig.run(forecast.worst - 1m)
+  expect rig.world.roofs.all(roof => roof.litres > 0.0)
+
+  // The forecast leaves out the last 800 litres over the reserve, which may last another hour.
+  rig.run(forecast.best - forecast.worst + 1h)
+  expect rig.world.roofs.any(roof => roof.litres == 0.0)
+}
+
+test "with every pump out, only the tanks' own water counts" {
+  var rig = rig_of(with_tanks([1500]))
+  for edit motor in rig.world.motors { motor.strength = 0.0 }
+  rig.run(1h)
+  expect rig.keeper.forecast() is some(it) and it.worst == it.best and 115m < it.best <= 2h
+}
+
+test "the cistern isn't counted on while its water may not arrive" {
+  var rig = rig_of(with_tanks([8000]))
+  match each(0..3) {
+    0 => rig.link = :loses_orders
+    1 => rig.world.street = -1500.0
+    else => rig.world.roofs[0].draw = 14_400.0
+  }
+
+  rig.run(20m)
+  expect rig.keeper.forecast() is some(it) and it.worst == rig.keeper.tower(0)?.time_left()
+}

@@ -1,4 +1,6 @@
 // pumpkeeper run --site FILE --state FOLDER
+// pumpkeeper status --state FOLDER
+// pumpkeeper clear FAULT --state FOLDER
 //
 // Keeps a condominium's rooftop tanks filled from its cistern.
 import cli
@@ -7,6 +9,7 @@ import io
 import settings
 import sockets
 import ./folder { Folder }
+import ./manager
 import ./runner
 import ./site { Site }
 
@@ -17,7 +20,9 @@ data Options {
 }
 
 type Command =
-  | run(Run)  // poll the levels and work the pumps, until stopped
+  | run(Run)           // poll the levels and work the pumps, until stopped
+  | status             // show the hours of supply remaining, and the suspected faults
+  | clear(fault: Int)  // clear the fault that has this number, once it's repaired
 
 data Run {
   site: cli.File,  // the JSON file that describes the tanks and pumps
@@ -28,7 +33,7 @@ Run is cli.Cli { site as "--site FILE" }
 
 fn load_site() -> Site {
   settings.load(() => {
-    :run(options) = cli.given<Options>().command
+    :run(options) = cli.given<Options>().command else panic("only `run` loads the site")
     settings.read_json<Site>(options.site.path())
   })
 }
@@ -52,7 +57,15 @@ fn run_keeper(state: Folder) -> u8 {
 fn main() -> u8 {
   options = cli.read<Options>("pumpkeeper") catch e { return cli.report(e) }
   state = Folder { path: options.state.path() }
-  match options.command {
-    :run(_) => run_keeper(state)
+  {
+    match options.command {
+      :run(_) => return run_keeper(state)
+      :status => io.write_stdout(manager.status(state))
+      :clear(fault) => io.write_stdout(manager.clear(state, fault))
+    }
+  } catch e {
+    return io.report(1, "pumpkeeper: {e}")
   }
+
+  0
 }

@@ -1,9 +1,12 @@
 // These tests run the real main on a simulated machine, with the simulated building behind its
 // sensors and its panel.
+import json
+import tasks
 import ./building { Building, with_tanks }
+import ./ledger
 import server/scenarios {
-  FakeResponse, HostProcess, PeerRequest, Peers, kill, move_clock, peer_address, power_loss,
-  read_file, run_command, set_disk_fault, set_peer, start_command, wait, write_file,
+  CommandResult, FakeResponse, HostProcess, PeerRequest, Peers, kill, move_clock, peer_address,
+  power_loss, read_file, run_command, set_disk_fault, set_peer, start_command, wait, write_file,
 }
 
 with scenarios
@@ -239,5 +242,126 @@ test "a mistake in the site's file is refused" {
     write_file("site.json", site_file(6).replace(mistake.right, mistake.wrong))
     result = run_command(keeper_command)
     expect result.exit_code == 2 and result.stderr.contains(mistake.message)
+  })
+}
+
+// ## The manager's commands
+
+fn status() -> Text {
+  result = run_command("status --state state")
+  expect result.exit_code == 0
+  result.stdout
+}
+
+test "the status has the hours of supply, the levels and the pumps" {
+  for edit roof in Peers.world.roofs { roof.draw = 0.0 }
+  Peers.world.roofs[0].litres = 5000.0
+  with_site(story: () => {
+    keeper = start_command(keeper_command)
+    wait(1m)
+
+    // Of the cistern's 35,000 litres over its reserve, 800 are too few to start a pump for.
+    expect status() == """
+      Supply remaining: 38.2 to 47.2 hours, if the street sends no more
+      Cistern: 40,000 litres, with a reserve of 5,000
+      Panel: answering
+
+      Tank  Litres  Draw L/h  Hours
+      A      5,000       500   10.0  ok
+      B      8,000       500   16.0  ok
+
+      Pump  Hours run  Starts
+      P1          0.0  0 of 6  ready
+      P2          0.0  0 of 6  ready
+
+      No suspected faults.
+
+      """
+
+    set_peer("b", :down)
+    wait(1m)
+    expect status().contains("Supply remaining: unknown") and status().contains("stale reading")
+
+    keeper.signal(:kill)
+    wait(2m)
+    expect status().starts_with("The keeper hasn't reported since")
+  })
+}
+
+// Runs a keeper until it has judged P1 to be dry. P2 never runs, so only P1 can bring water.
+fn judge_first_pump() -> HostProcess {
+  Peers.world.motors[0].strength = 0.0
+  Peers.world.motors[1].is_tripped = true
+  keeper = start_command(keeper_command)
+  wait(8m)
+  expect status().contains("1. Dry running at P1")
+  Peers.world.motors[0].strength = 1.0
+  keeper
+}
+
+test "a faulty pump stays out through a power cut, until the manager clears it" {
+  with_site(story: () => {
+    _ = judge_first_pump()
+    power_loss()
+    keeper = start_command(keeper_command)
+    wait(3m)
+    expect Peers.world.history() == "P1>A" and status().contains("out of service")
+
+    expect run_command("clear 1 --state state")
+      == CommandResult { stdout: "Cleared fault 1: Dry running at P1.\n" }
+    expect status().contains("No suspected faults.")
+    wait(1m)
+    expect Peers.world.history() == "P1>A P1>A"
+    expect run_command("clear 1 --state state").exit_code == 1
+    shut_down(keeper)
+  })
+}
+
+test "a fault can be cleared while no keeper runs" {
+  with_site(story: () => {
+    shut_down(judge_first_pump())
+    expect status().starts_with("The keeper isn't reporting")
+    expect run_command("clear 1 --state state").exit_code == 0
+    keeper = start_command(keeper_command)
+    wait(90s)  // P2 has run less, so it's tried first.
+    expect Peers.world.history() == "P1>A P1>A"
+    shut_down(keeper)
+  })
+}
+
+fn ledger_with_both_pumps_out() -> Text {
+  var book = ledger.Ledger.new()
+  for pump in ["P1", "P2"] {
+    finding = ledger.Finding { problem: :weak_pump, subject: pump, evidence: "it was weak" }
+    _ = book.add_fault(finding, Moment.epoch())
+  }
+
+  json.encode(book)
+}
+
+test "whatever fails while managers clear one fault at once, the other stays" {
+  with_site(story: () => {
+    write_file("state/ledger.json", ledger_with_both_pumps_out())
+    results = simulate(() => {
+      keeper = start_command(keeper_command)
+      wait(4990ms)  // The commands meet the keeper's first round.
+      ended = tasks.map(["clear 2", "clear 2", "status"], it => run_command("{it} --state state"))
+      wait(6s)
+      keeper.signal(:kill)
+      ended
+    })
+
+    keeper = start_command(keeper_command)
+    wait(1m)
+    expect status().contains("1. Weak pump at P1") and not Peers.world.history().contains("P1")
+    if results[..2].any(result => result.exit_code == 0) { expect Peers.world.history() == "P2>A" }
+    shut_down(keeper)
+  })
+}
+
+test "the manager's commands refuse a folder that no keeper has used" {
+  with_site(story: () => {
+    result = run_command("{each("status", "clear 1")} --state typo")
+    expect result.exit_code == 1 and result.stderr.contains("no keeper has used")
   })
 }

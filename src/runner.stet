@@ -7,6 +7,7 @@ import ./folder { Folder }
 import ./gauge { Reading }
 import ./keeper { Keeper, Order, Vessel }
 import ./ledger { Fault, Ledger, Uptime }
+import ./report
 import ./site { Site }
 
 // Starts and faults are saved at once. Wear and the clock can wait this long, to spare the disk.
@@ -21,7 +22,7 @@ data Stopwatch { began: MonotonicTime, base: Uptime }
 fn Stopwatch.now(self) -> Uptime { @base + (Clock.monotonic() - @began) }
 
 fn log(line: Str) {
-  Log.line("{Clock.now().round_down(1s)} {system.unquoted_line(line)}")
+  Log.line("{system.unquoted_line(report.date(Clock.now()))} {system.unquoted_line(line)}")
 }
 
 // ## Polling
@@ -80,7 +81,8 @@ type Runner {
   panel: Panel,
   state: Folder,
   clock: Stopwatch,
-  saved: Saved?,  // None while saves are failing.
+  saved: Saved?,                  // None while saves are failing.
+  is_out_of_touch: Bool = false,  // The manager's files couldn't be used in the latest round.
 }
 
 // Keeps the tanks filled until the task is canceled, and then stops the pump.
@@ -123,7 +125,23 @@ fn Runner.round(edit self) {
   }
 
   if @needs_save() { _ = @save() }
+  @serve_manager() catch e {
+    if not replace(edit @is_out_of_touch, true) and not tasks.is_canceled() {
+      log("Can't report to the manager, or clear faults: {e}")
+    }
+  }
+
   for line in @keeper.take_news() { log(line) }
+}
+
+fn Runner.serve_manager(edit self) {
+  for number in @state.clear_requests() {
+    @keeper.clear(number)
+    if @save() { @state.remove_clear_request(number) }
+  }
+
+  @state.save_overview(report.overview(@keeper))
+  @is_out_of_touch = false
 }
 
 fn Runner.send(edit self, order: Order) {
@@ -160,5 +178,6 @@ fn Runner.shut_down(edit self) {
     log("The panel didn't confirm the stop. A pump may run until its lease ends.")
   }
 
+  @state.remove_overview() catch e { log("Can't remove the overview: {e}") }
   log("The keeper has stopped.")
 }

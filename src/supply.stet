@@ -5,7 +5,7 @@ import ./site { Flow, Litres }
 pub type Draw = Flow where it >= 1
 
 // One tower's tank, and how fast the tower is emptying it.
-pub data Tower { litres: Litres, draw: Draw, can_be_filled: Bool }
+pub data Tower { litres: Litres, full: Litres, draw: Draw, can_be_filled: Bool }
 
 // A tower is taken to draw at least what it usually does. Otherwise a quiet night, or a tank that
 // has run dry, would promise water for ever.
@@ -23,9 +23,34 @@ pub fn Tower.time_left(self) -> Duration {
   time_to_use(@litres, @draw)
 }
 
-// How long until the first tower goes dry, if the cistern's spare water goes where it's needed.
+// How long until the first tower goes dry. That depends on which tanks get the cistern's last
+// water.
+pub data Forecast { worst: Duration, best: Duration }
+
+// At worst, the cistern's spare water runs out with every other tank full.
+pub fn worst_time(towers: [Tower], spare: Litres) -> Duration {
+  fillable = towers.filter(tower => tower.can_be_filled)
+  room = fillable.sum(tower => tower.room())
+  draw = fillable.sum(tower => Int(tower.draw))
+
+  var shortest = forever
+  for tower in towers {
+    var lasts = tower.time_left()
+    if tower.can_be_filled {
+      lasts = max(lasts, time_to_use(spare + tower.litres - (room - tower.room()), draw))
+    }
+
+    shortest = min(shortest, lasts)
+  }
+
+  shortest
+}
+
+fn Tower.room(self) -> Int { max(@full - @litres, 0) }
+
+// At best, the cistern's spare water goes where it's needed.
 // Adding up all the water would promise too much, since one roof can't give any to another.
-pub fn time_left(towers: [Tower], spare: Litres) -> Duration {
+pub fn best_time(towers: [Tower], spare: Litres) -> Duration {
   var shortest = forever, litres: Int = spare, draw = 0
 
   // The spare water is shared by the towers that run out first, however many those turn out to be.

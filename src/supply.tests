@@ -1,5 +1,5 @@
 fn tower(litres: Litres, draw: Draw, can_be_filled: Bool = true) -> Tower {
-  Tower { litres, draw, can_be_filled }
+  Tower { litres, full: 9000, draw, can_be_filled }
 }
 
 expect expected_draw(500, none) == 500
@@ -7,12 +7,18 @@ expect expected_draw(500, 30) == 500
 expect expected_draw(500, -800) == 800
 
 test "the cistern's water is shared, but a roof's isn't" {
-  expect time_left([tower(1000, 500), tower(1000, 500)], 8000) == 10h
-  expect time_left([tower(1000, 500), tower(90_000, 500)], 1000) == 4h
+  expect best_time([tower(1000, 500), tower(1000, 500)], 8000) == 10h
+  expect best_time([tower(1000, 500), tower(90_000, 500)], 1000) == 4h
+}
+
+test "at worst, the other tanks are filled first" {
+  towers = [tower(1000, 500), tower(1000, 500)]
+  expect worst_time(towers, 8000) == 2h and worst_time(towers, 17_000) == 10h
+  expect worst_time([tower(1000, 500)], 8000) == 18h
 }
 
 test "a tower that can't be filled has only its own water" {
-  expect time_left([tower(1000, 500, can_be_filled: false), tower(1000, 500)], 8000) == 2h
+  expect best_time([tower(1000, 500, can_be_filled: false), tower(1000, 500)], 8000) == 2h
 }
 
 // Whether every tower has water for this long. It counts in 3,600ths of a litre.
@@ -27,12 +33,13 @@ fn all_last(towers: [Tower], spare: Int, seconds: Int) -> Bool {
   needed <= spare * 3600
 }
 
-test "every tower lasts as long as promised, and not a second longer" (
+test "the best time can be reached, and not a second more" (
   drawn: List<(u16, u8, Bool)>,
   spare: u16,
 ) {
   towers =
     drawn.map(((litres, draw, is_open)) => tower(litres, Int(draw) + 1, is_open)) + [tower(9000, 3)]
-  seconds = time_left(towers, spare).seconds()
+  seconds = best_time(towers, spare).seconds()
+  expect worst_time(towers, spare).seconds() <= seconds
   expect all_last(towers, spare, seconds) and not all_last(towers, spare, seconds + 1)
 }

@@ -1,0 +1,94 @@
+// What the manager reads.
+import printf
+import unicode
+import ./gauge { Gauge }
+import ./keeper { Keeper }
+import ./ledger { Fault }
+
+// The hours of supply, the levels and the pumps, as the keeper sees them now.
+pub fn overview(state: Keeper) -> Text {
+  var tanks: List<List<Text>> = [["Tank", "Litres", "Draw L/h", "Hours", ""]]
+  for at in 0..state.tanks.size { tanks.push(tank_row(state, at)) }
+  var pumps: List<List<Text>> = [["Pump", "Hours run", "Starts", ""]]
+  for at in 0..state.site.pumps.size { pumps.push(pump_row(state, at)) }
+
+  """
+    Supply remaining: {supply_remaining(state)}
+    Cistern: {cistern_level(state)}
+    Panel: {state.last_answer.panel_state}
+
+    {unicode.format_table(tanks, [:left, :right, :right, :right])}
+    {unicode.format_table(pumps, [:left, :right, :right])}
+    """
+}
+
+pub fn fault_list(faults: [Fault]) -> Text {
+  if faults.is_empty() { return "No suspected faults.\n" }
+  var text = "Suspected faults:\n"
+  for fault in faults {
+    description = printf.replace_control_chars(fault.describe())
+    text.add("{fault.number}. {description} Found {date(fault.found)}.\n")
+  }
+
+  text
+}
+
+pub fn date(moment: Moment) -> Text { "{moment}".first_bytes(19).replace("T", " ") + " UTC" }
+
+// Rounds down, so as never to promise more than there is.
+fn hours(time: Duration) -> Text { "{time / 1h}.{time / 6m % 10}" }
+
+fn supply_remaining(state: Keeper) -> Text {
+  forecast = state.forecast() else return "unknown, as a reading is stale"
+  (worst, best) = (hours(forecast.worst), hours(forecast.best))
+  range = if worst == best { worst } else { "{worst} to {best}" }
+  "{range} hours, if the street sends no more"
+}
+
+fn litres(levels: Gauge) -> Text { levels.latest()?.litres.with_commas() else "?" }
+
+fn cistern_level(state: Keeper) -> Text {
+  reserve = state.site.cistern.reserve_litres.with_commas()
+  is_stale = state.cistern.fresh(state.now(), state.site.timing) is none
+  note = if is_stale { " (stale reading)" } else { "" }
+  "{litres(state.cistern)} litres{note}, with a reserve of {reserve}"
+}
+
+fn tank_row(state: Keeper, at: Size) -> List<Text> {
+  (name, tank) = (state.site.tanks[at].name, state.tanks[at])
+  tower = state.tower(at) else return [name, litres(tank.levels), "?", "?", "stale reading"]
+  note = if not tower.can_be_filled {
+    "cut off by a fault"
+  } else if state.job()?.tank == at {
+    "filling"
+  } else if tank.needs_water {
+    "waiting for water"
+  } else {
+    "ok"
+  }
+
+  [name, litres(tank.levels), tower.draw.with_commas(), hours(tower.time_left()), note]
+}
+
+fn pump_row(state: Keeper, at: Size) -> List<Text> {
+  pump = state.site.pumps[at]
+  starts = state.ledger.recent_starts(pump.name)
+  note = if state.ledger.is_out(pump.name) {
+    "out of service"
+  } else if state.job()?.pump == at {
+    "running"
+  } else if state.suspicion?.job.pump == at {
+    "being checked"
+  } else if state.balked.has(at) {
+    "didn't run when last told to"
+  } else if starts >= pump.starts_per_hour {
+    "out of starts for now"
+  } else {
+    "ready"
+  }
+
+  [pump.name, hours(state.ledger.run_time(pump.name)), "{starts} of {pump.starts_per_hour}", note]
+}
+
+expect hours(0s) == "0.0" and hours(119m) == "1.9" and hours(30h) == "30.0"
+expect date(Moment.from_seconds(90)) == "1970-01-01 00:01:30 UTC"
