@@ -4,7 +4,7 @@ import ./diagnosis { Flows, Rates }
 import ./gauge { Gauge, Reading }
 import ./interlock { Hazard }
 import ./ledger { Finding, Ledger, Uptime }
-import ./site { Flow, Litres, Site }
+import ./site { Flow, Litres, Pump, Site }
 import ./supply { Forecast, Tower }
 
 // How long a tank is filled before one that will run out sooner may take its place.
@@ -68,6 +68,10 @@ pub type Keeper {
   pub readonly suspicion: Suspicion? = none,
   news: List<Text> = [],
 }
+  // Only `clear` takes a fault off the list.
+  claim every method except [clear] {
+    every fault in old @ledger.faults { @ledger.faults.has(fault) }
+  }
 
 pub fn Keeper.new(take site: Site, take ledger: Ledger) -> Keeper {
   // An earlier keeper may have left a pump running.
@@ -190,8 +194,37 @@ fn Keeper.spare_litres(self) -> Litres? {
 
 // ## A round
 
+// The pump isn't listed as faulty, the tank has room and the cistern has water, by fresh readings.
+pub spec fn Keeper.is_safe(self, job: Job) -> Bool {
+  job.pump < @site.pumps.size
+    and job.tank < @site.tanks.size
+    and job.tank < @tanks.size
+    and interlock.has_room(
+      @site.tanks[job.tank],
+      @tanks[job.tank].levels.readings.last(),
+      @ledger.clock,
+      @site.timing,
+    )
+    and interlock.has_water(@site.cistern, @cistern.readings.last(), @ledger.clock, @site.timing)
+    and every fault in @ledger.faults {
+      if fault.finding.problem is :dry_running | :weak_pump {
+        fault.finding.subject != @site.pumps[job.pump].name
+      }
+    }
+}
+
+// The ledger's latest start is this pump's, and with it the pump is within its allowance.
+pub spec fn has_counted(book: Ledger, pump: Pump) -> Bool {
+  book.starts.last() is some(start)
+    and start.pump == pump.name
+    and start.at == book.clock
+    and ledger.starts_since(book.starts, pump.name, start.at - 62m) <= pump.starts_per_hour
+}
+
 // Whether the pump may run into the tank for one more lease.
 fn Keeper.hazard(self, job: Job) -> Hazard? {
+  claim if result is none { @is_safe(job) }
+
   if @ledger.is_out(@site.pumps[job.pump].name) { return :pump_out }
   @tank_hazard(job.tank) else @cistern_hazard(job.pump, @site.timing.lease())
 }
@@ -199,6 +232,10 @@ fn Keeper.hazard(self, job: Job) -> Hazard? {
 // Decides what the panel should be told now. A `start` is already counted in the ledger, which has
 // to be saved before it's sent, so pass false for `may_start` while saves are failing.
 pub fn Keeper.decide(edit self, now: Uptime, date: Moment, may_start: Bool) -> Order {
+  claim @ledger.clock >= now
+  claim if result is :start(job) | :keep(job) { @is_safe(job) }
+  claim if result is :start(job) { may_start and has_counted(@ledger, @site.pumps[job.pump]) }
+
   @ledger.advance_to(now)
   order: Order = match copy @phase {
     :filling(fill) => @continue_fill(fill)
@@ -217,6 +254,8 @@ pub fn Keeper.decide(edit self, now: Uptime, date: Moment, may_start: Bool) -> O
 
 // Whether a start that was decided earlier may still be sent.
 pub fn Keeper.is_still_safe(edit self, job: Job, now: Uptime) -> Bool {
+  claim if result { @is_safe(job) and @ledger.clock >= now }
+
   @ledger.advance_to(now)
   @hazard(job) is none
 }

@@ -72,7 +72,7 @@ pub fn Ledger.may_start(self, pump: Str, starts_per_hour: Int) -> Bool {
 }
 
 pub fn Ledger.record_start(edit self, pump: Str, starts_per_hour: Int) {
-  require @may_start(pump, starts_per_hour)
+  proved require @may_start(pump, starts_per_hour)
 
   // With this start, the pump is still within its allowance.
   claim starts_since(@starts, pump, @clock - start_window) <= starts_per_hour

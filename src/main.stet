@@ -8,10 +8,15 @@ import client
 import io
 import settings
 import sockets
+import ./devices
 import ./folder { Folder }
+import ./keeper
 import ./manager
 import ./runner
 import ./site { Site }
+
+claim never uses devices.Panel.send except [runner.Runner.send]
+claim never uses keeper.Keeper.clear except [runner.Runner.serve_manager]
 
 // Keeps rooftop tanks filled from one cistern.
 data Options {

@@ -108,6 +108,16 @@ pub fn run(plan: Site, take equipment: Equipment, state: Folder) {
 }
 
 fn Runner.round(edit self) {
+  // No start is sent until a ledger has been saved that counts it, within the pump's allowance.
+  claim before Panel.send(_, plan, order) {
+    if order is :start(job) {
+      job.pump < plan.pumps.size
+        and any Folder.save_ledger(_, book) returned _ {
+          keeper.has_counted(book, plan.pumps[job.pump])
+        }
+    }
+  }
+
   for vessel, reading in Inbox.take_all() { @keeper.observe(vessel, reading) }
   match @keeper.decide(@clock.now(), Clock.now(), @saved is not none) {
     :start(job) => {
@@ -135,6 +145,10 @@ fn Runner.round(edit self) {
 }
 
 fn Runner.serve_manager(edit self) {
+  claim before Keeper.clear(_, number) {
+    any Folder.clear_requests(_) returned numbers { numbers.has(number) }
+  }
+
   for number in @state.clear_requests() {
     @keeper.clear(number)
     if @save() { @state.remove_clear_request(number) }
@@ -144,7 +158,10 @@ fn Runner.serve_manager(edit self) {
   @is_out_of_touch = false
 }
 
+// Every order goes through here.
 fn Runner.send(edit self, order: Order) {
+  proved require if order is :start(job) | :keep(job) { @keeper.is_safe(job) }
+
   answer = @panel.send(@keeper.site, order)
   @keeper.hear(answer, @clock.now())
 }
