@@ -54,6 +54,7 @@ pub fn Gauge.rate_since(self, since: Uptime, timing: Timing) -> Flow? {
   slopes[slopes.size / 2]
 }
 
+// Time is counted in whole milliseconds, which keeps the steepest slope small enough to multiply.
 fn slope(from: Reading, to: Reading) -> Flow {
-  (to.litres - from.litres) * 1h.micros() / (to.taken - from.taken).micros()
+  (to.litres - from.litres) * 1h.ms() / (to.taken - from.taken).round_up(1ms).ms()
 }

@@ -366,3 +366,20 @@ test "the cistern isn't counted on while its water may not arrive" {
   rig.run(20m)
   expect rig.keeper.forecast() is some(it) and it.worst == rig.keeper.tower(0)?.time_left()
 }
+
+test "a sensor's wildest readings can't crash the keeper" {
+  var rig = rig_of(with_tanks([1000]))
+  rig.run(1m)
+  rig.world.roofs[0].has_sensor = false
+  rig.run(10s)
+  start = rig.world.now
+  rig.keeper.observe(:tank(0), Reading { litres: 0, taken: start })
+  rig.keeper.observe(:tank(0), Reading { litres: 100_000_000, taken: start + 1us })
+  rig.keeper.observe(:tank(0), Reading { litres: 0, taken: start + 100s })
+  for i in 1..=20 {
+    rig.keeper.observe(:cistern, Reading { litres: 40_000, taken: start + 5s * i })
+  }
+
+  rig.keeper.hear(:done, start + 100s)
+  expect rig.keeper.decide(start + 100s, Moment.epoch(), true) is :keep(_)
+}
