@@ -21,7 +21,7 @@ fn site_of(world: Building) -> Site {
   }
 }
 
-type Link = working | loses_orders | loses_answers
+type Link = working | loses_orders | loses_answers | refuses_orders
 
 pub data Rig {
   world: Building,
@@ -41,6 +41,7 @@ fn Rig.reading(self, litres: F64) -> Reading {
 
 fn Rig.send(edit self, order: Order) -> Answer {
   if @link is :loses_orders { return :unknown }
+  if @link is :refuses_orders { return :refused }
   is_done = match order {
     :start(job) => @world.start(@world.motors[job.pump].name, @world.roofs[job.tank].name, 30s)
     :keep(job) => @world.keep(@world.motors[job.pump].name, @world.roofs[job.tank].name, 30s)
@@ -282,6 +283,18 @@ test "a cistern that falls by itself is listed, and isn't listed again after its
   rig.world.street = 0.0
   rig.keeper.clear(1)
   rig.run(30m)
+  expect rig.faults() == ""
+}
+
+test "pumping by hand isn't taken for a leak in the cistern" {
+  var rig = rig_of(with_tanks([8000]))
+  rig.run(20m)
+  rig.link = :refuses_orders
+  rig.world.street = -12_000.0
+  rig.run(20m)
+  rig.link = :working
+  rig.world.street = 0.0
+  rig.run(20m)
   expect rig.faults() == ""
 }
 

@@ -186,6 +186,31 @@ test "no pump starts while the ledger can't be saved" {
   })
 }
 
+test "a start isn't sent if the readings went stale while it was saved" {
+  with_site(story: () => {
+    keeper = start_command(keeper_command)
+    wait(32s)
+    set_disk_fault(:slow(40s))
+    wait(5m)
+    set_disk_fault(:ok)
+    expect Peers.world.history() == "" and keeper.stderr().contains("couldn't be saved in time")
+    wait(3m)
+    expect is_pumping()
+    shut_down(keeper)
+  })
+}
+
+test "a panel that loses and delays orders does no harm" {
+  Peers.world.cistern = 7000.0
+  with_site(starts_per_hour: 2, story: () => {
+    set_peer("panel", :flaky(each(10, 40)))
+    keeper = start_command(keeper_command)
+    wait(70m)
+    expect not Peers.world.runs.is_empty() and status().contains("No suspected faults.")
+    shut_down(keeper)
+  })
+}
+
 test "whatever fails, no pump starts too often, and none is left running" {
   with_site(starts_per_hour: 1, story: () => {
     simulate(() => {
