@@ -443,6 +443,8 @@ fn Keeper.report(edit self, take finding: Finding, date: Moment) {
 
 // Only the manager's request may lead here.
 pub fn Keeper.clear(edit self, number: Int) {
+  claim @ledger.faults == (old @ledger.faults).filter(fault => fault.number != number)
+
   if not @ledger.clear(number) { return }
   @news.push("The manager cleared fault {number}.")
 

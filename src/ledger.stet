@@ -47,6 +47,8 @@ pub type Ledger {
     every fault in old @faults { @faults.has(fault) }
   }
 
+  claim every method except [record_start] { @starts == old @starts }
+
 pub Ledger is Json { is_saved = true }
 
 pub fn Ledger.new() -> Ledger { Ledger {} }
@@ -125,7 +127,6 @@ pub fn Ledger.add_fault(edit self, take finding: Finding, found: Moment) -> Faul
 // Returns whether such a fault was listed.
 pub fn Ledger.clear(edit self, number: Int) -> Bool {
   claim @faults == (old @faults).filter(fault => fault.number != number)
-  claim @starts == old @starts
 
   listed = @faults.size
   @faults.retain(fault => fault.number != number)
