@@ -9,7 +9,7 @@
 - **Does the last pump go out for being weak?** Yes. The spec makes no exception, so the towers then
   get no water until the manager clears a pump.
 - **How sure must a verdict be?** Two levels can't tell every case apart, and the thresholds in
-  README.md are guesses that want trying on a real site. Where in doubt, the keeper stops pumping:
+  README.md are guesses that want trying on a real site. These are the known confusions:
   - A shut valve looks like a dry pump, so the first pump that meets one goes out.
   - While the street holds the cistern at its float valve, a big leak can look like a bad pump.
   - A dry tower that swallows nearly all that's pumped looks like a burst pipe.
