@@ -3,13 +3,13 @@
 
 pub const reserve = 5000
 pub const low = 4000
-pub const full = 9000
 pub const rated_flow = 12_000
 
 // Rates are in litres per hour.
 pub data Roof {
   name: Text,
   litres: F64,
+  full: Int = 9000,
   draw: F64 = 500.0,
   line_loses: F64 = 0.0,  // The share of what's pumped that doesn't arrive.
   is_blocked: Bool = false,
@@ -71,7 +71,7 @@ fn Building.pump(edit self, run: Run, for_hours: F64) {
   expect @cistern >= F64(reserve)
 
   // The overflow pipe is two minutes' pumping above the full mark.
-  expect roof.litres <= F64(full + rated_flow / 30)
+  expect roof.litres <= F64(roof.full + rated_flow / 30)
 }
 
 // The panel's three orders. Each returns false if it's refused.

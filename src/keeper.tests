@@ -10,7 +10,7 @@ fn site_of(world: Building) -> Site {
       name: roof.name,
       sensor: "tank",
       low_litres: building.low,
-      full_litres: building.full,
+      full_litres: roof.full,
       usual_litres_per_hour: 500,
     }),
     pumps: world.motors.map(motor => Pump {
@@ -295,6 +295,68 @@ test "pumping by hand isn't taken for a leak in the cistern" {
   rig.link = :working
   rig.world.street = 0.0
   rig.run(20m)
+  expect rig.faults() == ""
+}
+
+// ## Leaks and the street
+
+// The cistern stands at its float valve, and A will need water after six minutes.
+fn street_fed_building() -> Building {
+  var world = Building { ..with_tanks([4150, 8000]), cistern: 50_000.0, street: 3000.0 }
+  world.roofs[0].full = 6000
+  world.roofs[0].draw = 1500.0
+  world
+}
+
+fn Rig.finish_first_run(edit self) {
+  while @world.runs.is_empty() or @world.running() is not none { @run(5s) }
+}
+
+// Expects a leak at A and no other fault, and these flows in its evidence, to within 300 L/h.
+fn Rig.expect_leak(self, left: Int, arrived: Int) {
+  expect @faults() == "line_leak A"
+  evidence = @keeper.ledger.faults[0].finding.evidence.replace(",", "")
+  figures = evidence.words().filter_map(word => word.to_int())
+  expect (figures[1] - left).abs() <= 300 and (figures[2] - arrived).abs() <= 300
+}
+
+test "a leak is listed though the float valve hid the street before the fill" {
+  var rig = rig_of(street_fed_building())
+  percent = each(40, 30)
+  rig.world.roofs[0].line_loses = F64(percent) / 100.0
+  rig.world.street = each(3000.0, 1000.0, 2000.0, 6000.0)
+  rig.run(40m)
+  rig.expect_leak(12_000, 120 * (100 - percent))
+  expect not rig.keeper.tanks[0].needs_water
+}
+
+test "a leak is listed in a fill that begins as the keeper starts" {
+  var world = Building { ..with_tanks([3000, 3900]), street: 3000.0 }
+  world.roofs[0].full = 6000
+  world.roofs[0].line_loses = 0.4
+  var rig = rig_of(world)
+  rig.run(30m)
+  rig.expect_leak(12_000, 7200)
+  expect rig.world.history() == "P1>A P2>B"
+  (first, second) = (rig.world.runs[0], rig.world.runs[1])
+  expect first.until - first.began == 15m and second.began - first.until <= 5m
+}
+
+test "a line that loses a fifth or less isn't listed, and costs no start" {
+  var rig = rig_of(street_fed_building())
+  rig.world.roofs[0].line_loses = each(0.0, 0.2)
+  rig.run(4h)
+  expect rig.faults() == "" and rig.world.runs.size == 3
+}
+
+test "a street that comes on just as a fill ends is no leak" {
+  var rig = rig_of(Building { ..street_fed_building(), cistern: 40_000.0, street: 0.0 })
+  (strength, line_loses) = each((1.0, 0.0), (1.0, 0.2), (0.72, 0.0), (1.25, 0.0))
+  rig.world.motors[0].strength = strength
+  rig.world.roofs[0].line_loses = line_loses
+  rig.finish_first_run()
+  rig.world.street = 6000.0
+  rig.run(40m - rig.world.now)
   expect rig.faults() == ""
 }
 
