@@ -360,6 +360,60 @@ test "a street that comes on just as a fill ends is no leak" {
   expect rig.faults() == ""
 }
 
+// Up to four fifths of the pump's flow, beyond which the cistern hardly leaves its float valve.
+type StreetFlow = Int where 0 <= it <= 9600
+type TowerDraw = Int where 0 <= it <= 6000
+type LeakPercent = Int where 26 <= it <= 80
+type SoundPercent = Int where 0 <= it <= 24
+
+table CisternLevel | litres: F64 {
+  at_valve         | 50_000.0
+  near_valve       | 49_800.0
+  well_below       | 30_000.0
+}
+
+// A day on which the street and the towers don't change.
+data SteadyDay {
+  cistern: CisternLevel,
+  street: StreetFlow,
+  draw: TowerDraw,
+  is_low_at_start: Bool,
+  is_other_waiting: Bool,
+}
+
+fn SteadyDay.rig(self, loses_percent: Int) -> Rig {
+  var world = Building { ..street_fed_building(), cistern: @cistern.litres, street: F64(@street) }
+  world.roofs[0].draw = F64(@draw)
+  world.roofs[0].line_loses = F64(loses_percent) / 100.0
+  world.roofs[0].litres = 5000.0
+  var rig = rig_of(world)
+  if not @is_low_at_start { rig.run(6m) }
+  rig.world.roofs[0].litres = 3000.0
+  if @is_other_waiting { rig.world.roofs[1].litres = 3900.0 }
+  rig
+}
+
+test "a loss of over a quarter is listed within ten minutes, with its true flows" (
+  day: SteadyDay,
+  percent: LeakPercent,
+) {
+  var rig = day.rig(percent)
+  rig.finish_first_run()
+  rig.run(5m)
+  if day.is_other_waiting { expect rig.world.runs.size == 2 }
+  rig.run(5m)
+  rig.expect_leak(12_000, 120 * (100 - percent))
+}
+
+test "a loss of under a quarter is never listed" (day: SteadyDay, percent: SoundPercent) {
+  var rig = day.rig(percent)
+  rig.finish_first_run()
+  rig.run(5m)
+  if day.is_other_waiting { expect rig.world.runs.size >= 2 }
+  rig.run(5m)
+  expect rig.faults() == ""
+}
+
 // ## Anything at all
 
 type Happening =
