@@ -14,6 +14,40 @@ pub fn flows(rated: Rate, pumping: Rates, idle: Rates) -> Flows {
   Flows { rated, left: idle.cistern - pumping.cistern, arrived: pumping.tank - idle.tank }
 }
 
+pub fn Flows.least(self, other: Flows) -> Flows {
+  Flows { rated: @rated, left: min(@left, other.left), arrived: min(@arrived, other.arrived) }
+}
+
+// The most that the pump can be taken to move. It may beat its rated flow into a low tank.
+fn Flows.capacity(self) -> Flow { max(@rated, @left) }
+
+// How far off a measured flow may be.
+fn Flows.tolerance(self) -> Flow { @rated / 10 }
+
+// Whether the tank got less than the pump's whole flow, so that a leak can't be ruled out.
+pub fn Flows.fell_short(self) -> Bool { @arrived < @capacity() - @tolerance() }
+
+// Whether a good pump delivered just what it took.
+fn Flows.is_balanced(self) -> Bool {
+  @problem() is none and (@left - @arrived).abs() <= @tolerance()
+}
+
+// The flows to judge a fill by, given how they measure against the levels' drift before it, and
+// against their drift after it. Only `after` counts a street that the float valve had shut off. But
+// it's wrong if the street or the tower changed as the pump stopped, so `before` sets its bounds.
+pub fn reconcile(before: Flows, after: Flows) -> Flows {
+  // Whatever the levels do afterward, a line isn't blamed if it brought three quarters of both the
+  // pump's rated flow and what was seen to leave.
+  claim if before.arrived * 4 >= before.rated * 3
+      and (before.left - before.arrived) * 4 <= before.rated {
+    (result.left - result.arrived) * 4 <= result.rated
+  }
+
+  capacity = before.capacity()
+  if after.left > capacity + before.tolerance() and before.is_balanced() { return before }
+  Flows { ..before, left: min(after.left, capacity), arrived: max(after.arrived, before.arrived) }
+}
+
 pub fn Flows.problem(self) -> Problem? {
   // A pump is never blamed while either level shows it moving 70% of its rated flow, however little
   // arrives, and it's always blamed otherwise.

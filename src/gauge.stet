@@ -38,15 +38,39 @@ pub fn Gauge.fresh(self, now: Uptime, timing: Timing) -> Reading? {
   if now - latest.taken < timing.stale { latest } else { none }
 }
 
+// Like `drift`, but over just the last check, so that it follows a recent change.
+pub fn Gauge.recent_drift(self, now: Uptime, timing: Timing) -> Flow? {
+  @rate_since(max(@calm_since, now - timing.check), timing) else @drift
+}
+
 // Notes that a pump may affect the level until this time.
 pub fn Gauge.disturb_until(edit self, until: Uptime) { @calm_since = max(@calm_since, until) }
 
 // How fast the level has changed since this time, or none if the readings cover less than half of a
-// check. It pairs each reading with the one half a run later, and takes the median of their slopes,
-// so a few wild readings don't move it.
+// check.
 pub fn Gauge.rate_since(self, since: Uptime, timing: Timing) -> Flow? {
-  run = @readings[@readings.partition_point(reading => reading.taken < since)..]
-  if (try run.last()).taken - (try run.first()).taken < timing.check / 2 { return none }
+  median_rate(@readings_since(since), at_least: timing.check / 2)
+}
+
+// How fast the level climbed after this time, leaving out any time that it has since stood at the
+// top, as a cistern does once its float valve shuts. None if the climb was too brief, or too small
+// for a sensor that may be off by `step` litres.
+pub fn Gauge.climb_since(self, since: Uptime, step: Int, timing: Timing) -> Flow? {
+  top = (try @latest()).litres
+  climb = @readings_since(since).filter(reading => reading.litres < top - step)
+  rate = try median_rate(climb, at_least: timing.settle())
+  took = climb[climb.size - 1].taken - climb[0].taken
+  if rate > 4 * step * 1h.ms() / took.ms() { rate } else { none }
+}
+
+fn Gauge.readings_since(self, since: Uptime) -> [Reading] {
+  @readings[@readings.partition_point(reading => reading.taken < since)..]
+}
+
+// None unless the readings cover `at_least`. It pairs each reading with the one half a run later,
+// and takes the median of their slopes, so a few wild readings don't move it.
+fn median_rate(run: [Reading], at_least: Duration) -> Flow? {
+  if (try run.last()).taken - (try run.first()).taken < at_least { return none }
 
   half = run.size / 2
   var slopes = List.filled_by(run.size - half, at => slope(run[at], run[at + half]))

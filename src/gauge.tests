@@ -42,6 +42,17 @@ test "the drift leaves out what a pump did" {
   expect gauge.drift == -1440
 }
 
+test "a climb is measured until the level stands still" {
+  gauge = gauge_of(42, i => min(4800 + 10 * i, 5000))
+  expect gauge.climb_since(0s, 20, timing) == 7200
+}
+
+test "a sensor's wobble, or one wild reading, is no climb" {
+  wild = each(0..42)
+  gauge = gauge_of(42, i => if i == wild { each(0, 65535) } else { 5000 + 20 * (i / 7 % 2) })
+  expect gauge.climb_since(0s, 20, timing) is none
+}
+
 test "old readings are dropped" { expect gauge_of(1000, _ => 1).readings.size == 181 }
 
 test "readings in any order and of any size are safe" (readings: List<(Litres, u32)>) {

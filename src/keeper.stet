@@ -39,16 +39,25 @@ pub data TankState {
 // The first and the latest times at which the panel said that the pump was running.
 pub data Confirmed { first: Uptime, latest: Uptime }
 
+// What the levels showed while a pump ran.
+pub data Measured {
+  pumping: Rates,  // Over the latest check.
+  least: Flows,    // The smallest flows of any check, if the street and the tower were as before.
+}
+
 pub data Fill {
   job: Job,
   began: Uptime,
+  before: Rates,  // How the levels were moving as it began, or 0 for one that wasn't known.
+  measured: Measured? = none,
   confirmed: Confirmed? = none,
   doubted_since: Uptime? = none,  // The flows have looked wrong since this time.
 }
 
-// A fill that was stopped because its flows looked wrong. That may only mean that the tower or the
-// street changed, so nothing is blamed until the levels have been watched with the pump off.
-pub data Suspicion { job: Job, pumping: Rates }
+// A fill that was cut short because its flows looked wrong, or that ended with the tank getting
+// less than the pump's whole flow. The tower and the street can fake a fault or hide one, so
+// nothing is decided until the levels have been watched with the pump off.
+pub data Suspicion { job: Job, measured: Measured, was_cut_short: Bool }
 
 // Only one pump runs at a time, so the water that leaves the cistern has just one place to go.
 pub type Phase =
@@ -264,7 +273,7 @@ fn Keeper.begin_fill(edit self) -> Order {
   job = Job { tank: @next_tank() else return :stop, pump: @next_pump() else return :stop }
   pump = copy @site.pumps[job.pump]
   @ledger.record_start(pump.name, pump.starts_per_hour)
-  @phase = :filling(Fill { job, began: @now() })
+  @phase = :filling(Fill { job, began: @now(), before: @rates_before(job) })
   @news.push("Starting {pump.name} to fill {@site.tanks[job.tank].name}.")
   :start(job)
 }
@@ -295,6 +304,7 @@ fn Keeper.reason_to_stop(self, fill: Fill) -> Text? {
 pub fn Keeper.end_fill(edit self, reason: Str) {
   :filling(fill) = copy @phase else return
   @count_run_time(fill)
+  @suspect_hidden_leak(fill)
   @tanks[fill.job.tank].last_filled = @now()
   @phase = :stopping(fill.job.tank)
   @news.push("Stopping {@site.pumps[fill.job.pump].name}: {reason}.")
@@ -353,15 +363,38 @@ fn Keeper.rates_since(self, job: Job, since: Uptime) -> Rates? {
   }
 }
 
+fn Keeper.rates_before(self, job: Job) -> Rates {
+  Rates {
+    cistern: @cistern.recent_drift(@now(), @site.timing) else 0,
+    tank: @tanks[job.tank].levels.recent_drift(@now(), @site.timing) else 0,
+  }
+}
+
+// What the street and the tower have done since the pump stopped. A strong street may soon have
+// filled the cistern to its float valve, and only shows until then.
+fn Keeper.rates_after(self, job: Job, stopped: Uptime) -> Rates? {
+  calm = try @rates_since(job, stopped + @site.timing.settle())
+  step = @site.timing.coarsest_step(@site.pumps[job.pump])
+  Rates { ..calm, cistern: @cistern.climb_since(stopped, step, @site.timing) else calm.cistern }
+}
+
+fn Keeper.flows(self, job: Job, pumping: Rates, idle: Rates) -> Flows {
+  diagnosis.flows(@site.pumps[job.pump].litres_per_hour, pumping, idle)
+}
+
 // Returns a reason to stop, if the flows over the last check have looked wrong for long enough.
 fn Keeper.watch_flows(edit self, fill: Fill) -> Text? {
   // A pump that has stopped without the keeper's knowing would look dry.
   if @last_answer is not :done { return none }
   steady_since = (try fill.confirmed).first + @site.timing.settle()
   pumping = try @rates_since(fill.job, max(steady_since, @now() - @site.timing.check))
+  flows = @flows(fill.job, pumping, fill.before)
+  latest = Measured { pumping, least: flows.least(fill.measured?.least else flows) }
 
+  // Part of a check is enough to raise a doubt, but too rough to judge by.
+  measured: Measured? = if @now() - steady_since >= @site.timing.check { latest } else { none }
   if not @looks_wrong(fill.job, pumping) {
-    @phase = :filling(Fill { ..fill, doubted_since: none })
+    @phase = :filling(Fill { ..fill, measured, doubted_since: none })
     return none
   }
 
@@ -369,46 +402,55 @@ fn Keeper.watch_flows(edit self, fill: Fill) -> Text? {
   // to last for a while.
   doubted_since = fill.doubted_since else @now()
   if @now() - doubted_since < @site.timing.check / 2 {
-    @phase = :filling(Fill { ..fill, doubted_since })
+    @phase = :filling(Fill { ..fill, measured, doubted_since })
     return none
   }
 
-  @suspicion = Suspicion { job: fill.job, pumping }
+  @suspicion = Suspicion { job: fill.job, measured: latest, was_cut_short: true }
   "the flows look wrong, so the levels will be watched with it off"
 }
 
 // Whether the flows suggest a new problem, if the street and the tower are as before the fill.
 fn Keeper.looks_wrong(self, job: Job, pumping: Rates) -> Bool {
   idle = Rates { cistern: @cistern.drift else 0, tank: @tanks[job.tank].levels.drift else 0 }
-  flows = diagnosis.flows(@site.pumps[job.pump].litres_per_hour, pumping, idle)
-  problem = flows.problem() else return false
+  problem = @flows(job, pumping, idle).problem() else return false
   not (problem is :line_leak and @ledger.has(problem, @site.tanks[job.tank].name))
 }
 
+// A street that wasn't measured before the fill makes up for a leak's water, and the flows look
+// right.
+fn Keeper.suspect_hidden_leak(edit self, fill: Fill) {
+  if @suspicion is not none or @ledger.has(:line_leak, @site.tanks[fill.job.tank].name) { return }
+  if fill.measured is some(measured) and measured.least.fell_short() {
+    @suspicion = Suspicion { job: fill.job, measured, was_cut_short: false }
+  }
+}
+
 fn Keeper.settle_suspicion(edit self, resting_since: Uptime, date: Moment) {
-  calm_since = resting_since + @site.timing.settle()
-  if @now() - calm_since < @site.timing.check { return }
-  Suspicion { job, pumping } = @suspicion.take() else return
-  idle = @rates_since(job, calm_since) else {
+  if @now() - resting_since < @site.timing.settle() + @site.timing.check { return }
+  Suspicion { job, measured, was_cut_short } = @suspicion.take() else return
+  idle = @rates_after(job, resting_since) else {
     @news.push("There were too few readings to judge the flows.")
     return
   }
 
-  flows = diagnosis.flows(@site.pumps[job.pump].litres_per_hour, pumping, idle)
-  if @blame(job, flows) is some(finding) {
+  flows = diagnosis.reconcile(measured.least, @flows(job, measured.pumping, idle))
+  if @blame(job, flows, may_blame_pump: was_cut_short) is some(finding) {
     @report(finding, date)
   } else {
     @news.push("The flows were right after all.")
   }
 }
 
-fn Keeper.blame(self, job: Job, flows: Flows) -> Finding? {
+fn Keeper.blame(self, job: Job, flows: Flows, may_blame_pump: Bool) -> Finding? {
   (pump, tank) = (@site.pumps[job.pump].name, @site.tanks[job.tank].name)
   problem = try flows.problem()
   evidence = flows.evidence(pump, tank)
   if problem is not :dry_running | :weak_pump {
     return Finding { problem, subject: tank, evidence, filling: tank }
   }
+
+  if not may_blame_pump { return none }
 
   // One shut valve mustn't take out every pump in turn, and leave the other towers dry. If this
   // pump is bad too, it will be caught on the next tank.

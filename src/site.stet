@@ -52,6 +52,11 @@ pub fn Timing.lease(self) -> Duration { @stale }
 // How long the water takes to settle after a pump starts or stops.
 pub fn Timing.settle(self) -> Duration { @stale }
 
+// In litres. A check has to be long enough for a pump to move 30 of any sensor's steps.
+pub fn Timing.coarsest_step(self, pump: Pump) -> Int {
+  pump.litres_per_hour * @check.ms() / 1h.ms() / 30
+}
+
 // The limit for a call to a device, which leaves time to try again before a reading is stale or a
 // lease ends.
 pub fn Timing.timeout(self) -> Duration { @stale / 3 }
