@@ -360,6 +360,25 @@ test "a street that comes on just as a fill ends is no leak" {
   expect rig.faults() == ""
 }
 
+test "a street that's off for a few minutes of a fill is no leak" {
+  var rig = rig_of(Building { ..street_fed_building(), cistern: 30_000.0, street: 6000.0 })
+  rig.run(6m)
+  rig.world.street = 0.0
+  rig.run(4m)
+  rig.world.street = 6000.0
+  rig.run(30m)
+  expect rig.faults() == "" and rig.world.history() == "P1>A"
+}
+
+test "a street that goes off as a leaky fill is paused doesn't make the pump look weak" {
+  var rig = rig_of(Building { ..street_fed_building(), cistern: 30_000.0, street: 6000.0 })
+  rig.world.roofs[0].line_loses = 0.4
+  rig.finish_first_run()
+  rig.world.street = 0.0
+  rig.run(30m)
+  rig.expect_leak(12_000, 7200)
+}
+
 // Up to four fifths of the pump's flow, beyond which the cistern hardly leaves its float valve.
 type StreetFlow = Int where 0 <= it <= 9600
 type TowerDraw = Int where 0 <= it <= 6000
