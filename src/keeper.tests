@@ -433,6 +433,35 @@ test "a loss of under a quarter is never listed" (day: SteadyDay, percent: Sound
   expect rig.faults() == ""
 }
 
+test "whatever the street does, a sound fill runs to its end and nothing is blamed" (
+  cistern: CisternLevel,
+  story: List<(StreetFlow, Pause)>,
+) {
+  var rig = rig_of(Building { ..street_fed_building(), cistern: cistern.litres })
+  for (street, rounds) in story {
+    rig.world.street = F64(street)
+    rig.run(5s * rounds)
+  }
+
+  rig.run(10m)
+  expect rig.faults() == ""
+  expect rig.world.runs.all(run => run == rig.world.running() or run.until - run.began > 11m)
+}
+
+test "whenever a street that was measured changes, a leak isn't blamed on the pump" (
+  first: StreetFlow,
+  second: StreetFlow,
+  rounds: Pause,
+  percent: LeakPercent,
+) {
+  var rig = rig_of(Building { ..street_fed_building(), cistern: 30_000.0, street: F64(first) })
+  rig.world.roofs[0].line_loses = F64(percent) / 100.0
+  rig.run(4m + 5s * rounds)
+  rig.world.street = F64(second)
+  rig.run(75m)
+  expect rig.faults() == "line_leak A"
+}
+
 // ## Anything at all
 
 type Happening =
