@@ -11,7 +11,17 @@ pub data Flows { rated: Rate, left: Flow, arrived: Flow }
 // The street and the tower move the levels too, so the pump's part is the difference between how
 // they move with it and without it.
 pub fn flows(rated: Rate, pumping: Rates, idle: Rates) -> Flows {
-  Flows { rated, left: idle.cistern - pumping.cistern, arrived: pumping.tank - idle.tank }
+  left = idle.cistern - pumping.cistern
+  arrived = pumping.tank - idle.tank
+
+  // If the tank got just the rated flow, then any more that seems to have left is likelier a street
+  // that was off meanwhile. Only the cistern's own fall can show otherwise.
+  got_rated_flow = (arrived - rated).abs() * 20 < rated
+  Flows {
+    rated,
+    left: if got_rated_flow { min(left, max(rated, -pumping.cistern)) } else { left },
+    arrived,
+  }
 }
 
 pub fn Flows.least(self, other: Flows) -> Flows {

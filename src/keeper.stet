@@ -435,10 +435,15 @@ fn Keeper.settle_suspicion(edit self, resting_since: Uptime, date: Moment) {
   }
 
   flows = diagnosis.reconcile(measured.least, @flows(job, measured.pumping, idle))
-  if @blame(job, flows, may_blame_pump: was_cut_short) is some(finding) {
+
+  // A street that goes off as the pump stops makes it look weak, but only afterward.
+  may_blame_pump = was_cut_short and measured.least.problem() is some(:dry_running | :weak_pump)
+  if @blame(job, flows, may_blame_pump) is some(finding) {
     @report(finding, date)
-  } else {
+  } else if flows.problem() is none {
     @news.push("The flows were right after all.")
+  } else {
+    @news.push("The flows were too unclear to judge.")
   }
 }
 

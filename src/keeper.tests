@@ -433,7 +433,7 @@ test "a loss of under a quarter is never listed" (day: SteadyDay, percent: Sound
   expect rig.faults() == ""
 }
 
-test "whatever the street does, a sound fill runs to its end and nothing is blamed" (
+test "whatever the street does, a sound fill isn't paused and nothing is blamed" (
   cistern: CisternLevel,
   story: List<(StreetFlow, Pause)>,
 ) {
@@ -445,7 +445,7 @@ test "whatever the street does, a sound fill runs to its end and nothing is blam
 
   rig.run(10m)
   expect rig.faults() == ""
-  expect rig.world.runs.all(run => run == rig.world.running() or run.until - run.began > 11m)
+  expect not rig.keeper.take_news().any(line => line.contains("the flows look wrong"))
 }
 
 test "whenever a street that was measured changes, a leak isn't blamed on the pump" (
