@@ -37,6 +37,14 @@ fn Flows.tolerance(self) -> Flow { @rated / 10 }
 // Whether the tank got less than the pump's whole flow, so that a leak can't be ruled out.
 pub fn Flows.fell_short(self) -> Bool { @arrived < @capacity() - @tolerance() }
 
+// Whether the tank gets about as much as when a check found a leak, and nothing wrong with the
+// pump. If just what leaves now arrives, that check may have been wrong.
+pub fn Flows.is_same_leak(self, checked: Flows) -> Bool {
+  checked.problem() == :line_leak
+    and @arrived * 10 >= checked.arrived * 9
+    and (@left - @arrived).abs() * 20 > @rated
+}
+
 // Whether a good pump delivered just what it took.
 fn Flows.is_balanced(self) -> Bool {
   @problem() is none and (@left - @arrived).abs() <= @tolerance()
@@ -45,15 +53,18 @@ fn Flows.is_balanced(self) -> Bool {
 // The flows to judge a fill by, given how they measure against the levels' drift before it, and
 // against their drift after it. Only `after` counts a street that the float valve had shut off. But
 // it's wrong if the street or the tower changed as the pump stopped, so `before` sets its bounds.
-pub fn reconcile(before: Flows, after: Flows) -> Flows {
-  // Whatever the levels do afterward, a line isn't blamed if it brought three quarters of both the
-  // pump's rated flow and what was seen to leave.
-  claim if before.arrived * 4 >= before.rated * 3
+// `earlier` is the `after` of this pump's last check on this tank, since what repeats is no
+// accident.
+pub fn reconcile(before: Flows, after: Flows, earlier: Flows?) -> Flows {
+  // Whatever the levels do after one fill, they show no leak if three quarters of the rated flow
+  // arrived, and no more than a quarter was seen to be lost.
+  claim if earlier is none
+      and before.arrived * 4 >= before.rated * 3
       and (before.left - before.arrived) * 4 <= before.rated {
     (result.left - result.arrived) * 4 <= result.rated
   }
 
-  capacity = before.capacity()
+  capacity = max(before.capacity(), earlier?.left else 0)
   if after.left > capacity + before.tolerance() and before.is_balanced() { return before }
   Flows { ..before, left: min(after.left, capacity), arrived: max(after.arrived, before.arrived) }
 }

@@ -75,6 +75,9 @@ pub type Keeper {
   // The pumps that didn't run when they were last told to, and when that was.
   pub readonly balked: Map<Size, Uptime> = Map(),
   pub readonly suspicion: Suspicion? = none,
+  // What each pump was last measured to move into each tank, by watching the levels after it
+  // stopped.
+  checked: Map<Job, Flows> = Map(),
   news: List<Text> = [],
 }
   // Only `clear` takes a fault off the list.
@@ -413,8 +416,12 @@ fn Keeper.watch_flows(edit self, fill: Fill) -> Text? {
 // Whether the flows suggest a new problem, if the street and the tower are as before the fill.
 fn Keeper.looks_wrong(self, job: Job, pumping: Rates) -> Bool {
   idle = Rates { cistern: @cistern.drift else 0, tank: @tanks[job.tank].levels.drift else 0 }
-  problem = @flows(job, pumping, idle).problem() else return false
-  not (problem is :line_leak and @ledger.has(problem, @site.tanks[job.tank].name))
+  flows = @flows(job, pumping, idle)
+  problem = flows.problem() else return false
+  if not @ledger.has(:line_leak, @site.tanks[job.tank].name) { return true }
+
+  // If the float valve hid a strong street, the listed leak makes the pump look weak.
+  problem is not :line_leak and not (@checked.get(job) is some(last) and flows.is_same_leak(last))
 }
 
 // A street that wasn't measured before the fill makes up for a leak's water, and the flows look
@@ -434,7 +441,9 @@ fn Keeper.settle_suspicion(edit self, resting_since: Uptime, date: Moment) {
     return
   }
 
-  flows = diagnosis.reconcile(measured.least, @flows(job, measured.pumping, idle))
+  after = @flows(job, measured.pumping, idle)
+  flows = diagnosis.reconcile(measured.least, after, @checked.get(job))
+  @checked[job] = after
 
   // A street that goes off as the pump stops makes it look weak, but only afterward.
   may_blame_pump = was_cut_short and measured.least.problem() is some(:dry_running | :weak_pump)

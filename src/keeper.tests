@@ -379,6 +379,39 @@ test "a street that goes off as a leaky fill is paused doesn't make the pump loo
   rig.expect_leak(12_000, 7200)
 }
 
+test "a listed leak isn't checked over and over, though a strong street makes the pumps look weak" {
+  var rig = rig_of(Building { ..street_fed_building(), street: each(6000.0, 9000.0) })
+  rig.world.roofs[0].line_loses = 0.4
+  rig.run(4h)
+  rig.expect_leak(12_000, 7200)
+  expect rig.world.runs.size <= 5  // Three fills, and at most one pause for each pump.
+
+  rig.world.motors[0].strength = 0.65
+  rig.world.street = 3000.0
+  rig.run(4h)
+  expect rig.faults() == "line_leak A, weak_pump P1"
+}
+
+test "a weak pump that passed for a leak, as the street came on, is caught on its next run" {
+  var rig = rig_of(Building { ..street_fed_building(), cistern: 20_000.0, street: 0.0 })
+  rig.world.motors[0].strength = 0.5
+  rig.finish_first_run()
+  rig.world.street = 6000.0
+  rig.run(2h)
+  expect rig.keeper.ledger.is_out("P1")
+}
+
+test "a leak is listed though the pumps beat their rated flow" {
+  // At the float valve, a pump's first fill looks as if the street came on as it ended.
+  (cistern, street, time) =
+    each((30_000.0, 0.0, 15m), (30_000.0, 3000.0, 15m), (50_000.0, 3000.0, 4h))
+  var rig = rig_of(Building { ..street_fed_building(), cistern, street })
+  for edit motor in rig.world.motors { motor.strength = 1.25 }
+  rig.world.roofs[0].line_loses = 0.3
+  rig.run(time)
+  rig.expect_leak(15_000, 10_500)
+}
+
 // Up to four fifths of the pump's flow, beyond which the cistern hardly leaves its float valve.
 type StreetFlow = Int where 0 <= it <= 9600
 type TowerDraw = Int where 0 <= it <= 6000
