@@ -11,6 +11,7 @@ pub data Roof {
   litres: F64,
   full: Int = 9000,
   draw: F64 = 500.0,
+  usual_draw: Int = 500,
   line_loses: F64 = 0.0,  // The share of what's pumped that doesn't arrive.
   is_blocked: Bool = false,
   has_sensor: Bool = true,

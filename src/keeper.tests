@@ -11,7 +11,7 @@ fn site_of(world: Building) -> Site {
       sensor: "tank",
       low_litres: building.low,
       full_litres: roof.full,
-      usual_litres_per_hour: 500,
+      usual_litres_per_hour: roof.usual_draw,
     }),
     pumps: world.motors.map(motor => Pump {
       name: motor.name,
@@ -410,6 +410,15 @@ test "a leak is listed though the pumps beat their rated flow" {
   rig.world.roofs[0].line_loses = 0.3
   rig.run(time)
   rig.expect_leak(15_000, 10_500)
+}
+
+test "a thirsty tower's fill isn't cut short because the keeper has just started" {
+  var world = with_tanks([3900])
+  world.roofs[0].draw = 4000.0
+  world.roofs[0].usual_draw = 4000
+  var rig = rig_of(world)
+  rig.run(1h)
+  expect rig.world.history() == "P1>A"
 }
 
 // Up to four fifths of the pump's flow, beyond which the cistern hardly leaves its float valve.
