@@ -442,9 +442,10 @@ data SteadyDay {
   is_other_waiting: Bool,
 }
 
-fn SteadyDay.rig(self, loses_percent: Int) -> Rig {
+fn SteadyDay.rig(self, loses_percent: Int, usual_draw: Int = 500) -> Rig {
   var world = Building { ..street_fed_building(), cistern: @cistern.litres, street: F64(@street) }
   world.roofs[0].draw = F64(@draw)
+  world.roofs[0].usual_draw = usual_draw
   world.roofs[0].line_loses = F64(loses_percent) / 100.0
   world.roofs[0].litres = 5000.0
   var rig = rig_of(world)
@@ -475,6 +476,19 @@ test "a loss of under a quarter is never listed" (day: SteadyDay, percent: Sound
   expect rig.faults() == ""
 }
 
+fn Rig.has_paused(self) -> Bool {
+  @keeper.news.any(line => line.contains("the flows look wrong"))
+}
+
+test "a sound fill isn't paused, if its tower's draw was measured or is its usual one" (
+  day: SteadyDay,
+  percent: SoundPercent,
+) {
+  var rig = day.rig(percent, usual_draw: if day.is_low_at_start { max(day.draw, 1) } else { 500 })
+  rig.finish_first_run()
+  expect not rig.has_paused()
+}
+
 test "whatever the street does, a sound fill isn't paused and nothing is blamed" (
   cistern: CisternLevel,
   story: List<(StreetFlow, Pause)>,
@@ -487,7 +501,7 @@ test "whatever the street does, a sound fill isn't paused and nothing is blamed"
 
   rig.run(10m)
   expect rig.faults() == ""
-  expect not rig.keeper.take_news().any(line => line.contains("the flows look wrong"))
+  expect not rig.has_paused()
 }
 
 test "whenever a street that was measured changes, a leak isn't blamed on the pump" (
