@@ -415,8 +415,15 @@ fn Keeper.watch_flows(edit self, fill: Fill) -> Text? {
 
 // Whether the flows suggest a new problem, if the street and the tower are as before the fill.
 fn Keeper.looks_wrong(self, job: Job, pumping: Rates) -> Bool {
-  idle = Rates { cistern: @cistern.drift else 0, tank: @tanks[job.tank].levels.drift else 0 }
-  flows = @flows(job, pumping, idle)
+  drift = @tanks[job.tank].levels.drift
+  var flows = @flows(job, pumping, Rates { cistern: @cistern.drift else 0, tank: drift else 0 })
+
+  // A tower that hasn't been measured is taken to draw its usual amount, but that guess mustn't
+  // keep a pump running dry or into a burst pipe.
+  if drift is none and flows.problem() is not some(:dry_running | :burst_line) {
+    flows.arrived += @site.tanks[job.tank].usual_litres_per_hour
+  }
+
   problem = flows.problem() else return false
   if not @ledger.has(:line_leak, @site.tanks[job.tank].name) { return true }
 

@@ -360,6 +360,26 @@ test "a street that comes on just as a fill ends is no leak" {
   expect rig.faults() == ""
 }
 
+test "a rush of showers that ends with a fill is no leak" {
+  var rig = rig_of(street_fed_building())
+  rig.world.roofs[0].litres = 4500.0
+  rig.world.roofs[0].draw = 6000.0
+  rig.world.roofs[0].line_loses = each(0.0, 0.2)
+  rig.finish_first_run()
+  rig.world.roofs[0].draw = 500.0
+  rig.run(10m)
+  expect rig.faults() == ""
+}
+
+test "coarse sensors tell a leak from a small loss too" {
+  var rig = rig_of(Building { ..street_fed_building(), street: 1000.0 * F64(each(0..=8)) })
+  rig.sensor_step = 20
+  (line_loses, faults) = each((0.4, "line_leak A"), (0.15, ""))
+  rig.world.roofs[0].line_loses = line_loses
+  rig.run(40m)
+  expect rig.faults() == faults
+}
+
 test "a street that's off for a few minutes of a fill is no leak" {
   var rig = rig_of(Building { ..street_fed_building(), cistern: 30_000.0, street: 6000.0 })
   rig.run(6m)
@@ -419,6 +439,15 @@ test "a thirsty tower's fill isn't cut short because the keeper has just started
   var rig = rig_of(world)
   rig.run(1h)
   expect rig.world.history() == "P1>A"
+}
+
+test "a tower's usual draw hides neither a dry pump nor a burst pipe" {
+  var world = with_tanks([1000])
+  world.roofs[0].usual_draw = 11_000
+  if each(true, false) { world.motors[0].strength = 0.0 } else { world.roofs[0].line_loses = 1.0 }
+  var rig = rig_of(world)
+  rig.finish_first_run()
+  expect rig.world.now < 5m
 }
 
 // Up to four fifths of the pump's flow, beyond which the cistern hardly leaves its float valve.

@@ -313,6 +313,43 @@ test "the status has the hours of supply, the levels and the pumps" {
   })
 }
 
+test "the status lists a leak that the street hid" {
+  Peers.world = Building { ..with_tanks([3900, 8000]), cistern: 50_000.0, street: 3000.0 }
+  Peers.world.roofs[0].full = 5100
+  Peers.world.roofs[0].line_loses = 0.4
+  with_site(story: () => {
+    write_file("site.json", site_file(6).replace("9000", "5100"))
+    keeper = start_command(keeper_command)
+    wait(16m)
+    expect status().contains("1. Likely leak at A") and Peers.world.history() == "P1>A"
+    shut_down(keeper)
+  })
+}
+
+test "a leak in an existing state folder is shown, and can be cleared once" {
+  evidence = "P1 should move 12,000 L/h; 12,000 L/h left the cistern and 7,200 L/h reached A"
+  no_keeper = "The keeper isn't reporting, so the supply is unknown.\n\n"
+  with_site(story: () => {
+    write_file(
+      "state/ledger.json",
+      """
+        \{"clock":780000,"starts":[\{"pump":"P1","at":360000\}],"run_times":\{"P1":225000\},
+        "faults":[\{"number":1,"found":"2027-01-07T09:13:00Z","finding":\{"problem":"line_leak",
+        "subject":"A","evidence":"{evidence}","filling":"A"\}\}],"faults_found":1\}
+        """,
+    )
+
+    expect status()
+      == "{no_keeper}Suspected faults:\n1. Likely leak at A: {evidence}. "
+        + "The tank is still being filled. Found 2027-01-07 09:13:00 UTC.\n"
+    expect run_command("clear 1 --state state")
+      == CommandResult { stdout: "Cleared fault 1: Likely leak at A.\n" }
+    expect status() == "{no_keeper}No suspected faults.\n"
+    again = run_command("clear 1 --state state")
+    expect again.exit_code == 1 and again.stdout == "" and again.stderr.contains("listed")
+  })
+}
+
 // Runs a keeper until it has judged P1 to be dry. P2 never runs, so only P1 can bring water.
 fn judge_first_pump() -> HostProcess {
   Peers.world.motors[0].strength = 0.0
