@@ -342,6 +342,22 @@ test "a leak is listed in a fill that begins as the keeper starts" {
   expect first.until - first.began == 15m and second.began - first.until <= 5m
 }
 
+test "a leak that begins in the middle of a fill is listed after it" {
+  var rig = rig_of(street_fed_building())
+  rig.run(12m)
+  rig.world.roofs[0].line_loses = 0.4
+  rig.finish_first_run()
+  rig.run(4m)
+  rig.expect_leak(12_000, 7200)
+}
+
+test "no leak is guessed at while the street holds the cistern at its float valve" {
+  var rig = rig_of(Building { ..street_fed_building(), street: each(11_900.0, 20_000.0) })
+  rig.world.roofs[0].line_loses = 0.28
+  rig.run(40m)
+  expect rig.faults() == "" and rig.world.history() == "P1>A"
+}
+
 test "a line that loses a fifth or less isn't listed, and costs no start" {
   var rig = rig_of(street_fed_building())
   rig.world.roofs[0].line_loses = each(0.0, 0.2)
@@ -503,6 +519,15 @@ test "a loss of under a quarter is never listed" (day: SteadyDay, percent: Sound
   if day.is_other_waiting { expect rig.world.runs.size >= 2 }
   rig.run(5m)
   expect rig.faults() == ""
+}
+
+type WeakPercent = Int where 20 <= it <= 65
+
+test "a weak pump isn't taken for a leak" (day: SteadyDay, percent: WeakPercent) {
+  var rig = day.rig(0)
+  rig.world.motors[0].strength = F64(percent) / 100.0
+  rig.run(10m)
+  expect rig.faults() == "weak_pump P1"
 }
 
 fn Rig.has_paused(self) -> Bool {
