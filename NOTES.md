@@ -1,33 +1,38 @@
 # Notes
 
 ## Open questions about the spec
-- **What hardware is there?** The spec names none. The keeper takes each level sensor, and the panel
-  that switches the pumps and valves, to be a small HTTP device on a trusted network.
-- **Should a leak stop a tank's filling?** The spec only asks that it's listed. While some water
-  still arrives, the tank is filled as usual. If next to none does, it isn't filled until the manager
-  clears the fault, since pumping would flood the building and empty every tower's cistern.
-- **Does the last pump go out for being weak?** Yes. The spec makes no exception, so the towers then
-  get no water until the manager clears a pump.
-- **How sure must a verdict be?** Two levels can't tell every case apart, and the thresholds in
-  README.md are guesses that want trying on a real site. These are the known confusions:
-  - A shut valve looks like a dry pump, so the first pump that meets one goes out.
-  - While the street holds the cistern at its float valve, a big leak can look like a bad pump.
-  - A dry tower that swallows nearly all that's pumped looks like a burst pipe.
-  - A leaking tank only looks like a thirsty tower, and isn't listed.
-  - A cistern sensor that's stuck but keeps answering looks like a generous street, so the reserve
-    isn't protected from it.
+- **May the first fill after a start wait 90 seconds?** It doesn't today, so its tower hasn't been
+  measured, and is taken to draw its `usual_litres_per_hour`. One that steadily draws a quarter of
+  the pump's flow more than that looks just like a leak. So that one sound fill is paused and costs
+  a start, though nothing is blamed. The wait would end that, but delay the water after every
+  restart.
 
 ## Rules that must always hold
 1. No pump is started more often in any hour than it's allowed, even if the keeper restarts or the
-   date is changed.
-2. Pumping stops when the cistern reaches its reserve.
-3. Nothing is pumped into a tank that's full, or whose reading is stale.
-4. A pump that was judged faulty stays out until the manager clears it, even after a power cut.
-5. Of the tanks that need water and can take it, the one that will run out soonest is filled first.
-6. A pump isn't blamed for a leak while the cistern shows it moving its water.
-7. No pump is left running when the keeper is gone.
+date is changed. 2. Pumping stops when the cistern reaches its reserve. 3. Nothing is pumped into a
+tank that's full, or whose reading is stale. 4. A pump that was judged faulty stays out until the
+manager clears it, even after a power cut. 5. Of the tanks that need water and can take it, the one
+that will run out soonest is filled first. 6. A pump isn't blamed for a leak while the cistern shows
+it moving its water. 7. No pump is left running when the keeper is gone. 8. A line that loses over a
+quarter of the pump's flow is listed, whether or not the street is running, wherever the levels can
+show it. 9. A sound line and a sound pump aren't blamed for what the street does.
+
+README.md lists what the levels can't show, under "Limits".
 
 ## Other rules
+- Each level sensor, and the panel that switches the pumps and valves, is a small HTTP device on a
+  trusted network.
+- While some water still arrives, a leak is only listed, and the tank is filled as usual. If next to
+  none does, it isn't filled until the manager clears the fault.
+- Even the last pump goes out if it's weak, and the towers then get no water until one is cleared.
+- Faults are judged by the thresholds in README.md.
+- With the default timing and the sensors answering, a leak in a fill of ten minutes or more is
+  listed within ten minutes of the fill's end, with its true flows. A waiting tank is held up for
+  that by five minutes at most per fill.
+- With a steady street and tower, a sound fill isn't cut short and costs no extra start, apart from
+  the open question above.
+- The status shows a pump as "being checked" while the levels are watched after its fill. That isn't
+  done after a fill that ran to its end if the tank's leak is already listed.
 - Pumping stops a little above the reserve, by what the pump could move before its lease ends. A pump
   only starts if there's water for a lease, a pause and a check, which is 4 minutes by default.
 - Pumping also stops when the cistern's reading is stale.
@@ -45,6 +50,6 @@
 - A negative level, or one over 100 million litres, is no reading.
 - A fill that ends before a pause and a check have passed isn't judged.
 - No pump starts while the ledger can't be saved, and the keeper won't run on a damaged ledger.
-- A restart keeps the starts, the wear and the faults. It forgets a check that was under way, and a
-  tank that was being filled but is above its low mark waits until it's low again.
+- A restart keeps the starts, the wear and the faults. It forgets its checks, even one under way,
+  and a tank that was being filled but is above its low mark waits until it's low again.
 - Pumps and tanks are known by name, so a renamed one has no starts, wear or faults.
