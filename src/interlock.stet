@@ -9,6 +9,7 @@ pub table Hazard | reason: Str {
   cistern_stale  | "the cistern's reading is stale"
   reserve        | "the cistern has reached its reserve"
   pump_out       | "it was judged faulty"
+  tank_cut_off   | "the tank's line is burst or blocked"
 }
 
 // The tank has a reading that isn't stale, and that's below its full mark.
@@ -21,6 +22,35 @@ pub spec fn has_water(cistern: Cistern, latest: Reading?, now: Uptime, timing: T
   latest is some(level)
     and now - level.taken < timing.stale
     and level.litres > cistern.reserve_litres
+}
+
+// The reserve is untouched, even if the pump has run at its rated flow since the latest reading was
+// taken, and goes on for this long from now.
+pub spec fn spares_reserve(
+  cistern: Cistern,
+  latest: Reading?,
+  pump: Pump,
+  run: Duration,
+  now: Uptime,
+) -> Bool {
+  latest is some(level)
+    and level.litres * 3_600_000_000 - pump.litres_per_hour * (now - level.taken + run).micros()
+      > cistern.reserve_litres * 3_600_000_000
+}
+
+pub proof fn shorter_run_spares_reserve(
+  cistern: Cistern,
+  latest: Reading?,
+  pump: Pump,
+  shorter: Duration,
+  longer: Duration,
+  now: Uptime,
+) {
+  require shorter <= longer
+
+  claim if spares_reserve(cistern, latest, pump, longer, now) {
+    spares_reserve(cistern, latest, pump, shorter, now)
+  }
 }
 
 pub fn tank_hazard(tank: Tank, levels: Gauge, now: Uptime, timing: Timing) -> Hazard? {
@@ -39,19 +69,14 @@ pub fn cistern_hazard(
   now: Uptime,
   timing: Timing,
 ) -> Hazard? {
-  claim if result is none { has_water(cistern, levels.readings.last(), now, timing) }
-
-  // The reserve is untouched, even if the pump has run at its rated flow since the reading was
-  // taken and nothing stops it early.
-  claim if result is none and levels.readings.last() is some(level) {
-    level.litres * 3_600_000_000 - pump.litres_per_hour * (now - level.taken + run).micros()
-      > cistern.reserve_litres * 3_600_000_000
-  }
+  spec latest = levels.readings.last()
+  claim (result is none)
+    == (has_water(cistern, latest, now, timing) and spares_reserve(cistern, latest, pump, run, now))
 
   level = levels.fresh(now, timing) else return :cistern_stale
   spare = level.litres - cistern.reserve_litres
   if spare <= 0 { return :reserve }
-  lasts = 1us * (spare * 1h.micros() / pump.litres_per_hour)
+  lasts = 1us * (spare * 1h.micros()).ceil_div(pump.litres_per_hour)
   if lasts <= now - level.taken + run { :reserve } else { none }
 }
 

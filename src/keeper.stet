@@ -1,5 +1,7 @@
 // The keeper's decisions. It uses no ports: it's given readings, the time and the panel's answers,
 // and returns one order in each round.
+part keeper_rules
+
 import ./diagnosis { Flows, Rates }
 import ./gauge { Gauge, Reading }
 import ./interlock { Hazard }
@@ -143,6 +145,8 @@ fn Keeper.shortest_run(self) -> Duration {
 }
 
 fn Keeper.next_tank(self) -> Size? {
+  claim if result is some(tank) { @can_take_water(tank) }
+
   var waiting = List<supply.Waiting>()
   for at, state in @tanks {
     tower = @tower(at) else continue
@@ -156,12 +160,24 @@ fn Keeper.next_tank(self) -> Size? {
 
 // The pump that has run least, of those that may start.
 fn Keeper.next_pump(self) -> Size? {
+  claim if result is some(pump) { @can_run(pump, @site.timing.lease()) }
+
   ready = List.filled_by(@site.pumps.size, at => at).filter(at => @is_ready(at))
   ready.min_by(at => (@has_just_balked(at), @ledger.run_time(@site.pumps[at].name)))
 }
 
 fn Keeper.is_ready(self, at: Size) -> Bool {
+  claim if result { @can_run(at, @site.timing.lease()) }
+
   pump = @site.pumps[at]
+  proof interlock.shorter_run_spares_reserve(
+    @site.cistern,
+    @cistern.readings.last(),
+    pump,
+    @site.timing.lease(),
+    @shortest_run(),
+    @now(),
+  )
   @ledger.may_start(pump.name, pump.starts_per_hour)
     and @cistern_hazard(at, @shortest_run()) is none
 }
@@ -206,38 +222,12 @@ fn Keeper.spare_litres(self) -> Litres? {
 
 // ## A round
 
-// The pump isn't listed as faulty, the tank has room and the cistern has water, by fresh readings.
-pub spec fn Keeper.is_safe(self, job: Job) -> Bool {
-  job.pump < @site.pumps.size
-    and job.tank < @site.tanks.size
-    and job.tank < @tanks.size
-    and interlock.has_room(
-      @site.tanks[job.tank],
-      @tanks[job.tank].levels.readings.last(),
-      @ledger.clock,
-      @site.timing,
-    )
-    and interlock.has_water(@site.cistern, @cistern.readings.last(), @ledger.clock, @site.timing)
-    and every fault in @ledger.faults {
-      if fault.finding.problem is :dry_running | :weak_pump {
-        fault.finding.subject != @site.pumps[job.pump].name
-      }
-    }
-}
-
-// The ledger's latest start is this pump's, and with it the pump is within its allowance.
-pub spec fn has_counted(book: Ledger, pump: Pump) -> Bool {
-  book.starts.last() is some(start)
-    and start.pump == pump.name
-    and start.at == book.clock
-    and ledger.starts_since(book.starts, pump.name, start.at - 62m) <= pump.starts_per_hour
-}
-
 // Whether the pump may run into the tank for one more lease.
 fn Keeper.hazard(self, job: Job) -> Hazard? {
-  claim if result is none { @is_safe(job) }
+  claim (result is none) == @is_safe(job)
 
   if @ledger.is_out(@site.pumps[job.pump].name) { return :pump_out }
+  if @ledger.is_cut_off(@site.tanks[job.tank].name) { return :tank_cut_off }
   @tank_hazard(job.tank) else @cistern_hazard(job.pump, @site.timing.lease())
 }
 

@@ -1,5 +1,6 @@
 // These tests run the keeper against the simulated building, with no network between them.
 import ./building { Building, with_tanks }
+import ./ledger { Problem }
 import ./site { Cistern, Litres, Pump, Tank }
 
 fn site_of(world: Building) -> Site {
@@ -233,6 +234,16 @@ test "a dry pump is stopped within four minutes, and stays out until it's cleare
   rig.keeper.clear(1)
   rig.run(12h)
   expect rig.world.history() == "P1>A P2>A P2>A P1>A" and rig.faults() == ""
+}
+
+test "a fill ends at once if its pump or its line is listed as out" {
+  var rig = rig_of(with_tanks([1000]))
+  rig.run(1m)
+  problem = each(Problem.all)
+  subject = if problem is :dry_running | :weak_pump { "P1" } else { "A" }
+  rig.keeper.report(Finding { problem, subject, evidence: "" }, Moment.epoch())
+  rig.run(5s)
+  expect (rig.world.running() is not none) == (problem is :line_leak | :cistern_leak)
 }
 
 test "a rush of showers, or the street's going on or off, is no fault" {

@@ -96,14 +96,34 @@ pub fn Ledger.add_run_time(edit self, pump: Str, ran: Duration) {
 
 // ## Faults
 
+// None of these faults says that the pump is dry or weak.
+pub spec fn is_in_service(faults: [Fault], pump: Str) -> Bool {
+  every fault in faults {
+    if fault.finding.problem is :dry_running | :weak_pump { fault.finding.subject != pump }
+  }
+}
+
+// None of these faults says that the tank's line is burst or blocked.
+pub spec fn has_open_line(faults: [Fault], tank: Str) -> Bool {
+  every fault in faults {
+    if fault.finding.problem is :burst_line | :blocked_line { fault.finding.subject != tank }
+  }
+}
+
 pub fn Ledger.has(self, problem: Problem, subject: Str) -> Bool {
   @faults.any(fault => fault.finding.problem == problem and fault.finding.subject == subject)
 }
 
-pub fn Ledger.is_out(self, pump: Str) -> Bool { @has(:dry_running, pump) or @has(:weak_pump, pump) }
+pub fn Ledger.is_out(self, pump: Str) -> Bool {
+  claim result == not is_in_service(@faults, pump)
+
+  @has(:dry_running, pump) or @has(:weak_pump, pump)
+}
 
 // Whether the tank's line is too bad to pump into.
 pub fn Ledger.is_cut_off(self, tank: Str) -> Bool {
+  claim result == not has_open_line(@faults, tank)
+
   @has(:burst_line, tank) or @has(:blocked_line, tank)
 }
 
