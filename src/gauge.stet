@@ -18,10 +18,13 @@ pub fn Gauge.new(calm_since: Uptime) -> Gauge { Gauge { calm_since } }
 // The drift is measured over this long, once the level has been calm for that long.
 pub fn memory(timing: Timing) -> Duration { timing.check * 5 }
 
+pub spec fn newer(latest: Reading?, reading: Reading) -> Reading {
+  if latest is some(was) and was.taken >= reading.taken { was } else { reading }
+}
+
 // Ignores a reading that's no newer than the latest, as a gateway may repeat one.
 pub fn Gauge.add(edit self, reading: Reading, timing: Timing) {
-  claim @latest()
-    == if (old self).latest() is some(was) and was.taken >= reading.taken { was } else { reading }
+  claim @readings.last() == newer((old @readings).last(), reading)
 
   if @latest() is some(latest) and latest.taken >= reading.taken { return }
   oldest = reading.taken - memory(timing)

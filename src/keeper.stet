@@ -6,7 +6,7 @@ import ./diagnosis { Flows, Rates }
 import ./gauge { Gauge, Reading }
 import ./interlock { Hazard }
 import ./ledger { Finding, Ledger, Uptime }
-import ./site { Flow, Litres, Pump, Site }
+import ./site { Flow, Litres, Pump, Site, Tank }
 import ./supply { Forecast, Tower }
 
 // How long a tank is filled before one that will run out sooner may take its place.
@@ -82,6 +82,19 @@ pub type Keeper {
   checked: Map<Job, Flows> = Map(),
   news: List<Text> = [],
 }
+  claim @tanks.size == @site.tanks.size
+  claim every method { identical(@site, old @site) }
+
+  // Only `observe` changes what's known of a level.
+  claim every method except [observe] {
+    @cistern.readings == old @cistern.readings and every at, state in @tanks {
+      was = (old @tanks)[at]
+      state.levels.readings == was.levels.readings
+        and state.levels.drift == was.levels.drift
+        and state.needs_water == was.needs_water
+    }
+  }
+
   // Only `clear` takes a fault off the list.
   claim every method except [clear] {
     every fault in old @ledger.faults { @ledger.faults.has(fault) }
@@ -104,6 +117,28 @@ pub fn Keeper.job(self) -> Job? {
 pub fn Keeper.take_news(edit self) -> List<Text> { replace(edit @news, []) }
 
 pub fn Keeper.observe(edit self, vessel: Vessel, reading: Reading) {
+  // A reading goes to its own vessel, and to no other.
+  claim if vessel is :cistern {
+    @cistern.readings.last() == gauge.newer((old @cistern).readings.last(), reading)
+  } else {
+    @cistern == old @cistern
+  }
+
+  claim every at, state in @tanks {
+    if vessel == :tank(at) {
+      state.levels.readings.last() == gauge.newer((old @tanks)[at].levels.readings.last(), reading)
+    } else {
+      state == (old @tanks)[at]
+    }
+  }
+
+  // A tank needs water from when it reaches its low mark until it's full.
+  claim if vessel is :tank(at) and @tanks[at].levels.readings.last() is some(level) {
+    @tanks[at].needs_water
+      == (level.litres < @site.tanks[at].full_litres
+        and (level.litres <= @site.tanks[at].low_litres or (old @tanks)[at].needs_water))
+  }
+
   match vessel {
     :cistern => @cistern.add(reading, @site.timing)
     :tank(at) => {
@@ -144,15 +179,33 @@ fn Keeper.shortest_run(self) -> Duration {
   @site.timing.lease() + @site.timing.settle() + @site.timing.check
 }
 
+// None unless the tank needs water, and can take it.
+fn Keeper.waiting(self, at: Size) -> supply.Waiting? {
+  claim (result is not none) == @is_waiting(at)
+  claim if result is some(entry) { entry.tank == at and @agrees_with(entry) }
+
+  state = @tanks[at]
+  tower = try @tower(at)
+  if not state.needs_water or not tower.can_be_filled or @tank_hazard(at) is not none {
+    return none
+  }
+
+  supply.Waiting { tank: at, lasts: tower.time_left(), filled: state.last_filled }
+}
+
 fn Keeper.next_tank(self) -> Size? {
-  claim if result is some(tank) { @can_take_water(tank) }
+  claim if result is some(tank) { @is_most_urgent(tank) }
 
   var waiting = List<supply.Waiting>()
-  for at, state in @tanks {
-    tower = @tower(at) else continue
-    if state.needs_water and tower.can_be_filled and @tank_hazard(at) is none {
-      waiting.push(supply.Waiting { tank: at, lasts: tower.time_left(), filled: state.last_filled })
+  for at in 0..@tanks.size {
+    invariant every entry in waiting { @agrees_with(entry) }
+    invariant every tank in 0..at {
+      if @is_waiting(tank) {
+        any entry in waiting { entry.tank == tank }
+      }
     }
+
+    if @waiting(at) is some(entry) { waiting.push(entry) }
   }
 
   supply.most_urgent(waiting)?.tank
@@ -236,6 +289,7 @@ fn Keeper.hazard(self, job: Job) -> Hazard? {
 pub fn Keeper.decide(edit self, now: Uptime, date: Moment, may_start: Bool) -> Order {
   claim @ledger.clock >= now
   claim if result is :start(job) | :keep(job) { @is_safe(job) }
+  claim if result is :start(job) { @is_most_urgent(job.tank) }
   claim if result is :start(job) { may_start and has_counted(@ledger, @site.pumps[job.pump]) }
 
   @ledger.advance_to(now)

@@ -1,7 +1,7 @@
 // These tests run the keeper against the simulated building, with no network between them.
 import ./building { Building, with_tanks }
 import ./ledger { Problem }
-import ./site { Cistern, Litres, Pump, Tank }
+import ./site { Cistern, Litres, Pump }
 
 fn site_of(world: Building) -> Site {
   Site {
@@ -90,6 +90,17 @@ test "a tank that will run out sooner takes over after a quarter of an hour" {
   expect rig.world.history() == "P1>A"
   rig.run(2m)
   expect rig.world.history() == "P1>A P2>B"
+}
+
+test "of tanks that stay dry, the one that was filled longest ago goes first" {
+  var rig = rig_of(with_tanks([0, 0, 0]))
+  for edit roof in rig.world.roofs {
+    roof.draw = 9000.0
+    roof.usual_draw = 9000
+  }
+
+  rig.run(90m)
+  expect rig.world.runs[..6].map(run => run.tank).join("") == "ABCABC"
 }
 
 test "two dry tanks take turns" {

@@ -37,3 +37,36 @@ pub spec fn has_counted(book: Ledger, pump: Pump) -> Bool {
     and start.at == book.clock
     and ledger.starts_since(book.starts, pump.name, start.at - 62m) <= pump.starts_per_hour
 }
+
+// ## Choosing a tank
+
+pub spec fn Keeper.is_waiting(self, tank: Int) -> Bool {
+  @can_take_water(tank) and @tanks[tank].needs_water
+}
+
+// At the tower's measured draw, or its usual one if that's more.
+pub spec fn seconds_left(tank: Tank, levels: Gauge) -> Int {
+  opaque
+  litres = levels.readings.last()?.litres else 0
+  litres * 3600 / max(tank.usual_litres_per_hour, -(levels.drift else 0))
+}
+
+spec fn Keeper.agrees_with(self, entry: supply.Waiting) -> Bool {
+  at = entry.tank
+  @is_waiting(at)
+    and entry.lasts.micros() == seconds_left(@site.tanks[at], @tanks[at].levels) * 1_000_000
+    and entry.filled == @tanks[at].last_filled
+}
+
+// The tank is waiting for water, and no other that's waiting will run out sooner. Nor will one run
+// out in the same second that was filled longer ago.
+pub spec fn Keeper.is_most_urgent(self, tank: Int) -> Bool {
+  @is_waiting(tank) and every other in 0..@tanks.size {
+    if @is_waiting(other) {
+      lasts = seconds_left(@site.tanks[tank], @tanks[tank].levels)
+      other_lasts = seconds_left(@site.tanks[other], @tanks[other].levels)
+      is_due = (@tanks[tank].last_filled else -forever) <= (@tanks[other].last_filled else -forever)
+      lasts < other_lasts or (lasts == other_lasts and is_due)
+    }
+  }
+}

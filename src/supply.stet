@@ -77,5 +77,13 @@ pub fn most_urgent(waiting: [Waiting]) -> Waiting? {
     waiting.has(chosen) and every other in waiting { chosen.lasts <= other.lasts }
   }
 
+  claim if result is some(chosen) {
+    every other in waiting {
+      if chosen.lasts == other.lasts {
+        (chosen.filled else -forever) <= (other.filled else -forever)
+      }
+    }
+  }
+
   waiting.min_by(tank => (tank.lasts, tank.filled else -forever))
 }
