@@ -214,12 +214,14 @@ fn Keeper.next_tank(self) -> Size? {
 // The pump that has run least, of those that may start.
 fn Keeper.next_pump(self) -> Size? {
   claim if result is some(pump) { @can_run(pump, @site.timing.lease()) }
+  claim if result is some(pump) { @can_start(pump) and @is_least_worn(pump) }
 
   ready = List.filled_by(@site.pumps.size, at => at).filter(at => @is_ready(at))
   ready.min_by(at => (@has_just_balked(at), @ledger.run_time(@site.pumps[at].name)))
 }
 
 fn Keeper.is_ready(self, at: Size) -> Bool {
+  claim result == @can_start(at)
   claim if result { @can_run(at, @site.timing.lease()) }
 
   pump = @site.pumps[at]
@@ -290,6 +292,7 @@ pub fn Keeper.decide(edit self, now: Uptime, date: Moment, may_start: Bool) -> O
   claim @ledger.clock >= now
   claim if result is :start(job) | :keep(job) { @is_safe(job) }
   claim if result is :start(job) { @is_most_urgent(job.tank) }
+  claim if result is :start(job) { @is_worth_starting(job.pump) and @is_least_worn(job.pump) }
   claim if result is :start(job) { may_start and has_counted(@ledger, @site.pumps[job.pump]) }
 
   @ledger.advance_to(now)

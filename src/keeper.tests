@@ -186,6 +186,18 @@ test "another pump is tried when the panel won't run one" {
   expect rig.world.history() == "P2>A" and rig.keeper.ledger.recent_starts("P1") == 1
 }
 
+test "a pump that the panel wouldn't run is the last choice for an hour" {
+  var rig = rig_of(with_tanks([3900]))
+  rig.world.motors[0].is_tripped = true
+  rig.run(2m)
+  rig.world.motors[0].is_tripped = false
+  (time, history) = each((58m, "P2>A P2>A"), (59m, "P2>A P1>A"))
+  rig.run(time)
+  rig.world.roofs[0].litres = 3900.0
+  rig.run(5s)
+  expect rig.world.history() == history
+}
+
 test "no starts are spent on a panel that doesn't answer" {
   var rig = rig_of(with_tanks([1000]))
   rig.run(2m)

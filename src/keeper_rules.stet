@@ -70,3 +70,30 @@ pub spec fn Keeper.is_most_urgent(self, tank: Int) -> Bool {
     }
   }
 }
+
+// ## Choosing a pump
+
+// The pump is in service, and the cistern has water for a lease, a pause and a check.
+pub spec fn Keeper.is_worth_starting(self, pump: Int) -> Bool {
+  @can_run(pump, @site.timing.stale * 2 + @site.timing.check)
+}
+
+pub spec fn Keeper.can_start(self, pump: Int) -> Bool {
+  @is_worth_starting(pump)
+    and ledger.starts_since(@ledger.starts, @site.pumps[pump].name, @ledger.clock - 62m)
+      < @site.pumps[pump].starts_per_hour
+}
+
+// No other pump that can start has run less, except that one which the panel refused in the last
+// hour comes after all the rest.
+pub spec fn Keeper.is_least_worn(self, pump: Size) -> Bool {
+  pump < @site.pumps.size and every other in 0..@site.pumps.size {
+    if @can_start(other) {
+      has_balked = @balked.get(pump) is some(when) and @ledger.clock - when < 1h
+      other_has_balked = @balked.get(other) is some(when) and @ledger.clock - when < 1h
+      wear = @ledger.run_times.get(@site.pumps[pump].name) else 0s
+      other_wear = @ledger.run_times.get(@site.pumps[other].name) else 0s
+      if has_balked == other_has_balked { wear <= other_wear } else { other_has_balked }
+    }
+  }
+}

@@ -48,6 +48,7 @@ pub type Ledger {
   }
 
   claim every method except [record_start] { @starts == old @starts }
+  claim every method except [add_run_time] { identical(@run_times, old @run_times) }
 
 pub Ledger is Json { is_saved = true }
 
@@ -91,6 +92,11 @@ pub fn Ledger.record_start(edit self, pump: Str, starts_per_hour: Int) {
 pub fn Ledger.run_time(self, pump: Str) -> Duration { @run_times.get(pump) else 0s }
 
 pub fn Ledger.add_run_time(edit self, pump: Str, ran: Duration) {
+  claim @run_times.get(pump) == ((old @run_times).get(pump) else 0s) + ran
+  claim every other: Text {
+    other == pump or @run_times.get(other) == (old @run_times).get(other)
+  }
+
   @run_times[pump] = @run_time(pump) + ran
 }
 
