@@ -84,6 +84,9 @@ pub type Keeper {
 }
   claim @tanks.size == @site.tanks.size
   claim every method { identical(@site, old @site) }
+  claim every method except [hear] {
+    @last_answer == old @last_answer and identical(@balked, old @balked)
+  }
 
   // Only `observe` changes what's known of a level.
   claim every method except [observe] {
@@ -194,6 +197,7 @@ fn Keeper.waiting(self, at: Size) -> supply.Waiting? {
 }
 
 fn Keeper.next_tank(self) -> Size? {
+  claim (result is not none) == @has_waiting_tank()
   claim if result is some(tank) { @is_most_urgent(tank) }
 
   var waiting = List<supply.Waiting>()
@@ -213,6 +217,7 @@ fn Keeper.next_tank(self) -> Size? {
 
 // The pump that has run least, of those that may start.
 fn Keeper.next_pump(self) -> Size? {
+  claim (result is not none) == @has_ready_pump()
   claim if result is some(pump) { @can_run(pump, @site.timing.lease()) }
   claim if result is some(pump) { @can_start(pump) and @is_least_worn(pump) }
 
@@ -289,11 +294,39 @@ fn Keeper.hazard(self, job: Job) -> Hazard? {
 // Decides what the panel should be told now. A `start` is already counted in the ledger, which has
 // to be saved before it's sent, so pass false for `may_start` while saves are failing.
 pub fn Keeper.decide(edit self, now: Uptime, date: Moment, may_start: Bool) -> Order {
-  claim @ledger.clock >= now
+  claim @ledger.clock == max(old @ledger.clock, now)
   claim if result is :start(job) | :keep(job) { @is_safe(job) }
   claim if result is :start(job) { @is_most_urgent(job.tank) }
   claim if result is :start(job) { @is_worth_starting(job.pump) and @is_least_worn(job.pump) }
   claim if result is :start(job) { may_start and has_counted(@ledger, @site.pumps[job.pump]) }
+
+  // A pump is only started after a rest, and only the fill that's under way is kept going.
+  claim match (old @phase, result) {
+    (:resting(since), :start(job)) => @job() == job and @now() - since >= @site.timing.stale
+    (:filling(fill), :keep(job)) => @job() == job and job == fill.job
+    (:filling(fill), :stop) => @phase == :stopping(fill.job.tank)
+    (_, :stop) => @phase == old @phase
+    else => false
+  }
+
+  // It never stays idle while a tank is waiting and a pump can start.
+  claim if may_start {
+    not (@is_idle() and @has_waiting_tank() and @has_ready_pump())
+  }
+
+  // A check only begins as a fill ends, and it ends on time.
+  claim if old @suspicion is none and old @phase is not :filling(_) { @suspicion is none }
+  claim if @has_rested(@site.timing.stale + @site.timing.check) { @suspicion is none }
+
+  // A fill is only stopped for one of these reasons.
+  claim if old @phase is :filling(fill) and result is :stop {
+    not @is_safe(fill.job)
+      or not @has_lease(fill)
+      or @has_had_turn(fill)
+      or @is_paused_for_check(fill)
+  }
+
+  claim if old @phase is :filling(fill) and result is :keep(_) { @is_within_turn(fill) }
 
   @ledger.advance_to(now)
   order: Order = match copy @phase {
@@ -313,7 +346,7 @@ pub fn Keeper.decide(edit self, now: Uptime, date: Moment, may_start: Bool) -> O
 
 // Whether a start that was decided earlier may still be sent.
 pub fn Keeper.is_still_safe(edit self, job: Job, now: Uptime) -> Bool {
-  claim if result { @is_safe(job) and @ledger.clock >= now }
+  claim result == @is_safe(job) and @ledger.clock == max(old @ledger.clock, now)
 
   @ledger.advance_to(now)
   @hazard(job) is none
@@ -335,6 +368,12 @@ fn Keeper.continue_fill(edit self, fill: Fill) -> Order {
 }
 
 fn Keeper.reason_to_stop(self, fill: Fill) -> Text? {
+  claim if result is none {
+    @is_safe(fill.job) and @has_lease(fill) and @is_within_turn(fill)
+  } else {
+    not @is_safe(fill.job) or not @has_lease(fill) or @has_had_turn(fill)
+  }
+
   if @hazard(fill.job) is some(hazard) { return hazard.reason }
   if @now() - (fill.confirmed?.latest else fill.began) >= @site.timing.lease() {
     return "the panel hasn't confirmed that it's running"
@@ -379,6 +418,19 @@ fn Keeper.disturb_gauges(edit self) {
 
 // Takes the panel's answer to the latest order.
 pub fn Keeper.hear(edit self, answer: Answer, now: Uptime) {
+  claim @last_answer == answer and @ledger.clock == max(old @ledger.clock, now)
+
+  // The rest begins just when the panel confirms the stop. Only a refusal ends a rest or a fill.
+  claim match (old @phase, answer) {
+    (:stopping(_), :done) => @phase == :resting(@now())
+    (_, :refused) => @phase is :stopping(_)
+    (:filling(fill), :done) => @phase is :filling(next)
+      and next.job == fill.job
+      and next.began == fill.began
+      and @has_lease(next)
+    else => @phase == old @phase
+  }
+
   @ledger.advance_to(now)
   if answer != @last_answer and @phase is not :filling(_) {
     @news.push("The panel is {answer.panel_state}.")
@@ -434,6 +486,9 @@ fn Keeper.flows(self, job: Job, pumping: Rates, idle: Rates) -> Flows {
 
 // Returns a reason to stop, if the flows over the last check have looked wrong for long enough.
 fn Keeper.watch_flows(edit self, fill: Fill) -> Text? {
+  claim identical(self, Keeper { ..old self, phase: @phase, suspicion: @suspicion })
+  claim if result is none { @suspicion == old @suspicion } else { @is_paused_for_check(fill) }
+
   // A pump that has stopped without the keeper's knowing would look dry.
   if @last_answer is not :done { return none }
   steady_since = (try fill.confirmed).first + @site.timing.settle()

@@ -93,12 +93,13 @@ test "a tank that will run out sooner takes over after a quarter of an hour" {
 }
 
 test "of tanks that stay dry, the one that was filled longest ago goes first" {
-  var rig = rig_of(with_tanks([0, 0, 0]))
-  for edit roof in rig.world.roofs {
+  var world = with_tanks([0, 0, 0])
+  for edit roof in world.roofs {
     roof.draw = 9000.0
     roof.usual_draw = 9000
   }
 
+  var rig = rig_of(world)
   rig.run(90m)
   expect rig.world.runs[..6].map(run => run.tank).join("") == "ABCABC"
 }
@@ -129,6 +130,18 @@ test "a long fill is shared between the pumps" {
   rig.world.roofs[0].draw = 9000.0
   rig.run(90m)
   expect rig.world.history() == "P1>A P2>A" and rig.world.running() is not none
+}
+
+test "a fill goes on past its turn while no pump can start the next" {
+  var world = Building { ..with_tanks([100, 200]), starts_per_hour: 1 }
+  world.motors.truncate(1)
+  world.roofs[0].draw = 9000.0
+  world.roofs[0].usual_draw = 9000
+  var rig = rig_of(world)
+  rig.run(62m)
+  expect rig.world.history() == "P1>A" and rig.world.running() is not none
+  rig.run(5m)
+  expect rig.world.history() == "P1>A P1>B"
 }
 
 test "pumping stops at the reserve, and goes on when the street brings water" {

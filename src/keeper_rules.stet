@@ -97,3 +97,65 @@ pub spec fn Keeper.is_least_worn(self, pump: Size) -> Bool {
     }
   }
 }
+
+// ## Starting and going on
+
+pub spec fn Keeper.has_waiting_tank(self) -> Bool {
+  any tank in 0..@tanks.size { @is_waiting(tank) }
+}
+
+pub spec fn Keeper.has_ready_pump(self) -> Bool {
+  any pump in 0..@site.pumps.size { @can_start(pump) }
+}
+
+// The panel said that every pump was off at least this long ago.
+pub spec fn Keeper.has_rested(self, time: Duration) -> Bool {
+  @phase is :resting(since) and @ledger.clock - since >= time
+}
+
+// The panel is answering, the pause between fills is over, and no check is under way.
+pub spec fn Keeper.is_idle(self) -> Bool {
+  @last_answer is :done and @has_rested(@site.timing.stale) and @suspicion is none
+}
+
+// The panel has said that the pump is running within the last lease, or it was started since then.
+pub spec fn Keeper.has_lease(self, fill: Fill) -> Bool {
+  @ledger.clock - (fill.confirmed?.latest else fill.began) < @site.timing.stale
+}
+
+// Another tank is waiting, and will run out no later than this one if that's waiting too.
+pub spec fn Keeper.has_rival(self, tank: Int) -> Bool {
+  any other in 0..@tanks.size {
+    other != tank
+      and @is_waiting(other)
+      and if @is_waiting(tank) {
+        seconds_left(@site.tanks[other], @tanks[other].levels)
+          <= seconds_left(@site.tanks[tank], @tanks[tank].levels)
+      }
+  }
+}
+
+// A pump can start the next fill, and this one has had an hour, or a quarter of one against a
+// rival.
+pub spec fn Keeper.has_had_turn(self, fill: Fill) -> Bool {
+  ran = @ledger.clock - fill.began
+  @has_ready_pump() and (ran >= 1h or (ran >= 15m and @has_rival(fill.job.tank)))
+}
+
+// If a pump can start the next fill, this one has had under an hour, and under a quarter of one
+// unless no other tank is more urgent.
+pub spec fn Keeper.is_within_turn(self, fill: Fill) -> Bool {
+  ran = @ledger.clock - fill.began
+  if @has_ready_pump() {
+    ran < 1h and (ran < 15m or not @has_waiting_tank() or @is_most_urgent(fill.job.tank))
+  }
+}
+
+// Its flows have looked wrong for half a check, and they're to be judged with the pump off.
+pub spec fn Keeper.is_paused_for_check(self, fill: Fill) -> Bool {
+  fill.doubted_since is some(since)
+    and @ledger.clock - since >= @site.timing.check / 2
+    and @suspicion is some(suspicion)
+    and suspicion.job == fill.job
+    and suspicion.was_cut_short
+}
