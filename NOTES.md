@@ -30,7 +30,8 @@ README.md lists what the levels can't show, under "Limits".
   listed within ten minutes of the fill's end, with its true flows. A waiting tank is held up for
   that by five minutes at most per fill.
 - With a steady street and tower, a sound fill isn't cut short and costs no extra start, apart from
-  the open question above.
+  the open question above. An empty tank's tower can't be measured either, so its fill may be paused
+  once in the same way.
 - The status shows a pump as "being checked" while the levels are watched after its fill. That isn't
   done after a fill that ran to its end if the tank's leak is already listed.
 - Pumping stops a little above the reserve, by what the pump could move before its lease ends. A pump

@@ -61,13 +61,29 @@ pub fn Gauge.rate_since(self, since: Uptime, timing: Timing) -> Flow? {
 pub fn Gauge.climb_since(self, since: Uptime, step: Int, timing: Timing) -> Flow? {
   top = (try @latest()).litres
   climb = @readings_since(since).filter(reading => reading.litres < top - step)
-  rate = try median_rate(climb, at_least: timing.settle())
-  took = climb[climb.size - 1].taken - climb[0].taken
-  if rate > 4 * step * 1h.ms() / took.ms() { rate } else { none }
+  rate = try clear_rate(climb, step, timing)
+  if rate > 0 { rate } else { none }
 }
+
+// Likewise, how fast the level fell until the vessel was empty. None if it isn't empty.
+pub fn Gauge.fall_since(self, since: Uptime, step: Int, timing: Timing) -> Flow? {
+  if not @is_empty(step) { return none }
+  fall = @readings_since(since).filter(reading => reading.litres > step)
+  rate = try clear_rate(fall, step, timing)
+  if rate < 0 { rate } else { none }
+}
+
+pub fn Gauge.is_empty(self, step: Int) -> Bool { @latest() is some(level) and level.litres <= step }
 
 fn Gauge.readings_since(self, since: Uptime) -> [Reading] {
   @readings[@readings.partition_point(reading => reading.taken < since)..]
+}
+
+// The rate of a short run, unless the sensor's steps could account for too much of it.
+fn clear_rate(run: [Reading], step: Int, timing: Timing) -> Flow? {
+  rate = try median_rate(run, at_least: timing.settle())
+  took = run[run.size - 1].taken - run[0].taken
+  if rate.abs() > 4 * step * 1h.ms() / took.ms() { rate } else { none }
 }
 
 // None unless the readings cover `at_least`. It pairs each reading with the one half a run later,

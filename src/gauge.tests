@@ -47,6 +47,12 @@ test "a climb is measured until the level stands still" {
   expect gauge.climb_since(0s, 20, timing) == 7200
 }
 
+test "a fall is measured until the vessel is empty" {
+  expect gauge_of(42, i => max(200 - 10 * i, 0)).fall_since(0s, 20, timing) == -7200
+  expect gauge_of(42, i => 900 - 10 * i).fall_since(0s, 20, timing) is none
+  expect gauge_of(42, _ => 0).fall_since(0s, 20, timing) is none
+}
+
 test "a sensor's wobble, or one wild reading, is no climb" {
   wild = each(0..42)
   gauge = gauge_of(42, i => if i == wild { each(0, 65535) } else { 5000 + 20 * (i / 7 % 2) })

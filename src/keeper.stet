@@ -36,6 +36,7 @@ pub data TankState {
   levels: Gauge,
   needs_water: Bool = false,  // From when it reaches its low mark until it's full.
   last_filled: Uptime? = none,
+  checked_drift: Flow? = none,  // How its level moved in its latest check, until it was empty.
 }
 
 // The first and the latest times at which the panel said that the pump was running.
@@ -50,7 +51,8 @@ pub data Measured {
 pub data Fill {
   job: Job,
   began: Uptime,
-  before: Rates,  // How the levels were moving as it began, or 0 for one that wasn't known.
+  before: Rates,      // How the levels were moving as it began, or 0 for one that wasn't known.
+  began_empty: Bool,  // An empty tank's level doesn't show what its tower would draw.
   measured: Measured? = none,
   confirmed: Confirmed? = none,
   doubted_since: Uptime? = none,  // The flows have looked wrong since this time.
@@ -356,7 +358,8 @@ fn Keeper.begin_fill(edit self) -> Order {
   job = Job { tank: @next_tank() else return :stop, pump: @next_pump() else return :stop }
   pump = copy @site.pumps[job.pump]
   @ledger.record_start(pump.name, pump.starts_per_hour)
-  @phase = :filling(Fill { job, began: @now(), before: @rates_before(job) })
+  began_empty = @tanks[job.tank].levels.is_empty(@site.timing.coarsest_step(pump))
+  @phase = :filling(Fill { job, began: @now(), before: @rates_before(job), began_empty })
   @news.push("Starting {pump.name} to fill {@site.tanks[job.tank].name}.")
   :start(job)
 }
@@ -473,11 +476,15 @@ fn Keeper.rates_before(self, job: Job) -> Rates {
 }
 
 // What the street and the tower have done since the pump stopped. A strong street may soon have
-// filled the cistern to its float valve, and only shows until then.
+// filled the cistern to its float valve, or a thirsty tower emptied its tank, and each only shows
+// until then.
 fn Keeper.rates_after(self, job: Job, stopped: Uptime) -> Rates? {
   calm = try @rates_since(job, stopped + @site.timing.settle())
   step = @site.timing.coarsest_step(@site.pumps[job.pump])
-  Rates { ..calm, cistern: @cistern.climb_since(stopped, step, @site.timing) else calm.cistern }
+  Rates {
+    cistern: @cistern.climb_since(stopped, step, @site.timing) else calm.cistern,
+    tank: @tanks[job.tank].levels.fall_since(stopped, step, @site.timing) else calm.tank,
+  }
 }
 
 fn Keeper.flows(self, job: Job, pumping: Rates, idle: Rates) -> Flows {
@@ -498,7 +505,7 @@ fn Keeper.watch_flows(edit self, fill: Fill) -> Text? {
 
   // Part of a check is enough to raise a doubt, but too rough to judge by.
   measured: Measured? = if @now() - steady_since >= @site.timing.check { latest } else { none }
-  if not @looks_wrong(fill.job, pumping) {
+  if not @looks_wrong(fill, pumping) {
     @phase = :filling(Fill { ..fill, measured, doubted_since: none })
     return none
   }
@@ -516,14 +523,23 @@ fn Keeper.watch_flows(edit self, fill: Fill) -> Text? {
 }
 
 // Whether the flows suggest a new problem, if the street and the tower are as before the fill.
-fn Keeper.looks_wrong(self, job: Job, pumping: Rates) -> Bool {
+fn Keeper.looks_wrong(self, fill: Fill, pumping: Rates) -> Bool {
+  job = fill.job
   drift = @tanks[job.tank].levels.drift
   var flows = @flows(job, pumping, Rates { cistern: @cistern.drift else 0, tank: drift else 0 })
 
   // A tower that hasn't been measured is taken to draw its usual amount, but that guess mustn't
   // keep a pump running dry or into a burst pipe.
+  usual = @site.tanks[job.tank].usual_litres_per_hour
   if drift is none and flows.problem() is not some(:dry_running | :burst_line) {
-    flows.arrived += @site.tanks[job.tank].usual_litres_per_hour
+    flows.arrived += usual
+  }
+
+  // An empty tank's tower may be drawing what seems to be lost. This never excuses the pump, and a
+  // true leak is still found once the fill has ended.
+  if fill.began_empty and flows.problem() == :line_leak {
+    draw = supply.expected_draw(usual, @tanks[job.tank].checked_drift)
+    flows.arrived = max(flows.arrived, pumping.tank + draw)
   }
 
   problem = flows.problem() else return false
@@ -553,6 +569,7 @@ fn Keeper.settle_suspicion(edit self, resting_since: Uptime, date: Moment) {
   after = @flows(job, measured.pumping, idle)
   flows = diagnosis.reconcile(measured.least, after, @checked.get(job))
   @checked[job] = after
+  @tanks[job.tank].checked_drift = idle.tank
 
   // A street that goes off as the pump stops makes it look weak, but only afterward.
   may_blame_pump = was_cut_short and measured.least.problem() is some(:dry_running | :weak_pump)

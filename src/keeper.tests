@@ -100,7 +100,7 @@ test "of tanks that stay dry, the one that was filled longest ago goes first" {
   }
 
   var rig = rig_of(world)
-  rig.run(90m)
+  rig.run(2h)
   expect rig.world.runs[..6].map(run => run.tank).join("") == "ABCABC"
 }
 
@@ -242,17 +242,20 @@ table Failure | faults: Str      | history: Str {
   burst       | "burst_line A"   | "P1>A"
 }
 
+fn Rig.suffer(edit self, failure: Failure) {
+  match failure {
+    :dry => @world.motors[0].strength = 0.0
+    :weak => @world.motors[0].strength = 0.5
+    :leak => @world.roofs[0].line_loses = 0.5
+    :burst => @world.roofs[0].line_loses = 1.0
+  }
+}
+
 test "each failure is named, whether it's there at the start or comes in the middle of a fill" {
   var rig = varied_rig()
   rig.run(20s * each(0..16))
   failure = each(Failure.all)
-  match failure {
-    :dry => rig.world.motors[0].strength = 0.0
-    :weak => rig.world.motors[0].strength = 0.5
-    :leak => rig.world.roofs[0].line_loses = 0.5
-    :burst => rig.world.roofs[0].line_loses = 1.0
-  }
-
+  rig.suffer(failure)
   rig.run(30m)
   expect rig.faults() == failure.faults and rig.world.history() == failure.history
 }
@@ -617,6 +620,52 @@ test "whenever a street that was measured changes, a leak isn't blamed on the pu
   rig.world.street = F64(second)
   rig.run(75m)
   expect rig.faults() == "line_leak A"
+}
+
+// ## A tank that has run dry
+
+// Beyond this, so little stays in a dry tank that it looks like a burst pipe.
+type HeavyDraw = Int where 1 <= it <= 9600
+
+// A's tank has been empty for a while, so its level doesn't show what its tower would draw.
+fn dry_rig(draw: HeavyDraw, usual_draw: Int) -> Rig {
+  var world = with_tanks([0])
+  world.roofs[0].draw = F64(draw)
+  world.roofs[0].usual_draw = usual_draw
+  var rig = Rig { ..rig_of(world), link: :loses_orders }
+  rig.run(20m)
+  rig.link = :working
+  rig
+}
+
+test "a tank that runs dry again while it's watched is no leak, and is paused once at most" {
+  var rig = dry_rig(600 * each(1..=16), usual_draw: 500)
+  rig.sensor_step = each(1, 20)
+  rig.run(50m)
+  expect rig.faults() == "" and rig.world.runs.size <= 2
+}
+
+test "a dry tank's sound fill isn't paused, if its tower draws its usual amount" (draw: HeavyDraw) {
+  var rig = dry_rig(draw, usual_draw: draw)
+  rig.run(30m)
+  expect not rig.has_paused() and rig.world.history() == "P1>A"
+}
+
+test "each failure is named when the tank is dry too" {
+  var rig = dry_rig(each(500, 3000), usual_draw: each(500, 3000))
+  failure = each(Failure.all)
+  rig.suffer(failure)
+  rig.run(70m)
+  expect rig.faults() == failure.faults
+}
+
+test "whatever a dry tank's tower usually draws, its leak is listed with its true flows" {
+  var rig = dry_rig(each(500, 3000), usual_draw: each(500, 3000, 9000))
+  percent = each(30, 50)
+  rig.world.roofs[0].line_loses = F64(percent) / 100.0
+  rig.finish_first_run()
+  rig.run(10m)
+  rig.expect_leak(12_000, 120 * (100 - percent))
 }
 
 // ## Anything at all
