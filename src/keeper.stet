@@ -452,9 +452,13 @@ pub fn Keeper.hear(edit self, answer: Answer, now: Uptime) {
       @end_fill("the panel says that it isn't running")
     }
     (:stopping(_), :done) => @phase = :resting(@now())
-    // Someone is running a pump by hand.
-    (:resting(_), :refused) => @phase = :stopping(none)
-    (_, :unknown) | (:stopping(_), :refused) | (:resting(_), :done) => {}
+    // Someone is running a pump by hand, and may be filling any tank.
+    (:resting(_) | :stopping(_), :refused) => {
+      if @phase is :resting(_) { @phase = :stopping(none) }
+      until = @now() + @site.timing.settle()
+      for edit state in @tanks { state.levels.disturb_until(until) }
+    }
+    (_, :unknown) | (:resting(_), :done) => {}
   }
 }
 

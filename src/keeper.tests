@@ -348,6 +348,22 @@ test "pumping by hand isn't taken for a leak in the cistern" {
   expect rig.faults() == ""
 }
 
+test "filling a tank by hand doesn't change what its tower is taken to draw" {
+  var rig = rig_of(with_tanks([8000]))
+  rig.world.roofs[0].draw = 3600.0
+  rig.run(20m)
+  rig.link = :refuses_orders
+  rig.run(5s)
+  rig.world.roofs[0].litres = 1000.0
+  rig.world.roofs[0].draw = 3600.0 - 12_000.0
+  rig.run(15m)
+  rig.link = :working
+  rig.world.roofs[0].draw = 3600.0
+  expect rig.keeper.tower(0)?.draw == 3600
+  rig.finish_first_run()
+  expect not rig.has_paused()
+}
+
 // ## Leaks and the street
 
 // The cistern stands at its float valve, and A will need water after six minutes.
