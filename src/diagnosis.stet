@@ -64,12 +64,41 @@ pub fn reconcile(before: Flows, after: Flows, earlier: Flows?) -> Flows {
     (result.left - result.arrived) * 4 <= result.rated
   }
 
+  // They never make a pump look worse than it does by the levels after it stopped.
+  claim result.rated == before.rated
+  claim if result.are_under(70) { Flows { ..after, rated: before.rated }.are_under(70) }
+
+  // If a sound pump's loss of over a quarter shows by the levels both before and after, it stands.
+  claim if before.show(:line_leak)
+      and (min(before.left, after.left) - max(before.arrived, after.arrived)) * 4 > before.rated {
+    (result.left - result.arrived) * 4 > result.rated
+  }
+
   capacity = max(before.capacity(), earlier?.left else 0)
   if after.left > capacity + before.tolerance() and before.is_balanced() { return before }
   Flows { ..before, left: min(after.left, capacity), arrived: max(after.arrived, before.arrived) }
 }
 
+// Both levels show under this percentage of the pump's rated flow.
+pub spec fn Flows.are_under(self, percent: Int) -> Bool {
+  @left * 100 < @rated * percent and @arrived * 100 < @rated * percent
+}
+
+// The evidence for each fault that flows can show, as README.md gives it.
+pub spec fn Flows.show(self, problem: Problem) -> Bool {
+  is_burst = @arrived * 100 < @left * 15
+  match problem {
+    :dry_running => @are_under(15)
+    :weak_pump => @are_under(70) and not @are_under(15)
+    :burst_line => not @are_under(70) and is_burst
+    :line_leak => not @are_under(70) and not is_burst and (@left - @arrived) * 4 > @rated
+    :blocked_line | :cistern_leak => false
+  }
+}
+
 pub fn Flows.problem(self) -> Problem? {
+  claim every problem: Problem { (result == problem) == @show(problem) }
+
   // A pump is never blamed while either level shows it moving 70% of its rated flow, however little
   // arrives, and it's always blamed otherwise.
   claim (result is some(:dry_running | :weak_pump))

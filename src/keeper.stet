@@ -5,7 +5,7 @@ part keeper_rules
 import ./diagnosis { Flows, Rates }
 import ./gauge { Gauge, Reading }
 import ./interlock { Hazard }
-import ./ledger { Finding, Ledger, Uptime }
+import ./ledger { Fault, Finding, Ledger, Problem, Uptime }
 import ./site { Flow, Litres, Pump, Site, Tank }
 import ./supply { Forecast, Tower }
 
@@ -564,7 +564,8 @@ fn Keeper.suspect_hidden_leak(edit self, fill: Fill) {
 
 fn Keeper.settle_suspicion(edit self, resting_since: Uptime, date: Moment) {
   if @now() - resting_since < @site.timing.settle() + @site.timing.check { return }
-  Suspicion { job, measured, was_cut_short } = @suspicion.take() else return
+  suspicion = @suspicion.take() else return
+  (job, measured) = (suspicion.job, suspicion.measured)
   idle = @rates_after(job, resting_since) else {
     @news.push("There were too few readings to judge the flows.")
     return
@@ -575,9 +576,7 @@ fn Keeper.settle_suspicion(edit self, resting_since: Uptime, date: Moment) {
   @checked[job] = after
   @tanks[job.tank].checked_drift = idle.tank
 
-  // A street that goes off as the pump stops makes it look weak, but only afterward.
-  may_blame_pump = was_cut_short and measured.least.problem() is some(:dry_running | :weak_pump)
-  if @blame(job, flows, may_blame_pump) is some(finding) {
+  if @blame(suspicion, flows) is some(finding) {
     @report(finding, date)
   } else if flows.problem() is none {
     @news.push("The flows were right after all.")
@@ -586,7 +585,15 @@ fn Keeper.settle_suspicion(edit self, resting_since: Uptime, date: Moment) {
   }
 }
 
-fn Keeper.blame(self, job: Job, flows: Flows, may_blame_pump: Bool) -> Finding? {
+fn Keeper.blame(self, suspicion: Suspicion, flows: Flows) -> Finding? {
+  claim every problem: Problem {
+    every subject: Text {
+      suspicion.bears_out(flows, @site, @ledger.faults, problem, subject)
+        == (result is some(finding) and finding.problem == problem and finding.subject == subject)
+    }
+  }
+
+  job = suspicion.job
   (pump, tank) = (@site.pumps[job.pump].name, @site.tanks[job.tank].name)
   problem = try flows.problem()
   evidence = flows.evidence(pump, tank)
@@ -594,7 +601,9 @@ fn Keeper.blame(self, job: Job, flows: Flows, may_blame_pump: Bool) -> Finding? 
     return Finding { problem, subject: tank, evidence, filling: tank }
   }
 
-  if not may_blame_pump { return none }
+  // A street that goes off as the pump stops makes it look weak, but only afterward.
+  looked_bad = suspicion.measured.least.problem() is some(:dry_running | :weak_pump)
+  if not suspicion.was_cut_short or not looked_bad { return none }
 
   // One shut valve mustn't take out every pump in turn, and leave the other towers dry. If this
   // pump is bad too, it will be caught on the next tank.

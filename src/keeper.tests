@@ -1,6 +1,5 @@
 // These tests run the keeper against the simulated building, with no network between them.
 import ./building { Building, with_tanks }
-import ./ledger { Problem }
 import ./site { Cistern, Litres, Pump }
 
 fn site_of(world: Building) -> Site {

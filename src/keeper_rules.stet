@@ -159,3 +159,31 @@ pub spec fn Keeper.is_paused_for_check(self, fill: Fill) -> Bool {
     and suspicion.job == fill.job
     and suspicion.was_cut_short
 }
+
+// ## Listing faults
+
+// Whether the check's flows bear out this problem with this pump or tank, given the faults that are
+// already listed.
+pub spec fn Suspicion.bears_out(
+  self,
+  flows: Flows,
+  plan: Site,
+  listed: [Fault],
+  problem: Problem,
+  subject: Str,
+) -> Bool {
+  pump = plan.pumps.get(@job.pump) else return false
+  tank = plan.tanks.get(@job.tank) else return false
+  has_failed = @was_cut_short and @measured.least.are_under(70) and flows.are_under(70)
+  is_second = plan.tanks.size > 1 and any fault in listed {
+    fault.finding.problem is :dry_running | :weak_pump and fault.finding.filling == tank.name
+  }
+
+  match problem {
+    :dry_running | :weak_pump =>
+      subject == pump.name and flows.show(problem) and has_failed and not is_second
+    :blocked_line => subject == tank.name and has_failed and is_second
+    :line_leak | :burst_line => subject == tank.name and flows.show(problem)
+    :cistern_leak => false
+  }
+}

@@ -142,6 +142,7 @@ pub fn Ledger.has_pump_failed_on(self, tank: Str) -> Bool {
 // Lists the fault and returns it, unless its subject is already listed with that problem.
 pub fn Ledger.add_fault(edit self, take finding: Finding, found: Moment) -> Fault? {
   claim @has((old finding).problem, (old finding).subject)
+  claim every fault in @faults { (old @faults).has(fault) or fault.finding == old finding }
 
   if @has(finding.problem, finding.subject) { return none }
   @faults_found += 1
