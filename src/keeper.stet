@@ -85,6 +85,8 @@ pub type Keeper {
   news: List<Text> = [],
 }
   claim @tanks.size == @site.tanks.size
+  claim if @suspicion is some(it) { is_rated(@site, it.job, it.measured) }
+  claim if @phase is :filling(fill) and fill.measured is some(it) { is_rated(@site, fill.job, it) }
   claim every method { identical(@site, old @site) }
   claim every method except [hear] {
     @last_answer == old @last_answer and identical(@balked, old @balked)
@@ -99,6 +101,8 @@ pub type Keeper {
         and state.needs_water == was.needs_water
     }
   }
+
+  claim every pub method except [decide, clear] { @ledger.faults == old @ledger.faults }
 
   // Only `clear` takes a fault off the list.
   claim every method except [clear] {
@@ -330,6 +334,34 @@ pub fn Keeper.decide(edit self, now: Uptime, date: Moment, may_start: Bool) -> O
 
   claim if old @phase is :filling(fill) and result is :keep(_) { @is_within_turn(fill) }
 
+  // A check that ends is judged, unless it had too few readings.
+  claim if old @suspicion is some(suspicion)
+      and @has_rested(@site.timing.stale + @site.timing.check) {
+    Keeper.rates_after returned none or Keeper.judged_flows(suspicion: suspicion) returned _
+  }
+
+  claim before Keeper.judged_flows(_, suspicion, _) { old @suspicion == suspicion }
+
+  // Apart from the cistern's leak, it lists what that check bears out, and nothing else.
+  claim every Keeper.judged_flows(_, suspicion, _) returned flows {
+    every problem: Problem {
+      every subject: Text {
+        if suspicion.bears_out(flows, @site, old @ledger.faults, problem, subject) {
+          @ledger.has(problem, subject)
+        }
+      }
+    }
+  }
+
+  claim every fault in @ledger.faults {
+    Finding { problem, subject, .. } = fault.finding
+    (old @ledger.faults).has(fault)
+      or problem is :cistern_leak
+      or any Keeper.judged_flows(_, suspicion, _) returned flows {
+        suspicion.bears_out(flows, @site, old @ledger.faults, problem, subject)
+      }
+  }
+
   @ledger.advance_to(now)
   order: Order = match copy @phase {
     :filling(fill) => @continue_fill(fill)
@@ -556,6 +588,8 @@ fn Keeper.looks_wrong(self, fill: Fill, pumping: Rates) -> Bool {
 // A street that wasn't measured before the fill makes up for a leak's water, and the flows look
 // right.
 fn Keeper.suspect_hidden_leak(edit self, fill: Fill) {
+  proved require @phase == :filling(fill)
+
   if @suspicion is not none or @ledger.has(:line_leak, @site.tanks[fill.job.tank].name) { return }
   if fill.measured is some(measured) and measured.least.fell_short() {
     @suspicion = Suspicion { job: fill.job, measured, was_cut_short: false }
@@ -565,17 +599,12 @@ fn Keeper.suspect_hidden_leak(edit self, fill: Fill) {
 fn Keeper.settle_suspicion(edit self, resting_since: Uptime, date: Moment) {
   if @now() - resting_since < @site.timing.settle() + @site.timing.check { return }
   suspicion = @suspicion.take() else return
-  (job, measured) = (suspicion.job, suspicion.measured)
-  idle = @rates_after(job, resting_since) else {
+  idle = @rates_after(suspicion.job, resting_since) else {
     @news.push("There were too few readings to judge the flows.")
     return
   }
 
-  after = @flows(job, measured.pumping, idle)
-  flows = diagnosis.reconcile(measured.least, after, @checked.get(job))
-  @checked[job] = after
-  @tanks[job.tank].checked_drift = idle.tank
-
+  flows = @judged_flows(suspicion, idle)
   if @blame(suspicion, flows) is some(finding) {
     @report(finding, date)
   } else if flows.problem() is none {
@@ -583,6 +612,26 @@ fn Keeper.settle_suspicion(edit self, resting_since: Uptime, date: Moment) {
   } else {
     @news.push("The flows were too unclear to judge.")
   }
+}
+
+// The flows to judge a fill by, given how the levels moved after it. The check is remembered.
+fn Keeper.judged_flows(edit self, suspicion: Suspicion, idle: Rates) -> Flows {
+  proved require is_rated(@site, suspicion.job, suspicion.measured)
+
+  claim result.rated == @site.pumps[suspicion.job.pump].litres_per_hour
+
+  // A pump doesn't look bad if the cistern fell faster by 70% of its flow while it ran.
+  claim if (idle.cistern - suspicion.measured.pumping.cistern) * 10
+      >= @site.pumps[suspicion.job.pump].litres_per_hour * 7 {
+    not result.are_under(70)
+  }
+
+  Suspicion { job, measured, .. } = suspicion
+  after = @flows(job, measured.pumping, idle)
+  flows = diagnosis.reconcile(measured.least, after, @checked.get(job))
+  @checked[job] = after
+  @tanks[job.tank].checked_drift = idle.tank
+  flows
 }
 
 fn Keeper.blame(self, suspicion: Suspicion, flows: Flows) -> Finding? {

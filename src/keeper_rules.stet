@@ -162,6 +162,11 @@ pub spec fn Keeper.is_paused_for_check(self, fill: Fill) -> Bool {
 
 // ## Listing faults
 
+// The flows are set against the rated flow of this job's own pump.
+spec fn is_rated(plan: Site, job: Job, measured: Measured) -> Bool {
+  plan.pumps.get(job.pump) is some(pump) and measured.least.rated == pump.litres_per_hour
+}
+
 // Whether the check's flows bear out this problem with this pump or tank, given the faults that are
 // already listed.
 pub spec fn Suspicion.bears_out(
