@@ -380,10 +380,13 @@ pub fn Keeper.decide(edit self, now: Uptime, date: Moment, may_start: Bool) -> O
 
 // Whether a start that was decided earlier may still be sent.
 pub fn Keeper.is_still_safe(edit self, job: Job, now: Uptime) -> Bool {
-  claim result == @is_safe(job) and @ledger.clock == max(old @ledger.clock, now)
+  claim @ledger.clock == max(old @ledger.clock, now)
+  claim result == (@is_safe(job) and now - old @ledger.clock < @site.timing.stale)
 
+  // `ledger.start_window` only allows for so much time between counting a start and sending it.
+  is_prompt = now - @now() < @site.timing.stale
   @ledger.advance_to(now)
-  @hazard(job) is none
+  is_prompt and @hazard(job) is none
 }
 
 fn Keeper.begin_fill(edit self) -> Order {

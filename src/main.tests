@@ -379,6 +379,34 @@ test "a faulty pump stays out through a power cut, until the manager clears it" 
   })
 }
 
+test "a fault that's judged while the disk is full is saved before any pump starts" {
+  Peers.world.motors[0].strength = 0.0
+  with_site(story: () => {
+    keeper = start_command(keeper_command)
+    wait(5m)
+    set_disk_fault(:full)
+    wait(5m)
+    expect keeper.stderr().contains("Dry running at P1") and Peers.world.history() == "P1>A"
+    set_disk_fault(:ok)
+    scenarios.wait_for(1m, is_pumping)
+    power_loss()
+    expect status().contains("1. Dry running at P1") and Peers.world.history() == "P1>A P2>A"
+  })
+}
+
+test "a fault is saved at once, though no start follows it" {
+  Peers.world.roofs[0].line_loses = 1.0
+  with_site(story: () => {
+    keeper = start_command(keeper_command)
+    wait(7m)
+    expect status().contains("No suspected faults.")
+    scenarios.wait_for(1m, () => keeper.stderr().contains("Fault 1."))
+    expect status().contains("cut off by a fault")
+    power_loss()
+    expect status().contains("1. Burst pipe or stuck sensor at A")
+  })
+}
+
 test "a fault can be cleared while no keeper runs" {
   with_site(story: () => {
     shut_down(judge_first_pump())

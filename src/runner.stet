@@ -84,6 +84,12 @@ type Runner {
   saved: Saved?,                  // None while saves are failing.
   is_out_of_touch: Bool = false,  // The manager's files couldn't be used in the latest round.
 }
+  // `saved` only changes to what a save really held.
+  claim every method {
+    if @saved is some(saved) and @saved != old @saved {
+      any Folder.save_ledger(_, book) returned _ { book.faults == saved.faults }
+    }
+  }
 
 // Keeps the tanks filled until the task is canceled, and then stops the pump.
 pub fn run(plan: Site, take equipment: Equipment, state: Folder) {
@@ -118,6 +124,19 @@ fn Runner.round(edit self) {
     }
   }
 
+  // That ledger has every fault that has been judged, and was made under a minute ago.
+  claim before Runner.send(runner, order) {
+    if order is :start(_) {
+      last Folder.save_ledger(_, book) returned _
+        and book.faults == runner.keeper.ledger.faults
+        and runner.keeper.ledger.clock - book.clock < 1m
+    }
+  }
+
+  // With or without a start, the round ends with its faults saved, unless saves are failing.
+  claim if @saved is some(saved) { saved.faults == @keeper.ledger.faults }
+  claim if @saved is none { Folder.save_ledger failed _ }
+
   for vessel, reading in Inbox.take_all() { @keeper.observe(vessel, reading) }
   match @keeper.decide(@clock.now(), Clock.now(), @saved is not none) {
     :start(job) => {
@@ -149,7 +168,20 @@ fn Runner.serve_manager(edit self) {
     any Folder.clear_requests(_) returned numbers { numbers.has(number) }
   }
 
+  // A request is only removed once a ledger has been saved without its fault.
+  claim before Folder.remove_clear_request(_, number) {
+    last Folder.save_ledger(_, book) returned _
+      and every fault in book.faults { fault.number != number }
+  }
+
+  spec was_saved = old @saved?.faults == old @keeper.ledger.faults or old @saved is none
+  claim if was_saved and @saved is some(saved) { saved.faults == @keeper.ledger.faults }
+  claim if @saved is none { old @saved is none or Folder.save_ledger failed _ }
+
   for number in @state.clear_requests() {
+    invariant if was_saved and @saved is some(saved) { saved.faults == @keeper.ledger.faults }
+    invariant if @saved is none { old @saved is none or Folder.save_ledger failed _ }
+
     @keeper.clear(number)
     if @save() { @state.remove_clear_request(number) }
   }
