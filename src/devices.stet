@@ -38,7 +38,32 @@ data RunRequest is Json { pump: Text, tank: Text, seconds: time.Seconds }
 
 pub fn Panel.new(plan: Site) -> Panel { Panel { api: connect(plan.panel, plan.timing) } }
 
+spec fn asks_for(request: web.Request, plan: Site, job: Job) -> Bool {
+  request.body is :json(text)
+    and plan.pumps.get(job.pump) is some(pump)
+    and plan.tanks.get(job.tank) is some(tank)
+    and json.spells(text, RunRequest {
+      pump: pump.name,
+      tank: tank.name,
+      seconds: plan.timing.stale,
+    })
+}
+
 pub fn Panel.send(self, plan: Site, order: Order) -> Answer {
+  // Each order is one call, and a call that runs a pump names the job and has a lease.
+  claim web.Client.send.calls.size == 1
+  claim before web.Client.send(_, path, request) {
+    request.method == "POST" and match order {
+      :start(job) =>
+        path == "/start" and request.effect is :by_method and asks_for(request, plan, job)
+      :keep(job) => path == "/keep" and asks_for(request, plan, job)
+      :stop => path == "/stop"
+    }
+  }
+
+  claim last web.Client.send returned sent
+    and (result is :done) == (sent is :response(response) and 200 <= response.status <= 299)
+
   sent = match order {
     // This one is never sent twice, since each copy could start the pump.
     :start(job) => @api.send("/start", web.Request { method: "POST", body: :json(body(plan, job)) })

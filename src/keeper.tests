@@ -153,6 +153,16 @@ test "pumping stops at the reserve, and goes on when the street brings water" {
   expect rig.world.history() == "P1>A P2>A"
 }
 
+test "whenever the keeper dies, the lease ends above the reserve" {
+  var rig = rig_of(Building { ..with_tanks([1000]), cistern: 6000.0 })
+  rig.run(5m - 5s * each(0..8))  // It would stop the pump in the round after five minutes.
+  expect rig.world.running() is not none
+  rig.world.has_cistern_sensor = false
+  rig.run(5s * each(0..6))
+  rig.world.advance_to(1h)
+  expect 5000.0 <= rig.world.cistern < 5150.0
+}
+
 test "pumping stops when a reading goes stale, and goes on when it's back" {
   var rig = rig_of(with_tanks([1000]))
   rig.run(2m)

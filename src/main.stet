@@ -15,7 +15,9 @@ import ./manager
 import ./runner
 import ./site { Site }
 
+claim never uses Http.send except [devices.Panel.send, devices.Sensor.read]
 claim never uses devices.Panel.send except [runner.Runner.send]
+claim never uses runner.Runner.send except [runner.Runner.round, runner.Runner.shut_down]
 claim never uses keeper.Keeper.clear except [runner.Runner.serve_manager]
 
 // Keeps rooftop tanks filled from one cistern.

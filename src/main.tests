@@ -125,6 +125,33 @@ test "a signal stops the pump at once, and a kill stops it when its lease ends" 
   })
 }
 
+test "a stop that the panel doesn't confirm is logged, and the lease ends the run" {
+  with_site(story: () => {
+    keeper = start_command(keeper_command)
+    wait(1m)
+    expect is_pumping()
+    set_peer("panel", :down)
+    shut_down(keeper)
+    expect keeper.stderr().contains("The panel didn't confirm the stop.")
+    wait(30s)
+    expect not is_pumping()
+  })
+}
+
+test "a signal stops the pump at once, though the disk is slow or full" {
+  with_site(story: () => {
+    keeper = start_command(keeper_command)
+    wait(1m)
+    expect is_pumping()
+    set_disk_fault(each(scenarios.DiskFault.slow(20s), :full))
+    keeper.signal(:term)
+    wait(1s)
+    expect not is_pumping()
+    set_disk_fault(:ok)
+    expect keeper.wait_for_exit(30s) == 143
+  })
+}
+
 test "a sensor that hangs, is old or talks nonsense stops the pump" {
   with_site(story: () => {
     keeper = start_command(keeper_command)

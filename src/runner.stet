@@ -93,6 +93,8 @@ type Runner {
 
 // Keeps the tanks filled until the task is canceled, and then stops the pump.
 pub fn run(plan: Site, take equipment: Equipment, state: Folder) {
+  claim after Runner.round(_) returned _ { Runner.shut_down called }
+
   Equipment { panel, sources } = take equipment
   _lock = state.claim_for_keeper()
   book = state.load_ledger() else Ledger.new()
@@ -114,6 +116,30 @@ pub fn run(plan: Site, take equipment: Equipment, state: Folder) {
 }
 
 fn Runner.round(edit self) {
+  // Each round gives the panel one order. It's the one that was decided on, except that a start
+  // becomes a stop if it wasn't saved, or is no longer safe.
+  claim Keeper.decide.calls.size == 1 and Panel.send.calls.size == 1
+  claim before Keeper.decide(_, _, _, may_start) { may_start == (old @saved is not none) }
+  claim before Panel.send(_, _, order) {
+    is_called_off = Folder.save_ledger failed _ or Keeper.is_still_safe returned false
+    last Keeper.decide returned decided
+      and if is_called_off { order is :stop } else { order == decided }
+  }
+
+  // A stop that was decided on doesn't wait for a save.
+  claim before Folder.save_ledger(_, _) {
+    Panel.send returned _ or Keeper.decide returned :start(_)
+  }
+
+  // An order to run goes by the time that was read last, after any save.
+  claim before Runner.send(runner, order) {
+    if order is not :stop {
+      last Stopwatch.now returned now
+        and runner.keeper.ledger.clock >= now
+        and after Folder.save_ledger(_, _) returned _ { Stopwatch.now called }
+    }
+  }
+
   // No start is sent until a ledger has been saved that counts it, within the pump's allowance.
   claim before Panel.send(_, plan, order) {
     if order is :start(job) {
@@ -194,6 +220,9 @@ fn Runner.serve_manager(edit self) {
 fn Runner.send(edit self, order: Order) {
   proved require if order is :start(job) | :keep(job) { @keeper.is_safe(job) }
 
+  claim before Panel.send(_, plan, sent) { sent == order and identical(plan, old @keeper.site) }
+  claim last Panel.send returned answer and @keeper.last_answer == answer
+
   answer = @panel.send(@keeper.site, order)
   @keeper.hear(answer, @clock.now())
 }
@@ -219,6 +248,10 @@ fn Runner.save(edit self) -> Bool {
 }
 
 fn Runner.shut_down(edit self) {
+  // It orders a stop and nothing else, and doesn't wait for a save first.
+  claim Panel.send.calls.size == 1
+  claim before Panel.send(_, _, order) { order is :stop and not Folder.save_ledger called }
+
   @keeper.end_fill("the keeper is shutting down")
   @send(:stop)
   _ = @save()
