@@ -14,15 +14,38 @@ pub fn Folder.claim_for_keeper(self) -> io.Lock {
   }
 }
 
+fn Folder.ledger_file(self) -> Path { "{@path}/ledger.json" }
+
 // None if no keeper has run here. A damaged ledger is a failure, since starting afresh would put
 // faulty pumps back to work.
 pub fn Folder.load_ledger(self) -> Ledger? {
-  file: Path = "{@path}/ledger.json"
+  claim io.read.calls.size == 1
+  claim before io.read(path, _) { path == @ledger_file() }
+
+  // If the file has what `save_ledger` wrote, this is that very ledger.
+  claim every io.read(_, _) returned saved {
+    every book: Ledger {
+      if json.spells(saved, book) { succeeds and result == book }
+    }
+  }
+
+  claim if succeeds and result is none {
+    any io.read(_, _) failed problem { problem.reason is :missing }
+  }
+
+  file = @ledger_file()
   saved = io.read(file) catch io.Error { reason: :missing, .. } { return none }
   json.decode_saved<Ledger>(saved) catch e { fail error.other("{file.display()} is damaged: {e}") }
 }
 
-pub fn Folder.save_ledger(self, book: Ledger) { io.save("{@path}/ledger.json", json.encode(book)) }
+pub fn Folder.save_ledger(self, book: Ledger) {
+  claim if succeeds { io.save returned _ }
+  claim before io.save(path, saved, durable) {
+    path == @ledger_file() and json.spells(saved, book) and durable
+  }
+
+  io.save(@ledger_file(), json.encode(book))
+}
 
 // ## The manager's requests
 // Each is an empty file in clear/, named for its fault's number.

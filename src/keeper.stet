@@ -104,12 +104,17 @@ pub type Keeper {
 
   claim every pub method except [decide, clear] { @ledger.faults == old @ledger.faults }
 
+  claim every method { ledger.remembers_starts(old @ledger, @ledger) }
+
   // Only `clear` takes a fault off the list.
   claim every method except [clear] {
     every fault in old @ledger.faults { @ledger.faults.has(fault) }
   }
 
 pub fn Keeper.new(take site: Site, take ledger: Ledger) -> Keeper {
+  claim identical(result.ledger, old ledger) and identical(result.site, old site)
+  claim result.phase is :stopping(_)
+
   // An earlier keeper may have left a pump running.
   levels = Gauge.new(ledger.clock + site.timing.settle())
   tanks = site.tanks.map(_ => TankState { levels })

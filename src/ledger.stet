@@ -63,6 +63,17 @@ pub spec fn starts_since(starts: [Start], pump: Str, since: Uptime) -> Int {
   starts.count(start => start.pump == pump and start.at >= since)
 }
 
+// The clock hasn't gone back, and no start that still counts by it has been forgotten.
+pub spec fn remembers_starts(was: Ledger, now: Ledger) -> Bool {
+  now.clock >= was.clock and every pump: Text {
+    every since: Uptime {
+      if since >= now.clock - 62m {
+        starts_since(now.starts, pump, since) >= starts_since(was.starts, pump, since)
+      }
+    }
+  }
+}
+
 pub fn Ledger.recent_starts(self, pump: Str) -> Int {
   claim result == starts_since(@starts, pump, @clock - start_window)
 

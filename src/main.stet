@@ -11,14 +11,31 @@ import sockets
 import ./devices
 import ./folder { Folder }
 import ./keeper
+import ./ledger
 import ./manager
 import ./runner
 import ./site { Site }
 
+// There's one way to the panel, so the claims along it cover every order.
 claim never uses Http.send except [devices.Panel.send, devices.Sensor.read]
 claim never uses devices.Panel.send except [runner.Runner.send]
 claim never uses runner.Runner.send except [runner.Runner.round, runner.Runner.shut_down]
+
+// Likewise for clearing a fault, and for changing the state folder.
+claim never uses ledger.Ledger.clear except [keeper.Keeper.clear]
 claim never uses keeper.Keeper.clear except [runner.Runner.serve_manager]
+claim never uses Folder.request_clear except [manager.clear]
+claim never uses Folder.save_ledger except [runner.run]
+
+claim never uses files except [
+  files.read,
+  Folder.claim_for_keeper,
+  Folder.save_ledger,
+  Folder.request_clear,
+  Folder.remove_clear_request,
+  Folder.save_overview,
+  Folder.remove_overview,
+]
 
 // Keeps rooftop tanks filled from one cistern.
 data Options {

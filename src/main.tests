@@ -280,6 +280,19 @@ test "a damaged ledger is neither trusted nor replaced" {
   })
 }
 
+test "a restart keeps the starts and the wear, so the other pump is next" {
+  with_site(story: () => {
+    first = start_command(keeper_command)
+    wait(8m)
+    if each(true, false) { shut_down(first) } else { power_loss() }
+    second = start_command(keeper_command)
+    wait(1m)
+    expect Peers.world.history() == "P1>A P2>A"
+    expect status().contains("P1          0.1  1 of 6  ready")
+    shut_down(second)
+  })
+}
+
 table Mistake | right: Str       | wrong: Str                                 | message: Str {
   marks       | "9000"           | "4000"                                     | "low_litres has to be less than full_litres"
   twins       | "P2"             | "P1"                                       | "two pumps have the same name"

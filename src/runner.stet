@@ -84,6 +84,16 @@ type Runner {
   saved: Saved?,                  // None while saves are failing.
   is_out_of_touch: Bool = false,  // The manager's files couldn't be used in the latest round.
 }
+  claim every method { ledger.remembers_starts(old @keeper.ledger, @keeper.ledger) }
+
+  // A fault only leaves the list if a request to clear its number was found.
+  claim every method {
+    every fault in old @keeper.ledger.faults {
+      @keeper.ledger.faults.has(fault)
+        or any Folder.clear_requests(_) returned numbers { numbers.has(fault.number) }
+    }
+  }
+
   // `saved` only changes to what a save really held.
   claim every method {
     if @saved is some(saved) and @saved != old @saved {
@@ -91,8 +101,22 @@ type Runner {
     }
   }
 
+// The folder's ledger has been read, and if there was one, this is it.
+spec fn carries_on(book: Ledger) -> Bool {
+  any Folder.load_ledger(_) returned loaded { loaded is none or identical(loaded, book) }
+}
+
 // Keeps the tanks filled until the task is canceled, and then stops the pump.
 pub fn run(plan: Site, take equipment: Equipment, state: Folder) {
+  // It carries on from the ledger that it read, once it had the folder to itself.
+  claim before Folder.load_ledger(from) {
+    identical(from, state) and Folder.claim_for_keeper returned _
+  }
+
+  claim before Keeper.new(_, book) { carries_on(book) }
+  claim before Folder.save_ledger(_, book) { Keeper.new returned _ or carries_on(book) }
+
+  // Once it has given an order, it doesn't return without shutting down.
   claim after Runner.round(_) returned _ { Runner.shut_down called }
 
   Equipment { panel, sources } = take equipment
@@ -234,6 +258,8 @@ fn Runner.needs_save(self) -> Bool {
 
 // A failure doesn't end the keeper, which would forget any fault that it couldn't save.
 fn Runner.save(edit self) -> Bool {
+  claim before Folder.save_ledger(_, book) { identical(book, old @keeper.ledger) }
+
   @state.save_ledger(@keeper.ledger) catch e {
     if @saved.take() is not none and not tasks.is_canceled() {
       log("No pump will start until the ledger can be saved: {e}")
