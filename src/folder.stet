@@ -57,7 +57,13 @@ pub fn Folder.request_clear(self, number: Int) {
 
 pub fn Folder.clear_requests(self) -> List<Int> {
   names = io.list_names("{@path}/clear") catch io.Error { reason: :missing, .. } { return [] }
-  names.filter_map(name => name.to_int())  // The other names are of saves that are under way.
+  names.filter_map(name => request_number(name))  // Other names are of saves that are under way.
+}
+
+// A name such as 01 is no request. It would never be removed, and would clear a later fault 1.
+fn request_number(name: Str) -> Int? {
+  number = try name.to_int()
+  if name == "{number}" { number } else { none }
 }
 
 pub fn Folder.remove_clear_request(self, number: Int) { io.remove("{@path}/clear/{number}") }

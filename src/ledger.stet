@@ -42,6 +42,19 @@ pub type Ledger {
   pub readonly faults: List<Fault> = [],
   pub readonly faults_found: Size = 0,
 }
+  // No two faults share a number, and nor will the next. A ledger that's read is tested for this.
+  claim every fault in @faults { fault.number <= @faults_found }
+  // allow(slow-guard): a pump or a tank is listed at most once for each problem.
+  claim every later in 0..@faults.size {
+    every earlier in 0..later { @faults[earlier].number != @faults[later].number }
+  }
+
+  // A new fault's number has never been used, even by a fault that has since been cleared.
+  claim every method {
+    @faults_found >= old @faults_found
+      and every fault in @faults { (old @faults).has(fault) or fault.number > old @faults_found }
+  }
+
   // Only `clear` takes a fault off the list.
   claim every method except [clear] {
     every fault in old @faults { @faults.has(fault) }

@@ -469,6 +469,22 @@ fn ledger_with_both_pumps_out() -> Text {
   json.encode(book)
 }
 
+test "a ledger in which one number could clear two faults counts as damaged" {
+  (right, wrong) = each((`"number":2`, `"number":1`), (`"faults_found":2`, `"faults_found":1`))
+  with_site(story: () => {
+    write_file("state/ledger.json", ledger_with_both_pumps_out().replace(right, wrong))
+    result = run_command(each(keeper_command, "clear 1 --state state"))
+    expect result.exit_code == 1 and result.stderr.contains("damaged")
+  })
+}
+
+test "a stray file among the requests clears no fault" {
+  with_site(story: () => {
+    write_file("state/clear/{each("1", "01", "+1")}", "")
+    shut_down(judge_first_pump())
+  })
+}
+
 test "whatever fails while managers clear one fault at once, the other stays" {
   with_site(story: () => {
     write_file("state/ledger.json", ledger_with_both_pumps_out())

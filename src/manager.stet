@@ -30,6 +30,16 @@ pub fn status(state: Folder) -> Text {
 }
 
 pub fn clear(state: Folder, number: Int) -> Text {
+  claim if succeeds { Folder.request_clear returned _ }
+
+  // Only a listed number is asked for, so no request lies in wait for a later fault.
+  claim before Folder.request_clear(_, asked) {
+    asked == number
+      and any Folder.load_ledger(_) returned some(book) {
+        any fault in book.faults { fault.number == number }
+      }
+  }
+
   fault = open_faults(state).first_where(fault => fault.number == number)
     else fail error.other("no fault {number} is listed")
   state.request_clear(number)
