@@ -24,6 +24,8 @@ pub fn Sensor.new(address: Setting, timing: Timing) -> Sensor {
 }
 
 pub fn Sensor.read(self) -> Level {
+  claim if succeeds { result.age >= 0s }
+
   reply = @api.request("/", web.Request { max_body: 1 << 16 }).parse_json<SensorReply>()
   litres = to_litres(reply.litres) else fail error.other("{reply.litres} litres is impossible")
   if reply.age_seconds < 0s { fail error.other("the reading is from the future") }
@@ -31,6 +33,9 @@ pub fn Sensor.read(self) -> Level {
 }
 
 fn to_litres(value: F64) -> Litres? { Litres.of(try value.floor().to_int()) }
+
+expect to_litres(712.9) == 712 and to_litres(-0.1) is none
+expect to_litres(1e8) == 100_000_000 and to_litres(1e8 + 1.0) is none
 
 pub type Panel { api: web.Client }
 

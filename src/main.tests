@@ -125,6 +125,31 @@ test "a signal stops the pump at once, and a kill stops it when its lease ends" 
   })
 }
 
+test "an interrupt or a hangup stops the pump too" {
+  with_site(story: () => {
+    keeper = start_command(keeper_command)
+    wait(1m)
+    expect is_pumping()
+    keeper.signal(each(:int, :hup))
+    wait(1s)
+    expect not is_pumping() and keeper.stderr().contains("The keeper has stopped.")
+  })
+}
+
+test "one call that hangs doesn't end a fill" {
+  with_site(story: () => {
+    keeper = start_command(keeper_command)
+    wait(1m)
+    device = each("a", "cistern", "panel")
+    set_peer(device, :stall)
+    wait(6s)
+    set_peer(device, :ok)
+    wait(1m)
+    expect is_pumping() and Peers.world.history() == "P1>A"
+    shut_down(keeper)
+  })
+}
+
 test "a stop that the panel doesn't confirm is logged, and the lease ends the run" {
   with_site(story: () => {
     keeper = start_command(keeper_command)
@@ -238,6 +263,19 @@ test "a panel that loses and delays orders does no harm" {
   })
 }
 
+test "a panel that acts on its orders late still leaves the reserve" {
+  Peers.world.cistern = 6000.0
+  with_site(story: () => {
+    keeper = start_command(keeper_command)
+    wait(290s)
+    expect is_pumping()
+    set_peer("panel", :late(each(10s, 24s)))
+    wait(2m)
+    expect not is_pumping() and 5000.0 <= Peers.world.cistern < 5150.0
+    shut_down(keeper)
+  })
+}
+
 test "whatever fails, no pump starts too often, and none is left running" {
   with_site(starts_per_hour: 1, story: () => {
     simulate(() => {
@@ -293,12 +331,16 @@ test "a restart keeps the starts and the wear, so the other pump is next" {
   })
 }
 
-table Mistake | right: Str       | wrong: Str                                 | message: Str {
-  marks       | "9000"           | "4000"                                     | "low_litres has to be less than full_litres"
-  twins       | "P2"             | "P1"                                       | "two pumps have the same name"
-  typo        | "reserve_litres" | "reserve_liters"                           | "reserve_lit"
-  scheme      | "http:"          | "ftp:"                                     | "isn't an http or https URL"
-  timing      | `"panel":`       | `"timing": {"poll_seconds": 11}, "panel":` | "at least 3 times"
+table Mistake | right: Str       | wrong: Str                                   | message: Str {
+  marks       | "9000"           | "4000"                                       | "low_litres has to be less than full_litres"
+  twins       | "P2"             | "P1"                                         | "two pumps have the same name"
+  typo        | "reserve_litres" | "reserve_liters"                             | "reserve_lit"
+  scheme      | "http:"          | "ftp:"                                       | "isn't an http or https URL"
+  timing      | `"panel":`       | `"timing": {"poll_seconds": 11}, "panel":`   | "at least 3 times"
+  long_lease  | `"panel":`       | `"timing": {"stale_seconds": 61}, "panel":`  | "can't be over 60"
+  short_check | `"panel":`       | `"timing": {"check_seconds": 119}, "panel":` | "at least 4 times"
+  long_check  | `"panel":`       | `"timing": {"check_seconds": 601}, "panel":` | "can't be over 600"
+  twin_tanks  | `"B"`            | `"A"`                                        | "two tanks have the same name"
 }
 
 test "a mistake in the site's file is refused" {

@@ -19,7 +19,11 @@ pub const grace = 30s
 // Carries the ledger's clock on from where the last keeper left it.
 data Stopwatch { began: MonotonicTime, base: Uptime }
 
-fn Stopwatch.now(self) -> Uptime { @base + (Clock.monotonic() - @began) }
+fn Stopwatch.now(self) -> Uptime {
+  claim never uses Clock.now
+
+  @base + (Clock.monotonic() - @began)
+}
 
 fn log(line: Str) {
   Log.line("{system.unquoted_line(report.date(Clock.now()))} {system.unquoted_line(line)}")
@@ -52,6 +56,15 @@ pub fn Equipment.new(plan: Site) -> Equipment {
 }
 
 fn Source.poll(self, interval: Duration, clock: Stopwatch) {
+  // A reading is what the sensor said, and is dated from before it was asked.
+  claim before Inbox.post(vessel, reading) {
+    vessel == @vessel
+      and last Stopwatch.now returned asked
+      and last Sensor.read returned level
+      and reading == Reading { litres: level.litres, taken: asked - level.age }
+      and after Stopwatch.now(_) returned _ { Sensor.read returned _ }
+  }
+
   var is_failing = false
   loop {
     // A slow reply is taken to be as old as the question.
@@ -115,6 +128,11 @@ pub fn run(plan: Site, take equipment: Equipment, state: Folder) {
 
   claim before Keeper.new(_, book) { carries_on(book) }
   claim before Folder.save_ledger(_, book) { Keeper.new returned _ or carries_on(book) }
+
+  // Its clock carries on from that ledger's too, so a restart makes no start look older.
+  claim before Runner.round(runner) {
+    any Keeper.new(_, book) returned _ { runner.clock.base == book.clock }
+  }
 
   // Once it has given an order, it doesn't return without shutting down.
   claim after Runner.round(_) returned _ { Runner.shut_down called }
