@@ -17,7 +17,13 @@ pub data Roof {
   has_sensor: Bool = true,
 }
 
-pub data Motor { name: Text, strength: F64 = 1.0, is_tripped: Bool = false }
+pub data Motor {
+  name: Text,
+  rated: Int = rated_flow,
+  strength: F64 = 1.0,
+  is_tripped: Bool = false,
+}
+
 pub data Run { pump: Text, tank: Text, began: Duration, until: Duration }
 
 pub data Building {
@@ -66,7 +72,7 @@ fn Building.pump(edit self, run: Run, for_hours: F64) {
   motor = @motors.first_where(motor => motor.name == run.pump) else panic("no such pump")
   edit roof = @roofs.first_where(roof => roof.name == run.tank) else panic("no such tank")
   if roof.is_blocked { return }
-  moved = F64(rated_flow) * motor.strength * for_hours
+  moved = F64(motor.rated) * motor.strength * for_hours
   @cistern -= moved
   roof.litres += moved * (1.0 - roof.line_loses)
   expect @cistern >= F64(reserve)

@@ -650,6 +650,8 @@ fn Keeper.blame(self, suspicion: Suspicion, flows: Flows) -> Finding? {
     }
   }
 
+  claim if result is some(finding) { finding.filling == @site.tanks[suspicion.job.tank].name }
+
   job = suspicion.job
   (pump, tank) = (@site.pumps[job.pump].name, @site.tanks[job.tank].name)
   problem = try flows.problem()

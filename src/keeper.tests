@@ -15,7 +15,7 @@ fn site_of(world: Building) -> Site {
     }),
     pumps: world.motors.map(motor => Pump {
       name: motor.name,
-      litres_per_hour: building.rated_flow,
+      litres_per_hour: motor.rated,
       starts_per_hour: world.starts_per_hour,
     }),
   }
@@ -220,6 +220,17 @@ test "a pump that the panel wouldn't run is the last choice for an hour" {
   expect rig.world.history() == history
 }
 
+test "a pump that has run since the panel refused it is no longer the last choice" {
+  var rig = rig_of(with_tanks([100, 200]))
+  rig.world.motors[0].is_tripped = true
+  rig.world.motors[1].is_tripped = true
+  rig.run(80s)
+  expect rig.keeper.balked.keys() == [0, 1]
+  rig.world.motors[0].is_tripped = false
+  rig.run(1m)
+  expect rig.world.history() == "P1>A" and rig.keeper.balked.keys() == [1]
+}
+
 test "no starts are spent on a panel that doesn't answer" {
   var rig = rig_of(with_tanks([1000]))
   rig.run(2m)
@@ -233,6 +244,10 @@ test "no starts are spent on a panel that doesn't answer" {
 // The listed faults, as in "weak_pump P1, line_leak A".
 fn Rig.faults(self) -> Text {
   @keeper.ledger.faults.map(it => "{it.finding.problem.name} {it.finding.subject}").join(", ")
+}
+
+fn Rig.list(edit self, problem: Problem, subject: Str) {
+  @keeper.report(Finding { problem, subject, evidence: "" }, Moment.epoch())
 }
 
 // A building whose tower A needs water, with coarse or fine sensors, and a street that's on or off.
@@ -289,7 +304,7 @@ test "a fill ends at once if its pump or its line is listed as out" {
   rig.run(1m)
   problem = each(Problem.all)
   subject = if problem is :dry_running | :weak_pump { "P1" } else { "A" }
-  rig.keeper.report(Finding { problem, subject, evidence: "" }, Moment.epoch())
+  rig.list(problem, subject)
   rig.run(5s)
   expect (rig.world.running() is not none) == (problem is :line_leak | :cistern_leak)
 }
@@ -314,6 +329,41 @@ test "a shut valve costs one pump and one tower, and not all of them" {
   rig.world.roofs[0].is_blocked = true
   rig.run(1h)
   expect rig.faults() == "dry_running P1, blocked_line A" and rig.world.roofs[1].litres > 8000.0
+}
+
+// P2 is half the size of P1.
+fn unequal_building(levels: [Int]) -> Building {
+  var world = with_tanks(levels)
+  world.motors[1].rated = 6000
+  world
+}
+
+test "each pump is judged by its own rated flow" {
+  var rig = rig_of(unequal_building([1000]))
+  rig.world.motors[0].strength = 0.5
+  rig.run(1h)
+  expect rig.faults() == "weak_pump P1" and rig.world.history() == "P1>A P2>A"
+}
+
+test "a pump that stopped while the panel was silent isn't taken for dry" {
+  var rig = rig_of(with_tanks([1000]))
+  rig.run(20s * each(2..16))
+  rig.link = :loses_orders
+  _ = rig.world.stop()
+  rig.run(each(20s, 5m))
+  rig.link = :working
+  rig.run(10m)
+  expect rig.faults() == "" and not rig.has_paused()
+}
+
+test "a fill that ends before a pause and a check have passed isn't judged" {
+  var rig = rig_of(Building { ..with_tanks([1000]), street: 3000.0 })
+  rig.world.roofs[0].line_loses = 0.4
+  (lasts, faults) = each((200s, ""), (210s, "line_leak A"))
+  rig.run(35s + lasts)
+  rig.keeper.end_fill("the test says so")
+  rig.run(4m)
+  expect rig.faults() == faults
 }
 
 test "two dry pumps are both caught" {
@@ -345,6 +395,15 @@ test "a cistern that falls by itself is listed, and isn't listed again after its
   expect rig.faults() == ""
 }
 
+test "the cistern's leak takes five checks, and over 5% of the smallest pump's flow" {
+  (street, faults) = each((-280.0, ""), (-320.0, "cistern_leak the cistern"))
+  var rig = rig_of(Building { ..unequal_building([8000]), street })
+  rig.run(15m)
+  expect rig.faults() == ""
+  rig.run(1m)
+  expect rig.faults() == faults
+}
+
 test "pumping by hand isn't taken for a leak in the cistern" {
   var rig = rig_of(with_tanks([8000]))
   rig.run(20m)
@@ -371,6 +430,18 @@ test "filling a tank by hand doesn't change what its tower is taken to draw" {
   expect rig.keeper.tower(0)?.draw == 3600
   rig.finish_first_run()
   expect not rig.has_paused()
+}
+
+test "a pump that the last keeper left running isn't taken for the street or the tower" {
+  var rig = rig_of(with_tanks([1000]))
+  rig.run(2m)
+  rig.keeper = Keeper.new(rig.keeper.site, rig.keeper.ledger)
+  rig.link = :loses_orders
+  for _ in 0..30 {
+    rig.run(5s)
+    expect rig.keeper.cistern.drift is none | some(0)
+    if rig.keeper.tanks[0].levels.drift is some(drift) { expect (drift + 500).abs() < 100 }
+  }
 }
 
 // ## Leaks and the street
@@ -415,6 +486,23 @@ test "a leak is listed in a fill that begins as the keeper starts" {
   expect rig.world.history() == "P1>A P2>B"
   (first, second) = (rig.world.runs[0], rig.world.runs[1])
   expect first.until - first.began == 15m and second.began - first.until <= 5m
+}
+
+test "a listed leak doesn't hold up the next fill" {
+  var rig = rig_of(with_tanks([100, 200]))
+  rig.world.roofs[0].line_loses = 0.4
+  rig.list(:line_leak, "A")
+  rig.run(17m)
+  expect rig.world.history() == "P1>A P2>B"
+}
+
+test "a tower's usual draw doesn't put off finding a leak, once its draw has been measured" {
+  var world = with_tanks([4050])
+  world.roofs[0].usual_draw = 6000
+  world.roofs[0].line_loses = 0.4
+  var rig = rig_of(world)
+  rig.run(15m)
+  rig.expect_leak(12_000, 7200)
 }
 
 test "a leak that begins in the middle of a fill is listed after it" {
@@ -709,7 +797,9 @@ type Happening =
 type Pause = Int where 1 <= it <= 120
 
 // The building checks the starts, the reserve and the overflow.
-test "whatever happens, the building comes to no harm" (story: List<(Happening, Pause)>) {
+test "whatever happens, the building comes to no harm, and recovers" (
+  story: List<(Happening, Pause)>,
+) {
   var rig = rig_of(Building { ..with_tanks([3900, 500]), cistern: 12_000.0, starts_per_hour: 2 })
   for (happening, rounds) in story {
     match happening {
@@ -730,10 +820,27 @@ test "whatever happens, the building comes to no harm" (story: List<(Happening, 
     }
 
     out = rig.world.motors.map(motor => motor.name).filter(name => rig.keeper.ledger.is_out(name))
+    cut_off =
+      rig.world.roofs.map(roof => roof.name).filter(name => rig.keeper.ledger.is_cut_off(name))
     earlier = rig.world.runs.size
     rig.run(5s * rounds)
-    expect not rig.world.runs[earlier..].any(run => out.has(run.pump))
+    expect not rig.world.runs[earlier..].any(run => out.has(run.pump) or cut_off.has(run.tank))
   }
+
+  // Once all is mended and cleared, both towers get their water.
+  rig.link = :working
+  rig.world = Building {
+    ..rig.world,
+    roofs: rig.world.roofs.map(roof => building.Roof { name: roof.name, litres: roof.litres }),
+    motors: rig.world.motors.map(motor => building.Motor { name: motor.name }),
+    has_cistern_sensor: true,
+    street: 9000.0,
+  }
+
+  rig.run(10m)
+  for fault in copy rig.keeper.ledger.faults { rig.keeper.clear(fault.number) }
+  rig.run(3h)
+  expect rig.faults() == "" and rig.world.roofs.all(roof => roof.litres > 3000.0)
 }
 
 fn pick(is_first: Bool) -> Size {
@@ -765,9 +872,14 @@ test "with every pump out, only the tanks' own water counts" {
 
 test "the cistern isn't counted on while its water may not arrive" {
   var rig = rig_of(with_tanks([8000]))
-  match each(0..3) {
+  match each(0..5) {
     0 => rig.link = :loses_orders
     1 => rig.world.street = -1500.0
+    2 => rig.list(:line_leak, "A")
+    3 => {
+      rig = rig_of(unequal_building([8000]))
+      rig.world.roofs[0].draw = 7200.0  // The smaller pump can't keep up.
+    }
     else => rig.world.roofs[0].draw = 14_400.0
   }
 

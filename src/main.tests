@@ -395,6 +395,31 @@ test "the status has the hours of supply, the levels and the pumps" {
   })
 }
 
+test "the status says why a pump isn't running" {
+  Peers.world.motors[0].is_tripped = true
+  Peers.world.roofs[0].line_loses = 0.5
+  with_site(starts_per_hour: 1, story: () => {
+    keeper = start_command(keeper_command)
+    wait(6m)
+    expect status().contains("P1          0.0  1 of 1  didn't run when last told to")
+    expect status().contains("P2          0.0  1 of 1  being checked")
+    wait(3m)
+    expect status().contains("P2          0.0  1 of 1  out of starts for now")
+    shut_down(keeper)
+  })
+}
+
+test "a dead keeper's supply isn't shown because the date was set back" {
+  with_site(story: () => {
+    keeper = start_command(keeper_command)
+    wait(20s)
+    keeper.signal(:kill)
+    wait(2m)
+    move_clock(-5h)
+    expect status().starts_with("The keeper hasn't reported since")
+  })
+}
+
 test "the status lists a leak that the street hid" {
   Peers.world = Building { ..with_tanks([3900, 8000]), cistern: 50_000.0, street: 3000.0 }
   Peers.world.roofs[0].full = 5100
