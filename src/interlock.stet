@@ -38,21 +38,6 @@ pub spec fn spares_reserve(
       > cistern.reserve_litres * 3_600_000_000
 }
 
-pub proof fn shorter_run_spares_reserve(
-  cistern: Cistern,
-  latest: Reading?,
-  pump: Pump,
-  shorter: Duration,
-  longer: Duration,
-  now: Uptime,
-) {
-  require shorter <= longer
-
-  claim if spares_reserve(cistern, latest, pump, longer, now) {
-    spares_reserve(cistern, latest, pump, shorter, now)
-  }
-}
-
 pub fn tank_hazard(tank: Tank, levels: Gauge, now: Uptime, timing: Timing) -> Hazard? {
   claim (result is none) == has_room(tank, levels.readings.last(), now, timing)
 

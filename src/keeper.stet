@@ -241,14 +241,6 @@ fn Keeper.is_ready(self, at: Size) -> Bool {
   claim if result { @can_run(at, @site.timing.lease()) }
 
   pump = @site.pumps[at]
-  proof interlock.shorter_run_spares_reserve(
-    @site.cistern,
-    @cistern.readings.last(),
-    pump,
-    @site.timing.lease(),
-    @shortest_run(),
-    @now(),
-  )
   @ledger.may_start(pump.name, pump.starts_per_hour)
     and @cistern_hazard(at, @shortest_run()) is none
 }
