@@ -540,8 +540,8 @@ test "a ledger in which one number could clear two faults counts as damaged" {
   (right, wrong) = each((`"number":2`, `"number":1`), (`"faults_found":2`, `"faults_found":1`))
   with_site(story: () => {
     write_file("state/ledger.json", ledger_with_both_pumps_out().replace(right, wrong))
-    result = run_command(each(keeper_command, "clear 1 --state state"))
-    expect result.exit_code == 1 and result.stderr.contains("damaged")
+    command = start_command(each(keeper_command, "clear 1 --state state"))
+    expect command.wait_for_exit(30s) == 1 and command.stderr().contains("damaged")
   })
 }
 
