@@ -302,11 +302,13 @@ pub fn Keeper.decide(edit self, now: Uptime, date: Moment, may_start: Bool) -> O
   claim if result is :start(job) { @is_most_urgent(job.tank) }
   claim if result is :start(job) { @is_worth_starting(job.pump) and @is_least_worn(job.pump) }
   claim if result is :start(job) { may_start and has_counted(@ledger, @site.pumps[job.pump]) }
+  claim if result is not :start(_) { @ledger.starts == old @ledger.starts }
 
   // A pump is only started after a rest, and only the fill that's under way is kept going.
   claim match (old @phase, result) {
-    (:resting(since), :start(job)) => @job() == job and @now() - since >= @site.timing.stale
-    (:filling(fill), :keep(job)) => @job() == job and job == fill.job
+    (:resting(since), :start(job)) =>
+      @is_filling(job, @now()) and @now() - since >= @site.timing.stale
+    (:filling(fill), :keep(job)) => @is_filling(job, fill.began) and job == fill.job
     (:filling(fill), :stop) => @phase == :stopping(fill.job.tank)
     (_, :stop) => @phase == old @phase
     else => false

@@ -108,6 +108,10 @@ pub spec fn Keeper.has_ready_pump(self) -> Bool {
   any pump in 0..@site.pumps.size { @can_start(pump) }
 }
 
+pub spec fn Keeper.is_filling(self, job: Job, began: Uptime) -> Bool {
+  @phase is :filling(fill) and fill.job == job and fill.began == began
+}
+
 // The panel said that every pump was off at least this long ago.
 pub spec fn Keeper.has_rested(self, time: Duration) -> Bool {
   @phase is :resting(since) and @ledger.clock - since >= time
