@@ -36,7 +36,7 @@ pub data TankState {
   levels: Gauge,
   needs_water: Bool = false,  // From when it reaches its low mark until it's full.
   last_filled: Uptime? = none,
-  checked_drift: Flow? = none,  // How its level moved in its latest check, until it was empty.
+  checked_drift: Flow? = none,  // How its level moved in the check after its last fill, if any.
 }
 
 // The first and the latest times at which the panel said that the pump was running.
@@ -432,6 +432,7 @@ pub fn Keeper.end_fill(edit self, reason: Str) {
   @count_run_time(fill)
   @suspect_hidden_leak(fill)
   @tanks[fill.job.tank].last_filled = @now()
+  @tanks[fill.job.tank].checked_drift = none
   @phase = :stopping(fill.job.tank)
   @news.push("Stopping {@site.pumps[fill.job.pump].name}: {reason}.")
 }
@@ -573,10 +574,11 @@ fn Keeper.looks_wrong(self, fill: Fill, pumping: Rates) -> Bool {
     flows.arrived += usual
   }
 
-  // An empty tank's tower may be drawing what seems to be lost. This never excuses the pump, and a
-  // true leak is still found once the fill has ended.
-  if fill.began_empty and flows.problem() == :line_leak {
-    draw = supply.expected_draw(usual, @tanks[job.tank].checked_drift)
+  // An empty tank's tower may be drawing what seems to be missing. Only a draw that a check has
+  // measured can excuse the pump, and a true leak is still found once the fill has ended.
+  if fill.began_empty and flows.problem() is some(:line_leak | :weak_pump) {
+    guess = if flows.problem() == :line_leak { Int(usual) } else { 0 }
+    draw = max(guess, -(@tanks[job.tank].checked_drift else 0))
     flows.arrived = max(flows.arrived, pumping.tank + draw)
   }
 

@@ -758,6 +758,22 @@ test "a tank that runs dry again while it's watched is no leak, and is paused on
   expect rig.faults() == "" and rig.world.runs.size <= 2
 }
 
+test "a dry tank's fill is paused once at most, though the float valve hides the street too" {
+  var rig = dry_rig(each(4000, 8000, 9600), usual_draw: 500)
+  rig.world.cistern = 50_000.0
+  rig.world.street = each(3000.0, 6000.0, 9000.0)
+  rig.run(50m)
+  expect rig.faults() == "" and rig.world.runs.size <= 2
+}
+
+test "a pump that weakens after a dry tank's pause is still caught" {
+  var rig = dry_rig(8000, usual_draw: 500)
+  rig.run(20m)
+  rig.world.motors[1].strength = 0.5
+  rig.run(10m)
+  expect rig.faults() == "weak_pump P2"
+}
+
 test "a dry tank's sound fill isn't paused, if its tower draws its usual amount" (draw: HeavyDraw) {
   var rig = dry_rig(draw, usual_draw: draw)
   rig.run(30m)
