@@ -6,6 +6,10 @@
   the pump's flow more than that looks just like a leak. So that one sound fill is paused and costs
   a start, though nothing is blamed. The wait would end that, but delay the water after every
   restart.
+- **Should the margin above the reserve be wider?** It's one lease at the rated flow. If the stop
+  never arrives, as when the keeper dies just above the reserve, a 12,000 L/h pump that beats its
+  rating by a quarter can take about 25 litres of the reserve, and a renewal that the panel acts on
+  30 seconds late about 100. A wider margin would end that, but keep that much from the towers.
 
 ## Rules that must always hold
 1. No pump is started more often in any hour than it's allowed, even if the keeper restarts or the
@@ -30,8 +34,8 @@ README.md lists what the levels can't show, under "Limits".
   listed within ten minutes of the fill's end, with its true flows. A waiting tank is held up for
   that by five minutes at most per fill.
 - With a steady street and tower, a sound fill isn't cut short and costs no extra start, apart from
-  the open question above. An empty tank's tower can't be measured either, so its fill may be paused
-  once in the same way.
+  the first open question. An empty tank's tower can't be measured either, so its fill may be paused
+  once in the same way, or if the float valve hides the street too. Nothing is blamed for that.
 - The status shows a pump as "being checked" while the levels are watched after its fill. That isn't
   done after a fill that ran to its end if the tank's leak is already listed.
 - Pumping stops a little above the reserve, by what the pump could move before its lease ends. A pump
@@ -44,13 +48,15 @@ README.md lists what the levels can't show, under "Limits".
 - Of two tanks that will run out at the same time, the one that was filled longer ago goes first.
 - A pump that the panel won't run isn't a fault. It's the last choice for an hour.
 - A tower's draw is what was last measured while its tank wasn't being filled, or its
-  `usual_litres_per_hour` if that's more.
+  `usual_litres_per_hour` if that's more. No tower is measured while the panel refuses to stop, since
+  a pump that's run by hand may be filling any tank.
 - The low end of the supply counts only the tanks' own water if a leak is listed, the panel isn't
   answering, or a pump in service can't keep up with the towers.
 - The supply is unknown while any reading is stale, or if the keeper hasn't reported for a minute.
 - A negative level, or one over 100 million litres, is no reading.
 - A fill that ends before a pause and a check have passed isn't judged.
-- No pump starts while the ledger can't be saved, and the keeper won't run on a damaged ledger.
+- No pump starts while the ledger can't be saved, and the keeper won't run on a damaged ledger. One
+  whose faults share a number, or have one over its `faults_found`, counts as damaged.
 - A restart keeps the starts, the wear and the faults. It forgets its checks, even one under way,
   and a tank that was being filled but is above its low mark waits until it's low again.
 - Pumps and tanks are known by name, so a renamed one has no starts, wear or faults.
