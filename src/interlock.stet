@@ -55,8 +55,10 @@ pub fn cistern_hazard(
   timing: Timing,
 ) -> Hazard? {
   spec latest = levels.readings.last()
-  claim (result is none)
-    == (has_water(cistern, latest, now, timing) and spares_reserve(cistern, latest, pump, run, now))
+  claim if result is none { has_water(cistern, latest, now, timing) }
+  claim if has_water(cistern, latest, now, timing) {
+    (result is none) == spares_reserve(cistern, latest, pump, run, now)
+  }
 
   level = levels.fresh(now, timing) else return :cistern_stale
   spare = level.litres - cistern.reserve_litres
