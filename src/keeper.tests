@@ -797,6 +797,45 @@ test "whatever a dry tank's tower usually draws, its leak is listed with its tru
   rig.expect_leak(12_000, 120 * (100 - percent))
 }
 
+// ## A tower whose draw changes
+
+// A's tower draws this much until its fill begins, and then only its usual amount.
+fn Rig.rush_until_fill(edit self, draw: Int) {
+  @world.roofs[0].litres = F64(building.low + draw / 10)
+  @world.roofs[0].draw = F64(draw)
+  while @world.runs.is_empty() { @run(5s) }
+  @world.roofs[0].draw = 500.0
+}
+
+test "a listed leak that bursts doesn't drain the cistern because a rush has ended" {
+  var rig = rig_of(with_tanks([5000]))
+  rig.list(:line_leak, "A")
+  rig.suffer(:burst)
+  rig.rush_until_fill(2500)
+  rig.run(4h)
+  expect rig.world.cistern > 38_000.0 and rig.faults() == "line_leak A, burst_line A"
+}
+
+test "a dry pump is stopped within four minutes, though its tank was just drained" {
+  var rig = rig_of(with_tanks([5000]))
+  rig.suffer(:dry)
+  rig.rush_until_fill(each(9500, 12_000))
+  rig.finish_first_run()
+  expect rig.world.runs[0].until - rig.world.runs[0].began < 4m
+}
+
+test "a sensor that drops to 0 while another tank is filled is found to be stuck" {
+  var rig = rig_of(with_tanks([3000, 5000]))
+  rig.run(10m)
+  rig.world.roofs[1].has_sensor = false
+  for _ in 0..1h / 5s {
+    rig.keeper.observe(:tank(1), rig.reading(0.0))
+    rig.run(5s)
+  }
+
+  expect rig.faults() == "burst_line B"
+}
+
 // ## Anything at all
 
 type Happening =
