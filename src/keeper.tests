@@ -836,6 +836,42 @@ test "a sensor that drops to 0 while another tank is filled is found to be stuck
   expect rig.faults() == "burst_line B"
 }
 
+// Up to what an open drain, or a failing sensor, may show.
+type AnyDraw = Int where 500 <= it <= 30_000
+type Minutes = Int where 0 <= it <= 90
+
+fn Rig.time_pumped(self) -> Duration {
+  1s * @world.runs.sum(run => (min(run.until, @world.now) - run.began).seconds())
+}
+
+// It takes one turn at most to doubt the flows, and two short runs of each pump to judge them.
+test "whatever the tower drew before, pumping that brings no water comes to an end" (
+  draw: AnyDraw,
+  works_for: Minutes,
+  listed_leak: LeakPercent?,
+  is_burst: Bool,
+) {
+  var rig = rig_of(Building { ..with_tanks([5000]), cistern: 50_000.0 })
+  if listed_leak is some(percent) {
+    rig.world.roofs[0].line_loses = F64(percent) / 100.0
+    rig.list(:line_leak, "A")
+  }
+
+  rig.rush_until_fill(draw)
+  rig.world.roofs[0].draw = F64(draw)
+  rig.run(1m * works_for)
+  rig.world.roofs[0].draw = 500.0
+  if is_burst {
+    rig.suffer(:burst)
+  } else {
+    for edit motor in rig.world.motors { motor.strength = 0.0 }
+  }
+
+  earlier = rig.time_pumped()
+  rig.run(2h)
+  expect rig.time_pumped() - earlier <= 75m
+}
+
 // ## Anything at all
 
 type Happening =
