@@ -37,7 +37,10 @@ README.md lists what the levels can't show, under "Limits".
   the first open question. An empty tank's tower can't be measured either, so its fill may be paused
   once in the same way, or if the float valve hides the street too. Nothing is blamed for that.
 - The status shows a pump as "being checked" while the levels are watched after its fill. That isn't
-  done after a fill that ran to its end if the tank's leak is already listed.
+  done after a fill that ran to its end if the tank's leak is already listed, unless it had stalled.
+- A fill has stalled if its tank rises by under 15% of the pump's flow. It's paused, unless a check
+  after the last fill measured a draw that explains it, or the cistern is falling and the flows look
+  sound. Its levels are always watched when it ends.
 - Pumping stops a little above the reserve, by what the pump could move before its lease ends. A pump
   only starts if there's water for a lease, a pause and a check, which is 4 minutes by default.
 - Pumping also stops when the cistern's reading is stale.

@@ -37,6 +37,14 @@ fn Flows.tolerance(self) -> Flow { @rated / 10 }
 // Whether the tank got less than the pump's whole flow, so that a leak can't be ruled out.
 pub fn Flows.fell_short(self) -> Bool { @arrived < @capacity() - @tolerance() }
 
+// Whether this is as little as a dry pump or a burst pipe would show.
+pub fn Flows.is_trickle(self, flow: Flow) -> Bool { flow * 100 < @rated * 15 }
+
+// Whether the cistern shows a pump at work, and about what that pump can move arrives.
+pub fn Flows.add_up(self) -> Bool {
+  @problem() is none and not @is_trickle(@left) and @arrived <= @capacity() + @tolerance()
+}
+
 // Whether the tank gets about as much as when a check found a leak, and nothing wrong with the
 // pump. If just what leaves now arrives, that check may have been wrong.
 pub fn Flows.is_same_leak(self, checked: Flows) -> Bool {

@@ -582,6 +582,11 @@ fn Keeper.looks_wrong(self, fill: Fill, pumping: Rates) -> Bool {
     flows.arrived = max(flows.arrived, pumping.tank + draw)
   }
 
+  // The draw may have ended since it was measured, and then no water is reaching a tank that
+  // hardly rises. So that takes a check's word, or flows that agree.
+  is_stalled = flows.is_trickle(pumping.tank - (@tanks[job.tank].checked_drift else 0))
+  if is_stalled and not flows.add_up() { return true }
+
   problem = flows.problem() else return false
   if not @ledger.has(:line_leak, @site.tanks[job.tank].name) { return true }
 
@@ -589,13 +594,16 @@ fn Keeper.looks_wrong(self, fill: Fill, pumping: Rates) -> Bool {
   problem is not :line_leak and not (@checked.get(job) is some(last) and flows.is_same_leak(last))
 }
 
-// A street that wasn't measured before the fill makes up for a leak's water, and the flows look
-// right.
+// A street that wasn't measured before the fill makes up for a leak's water, and a draw that has
+// ended makes up for a burst pipe's, so the flows look right.
 fn Keeper.suspect_hidden_leak(edit self, fill: Fill) {
   proved require @phase == :filling(fill)
 
-  if @suspicion is not none or @ledger.has(:line_leak, @site.tanks[fill.job.tank].name) { return }
-  if fill.measured is some(measured) and measured.least.fell_short() {
+  if @suspicion is not none { return }
+  measured = fill.measured else return
+  is_listed = @ledger.has(:line_leak, @site.tanks[fill.job.tank].name)
+  has_stalled = measured.least.is_trickle(measured.pumping.tank)
+  if has_stalled or (measured.least.fell_short() and not is_listed) {
     @suspicion = Suspicion { job: fill.job, measured, was_cut_short: false }
   }
 }

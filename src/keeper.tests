@@ -836,6 +836,13 @@ test "a sensor that drops to 0 while another tank is filled is found to be stuck
   expect rig.faults() == "burst_line B"
 }
 
+test "a steady tower that takes all of a sound fill's water costs no start" {
+  var rig = rig_of(Building { ..with_tanks([5000]), cistern: 50_000.0, street: each(0.0, 9000.0) })
+  rig.world.roofs[0].draw = each(10_500.0, 12_000.0, 12_500.0)
+  rig.run(2h)
+  expect rig.faults() == "" and not rig.has_paused() and rig.world.history() == "P1>A P2>A"
+}
+
 // Up to what an open drain, or a failing sensor, may show.
 type AnyDraw = Int where 500 <= it <= 30_000
 type Minutes = Int where 0 <= it <= 90
