@@ -706,6 +706,15 @@ test "a sound fill isn't paused, if its tower's draw was measured or is its usua
   expect not rig.has_paused()
 }
 
+test "worn pumps that pass their checks keep a tower in water under a hidden street" {
+  var rig = rig_of(Building { ..street_fed_building(), street: 7000.0, starts_per_hour: 2 })
+  for edit motor in rig.world.motors { motor.strength = 0.85 }
+  rig.world.roofs[0].line_loses = 0.2
+  rig.world.roofs[0].draw = 3000.0
+  rig.run(6h)
+  expect rig.faults() == "" and rig.world.roofs[0].litres > 3000.0
+}
+
 test "whatever the street does, a sound fill isn't paused and nothing is blamed" (
   cistern: CisternLevel,
   story: List<(StreetFlow, Pause)>,
