@@ -715,6 +715,24 @@ test "worn pumps that pass their checks keep a tower in water under a hidden str
   expect rig.faults() == "" and rig.world.roofs[0].litres > 3000.0
 }
 
+type SoundStrength = Int where 72 <= it <= 100
+type LossPercent = Int where 0 <= it <= 60
+
+test "on a steady day, a sound pump isn't paused again for what its check has settled" (
+  day: SteadyDay,
+  strength: SoundStrength,
+  percent: LossPercent,
+) {
+  // A worn pump leaves the cistern at its float valve under a street that's weaker by as much.
+  var rig = SteadyDay { ..day, street: max(day.street - 120 * (100 - strength), 0) }.rig(percent)
+  for edit motor in rig.world.motors { motor.strength = F64(strength) / 100.0 }
+  rig.run(45m)
+  for pump in ["P1", "P2"] {
+    expect not rig.keeper.ledger.is_out(pump)
+    expect rig.keeper.news.count(line => line.contains("{pump}: the flows look wrong")) <= 1
+  }
+}
+
 test "whatever the street does, a sound fill isn't paused and nothing is blamed" (
   cistern: CisternLevel,
   story: List<(StreetFlow, Pause)>,
