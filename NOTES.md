@@ -36,6 +36,9 @@ README.md lists what the levels can't show, under "Limits".
 - With a steady street and tower, a sound fill isn't cut short and costs no extra start, apart from
   the first open question. An empty tank's tower can't be measured either, so its fill may be paused
   once in the same way, or if the float valve hides the street too. Nothing is blamed for that.
+- A sound pump on a line that loses water can look weak while the float valve hides the street. It's
+  paused once, or twice for a leak. It then isn't paused while the tank gets 90% as much, so a pump
+  that weakens by less than that is only caught at its second fill with no leak listed.
 - The status shows a pump as "being checked" while the levels are watched after its fill. That isn't
   done after a fill that ran to its end if the tank's leak is already listed, unless it had stalled.
 - A fill has stalled if its tank rises by under 15% of the pump's flow. It's paused, unless a check

@@ -8,6 +8,9 @@ pub data Rates { cistern: Flow, tank: Flow }
 
 pub data Flows { rated: Rate, left: Flow, arrived: Flow }
 
+// What a check measured, and whether the one before it showed the same problem.
+pub data Checked { flows: Flows, is_repeat: Bool }
+
 // The street and the tower move the levels too, so the pump's part is the difference between how
 // they move with it and without it.
 pub fn flows(rated: Rate, pumping: Rates, idle: Rates) -> Flows {
@@ -45,12 +48,14 @@ pub fn Flows.add_up(self) -> Bool {
   @problem() is none and not @is_trickle(@left) and @arrived <= @capacity() + @tolerance()
 }
 
-// Whether the tank gets about as much as when a check found a leak, and nothing wrong with the
-// pump. If just what leaves now arrives, that check may have been wrong.
-pub fn Flows.is_same_leak(self, checked: Flows) -> Bool {
-  checked.problem() == :line_leak
-    and @arrived * 10 >= checked.arrived * 9
-    and (@left - @arrived).abs() * 20 > @rated
+// Whether the tank gets about as much as when a check found nothing wrong with the pump.
+pub fn Flows.are_as_checked(self, checked: Checked) -> Bool {
+  @arrived * 10 >= checked.flows.arrived * 9 and match checked.flows.problem() {
+    none => true
+    // If just what leaves now arrives, a single check that found a leak may have been wrong.
+    some(:line_leak) => checked.is_repeat or (@left - @arrived).abs() * 20 > @rated
+    else => false
+  }
 }
 
 // Whether a good pump delivered just what it took.

@@ -2,7 +2,7 @@
 // and returns one order in each round.
 part keeper_rules
 
-import ./diagnosis { Flows, Rates }
+import ./diagnosis { Checked, Flows, Rates }
 import ./gauge { Gauge, Reading }
 import ./interlock { Hazard }
 import ./ledger { Fault, Finding, Ledger, Problem, Uptime }
@@ -81,7 +81,7 @@ pub type Keeper {
   pub readonly suspicion: Suspicion? = none,
   // What each pump was last measured to move into each tank, by watching the levels after it
   // stopped.
-  checked: Map<Job, Flows> = Map(),
+  checked: Map<Job, Checked> = Map(),
   news: List<Text> = [],
 }
   claim @tanks.size == @site.tanks.size
@@ -588,10 +588,10 @@ fn Keeper.looks_wrong(self, fill: Fill, pumping: Rates) -> Bool {
   if is_stalled and not flows.add_up() { return true }
 
   problem = flows.problem() else return false
-  if not @ledger.has(:line_leak, @site.tanks[job.tank].name) { return true }
+  if problem is :line_leak and @ledger.has(:line_leak, @site.tanks[job.tank].name) { return false }
 
-  // If the float valve hid a strong street, the listed leak makes the pump look weak.
-  problem is not :line_leak and not (@checked.get(job) is some(last) and flows.is_same_leak(last))
+  // If the float valve hid a strong street, even a small loss makes the pump look weak.
+  not (@checked.get(job) is some(last) and flows.are_as_checked(last))
 }
 
 // A street that wasn't measured before the fill makes up for a leak's water, and a draw that has
@@ -640,8 +640,10 @@ fn Keeper.judged_flows(edit self, suspicion: Suspicion, idle: Rates) -> Flows {
 
   Suspicion { job, measured, .. } = suspicion
   after = @flows(job, measured.pumping, idle)
-  flows = diagnosis.reconcile(measured.least, after, @checked.get(job))
-  @checked[job] = after
+  earlier = @checked.get(job)?.flows
+  flows = diagnosis.reconcile(measured.least, after, earlier)
+  is_repeat = earlier is some(last) and last.problem() == after.problem()
+  @checked[job] = Checked { flows: after, is_repeat }
   @tanks[job.tank].checked_drift = idle.tank
   flows
 }

@@ -715,6 +715,35 @@ test "worn pumps that pass their checks keep a tower in water under a hidden str
   expect rig.faults() == "" and rig.world.roofs[0].litres > 3000.0
 }
 
+test "a pump that passed its check, and then weakens a little, is caught on its second fill" {
+  var rig = rig_of(Building { ..street_fed_building(), motors: [building.Motor { name: "P1" }] })
+  rig.world.motors[0].strength = 0.72
+  rig.run(1h)
+  rig.world.motors[0].strength = 0.66
+  rig.run(3h)
+  expect rig.faults() == "weak_pump P1" and rig.world.runs.size == 3
+}
+
+test "a leak isn't checked over and over because a partly hidden street evens out its flows" {
+  var world = Building { ..with_tanks([3000]), cistern: 50_000.0, street: 6733.0 }
+  for edit motor in world.motors { motor.strength = 0.91 }
+  world.roofs[0].line_loses = 0.28
+  world.roofs[0].draw = 0.0
+  var rig = rig_of(world)
+  rig.run(1h)
+  expect rig.faults() == "line_leak A" and rig.world.runs.size == 5
+}
+
+test "a loss of just a quarter isn't checked over and over" {
+  var rig = rig_of(Building { ..with_tanks([5000, 8000]), cistern: 30_000.0 })
+  rig.world.roofs[0].line_loses = 0.25
+  rig.world.roofs[0].draw = 27.0
+  rig.run(6m)
+  rig.world.roofs[0].litres = 3000.0
+  rig.run(45m)
+  expect rig.has_paused() and rig.world.runs.size <= 3
+}
+
 type SoundStrength = Int where 72 <= it <= 100
 type LossPercent = Int where 0 <= it <= 60
 
@@ -727,9 +756,12 @@ test "on a steady day, a sound pump isn't paused again for what its check has se
   var rig = SteadyDay { ..day, street: max(day.street - 120 * (100 - strength), 0) }.rig(percent)
   for edit motor in rig.world.motors { motor.strength = F64(strength) / 100.0 }
   rig.run(45m)
+
+  // A weak pump can pass for a leak once, so it may take two checks to settle one.
+  allowed = if rig.faults() == "" { 1 } else { 2 }
   for pump in ["P1", "P2"] {
     expect not rig.keeper.ledger.is_out(pump)
-    expect rig.keeper.news.count(line => line.contains("{pump}: the flows look wrong")) <= 1
+    expect rig.keeper.news.count(line => line.contains("{pump}: the flows look wrong")) <= allowed
   }
 }
 
