@@ -385,6 +385,21 @@ test "nothing is blamed without readings from the pause" {
   expect rig.faults() == "" and rig.keeper.suspicion is none
 }
 
+test "a fill that was paused in a rush isn't judged by the levels of an hour later" {
+  var rig =
+    rig_of(Building { ..with_tanks([4050]), cistern: 50_000.0, street: each(0.0, 20_000.0) })
+  rig.run(12m)
+  rig.world.roofs[0].draw = 6000.0
+  rig.finish_first_run()
+  rig.link = :refuses_orders
+  rig.run(20m)
+  rig.world.roofs[0].draw = 500.0
+  rig.run(40m)
+  rig.link = :working
+  rig.run(20m)
+  expect rig.faults() == "" and rig.world.history() == "P1>A P2>A"
+}
+
 test "a cistern that falls by itself is listed, and isn't listed again after its repair" {
   var rig = rig_of(Building { ..with_tanks([8000]), street: -1500.0 })
   rig.run(20m)
