@@ -341,6 +341,13 @@ pub fn Keeper.decide(edit self, now: Uptime, date: Moment, may_start: Bool) -> O
 
   claim before Keeper.judged_flows(_, suspicion, _) { old @suspicion == suspicion }
 
+  // No fill is judged by a rest that began over a lease after it ended.
+  claim before Keeper.judged_flows(_, suspicion, _) {
+    old @phase is :resting(since)
+      and (old @tanks).get(suspicion.job.tank)?.last_filled is some(ended)
+      and since - ended <= (old @site).timing.stale
+  }
+
   // Apart from the cistern's leak, it lists what that check bears out, and nothing else.
   claim every Keeper.judged_flows(_, suspicion, _) returned flows {
     every problem: Problem {
