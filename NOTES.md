@@ -60,7 +60,8 @@ README.md lists what the levels can't show, under "Limits".
   answering, or a pump in service can't keep up with the towers.
 - The supply is unknown while any reading is stale, or if the keeper hasn't reported for a minute.
 - A negative level, or one over 100 million litres, is no reading.
-- A fill that ends before a pause and a check have passed isn't judged.
+- A fill that ends before a pause and a check have passed isn't judged. Nor is one if the panel
+  doesn't confirm the stop within a lease, or refuses one later in the check.
 - No pump starts while the ledger can't be saved, and the keeper won't run on a damaged ledger. One
   whose faults share a number, or have one over its `faults_found`, counts as damaged.
 - A restart keeps the starts, the wear and the faults. It forgets its checks, even one under way,

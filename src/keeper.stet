@@ -333,8 +333,9 @@ pub fn Keeper.decide(edit self, now: Uptime, date: Moment, may_start: Bool) -> O
 
   claim if old @phase is :filling(fill) and result is :keep(_) { @is_within_turn(fill) }
 
-  // A check that ends is judged, unless it had too few readings.
+  // A check that ends is judged, unless it began late or had too few readings.
   claim if old @suspicion is some(suspicion)
+      and (old self).rested_promptly(suspicion.job)
       and @has_rested(@site.timing.stale + @site.timing.check) {
     Keeper.rates_after returned none or Keeper.judged_flows(suspicion: suspicion) returned _
   }
@@ -342,11 +343,7 @@ pub fn Keeper.decide(edit self, now: Uptime, date: Moment, may_start: Bool) -> O
   claim before Keeper.judged_flows(_, suspicion, _) { old @suspicion == suspicion }
 
   // No fill is judged by a rest that began over a lease after it ended.
-  claim before Keeper.judged_flows(_, suspicion, _) {
-    old @phase is :resting(since)
-      and (old @tanks).get(suspicion.job.tank)?.last_filled is some(ended)
-      and since - ended <= (old @site).timing.stale
-  }
+  claim before Keeper.judged_flows(_, suspicion, _) { (old self).rested_promptly(suspicion.job) }
 
   // Apart from the cistern's leak, it lists what that check bears out, and nothing else.
   claim every Keeper.judged_flows(_, suspicion, _) returned flows {
@@ -618,6 +615,14 @@ fn Keeper.suspect_hidden_leak(edit self, fill: Fill) {
 fn Keeper.settle_suspicion(edit self, resting_since: Uptime, date: Moment) {
   if @now() - resting_since < @site.timing.settle() + @site.timing.check { return }
   suspicion = @suspicion.take() else return
+
+  // The street and the tower may have changed while the panel was silent, or was worked by hand.
+  ended = @tanks[suspicion.job.tank].last_filled else panic("a check follows a fill")
+  if resting_since - ended > @site.timing.lease() {
+    @news.push("The pumps were stopped too late to judge the flows.")
+    return
+  }
+
   idle = @rates_after(suspicion.job, resting_since) else {
     @news.push("There were too few readings to judge the flows.")
     return

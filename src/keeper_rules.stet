@@ -166,6 +166,13 @@ pub spec fn Keeper.is_paused_for_check(self, fill: Fill) -> Bool {
 
 // ## Listing faults
 
+// The panel said that every pump was off within a lease of the end of this job's fill.
+pub spec fn Keeper.rested_promptly(self, job: Job) -> Bool {
+  @phase is :resting(since)
+    and @tanks.get(job.tank)?.last_filled is some(ended)
+    and since - ended <= @site.timing.stale
+}
+
 // The flows are set against the rated flow of this job's own pump.
 spec fn is_rated(plan: Site, job: Job, measured: Measured) -> Bool {
   plan.pumps.get(job.pump) is some(pump) and measured.least.rated == pump.litres_per_hour
