@@ -917,6 +917,21 @@ test "a steady tower that takes all of a sound fill's water costs no start" {
   expect rig.faults() == "" and not rig.has_paused() and rig.world.history() == "P1>A P2>A"
 }
 
+// Six minutes into A's fill, its tower draws this much for this long.
+fn rushed_rig(street: Int, draw: Int, lasts: Duration) -> Rig {
+  var rig = rig_of(Building { ..with_tanks([4050]), cistern: 50_000.0, street: F64(street) })
+  rig.run(12m)
+  rig.world.roofs[0].draw = F64(draw)
+  rig.run(lasts)
+  rig.world.roofs[0].draw = 500.0
+  rig.run(15m)
+  rig
+}
+
+test "a rush of showers that lasts a few minutes is no fault" {
+  expect rushed_rig(each(0, 20_000), draw: 6000, lasts: each(2m, 5m)).faults() == ""
+}
+
 // Up to what an open drain, or a failing sensor, may show.
 type AnyDraw = Int where 500 <= it <= 30_000
 type Minutes = Int where 0 <= it <= 90
