@@ -932,6 +932,18 @@ test "a rush of showers that lasts a few minutes is no fault" {
   expect rushed_rig(each(0, 20_000), draw: 6000, lasts: each(2m, 5m)).faults() == ""
 }
 
+type AnyStreet = Int where 0 <= it <= 24_000
+
+// One that ends just as the pump stops moves the levels exactly as a leak would.
+test "a rush is no fault, unless it ends within a minute of the pump's stop" (
+  street: AnyStreet,
+  draw: HeavyDraw,
+  rounds: Pause,
+) {
+  rig = rushed_rig(street, draw, 5s * rounds)
+  if (rig.world.runs[0].until - (12m + 5s * rounds)).abs() > 1m { expect rig.faults() == "" }
+}
+
 // Up to what an open drain, or a failing sensor, may show.
 type AnyDraw = Int where 500 <= it <= 30_000
 type Minutes = Int where 0 <= it <= 90
