@@ -11,6 +11,9 @@ pub data Flows { rated: Rate, left: Flow, arrived: Flow }
 // What a check measured, and whether the one before it showed the same problem.
 pub data Checked { flows: Flows, is_repeat: Bool }
 
+// Whether one of a tank's rates is above another by more than its sensor's steps could explain.
+pub fn is_clearly_above(rate: Flow, other: Flow, rated: Rate) -> Bool { (rate - other) * 5 > rated }
+
 // The street and the tower move the levels too, so the pump's part is the difference between how
 // they move with it and without it.
 pub fn flows(rated: Rate, pumping: Rates, idle: Rates) -> Flows {

@@ -55,6 +55,13 @@ pub fn Gauge.rate_since(self, since: Uptime, timing: Timing) -> Flow? {
   median_rate(@readings_since(since), at_least: timing.check / 2)
 }
 
+// How fast the level changed in the half of a check from this time. That's rougher than a whole
+// check's rate, but shows a brief rush.
+pub fn Gauge.brief_rate(self, from: Uptime, timing: Timing) -> Flow? {
+  run = @readings_since(from).filter(reading => reading.taken <= from + timing.check / 2)
+  median_rate(run, at_least: timing.check / 3)
+}
+
 // How fast the level climbed after this time, leaving out any time that it has since stood at the
 // top, as a cistern does once its float valve shuts. None if the climb was too brief, or too small
 // for a sensor that may be off by `step` litres.

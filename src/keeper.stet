@@ -511,6 +511,15 @@ fn Keeper.rates_since(self, job: Job, since: Uptime) -> Rates? {
   }
 }
 
+// Likewise while the pump runs, but leaving out a rush of showers that has ended.
+fn Keeper.rates_pumping(self, job: Job, since: Uptime) -> Rates? {
+  rates = try @rates_since(job, since)
+  lately = @now() - @site.timing.check / 2
+  tank = @tanks[job.tank].levels.brief_rate(lately, @site.timing) else return rates
+  rated = @site.pumps[job.pump].litres_per_hour
+  if diagnosis.is_clearly_above(tank, rates.tank, rated) { Rates { ..rates, tank } } else { rates }
+}
+
 fn Keeper.rates_before(self, job: Job) -> Rates {
   Rates {
     cistern: @cistern.recent_drift(@now(), @site.timing) else 0,
@@ -519,14 +528,18 @@ fn Keeper.rates_before(self, job: Job) -> Rates {
 }
 
 // What the street and the tower have done since the pump stopped. A strong street may soon have
-// filled the cistern to its float valve, or a thirsty tower emptied its tank, and each only shows
-// until then.
+// filled the cistern to its float valve, a thirsty tower emptied its tank, or a rush of showers
+// ended, and each only shows until then.
 fn Keeper.rates_after(self, job: Job, stopped: Uptime) -> Rates? {
   calm = try @rates_since(job, stopped + @site.timing.settle())
-  step = @site.timing.coarsest_step(@site.pumps[job.pump])
+  (pump, levels) = (@site.pumps[job.pump], @tanks[job.tank].levels)
+  step = @site.timing.coarsest_step(pump)
+  at_first = levels.brief_rate(stopped, @site.timing) else calm.tank
+  was_rushed = diagnosis.is_clearly_above(calm.tank, at_first, pump.litres_per_hour)
+  tank = if was_rushed { at_first } else { calm.tank }
   Rates {
     cistern: @cistern.climb_since(stopped, step, @site.timing) else calm.cistern,
-    tank: @tanks[job.tank].levels.fall_since(stopped, step, @site.timing) else calm.tank,
+    tank: levels.fall_since(stopped, step, @site.timing) else tank,
   }
 }
 
@@ -542,7 +555,7 @@ fn Keeper.watch_flows(edit self, fill: Fill) -> Text? {
   // A pump that has stopped without the keeper's knowing would look dry.
   if @last_answer is not :done { return none }
   steady_since = (try fill.confirmed).first + @site.timing.settle()
-  pumping = try @rates_since(fill.job, max(steady_since, @now() - @site.timing.check))
+  pumping = try @rates_pumping(fill.job, max(steady_since, @now() - @site.timing.check))
   flows = @flows(fill.job, pumping, fill.before)
   latest = Measured { pumping, least: flows.least(fill.measured?.least else flows) }
 
