@@ -20,6 +20,15 @@ test "a wild reading doesn't change the rate" {
   expect gauge_of(36, i => if i == wild { each(0, 65535) } else { 5000 + 10 * i }).drift == 7200
 }
 
+test "a few readings after a gap give no rate" {
+  var gauge = Gauge.new(0s)
+  for (litres, taken) in [(5000, 0s), (5000, 170s), (5020, 175s), (5020, 180s)] {
+    gauge.add(Reading { litres, taken }, timing)
+  }
+
+  expect gauge.drift is none
+}
+
 test "a reading is stale at thirty seconds" {
   gauge = gauge_of(1, _ => 70)
   expect gauge.fresh(29999ms, timing)?.litres == 70

@@ -419,6 +419,16 @@ test "the cistern's leak takes five checks, and over 5% of the smallest pump's f
   expect rig.faults() == faults
 }
 
+test "one step of a sensor that has just come back is no leak in the cistern" {
+  var rig = rig_of(Building { ..with_tanks([8000]), cistern: 40_006.9, street: -20.0 })
+  rig.sensor_step = 20
+  rig.world.has_cistern_sensor = false
+  rig.run(20m)
+  rig.world.has_cistern_sensor = true
+  rig.run(20m)
+  expect rig.faults() == ""
+}
+
 test "pumping by hand isn't taken for a leak in the cistern" {
   var rig = rig_of(with_tanks([8000]))
   rig.run(20m)
