@@ -29,6 +29,20 @@ test "a few readings after a gap give no rate" {
   expect gauge.drift is none
 }
 
+test "whichever readings are missed, one coarse step is a fifth of a pump's flow at most" (
+  rounds: List<u8>,
+  steps_at: u8,
+) {
+  var gauge = Gauge.new(0s)
+  for round in rounds.sorted() {
+    gauge.add(
+      Reading { litres: if round < steps_at { 0 } else { 20 }, taken: 5s * Int(round) },
+      timing,
+    )
+    expect (gauge.drift else 0) <= 12_000 / 5
+  }
+}
+
 test "a reading is stale at thirty seconds" {
   gauge = gauge_of(1, _ => 70)
   expect gauge.fresh(29999ms, timing)?.litres == 70

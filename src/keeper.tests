@@ -429,6 +429,24 @@ test "one step of a sensor that has just come back is no leak in the cistern" {
   expect rig.faults() == ""
 }
 
+type SmallLoss = Int where 0 <= it <= 300
+
+test "whenever its coarse sensor answers, a cistern that hardly falls isn't listed" (
+  loss: SmallLoss,
+  story: List<(Pause, u8)>,
+) {
+  var rig = rig_of(Building { ..with_tanks([9000]), street: -F64(loss) })
+  rig.sensor_step = 20
+  for (answering, silent) in story {
+    rig.world.has_cistern_sensor = true
+    rig.run(5s * answering)
+    rig.world.has_cistern_sensor = false
+    rig.run(5s * Int(silent))
+  }
+
+  expect rig.faults() == ""
+}
+
 test "pumping by hand isn't taken for a leak in the cistern" {
   var rig = rig_of(with_tanks([8000]))
   rig.run(20m)
