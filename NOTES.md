@@ -59,6 +59,7 @@ README.md lists what the levels can't show, under "Limits".
 - The low end of the supply counts only the tanks' own water if a leak is listed, the panel isn't
   answering, or a pump in service can't keep up with the towers.
 - The supply is unknown while any reading is stale, or if the keeper hasn't reported for a minute.
+- The cistern's own leak is only judged by readings that span four of its five checks.
 - A negative level, or one over 100 million litres, is no reading.
 - A fill that ends before a pause and a check have passed isn't judged. Nor is one if the panel
   doesn't confirm the stop within a lease, or refuses one later in the check.

@@ -55,6 +55,14 @@ pub fn Gauge.rate_since(self, since: Uptime, timing: Timing) -> Flow? {
   median_rate(@readings_since(since), at_least: timing.check / 2)
 }
 
+// How fast the level has changed over the gauge's whole memory. None unless it was calm for all of
+// that time, and the readings cover all but a check of it.
+pub fn Gauge.long_drift(self, now: Uptime, timing: Timing) -> Flow? {
+  since = now - memory(timing)
+  if since < @calm_since { return none }
+  median_rate(@readings_since(since), at_least: memory(timing) - timing.check)
+}
+
 // How fast the level changed in the half of a check from this time. That's rougher than a whole
 // check's rate, but shows a brief rush.
 pub fn Gauge.brief_rate(self, from: Uptime, timing: Timing) -> Flow? {
@@ -99,7 +107,13 @@ fn median_rate(run: [Reading], at_least: Duration) -> Flow? {
   if (try run.last()).taken - (try run.first()).taken < at_least { return none }
 
   half = run.size / 2
-  var slopes = List.filled_by(run.size - half, at => slope(run[at], run[at + half]))
+  pairs = List.filled_by(run.size - half, at => (run[at], run[at + half]))
+
+  // An outage leaves some pairs so close together that one step of a sensor looks steep.
+  apart = pairs.filter(((from, to)) => to.taken - from.taken >= at_least / 3)
+  if apart.size * 2 < pairs.size { return none }
+
+  var slopes = apart.map(((from, to)) => slope(from, to))
   slopes.sort()
   slopes[slopes.size / 2]
 }

@@ -20,13 +20,13 @@ test "a wild reading doesn't change the rate" {
   expect gauge_of(36, i => if i == wild { each(0, 65535) } else { 5000 + 10 * i }).drift == 7200
 }
 
-test "a few readings after a gap give no rate" {
+test "a few readings after a gap are measured across it" {
   var gauge = Gauge.new(0s)
   for (litres, taken) in [(5000, 0s), (5000, 170s), (5020, 175s), (5020, 180s)] {
     gauge.add(Reading { litres, taken }, timing)
   }
 
-  expect gauge.drift is none
+  expect gauge.drift == 20 * 3600 / 175
 }
 
 test "whichever readings are missed, one coarse step is a fifth of a pump's flow at most" (

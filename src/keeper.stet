@@ -711,9 +711,7 @@ fn Keeper.blame(self, suspicion: Suspicion, flows: Flows) -> Finding? {
 
 // Water that leaves the cistern while no pump runs isn't arriving anywhere.
 fn Keeper.check_cistern(edit self, date: Moment) {
-  since = @now() - gauge.memory(@site.timing)
-  if since < @cistern.calm_since { return }
-  drift = @cistern.rate_since(since, @site.timing) else return
+  drift = @cistern.long_drift(@now(), @site.timing) else return
   smallest = @site.pumps.map(pump => pump.litres_per_hour).min() else panic("a site has a pump")
   if diagnosis.is_cistern_leaking(drift, smallest) {
     evidence = "it lost {(-drift).with_commas()} L/h with every pump off"
