@@ -27,7 +27,8 @@ pub data Rig {
   world: Building,
   keeper: Keeper,
   link: Link = :working,
-  sensor_step: Int = 1,  // The sensors round down to this many litres.
+  sensor_step: Int = 1,            // The sensors round down to this many litres.
+  unknown_pumps: List<Size> = [],  // The panel answers any order to run these with an error.
 }
 
 pub fn rig_of(take world: Building) -> Rig {
@@ -42,6 +43,7 @@ fn Rig.reading(self, litres: F64) -> Reading {
 fn Rig.send(edit self, order: Order) -> Answer {
   if @link is :loses_orders { return :unknown }
   if @link is :refuses_orders { return :refused }
+  if order is :start(job) | :keep(job) and @unknown_pumps.has(job.pump) { return :unknown }
   is_done = match order {
     :start(job) => @world.start(@world.motors[job.pump].name, @world.roofs[job.tank].name, 30s)
     :keep(job) => @world.keep(@world.motors[job.pump].name, @world.roofs[job.tank].name, 30s)
@@ -206,6 +208,13 @@ test "another pump is tried when the panel won't run one" {
   rig.world.motors[0].is_tripped = true
   rig.run(2m)
   expect rig.world.history() == "P2>A" and rig.keeper.ledger.recent_starts("P1") == 1
+}
+
+test "another pump is tried when the panel gives an error for one" {
+  var rig = rig_of(Building { ..with_tanks([1000]), starts_per_hour: 60 })
+  rig.unknown_pumps = [0]
+  rig.run(2m)
+  expect rig.world.history() == "P2>A"
 }
 
 test "a pump that the panel wouldn't run is the last choice for an hour" {
