@@ -473,6 +473,15 @@ pub fn Keeper.hear(edit self, answer: Answer, now: Uptime) {
     else => @phase == old @phase
   }
 
+  // Unless the panel has said that it ran, a pump that was told to is the last choice next time.
+  claim if old @phase is :filling(fill) and (fill.confirmed is none or answer is not :unknown) {
+    if answer is :done {
+      not @balked.has(fill.job.pump)
+    } else {
+      @balked.get(fill.job.pump) == @now()
+    }
+  }
+
   @ledger.advance_to(now)
   if answer != @last_answer and @phase is not :filling(_) {
     @news.push("The panel is {answer.panel_state}.")
