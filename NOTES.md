@@ -52,7 +52,7 @@ README.md lists what the levels can't show, under "Limits".
 - After 15 minutes a fill gives way to a waiting tank that will run out sooner. After an hour the
   pump is chosen again. Neither happens unless some pump may start.
 - Of two tanks that will run out at the same time, the one that was filled longer ago goes first.
-- A pump that the panel won't run isn't a fault. It's the last choice for an hour.
+- A pump that the panel refuses, or never confirms, isn't a fault. It's the last choice for an hour.
 - A tower's draw is what was last measured while its tank wasn't being filled, or its
   `usual_litres_per_hour` if that's more. No tower is measured while the panel refuses to stop, since
   a pump that's run by hand may be filling any tank.

@@ -499,6 +499,7 @@ pub fn Keeper.hear(edit self, answer: Answer, now: Uptime) {
       @balked[fill.job.pump] = @now()
       @end_fill("the panel says that it isn't running")
     }
+    (:filling(fill), :unknown) if fill.confirmed is none => @balked[fill.job.pump] = @now()
     (:stopping(_), :done) => @phase = :resting(@now())
     // Someone is running a pump by hand, and may be filling any tank.
     (:resting(_) | :stopping(_), :refused) => {

@@ -84,7 +84,7 @@ pub spec fn Keeper.can_start(self, pump: Int) -> Bool {
       < @site.pumps[pump].starts_per_hour
 }
 
-// No other pump that can start has run less, except that one which the panel refused in the last
+// No other pump that can start has run less, except that one which the panel didn't run in the last
 // hour comes after all the rest.
 pub spec fn Keeper.is_least_worn(self, pump: Size) -> Bool {
   pump < @site.pumps.size and every other in 0..@site.pumps.size {
