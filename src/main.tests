@@ -409,6 +409,22 @@ test "the status says why a pump isn't running" {
   })
 }
 
+test "the low end of the supply leaves out the cistern while no pump will start" {
+  with_site(story: () => {
+    keeper = start_command(keeper_command)
+    wait(10s)
+    if each(true, false) {
+      for edit motor in Peers.world.motors { motor.is_tripped = true }
+    } else {
+      set_disk_fault(:error)
+    }
+
+    wait(3m)
+    expect Peers.world.history() == "" and status().starts_with("Supply remaining: 1.9 to ")
+    shut_down(keeper)
+  })
+}
+
 test "a dead keeper's supply isn't shown because the date was set back" {
   with_site(story: () => {
     keeper = start_command(keeper_command)
