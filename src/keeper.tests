@@ -27,6 +27,7 @@ pub data Rig {
   world: Building,
   keeper: Keeper,
   link: Link = :working,
+  can_save: Bool = true,
   sensor_step: Int = 1,            // The sensors round down to this many litres.
   unknown_pumps: List<Size> = [],  // The panel answers any order to run these with an error.
 }
@@ -61,7 +62,7 @@ pub fn Rig.run(edit self, time: Duration) {
       if roof.has_sensor { @keeper.observe(:tank(at), @reading(roof.litres)) }
     }
 
-    answer = @send(@keeper.decide(@world.now, Moment.epoch(), true))
+    answer = @send(@keeper.decide(@world.now, Moment.epoch(), @can_save))
     @keeper.hear(answer, @world.now)
   }
 }
@@ -1097,6 +1098,40 @@ test "the first tower goes dry within the hours that were forecast" {
   // The forecast leaves out the last 800 litres over the reserve, which may last another hour.
   rig.run(forecast.best - forecast.worst + 1h)
   expect rig.world.roofs.any(roof => roof.litres == 0.0)
+}
+
+type PumpState = sound | tripped | unknown_to_panel | out_of_starts | out
+type LowLevel = Int where 100 <= it <= 4000
+
+test "whatever keeps the pumps from starting, a tower lasts to the low end of the supply" (
+  states: [PumpState; 2],
+  link: Link,
+  can_save: Bool,
+  litres: LowLevel,
+) {
+  var rig = Rig {
+    ..rig_of(Building { ..with_tanks([litres]), starts_per_hour: 2 }),
+    link,
+    can_save,
+  }
+
+  for at, state in states {
+    name = copy rig.world.motors[at].name
+    match state {
+      :sound => {}
+      :tripped => rig.world.motors[at].is_tripped = true
+      :unknown_to_panel => rig.unknown_pumps.push(at)
+      :out_of_starts => for _ in 0..2 { rig.keeper.ledger.record_start(name, 2) }
+      :out => rig.list(:weak_pump, name)
+    }
+  }
+
+  rig.run(5m)
+  forecast = rig.keeper.forecast() else panic("the readings are fresh")
+  for _ in 0..min(forecast.worst, 3h) / 1m - 1 {
+    rig.run(1m)
+    expect rig.world.roofs[0].litres > 0.0
+  }
 }
 
 test "with every pump out, only the tanks' own water counts" {
