@@ -57,7 +57,9 @@ README.md lists what the levels can't show, under "Limits".
   `usual_litres_per_hour` if that's more. No tower is measured while the panel refuses to stop, since
   a pump that's run by hand may be filling any tank.
 - The low end of the supply counts only the tanks' own water if a leak is listed, the panel isn't
-  answering, or a pump in service can't keep up with the towers.
+  answering, the ledger can't be saved, or a pump in service can't keep up with the towers. Likewise
+  if each pump is out, didn't run when last told to, or is out of starts while some tank has 62
+  minutes or less.
 - The supply is unknown while any reading is stale, or if the keeper hasn't reported for a minute.
 - The cistern's own leak is only judged by readings that span four of its five checks.
 - A negative level, or one over 100 million litres, is no reading.

@@ -251,13 +251,13 @@ fn Keeper.has_just_balked(self, pump: Size) -> Bool {
 
 // ## The supply
 
-// None if a reading is stale.
-pub fn Keeper.forecast(self) -> Forecast? {
+// None if a reading is stale. `may_start` is as for `decide`.
+pub fn Keeper.forecast(self, may_start: Bool) -> Forecast? {
   var towers = List<Tower>()
   for at in 0..@tanks.size { towers.push(try @tower(at)) }
   spare = try @spare_litres()
   Forecast {
-    worst: supply.worst_time(towers, if @can_deliver(towers) { spare } else { 0 }),
+    worst: supply.worst_time(towers, if may_start and @can_deliver(towers) { spare } else { 0 }),
     best: supply.best_time(towers, spare),
   }
 }
@@ -266,7 +266,18 @@ pub fn Keeper.forecast(self) -> Forecast? {
 fn Keeper.can_deliver(self, towers: [Tower]) -> Bool {
   is_leaking = @ledger.faults.any(fault => fault.finding.problem is :line_leak | :cistern_leak)
   keeps_up = @slowest_flow() is some(flow) and flow > towers.sum(tower => Int(tower.draw))
-  keeps_up and not is_leaking and @last_answer is :done
+  keeps_up and not is_leaking and @last_answer is :done and @will_start_in_time(towers)
+}
+
+// Whether a pump that ran when it was last told to will have a start before any tower is dry.
+fn Keeper.will_start_in_time(self, towers: [Tower]) -> Bool {
+  can_wait = towers.all(tower => tower.time_left() > ledger.start_window)
+  for at, pump in @site.pumps {
+    if @balked.has(at) or @ledger.is_out(pump.name) { continue }
+    if can_wait or @ledger.may_start(pump.name, pump.starts_per_hour) { return true }
+  }
+
+  false
 }
 
 // None if every pump is out.

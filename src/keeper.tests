@@ -1091,7 +1091,7 @@ test "the first tower goes dry within the hours that were forecast" {
   var rig = rig_of(Building { ..with_tanks([4500, each(4400, 6000, 9000)]), cistern })
   rig.world.roofs[0].draw = each(720.0, 1440.0)
   rig.run(10m)
-  forecast = rig.keeper.forecast() else panic("the readings are fresh")
+  forecast = rig.keeper.forecast(rig.can_save) else panic("the readings are fresh")
   rig.run(forecast.worst - 1m)
   expect rig.world.roofs.all(roof => roof.litres > 0.0)
 
@@ -1127,7 +1127,7 @@ test "whatever keeps the pumps from starting, a tower lasts to the low end of th
   }
 
   rig.run(5m)
-  forecast = rig.keeper.forecast() else panic("the readings are fresh")
+  forecast = rig.keeper.forecast(rig.can_save) else panic("the readings are fresh")
   for _ in 0..min(forecast.worst, 3h) / 1m - 1 {
     rig.run(1m)
     expect rig.world.roofs[0].litres > 0.0
@@ -1138,7 +1138,9 @@ test "with every pump out, only the tanks' own water counts" {
   var rig = rig_of(with_tanks([1500]))
   for edit motor in rig.world.motors { motor.strength = 0.0 }
   rig.run(1h)
-  expect rig.keeper.forecast() is some(it) and it.worst == it.best and 115m < it.best <= 2h
+  expect rig.keeper.forecast(rig.can_save) is some(it)
+    and it.worst == it.best
+    and 115m < it.best <= 2h
 }
 
 test "the cistern isn't counted on while its water may not arrive" {
@@ -1155,7 +1157,8 @@ test "the cistern isn't counted on while its water may not arrive" {
   }
 
   rig.run(20m)
-  expect rig.keeper.forecast() is some(it) and it.worst == rig.keeper.tower(0)?.time_left()
+  expect rig.keeper.forecast(rig.can_save) is some(it)
+    and it.worst == rig.keeper.tower(0)?.time_left()
 }
 
 test "a sensor's wildest readings can't crash the keeper" {

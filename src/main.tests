@@ -413,14 +413,17 @@ test "the low end of the supply leaves out the cistern while no pump will start"
   with_site(story: () => {
     keeper = start_command(keeper_command)
     wait(10s)
-    if each(true, false) {
+    why = if each(true, false) {
       for edit motor in Peers.world.motors { motor.is_tripped = true }
+      "didn't run when last told to"
     } else {
       set_disk_fault(:error)
+      "held until the ledger can be saved"
     }
 
     wait(3m)
     expect Peers.world.history() == "" and status().starts_with("Supply remaining: 1.9 to ")
+    expect status().count(why) == 2
     shut_down(keeper)
   })
 }

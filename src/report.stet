@@ -5,15 +5,16 @@ import ./gauge { Gauge }
 import ./keeper { Keeper }
 import ./ledger { Fault }
 
-// The hours of supply, the levels and the pumps, as the keeper sees them now.
-pub fn overview(state: Keeper) -> Text {
+// The hours of supply, the levels and the pumps, as the keeper sees them now. `may_start` is false
+// while the ledger can't be saved.
+pub fn overview(state: Keeper, may_start: Bool) -> Text {
   var tanks: List<List<Text>> = [["Tank", "Litres", "Draw L/h", "Hours", ""]]
   for at in 0..state.tanks.size { tanks.push(tank_row(state, at)) }
   var pumps: List<List<Text>> = [["Pump", "Hours run", "Starts", ""]]
-  for at in 0..state.site.pumps.size { pumps.push(pump_row(state, at)) }
+  for at in 0..state.site.pumps.size { pumps.push(pump_row(state, at, may_start)) }
 
   """
-    Supply remaining: {supply_remaining(state)}
+    Supply remaining: {supply_remaining(state, may_start)}
     Cistern: {cistern_level(state)}
     Panel: {state.last_answer.panel_state}
 
@@ -38,8 +39,8 @@ pub fn date(moment: Moment) -> Text { "{moment}".first_bytes(19).replace("T", " 
 // Rounds down, so as never to promise more than there is.
 fn hours(time: Duration) -> Text { "{time / 1h}.{time / 6m % 10}" }
 
-fn supply_remaining(state: Keeper) -> Text {
-  forecast = state.forecast() else return "unknown, as a reading is stale"
+fn supply_remaining(state: Keeper, may_start: Bool) -> Text {
+  forecast = state.forecast(may_start) else return "unknown, as a reading is stale"
   (worst, best) = (hours(forecast.worst), hours(forecast.best))
   range = if worst == best { worst } else { "{worst} to {best}" }
   "{range} hours, if the street sends no more"
@@ -70,7 +71,7 @@ fn tank_row(state: Keeper, at: Size) -> List<Text> {
   [name, litres(tank.levels), tower.draw.with_commas(), hours(tower.time_left()), note]
 }
 
-fn pump_row(state: Keeper, at: Size) -> List<Text> {
+fn pump_row(state: Keeper, at: Size, may_start: Bool) -> List<Text> {
   pump = state.site.pumps[at]
   starts = state.ledger.recent_starts(pump.name)
   note = if state.ledger.is_out(pump.name) {
@@ -83,6 +84,8 @@ fn pump_row(state: Keeper, at: Size) -> List<Text> {
     "didn't run when last told to"
   } else if starts >= pump.starts_per_hour {
     "out of starts for now"
+  } else if not may_start {
+    "held until the ledger can be saved"
   } else {
     "ready"
   }

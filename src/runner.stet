@@ -254,7 +254,7 @@ fn Runner.serve_manager(edit self) {
     if @save() { @state.remove_clear_request(number) }
   }
 
-  @state.save_overview(report.overview(@keeper))
+  @state.save_overview(report.overview(@keeper, may_start: @saved is not none))
   @is_out_of_touch = false
 }
 
