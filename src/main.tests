@@ -571,6 +571,19 @@ test "a stray file among the requests clears no fault" {
   })
 }
 
+test "a request that can't be removed holds up neither the next one nor the status" {
+  with_site(story: () => {
+    write_file("state/ledger.json", ledger_with_both_pumps_out())
+    write_file("state/clear/0/stuck", "")
+    keeper = start_command(keeper_command)
+    expect run_command("clear 2 --state state").exit_code == 0
+    wait(1m)
+    expect Peers.world.history() == "P2>A" and status().starts_with("Supply remaining")
+    expect keeper.stderr().count("clear/0") == 1
+    shut_down(keeper)
+  })
+}
+
 test "whatever fails while managers clear one fault at once, the other stays" {
   with_site(story: () => {
     write_file("state/ledger.json", ledger_with_both_pumps_out())
