@@ -236,6 +236,11 @@ fn Runner.serve_manager(edit self) {
     any Folder.clear_requests(_) returned numbers { numbers.has(number) }
   }
 
+  // Every request that's found is carried out, whatever else fails.
+  claim every Folder.clear_requests(_) returned numbers {
+    every fault in @keeper.ledger.faults { not numbers.has(fault.number) }
+  }
+
   // A request is only removed once a ledger has been saved without its fault.
   claim before Folder.remove_clear_request(_, number) {
     last Folder.save_ledger(_, book) returned _
