@@ -23,7 +23,7 @@ claim never uses runner.Runner.send except [runner.Runner.round, runner.Runner.s
 
 // Likewise for clearing a fault, and for changing the state folder.
 claim never uses ledger.Ledger.clear except [keeper.Keeper.clear]
-claim never uses keeper.Keeper.clear except [runner.Runner.serve_manager]
+claim never uses keeper.Keeper.clear except [runner.Runner.clear_faults]
 claim never uses Folder.request_clear except [manager.clear]
 claim never uses Folder.save_ledger except [runner.run]
 

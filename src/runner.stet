@@ -222,16 +222,23 @@ fn Runner.round(edit self) {
   }
 
   if @needs_save() { _ = @save() }
-  @serve_manager() catch e {
-    if not replace(edit @is_out_of_touch, true) and not tasks.is_canceled() {
-      log("Can't report to the manager, or clear faults: {e}")
-    }
-  }
-
+  @serve_manager()
   for line in @keeper.take_news() { log(line) }
 }
 
 fn Runner.serve_manager(edit self) {
+  // Neither job's failure holds up the other.
+  claim Folder.clear_requests called and Folder.save_overview called
+
+  var trouble: Text? = none
+  @clear_faults() catch e { trouble = "Can't read or remove the manager's requests: {e}" }
+  overview = report.overview(@keeper, may_start: @saved is not none)
+  @state.save_overview(overview) catch e { trouble = "Can't report to the manager: {e}" }
+  if trouble is some(line) and not @is_out_of_touch and not tasks.is_canceled() { log(line) }
+  @is_out_of_touch = trouble is not none
+}
+
+fn Runner.clear_faults(edit self) {
   claim before Keeper.clear(_, number) {
     any Folder.clear_requests(_) returned numbers { numbers.has(number) }
   }
@@ -251,16 +258,15 @@ fn Runner.serve_manager(edit self) {
   claim if was_saved and @saved is some(saved) { saved.faults == @keeper.ledger.faults }
   claim if @saved is none { old @saved is none or Folder.save_ledger failed _ }
 
-  for number in @state.clear_requests() {
-    invariant if was_saved and @saved is some(saved) { saved.faults == @keeper.ledger.faults }
-    invariant if @saved is none { old @saved is none or Folder.save_ledger failed _ }
+  numbers = @state.clear_requests()
+  for at, number in numbers {
+    invariant every fault in @keeper.ledger.faults { not numbers[..at].has(fault.number) }
 
     @keeper.clear(number)
-    if @save() { @state.remove_clear_request(number) }
   }
 
-  @state.save_overview(report.overview(@keeper, may_start: @saved is not none))
-  @is_out_of_touch = false
+  if numbers.is_empty() or not @save() { return }
+  for number in numbers { @state.remove_clear_request(number) }
 }
 
 // Every order goes through here.
