@@ -150,6 +150,17 @@ test "one call that hangs doesn't end a fill" {
   })
 }
 
+test "a panel that never answers, or goes silent during a fill, is logged once" {
+  with_site(story: () => {
+    keeper = start_command(keeper_command)
+    wait(each(0s, 1m))
+    set_peer("panel", :down)
+    wait(5m)
+    expect keeper.stderr().count("The panel is not answering.") == 1
+    shut_down(keeper)
+  })
+}
+
 test "a stop that the panel doesn't confirm is logged, and the lease ends the run" {
   with_site(story: () => {
     keeper = start_command(keeper_command)
