@@ -249,6 +249,24 @@ test "no starts are spent on a panel that doesn't answer" {
   expect rig.world.running() is none and rig.keeper.ledger.starts.size == 1
 }
 
+test "whatever the panel does, the log's last word on it is soon true" (
+  story: List<(Link, Pause)>,
+) {
+  var rig = rig_of(with_tanks([1000]))
+  for (link, rounds) in story {
+    rig.link = link
+    rig.run(30s + 5s * rounds)
+    state = match link {
+      :working => "answering"
+      :refuses_orders => "refusing orders"
+      :loses_orders | :loses_answers => "not answering"
+    }
+
+    expect rig.keeper.news.last_where(line => line.starts_with("The panel is"))
+      == "The panel is {state}."
+  }
+}
+
 // ## Faults
 
 // The listed faults, as in "weak_pump P1, line_leak A".
