@@ -83,6 +83,7 @@ pub type Keeper {
   // stopped.
   checked: Map<Job, Checked> = Map(),
   news: List<Text> = [],
+  logged_answer: Answer? = none,  // What the news last said of the panel.
 }
   claim @tanks.size == @site.tanks.size
   claim if @suspicion is some(it) { is_rated(@site, it.job, it.measured) }
@@ -494,7 +495,8 @@ pub fn Keeper.hear(edit self, answer: Answer, now: Uptime) {
   }
 
   @ledger.advance_to(now)
-  if answer != @last_answer and @phase is not :filling(_) {
+  if answer != @logged_answer and @phase is not :filling(_) {
+    @logged_answer = answer
     @news.push("The panel is {answer.panel_state}.")
   }
 
