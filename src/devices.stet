@@ -68,6 +68,7 @@ pub fn Panel.send(self, plan: Site, order: Order) -> Answer {
 
   claim last web.Client.send returned sent
     and (result is :done) == (sent is :response(response) and 200 <= response.status <= 299)
+    and (result is :refused) == (sent is :response(refusal) and refusal.status == 409)
 
   sent = match order {
     // This one is never sent twice, since each copy could start the pump.

@@ -173,6 +173,9 @@ fn Runner.round(edit self) {
     Panel.send returned _ or Keeper.decide returned :start(_)
   }
 
+  claim before Folder.save_overview(_, _) { Panel.send returned _ }
+  claim before Folder.clear_requests(_) { Panel.send returned _ }
+
   // An order to run goes by the time that was read last, after any save.
   claim before Runner.send(runner, order) {
     if order is not :stop {
