@@ -1179,6 +1179,25 @@ test "the cistern isn't counted on while its water may not arrive" {
     and it.worst == rig.keeper.tower(0)?.time_left()
 }
 
+// ## Wild readings
+
+// For one round, the cistern's sensor or A's says this in place of the truth.
+fn Rig.misread(edit self, is_cistern: Bool, litres: Litres) {
+  vessel: Vessel = if is_cistern { :cistern } else { :tank(0) }
+  @keeper.observe(vessel, Reading { litres, taken: @world.now + 5s })
+  @run(5s)
+}
+
+test "a wild reading starts no pump at the reserve, or into a full tank" {
+  (cistern, tank, is_cistern, wild) = each((5010.0, 1000, true, 65_535), (40_000.0, 9000, false, 0))
+  var rig = rig_of(Building { ..with_tanks([tank]), cistern })
+  rig.world.roofs[0].draw = 0.0
+  rig.run(1m)
+  rig.misread(is_cistern, wild)
+  rig.run(1m)
+  expect rig.world.history() == ""
+}
+
 test "a sensor's wildest readings can't crash the keeper" {
   var rig = rig_of(with_tanks([1000]))
   rig.run(1m)
