@@ -38,6 +38,26 @@ pub spec fn spares_reserve(
       > cistern.reserve_litres * 3_600_000_000
 }
 
+pub spec fn all_show_room(tank: Tank, readings: [Reading], now: Uptime, timing: Timing) -> Bool {
+  every level in readings {
+    if now - level.taken < timing.stale { level.litres < tank.full_litres }
+  }
+}
+
+pub spec fn all_show_water(
+  cistern: Cistern,
+  readings: [Reading],
+  pump: Pump,
+  now: Uptime,
+  timing: Timing,
+) -> Bool {
+  every level in readings {
+    if now - level.taken < timing.stale {
+      spares_reserve(cistern, level, pump, timing.stale, level.taken)
+    }
+  }
+}
+
 pub fn tank_hazard(tank: Tank, levels: Gauge, now: Uptime, timing: Timing) -> Hazard? {
   claim (result is none) == has_room(tank, levels.readings.last(), now, timing)
 

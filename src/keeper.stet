@@ -313,6 +313,7 @@ pub fn Keeper.decide(edit self, now: Uptime, date: Moment, may_start: Bool) -> O
   claim if result is :start(job) | :keep(job) { @is_safe(job) }
   claim if result is :start(job) { @is_most_urgent(job.tank) }
   claim if result is :start(job) { @is_worth_starting(job.pump) and @is_least_worn(job.pump) }
+  claim if result is :start(job) { @has_had_room(job.tank) and @has_had_water(job.pump) }
   claim if result is :start(job) { may_start and has_counted(@ledger, @site.pumps[job.pump]) }
   claim if result is not :start(_) { @ledger.starts == old @ledger.starts }
 

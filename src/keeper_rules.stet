@@ -30,6 +30,30 @@ pub spec fn Keeper.can_run(self, pump: Int, run: Duration) -> Bool {
     and interlock.spares_reserve(@site.cistern, latest, @site.pumps[pump], run, @ledger.clock)
 }
 
+// No fresh reading says that the tank is full.
+pub spec fn Keeper.has_had_room(self, tank: Int) -> Bool {
+  0 <= tank < @site.tanks.size
+    and tank < @tanks.size
+    and interlock.all_show_room(
+      @site.tanks[tank],
+      @tanks[tank].levels.readings,
+      @ledger.clock,
+      @site.timing,
+    )
+}
+
+// No fresh reading says that this pump could reach the reserve within a lease.
+pub spec fn Keeper.has_had_water(self, pump: Int) -> Bool {
+  0 <= pump < @site.pumps.size
+    and interlock.all_show_water(
+      @site.cistern,
+      @cistern.readings,
+      @site.pumps[pump],
+      @ledger.clock,
+      @site.timing,
+    )
+}
+
 // The ledger's latest start is this pump's, and with it the pump is within its allowance.
 pub spec fn has_counted(book: Ledger, pump: Pump) -> Bool {
   book.starts.last() is some(start)
