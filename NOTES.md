@@ -46,6 +46,8 @@ README.md lists what the levels can't show, under "Limits".
   sound. Its levels are always watched when it ends.
 - Pumping stops a little above the reserve, by what the pump could move before its lease ends. A pump
   only starts if there's water for a lease, a pause and a check, which is 4 minutes by default.
+- One wild reading can end a fill, or have a tank topped up early. It can't start a pump against
+  another reading that's still fresh.
 - Pumping also stops when the cistern's reading is stale.
 - Every start that's decided on counts for 62 minutes, even if the pump didn't run. Time with no
   keeper running doesn't count toward those, so after an outage a pump may wait longer than it has to.

@@ -87,6 +87,28 @@ pub fn cistern_hazard(
   if lasts <= now - level.taken + run { :reserve } else { none }
 }
 
+// One wild reading mustn't start a pump, so a start goes by every fresh one.
+pub fn was_just_full(tank: Tank, levels: Gauge, now: Uptime, timing: Timing) -> Bool {
+  claim result == not all_show_room(tank, levels.readings, now, timing)
+
+  levels.readings.any(
+    level => now - level.taken < timing.stale and level.litres >= tank.full_litres
+  )
+}
+
+pub fn was_just_at_reserve(
+  cistern: Cistern,
+  levels: Gauge,
+  pump: Pump,
+  now: Uptime,
+  timing: Timing,
+) -> Bool {
+  claim result == not all_show_water(cistern, levels.readings, pump, now, timing)
+
+  least = cistern.reserve_litres + pump.litres_per_hour * timing.lease().micros() / 1h.micros()
+  levels.readings.any(level => now - level.taken < timing.stale and level.litres <= least)
+}
+
 test "pumping stops just early enough to leave the reserve" {
   cistern = Cistern { sensor: "cistern", reserve_litres: 5000 }
   pump = Pump { name: "P1", litres_per_hour: 3600, starts_per_hour: 6 }

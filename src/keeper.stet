@@ -205,6 +205,7 @@ fn Keeper.waiting(self, at: Size) -> supply.Waiting? {
     return none
   }
 
+  if interlock.was_just_full(@site.tanks[at], state.levels, @now(), @site.timing) { return none }
   supply.Waiting { tank: at, lasts: tower.time_left(), filled: state.last_filled }
 }
 
@@ -244,6 +245,7 @@ fn Keeper.is_ready(self, at: Size) -> Bool {
   pump = @site.pumps[at]
   @ledger.may_start(pump.name, pump.starts_per_hour)
     and @cistern_hazard(at, @shortest_run()) is none
+    and not interlock.was_just_at_reserve(@site.cistern, @cistern, pump, @now(), @site.timing)
 }
 
 fn Keeper.has_just_balked(self, pump: Size) -> Bool {

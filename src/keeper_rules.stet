@@ -65,7 +65,7 @@ pub spec fn has_counted(book: Ledger, pump: Pump) -> Bool {
 // ## Choosing a tank
 
 pub spec fn Keeper.is_waiting(self, tank: Int) -> Bool {
-  @can_take_water(tank) and @tanks[tank].needs_water
+  @can_take_water(tank) and @has_had_room(tank) and @tanks[tank].needs_water
 }
 
 // At the tower's measured draw, or its usual one if that's more.
@@ -104,6 +104,7 @@ pub spec fn Keeper.is_worth_starting(self, pump: Int) -> Bool {
 
 pub spec fn Keeper.can_start(self, pump: Int) -> Bool {
   @is_worth_starting(pump)
+    and @has_had_water(pump)
     and ledger.starts_since(@ledger.starts, @site.pumps[pump].name, @ledger.clock - 62m)
       < @site.pumps[pump].starts_per_hour
 }
