@@ -497,6 +497,10 @@ pub fn Keeper.hear(edit self, answer: Answer, now: Uptime) {
     }
   }
 
+  claim every pump: Size {
+    (old self).job()?.pump == pump or @balked.get(pump) == (old @balked).get(pump)
+  }
+
   @ledger.advance_to(now)
   if answer != @logged_answer and @phase is not :filling(_) {
     @logged_answer = answer

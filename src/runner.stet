@@ -173,6 +173,8 @@ fn Runner.round(edit self) {
     Panel.send returned _ or Keeper.decide returned :start(_)
   }
 
+  // Nor does it wait for the manager's files, though each round sees to those.
+  claim Folder.clear_requests called and Folder.save_overview called
   claim before Folder.save_overview(_, _) { Panel.send returned _ }
   claim before Folder.clear_requests(_) { Panel.send returned _ }
 
@@ -229,10 +231,8 @@ fn Runner.round(edit self) {
   for line in @keeper.take_news() { log(line) }
 }
 
+// Neither job's failure holds up the other.
 fn Runner.serve_manager(edit self) {
-  // Neither job's failure holds up the other.
-  claim Folder.clear_requests called and Folder.save_overview called
-
   var trouble: Text? = none
   @clear_faults() catch e { trouble = "Can't read or remove the manager's requests: {e}" }
   overview = report.overview(@keeper, may_start: @saved is not none)
