@@ -1,39 +1,17 @@
 # Notes
 
 ## Open questions about the spec
-- **May the first fill after a start wait 90 seconds?** It doesn't today, so its tower hasn't been
-  measured, and is taken to draw its `usual_litres_per_hour`. One that steadily draws a quarter of
-  the pump's flow more than that looks just like a leak. So that one sound fill is paused and costs
-  a start, though nothing is blamed. The wait would end that, but delay the water after every
-  restart.
-- **Should the margin above the reserve be wider?** It's one lease at the rated flow. If the stop
-  never arrives, as when the keeper dies just above the reserve, a 12,000 L/h pump that beats its
-  rating by a quarter can take about 40 litres of the reserve, and a renewal that the panel acts on
-  30 seconds late about 100. A wider margin would end that, but keep that much from the towers.
 - **Should the site's file give the level of the cistern's float valve?** Without it, a cistern
   sensor that sticks looks like a generous street, and the keeper pumps right through the reserve
   with no fault listed. With it, a level that stands still anywhere lower could stop the pumps.
-- **Should a tank that stays empty while it's filled be cut off?** It is, since that's just how a
-  burst pipe looks. So a sound tower that outdraws the pump until its tank is empty gets no water
-  until the manager clears it. Only listing it would let a real burst drain the cistern.
-- **Should a fault have to show in two runs?** One is enough today, so a heavy rush of showers that
-  ends as the pump stops lists a leak, or under a hidden street puts a sound pump out. A second run
-  would end that, but cost a start, and run a dry pump twice as long.
 - **Can the panel refuse one tank, as for a jammed valve?** A refusal is held against the pump alone.
   So that tank stays the most urgent and uses up the starts, and the others only get a turn once
   they're dry. It could go last instead, though it runs out soonest.
 - **Should a second pump's failure blame the line, even if that pump has filled the tank since the
   first went out?** It does, so a pump that weakens days later is listed as a blocked pipe, and the
   tower is cut off. To tell them apart, the ledger would have to record good fills.
-- **Should short fills be judged?** A fill under three and a half minutes isn't, so between close
-  marks a pump at 40% is never listed. Timing whole fills would show it, but less surely.
-- **Should the low end of the supply allow for losses too small to list?** It doesn't. A line that
-  loses a fifth makes 77 hours into 66. Counting three quarters of the cistern would be safe, but
-  gloomy for a sound building.
 - **Is a slightly negative level an empty tank?** It's no reading, since -1 is often an error code.
   So a dry tank whose sensor reads -0.3 is never filled.
-- **Is a ledger with a member left out damaged?** The member is taken to be empty, so `{}` clears
-  every fault and start. Only an edit by hand does that, and refusing it takes a new saved format.
 
 ## Rules that must always hold
 1. No pump is started more often in any hour than it's allowed, even if the keeper restarts or the
@@ -53,13 +31,16 @@ README.md lists what the levels can't show, under "Limits".
 - While some water still arrives, a leak is only listed, and the tank is filled as usual. If next to
   none does, it isn't filled until the manager clears the fault.
 - Even the last pump goes out if it's weak, and the towers then get no water until one is cleared.
-- Faults are judged by the thresholds in README.md.
+- Faults are judged by the thresholds in README.md, and one run is enough to list one.
 - With the default timing and the sensors answering, a leak in a fill of ten minutes or more is
   listed within ten minutes of the fill's end, with its true flows. A waiting tank is held up for
   that by five minutes at most per fill.
-- With a steady street and tower, a sound fill isn't cut short and costs no extra start, apart from
-  the open questions. An empty tank's tower can't be measured either, so its fill may be paused
-  once in the same way, or if the float valve hides the street too. Nothing is blamed for that.
+- With a steady street and tower, a sound fill isn't cut short and costs no extra start, with two
+  exceptions, for which nothing is blamed. The first fill after a start doesn't wait for its tower to
+  be measured, so it's paused once if that draws a quarter of the pump's flow over its
+  `usual_litres_per_hour`. An empty tank's tower can't be measured either, so its fill may be paused
+  once in the same way, or if the float valve hides the street too.
+- A tank that stays empty while it's filled is cut off, even if its tower only outdraws the pump.
 - A sound pump on a line that loses water can look weak while the float valve hides the street. It's
   paused once, or twice for a leak. It then isn't paused while the tank gets 90% as much, so a pump
   that weakens by less than that is only caught at its second fill with no leak listed.
@@ -92,7 +73,8 @@ README.md lists what the levels can't show, under "Limits".
 - A fill that ends before a pause and a check have passed isn't judged. Nor is one if the panel
   doesn't confirm the stop within a lease, or refuses one later in the check.
 - No pump starts while the ledger can't be saved, and the keeper won't run on a damaged ledger. One
-  whose faults share a number, or have one over its `faults_found`, counts as damaged.
+  whose faults share a number, or have one over its `faults_found`, counts as damaged. Other edits by
+  hand aren't covered: a member that's left out is taken to be empty.
 - A restart keeps the starts, the wear and the faults. It forgets its checks, even one under way,
   and a tank that was being filled but is above its low mark waits until it's low again.
 - Pumps and tanks are known by name, so a renamed one has no starts, wear or faults.
