@@ -363,6 +363,44 @@ test "a mistake in the site's file is refused" {
   })
 }
 
+// The addresses are the panel's, the cistern's, Cedro's and Peroba's. Returns why they're refused.
+fn refusal_of(addresses: [Text]) -> Text {
+  var file = site_file(6).replace("/level", "")
+  file = file.replace(`"A"`, `"Cedro"`).replace(`"B"`, `"Peroba"`)
+  for at, peer in ["panel", "cistern", "a", "b"] {
+    file = file.replace("\"{peer_address(peer)}\"", "\"{addresses[at]}\"")
+  }
+
+  write_file("site.json", file)
+  keeper = start_command(keeper_command)
+  expect keeper.wait_for_exit(1s) == 2 and keeper.stdout() == ""
+  keeper.stderr()
+}
+
+const device_names: List<Text> = ["the panel", "the cistern", "Cedro", "Peroba"]
+
+fn good_addresses() -> List<Text> { List.filled_by(4, at => "http://127.0.0.1:9/{at}") }
+
+test "a tank can't share its sensor with another, or with the cistern" {
+  with_site(story: () => {
+    var addresses = good_addresses()
+    other = each(1, 3)
+    addresses[2] = addresses[other]
+    message = refusal_of(addresses)
+    expect message.contains("same sensor")
+    expect message.contains("Cedro") and message.contains(device_names[other])
+  })
+}
+
+test "an address is refused without its password" {
+  with_site(story: () => {
+    var addresses = good_addresses()
+    addresses[2] = "http://admin:segredo@127.0.0.1:9/x"
+    message = refusal_of(addresses)
+    expect message.contains("Cedro") and not message.contains("segredo")
+  })
+}
+
 // ## The manager's commands
 
 fn status() -> Text {
