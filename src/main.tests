@@ -401,6 +401,37 @@ test "an address is refused without its password" {
   })
 }
 
+test "whichever two sensors have one address, just those two are named" {
+  with_site(story: () => {
+    var addresses = good_addresses()
+    second = each(2..4)
+    first = each(1..second)
+    addresses[second] = addresses[first]
+    expect refusal_of(addresses)
+      == "pumpkeeper: {device_names[first]} and {device_names[second]} have the same sensor\n"
+  })
+}
+
+test "whatever is wrong with an address, its refusal depends only on whose it is" {
+  with_site(story: () => {
+    var addresses = good_addresses()
+    device = each(0..4)
+    addresses[device] = each(
+      "http://admin:segredo@127.0.0.1:9/x",
+      "nonsense",
+      "",
+      "ftp://127.0.0.1/x?key=segredo",
+      "http://127.0.0.1:99999/x",
+      "http://127.0.0.1:9/x#segredo",
+      "http://127.0.0.1:9/../x",
+    )
+
+    expect refusal_of(addresses)
+      == "pumpkeeper: the address of {device_names[device]} isn't an http or https URL, or has a "
+        + "user name, a password, a fragment or a . or .. in its path\n"
+  })
+}
+
 // ## The manager's commands
 
 fn status() -> Text {
