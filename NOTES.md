@@ -28,6 +28,7 @@ README.md lists what the levels can't show, under "Limits".
 ## Other rules
 - Each level sensor, and the panel that switches the pumps and valves, is a small HTTP device on a
   trusted network.
+- Two sensors' addresses only count as the same if they're spelled the same.
 - While some water still arrives, a leak is only listed, and the tank is filled as usual. If next to
   none does, it isn't filled until the manager clears the fault.
 - Even the last pump goes out if it's weak, and the towers then get no water until one is cleared.

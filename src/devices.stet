@@ -8,9 +8,19 @@ import web
 import ./keeper { Answer, Job, Order }
 import ./site { Litres, Site, Timing }
 
-fn connect(address: Setting, timing: Timing) -> web.Client {
-  url = settings.parse_url(address) else fail error.other("{address} isn't an http or https URL")
-  web.Client { site: web.site(url), timeout: timing.timeout() }
+// An address may hold a secret, so a failure names its owner instead.
+fn connect(owner: Str, address: Setting, timing: Timing) -> web.Client {
+  device = site_at(address) else {
+    message = "the address of {owner} isn't an http or https URL, or has a user name, a password, "
+      + "a fragment or a . or .. in its path"
+    fail error.other(system.unquoted_line(message))
+  }
+
+  web.Client { site: device, timeout: timing.timeout() }
+}
+
+fn site_at(address: Setting) -> web.Site? {
+  web.site(try settings.parse_url(address)) catch _ { return none }
 }
 
 pub type Sensor { api: web.Client }
@@ -19,8 +29,8 @@ pub data Level { litres: Litres, age: Duration }
 // A gateway that passes on a radio sensor's last value says how old that is.
 data SensorReply is Json { litres: F64, age_seconds: time.Seconds = 0s }
 
-pub fn Sensor.new(address: Setting, timing: Timing) -> Sensor {
-  Sensor { api: connect(address, timing) }
+pub fn Sensor.new(owner: Str, address: Setting, timing: Timing) -> Sensor {
+  Sensor { api: connect(owner, address, timing) }
 }
 
 pub fn Sensor.read(self) -> Level {
@@ -41,7 +51,9 @@ pub type Panel { api: web.Client }
 
 data RunRequest is Json { pump: Text, tank: Text, seconds: time.Seconds }
 
-pub fn Panel.new(plan: Site) -> Panel { Panel { api: connect(plan.panel, plan.timing) } }
+pub fn Panel.new(plan: Site) -> Panel {
+  Panel { api: connect("the panel", plan.panel, plan.timing) }
+}
 
 spec fn asks_for(request: web.Request, plan: Site, job: Job) -> Bool {
   request.body is :json(text)

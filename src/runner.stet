@@ -1,6 +1,7 @@
 // Runs the keeper. Each sensor is polled by a task of its own, so a dead one delays nothing else.
 // One more task owns the keeper's state, and gives the panel an order in each round.
-import system
+import error
+import system { Setting }
 import tasks
 import ./devices { Panel, Sensor }
 import ./folder { Folder }
@@ -43,13 +44,19 @@ data Source { vessel: Vessel, name: Text, sensor: Sensor }
 
 pub type Equipment { panel: Panel, sources: List<Source> }
 
-// Fails if one of the site's addresses isn't valid.
+// Fails if one of the site's addresses isn't valid, or two sensors have the same one.
 pub fn Equipment.new(plan: Site) -> Equipment {
-  sensor = Sensor.new(plan.cistern.sensor, plan.timing)
-  var sources: List<Source> = [Source { vessel: :cistern, name: "the cistern", sensor }]
-  for at, tank in plan.tanks {
-    tank_sensor = Sensor.new(tank.sensor, plan.timing)
-    sources.push(Source { vessel: :tank(at), name: tank.name, sensor: tank_sensor })
+  var vessels: List<(Vessel, Text, Setting)> = [(:cistern, "the cistern", plan.cistern.sensor)]
+  for at, tank in plan.tanks { vessels.push((:tank(at), tank.name, tank.sensor)) }
+
+  var sources = List<Source>(), owners = Map<Text, Text>()
+  for (vessel, name, address) in vessels {
+    sources.push(Source { vessel, name, sensor: Sensor.new(name, address, plan.timing) })
+    if owners.get(address) is some(other) {
+      fail error.other(system.unquoted_line("{other} and {name} have the same sensor"))
+    }
+
+    owners[address] = name
   }
 
   Equipment { panel: Panel.new(plan), sources }
