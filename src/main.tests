@@ -15,6 +15,7 @@ shared type Devices {
   world: Building = with_tanks([1000, 8000]),
   began: Int? = none,
   replies: Map<Text, Text> = Map(),  // What a sensor says in place of the truth.
+  tank_offset: F64 = 0.0,            // What the tanks' sensors add to it.
 }
 
 with Peers = Devices {}
@@ -25,7 +26,7 @@ Devices is Peers {
     if @replies.get(request.peer) is some(body) { return FakeResponse { body } }
     if request.peer == "cistern" { return level(@world.cistern) }
     if @world.roofs.first_where(roof => roof.name == request.peer.upper_ascii()) is some(roof) {
-      return level(roof.litres)
+      return level(roof.litres + @tank_offset)
     }
 
     is_done = match request.route {
@@ -54,9 +55,8 @@ fn Devices.catch_up(edit self) {
   @world.advance_to(1ms * (scenarios.now() - began))
 }
 
-fn level(litres: F64) -> FakeResponse {
-  FakeResponse { body: "\{\"litres\": {litres.to_fixed(1)}\}" }
-}
+fn level_json(litres: F64) -> Text { "\{\"litres\": {litres.to_fixed(1)}\}" }
+fn level(litres: F64) -> FakeResponse { FakeResponse { body: level_json(litres) } }
 
 fn site_file(starts_per_hour: Int) -> Text {
   """
@@ -207,6 +207,27 @@ test "a sensor that hangs, is old or talks nonsense stops the pump" {
 
     wait(36s)
     expect not is_pumping() and keeper.stderr().contains("the tank's reading is stale")
+    shut_down(keeper)
+  })
+}
+
+test "a dry tank whose sensor reads just below 0 is filled" {
+  Peers.world.roofs[0].litres = 0.0
+  Peers.tank_offset = -0.3
+  with_site(story: () => {
+    keeper = start_command(keeper_command)
+    wait(10m)
+    expect Peers.world.roofs[0].litres > 1700.0 and status().contains("No suspected faults.")
+    shut_down(keeper)
+  })
+}
+
+test "a tank whose sensor gives an error code is never filled" {
+  Peers.replies["a"] = level_json(each(-1.0, -50.5, -999.0))
+  with_site(story: () => {
+    keeper = start_command(keeper_command)
+    wait(2m)
+    expect Peers.world.history() == ""
     shut_down(keeper)
   })
 }
