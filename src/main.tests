@@ -496,6 +496,20 @@ test "the status has the hours of supply, the levels and the pumps" {
   })
 }
 
+test "whatever level near 0 a sensor gives, it's taken by the rule for its vessel" {
+  tenths = each(-9990, -500, -250, -10, 0, 10) + each(-1..=1)
+  for peer in ["a", "cistern"] { Peers.replies[peer] = level_json(F64(tenths) / 10.0) }
+  with_site(story: () => {
+    keeper = start_command(keeper_command)
+    wait(6s)
+    cistern = if tenths >= 0 { "{tenths / 10}" } else { "?" }
+    tank = if -500 <= tenths < 0 and tenths != -10 { "0" } else { cistern }
+    expect status().contains("Cistern: {cistern} litres")
+    expect status().lines().any(line => line.starts_with("A ") and line.words().get(1) == tank)
+    shut_down(keeper)
+  })
+}
+
 test "the status says why a pump isn't running" {
   Peers.world.motors[0].is_tripped = true
   Peers.world.roofs[0].line_loses = 0.5
