@@ -10,8 +10,6 @@
 - **Should a second pump's failure blame the line, even if that pump has filled the tank since the
   first went out?** It does, so a pump that weakens days later is listed as a blocked pipe, and the
   tower is cut off. To tell them apart, the ledger would have to record good fills.
-- **Is a slightly negative level an empty tank?** It's no reading, since -1 is often an error code.
-  So a dry tank whose sensor reads -0.3 is never filled.
 
 ## Rules that must always hold
 1. No pump is started more often in any hour than it's allowed, even if the keeper restarts or the
@@ -70,7 +68,8 @@ README.md lists what the levels can't show, under "Limits".
   minutes or less.
 - The supply is unknown while any reading is stale, or if the keeper hasn't reported for a minute.
 - The cistern's own leak is only judged by readings that span four of its five checks.
-- A negative level, or one over 100 million litres, is no reading.
+- A tank's level from -50 up to 0 is taken as 0, except exactly -1. Any other negative level, or one
+  over 100 million litres, is no reading.
 - A fill that ends before a pause and a check have passed isn't judged. Nor is one if the panel
   doesn't confirm the stop within a lease, or refuses one later in the check.
 - No pump starts while the ledger can't be saved, and the keeper won't run on a damaged ledger. One

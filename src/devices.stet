@@ -5,7 +5,7 @@ import settings
 import system { Setting }
 import time
 import web
-import ./keeper { Answer, Job, Order }
+import ./keeper { Answer, Job, Order, Vessel }
 import ./site { Litres, Site, Timing }
 
 // An address may hold a secret, so a failure names its owner instead.
@@ -23,29 +23,34 @@ fn site_at(address: Setting) -> web.Site? {
   web.site(try settings.parse_url(address)) catch _ { return none }
 }
 
-pub type Sensor { api: web.Client }
+pub type Sensor { vessel: Vessel, api: web.Client }
 pub data Level { litres: Litres, age: Duration }
 
 // A gateway that passes on a radio sensor's last value says how old that is.
 data SensorReply is Json { litres: F64, age_seconds: time.Seconds = 0s }
 
-pub fn Sensor.new(owner: Str, address: Setting, timing: Timing) -> Sensor {
-  Sensor { api: connect(owner, address, timing) }
+pub fn Sensor.new(vessel: Vessel, owner: Str, address: Setting, timing: Timing) -> Sensor {
+  Sensor { vessel, api: connect(owner, address, timing) }
 }
 
 pub fn Sensor.read(self) -> Level {
   claim if succeeds { result.age >= 0s }
 
   reply = @api.request("/", web.Request { max_body: 1 << 16 }).parse_json<SensorReply>()
-  litres = to_litres(reply.litres) else fail error.other("{reply.litres} litres is impossible")
+  litres =
+    to_litres(@vessel, reply.litres) else fail error.other("{reply.litres} litres is impossible")
   if reply.age_seconds < 0s { fail error.other("the reading is from the future") }
   Level { litres, age: reply.age_seconds }
 }
 
-fn to_litres(value: F64) -> Litres? { Litres.of(try value.floor().to_int()) }
+// A dry tank's sensor may read a little under 0, but -1 is a common error code.
+fn to_litres(vessel: Vessel, value: F64) -> Litres? {
+  if vessel is :tank(_) and -50.0 <= value < 0.0 and value != -1.0 { return 0 }
+  Litres.of(try value.floor().to_int())
+}
 
-expect to_litres(712.9) == 712 and to_litres(-0.1) is none
-expect to_litres(1e8) == 100_000_000 and to_litres(1e8 + 1.0) is none
+expect to_litres(:cistern, 712.9) == 712 and to_litres(:cistern, -0.1) is none
+expect to_litres(:cistern, 1e8) == 100_000_000 and to_litres(:cistern, 1e8 + 1.0) is none
 
 pub type Panel { api: web.Client }
 

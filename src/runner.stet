@@ -51,7 +51,7 @@ pub fn Equipment.new(plan: Site) -> Equipment {
 
   var sources = List<Source>(), owners = Map<Text, Text>()
   for (vessel, name, address) in vessels {
-    sources.push(Source { vessel, name, sensor: Sensor.new(name, address, plan.timing) })
+    sources.push(Source { vessel, name, sensor: Sensor.new(vessel, name, address, plan.timing) })
     if owners.get(address) is some(other) {
       fail error.other(system.unquoted_line("{other} and {name} have the same sensor"))
     }
