@@ -67,6 +67,8 @@ pub fn Rig.run(edit self, time: Duration) {
   }
 }
 
+fn Rig.restart(edit self) { @keeper = Keeper.new(@keeper.site, @keeper.ledger) }
+
 test "a tank is filled from its low mark to its full mark" {
   var rig = rig_of(with_tanks([4500, 8000]))
   rig.run(59m)
@@ -359,6 +361,19 @@ test "a shut valve costs one pump and one tower, and not all of them" {
   expect rig.faults() == "dry_running P1, blocked_line A" and rig.world.roofs[1].litres > 8000.0
 }
 
+test "a second pump that filled the tank, and then weakens, isn't taken for a blocked pipe" {
+  var rig = rig_of(with_tanks([3900, 8000]))
+  (is_blocked, second) = each((false, "weak_pump P2"), (true, "blocked_line A"))
+  rig.world.roofs[0].is_blocked = is_blocked
+  rig.world.motors[0].strength = 0.0
+  rig.run(1h)
+  rig.restart()
+  rig.world.motors[1].strength = 0.5
+  rig.world.roofs[0].litres = 3900.0
+  rig.run(15m)
+  expect rig.faults() == "dry_running P1, {second}"
+}
+
 // P2 is half the size of P1.
 fn unequal_building(levels: [Int]) -> Building {
   var world = with_tanks(levels)
@@ -506,7 +521,7 @@ test "filling a tank by hand doesn't change what its tower is taken to draw" {
 test "a pump that the last keeper left running isn't taken for the street or the tower" {
   var rig = rig_of(with_tanks([1000]))
   rig.run(2m)
-  rig.keeper = Keeper.new(rig.keeper.site, rig.keeper.ledger)
+  rig.restart()
   rig.link = :loses_orders
   for _ in 0..30 {
     rig.run(5s)
@@ -1070,7 +1085,7 @@ test "whatever happens, the building comes to no harm, and recovers" (
         rig.world.roofs[pick(is_first)].line_loses = F64(percent % 101) / 100.0
       :draw(is_first, tens) => rig.world.roofs[pick(is_first)].draw = F64(tens) * 10.0
       :street(hundreds) => rig.world.street = F64(hundreds) * 100.0
-      :restart => rig.keeper = Keeper.new(rig.keeper.site, rig.keeper.ledger)
+      :restart => rig.restart()
       :clear(number) => rig.keeper.clear(number % 4)
     }
 
