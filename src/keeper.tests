@@ -374,6 +374,48 @@ test "a second pump that filled the tank, and then weakens, isn't taken for a bl
   expect rig.faults() == "dry_running P1, {second}"
 }
 
+// Has this tank need six minutes of water, from whichever pump is chosen, at this strength.
+fn Rig.fill_once(edit self, tank: Size, strength: F64) -> Text {
+  for edit motor in @world.motors { motor.strength = strength }
+  @world.roofs[tank].litres = 3900.0
+  earlier = @world.runs.size
+  while @world.runs.size == earlier or @world.running() is not none { @run(5s) }
+  @can_save = false  // This holds the next start until the check is over.
+  @run(5m)
+  @world.roofs[tank].litres = F64(@world.roofs[tank].full)
+  @run(16m)
+  @can_save = true
+  @world.runs[earlier].pump
+}
+
+type Episode = good_fill(is_first: Bool) | bad_fill(is_dry: Bool) | restart | repair
+
+test "a line is blamed just if the pump that fails there hasn't filled it since another went out" (
+  story: [Episode; 6],
+) {
+  var world = Building { ..with_tanks([5100, 5100]), street: 3000.0 }
+  world.roofs = world.roofs.map(roof => building.Roof { ..roof, full: 5100, draw: 0.0 })
+  var rig = rig_of(world), has_filled_since = false
+  for episode in List.filled(1, Episode.bad_fill(true)) + story[..] {
+    listed = copy rig.keeper.ledger.faults
+    match episode {
+      :good_fill(is_first) => {
+        _ = rig.fill_once(pick(is_first), 1.0)
+        if is_first { has_filled_since = true }
+      }
+      :bad_fill(is_dry) => {
+        pump = rig.fill_once(0, if is_dry { 0.0 } else { 0.5 })
+        fault = copy rig.keeper.ledger.faults[listed.size]
+        is_line = not listed.is_empty() and not has_filled_since
+        expect fault.finding.subject == if is_line { "A" } else { pump }
+        if listed.is_empty() { has_filled_since = false } else { rig.keeper.clear(fault.number) }
+      }
+      :restart => rig.restart()
+      :repair => for fault in listed { rig.keeper.clear(fault.number) }
+    }
+  }
+}
+
 // P2 is half the size of P1.
 fn unequal_building(levels: [Int]) -> Building {
   var world = with_tanks(levels)
