@@ -7,9 +7,6 @@
 - **Can the panel refuse one tank, as for a jammed valve?** A refusal is held against the pump alone.
   So that tank stays the most urgent and uses up the starts, and the others only get a turn once
   they're dry. It could go last instead, though it runs out soonest.
-- **Should a second pump's failure blame the line, even if that pump has filled the tank since the
-  first went out?** It does, so a pump that weakens days later is listed as a blocked pipe, and the
-  tower is cut off. To tell them apart, the ledger would have to record good fills.
 
 ## Rules that must always hold
 1. No pump is started more often in any hour than it's allowed, even if the keeper restarts or the
@@ -31,6 +28,8 @@ README.md lists what the levels can't show, under "Limits".
   none does, it isn't filled until the manager clears the fault.
 - Even the last pump goes out if it's weak, and the towers then get no water until one is cleared.
 - Faults are judged by the thresholds in README.md, and one run is enough to list one.
+- A pump's flows into a tank are measured as sound by a whole check that shows no fault, or only a
+  leak. Its later failure there still blames the line if any other pump has gone out there since.
 - With the default timing and the sensors answering, a leak in a fill of ten minutes or more is
   listed within ten minutes of the fill's end, with its true flows. A waiting tank is held up for
   that by five minutes at most per fill.
@@ -75,6 +74,7 @@ README.md lists what the levels can't show, under "Limits".
 - No pump starts while the ledger can't be saved, and the keeper won't run on a damaged ledger. One
   whose faults share a number, or have one over its `faults_found`, counts as damaged. Other edits by
   hand aren't covered: a member that's left out is taken to be empty.
-- A restart keeps the starts, the wear and the faults. It forgets its checks, even one under way,
-  and a tank that was being filled but is above its low mark waits until it's low again.
+- A restart keeps the starts, the wear, the faults, and which pumps have been measured as sound since
+  another went out. It forgets its checks, even one under way, and a tank that was being filled but
+  is above its low mark waits until it's low again.
 - Pumps and tanks are known by name, so a renamed one has no starts, wear or faults.

@@ -51,6 +51,9 @@ pub fn Flows.add_up(self) -> Bool {
   @problem() is none and not @is_trickle(@left) and @arrived <= @capacity() + @tolerance()
 }
 
+// Whether the pump does its work and the line is open, though it may leak.
+pub fn Flows.are_sound(self) -> Bool { @problem() is none | some(:line_leak) }
+
 // Whether the tank gets about as much as when a check found nothing wrong with the pump.
 pub fn Flows.are_as_checked(self, checked: Checked) -> Bool {
   @arrived * 10 >= checked.flows.arrived * 9 and match checked.flows.problem() {

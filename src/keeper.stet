@@ -5,7 +5,7 @@ part keeper_rules
 import ./diagnosis { Checked, Flows, Rates }
 import ./gauge { Gauge, Reading }
 import ./interlock { Hazard }
-import ./ledger { Fault, Finding, Ledger, Problem, Uptime }
+import ./ledger { Fault, Finding, Ledger, Problem, SoundFill, Uptime }
 import ./site { Flow, Litres, Pump, Site, Tank }
 import ./supply { Forecast, Tower }
 
@@ -364,7 +364,14 @@ pub fn Keeper.decide(edit self, now: Uptime, date: Moment, may_start: Bool) -> O
   claim every Keeper.judged_flows(_, suspicion, _) returned flows {
     every problem: Problem {
       every subject: Text {
-        if suspicion.bears_out(flows, @site, old @ledger.faults, problem, subject) {
+        if suspicion.bears_out(
+          flows,
+          @site,
+          old @ledger.faults,
+          old @ledger.sound_fills,
+          problem,
+          subject,
+        ) {
           @ledger.has(problem, subject)
         }
       }
@@ -376,7 +383,14 @@ pub fn Keeper.decide(edit self, now: Uptime, date: Moment, may_start: Bool) -> O
     (old @ledger.faults).has(fault)
       or problem is :cistern_leak
       or any Keeper.judged_flows(_, suspicion, _) returned flows {
-        suspicion.bears_out(flows, @site, old @ledger.faults, problem, subject)
+        suspicion.bears_out(
+          flows,
+          @site,
+          old @ledger.faults,
+          old @ledger.sound_fills,
+          problem,
+          subject,
+        )
       }
   }
 
@@ -418,7 +432,9 @@ fn Keeper.begin_fill(edit self) -> Order {
 }
 
 fn Keeper.continue_fill(edit self, fill: Fill) -> Order {
-  reason = @watch_flows(fill) else @reason_to_stop(fill) else return :keep(fill.job)
+  doubt = @watch_flows(fill)
+  if @undoubted_flows() is some(flows) { @record_if_sound(fill.job, flows) }
+  reason = doubt else @reason_to_stop(fill) else return :keep(fill.job)
   @end_fill(reason)
   :stop
 }
@@ -608,6 +624,19 @@ fn Keeper.watch_flows(edit self, fill: Fill) -> Text? {
   "the flows look wrong, so the levels will be watched with it off"
 }
 
+// The flows of the fill that's under way, if a whole check of them has raised no doubt.
+fn Keeper.undoubted_flows(self) -> Flows? {
+  :filling(fill) = @phase else return none
+  if fill.doubted_since is not none { return none }
+  @flows(fill.job, (try fill.measured).pumping, fill.before)
+}
+
+fn Keeper.record_if_sound(edit self, job: Job, flows: Flows) {
+  if flows.are_sound() {
+    @ledger.record_sound_fill(@site.tanks[job.tank].name, @site.pumps[job.pump].name)
+  }
+}
+
 // Whether the flows suggest a new problem, if the street and the tower are as before the fill.
 fn Keeper.looks_wrong(self, fill: Fill, pumping: Rates) -> Bool {
   job = fill.job
@@ -679,6 +708,8 @@ fn Keeper.settle_suspicion(edit self, resting_since: Uptime, date: Moment) {
   } else {
     @news.push("The flows were too unclear to judge.")
   }
+
+  @record_if_sound(suspicion.job, flows)
 }
 
 // The flows to judge a fill by, given how the levels moved after it. The check is remembered.
@@ -706,7 +737,7 @@ fn Keeper.judged_flows(edit self, suspicion: Suspicion, idle: Rates) -> Flows {
 fn Keeper.blame(self, suspicion: Suspicion, flows: Flows) -> Finding? {
   claim every problem: Problem {
     every subject: Text {
-      suspicion.bears_out(flows, @site, @ledger.faults, problem, subject)
+      suspicion.bears_out(flows, @site, @ledger.faults, @ledger.sound_fills, problem, subject)
         == (result is some(finding) and finding.problem == problem and finding.subject == subject)
     }
   }
@@ -727,7 +758,7 @@ fn Keeper.blame(self, suspicion: Suspicion, flows: Flows) -> Finding? {
 
   // One shut valve mustn't take out every pump in turn, and leave the other towers dry. If this
   // pump is bad too, it will be caught on the next tank.
-  if @site.tanks.size > 1 and @ledger.has_pump_failed_on(tank) {
+  if @site.tanks.size > 1 and @ledger.is_line_in_doubt(tank, pump) {
     return Finding {
       problem: :blocked_line,
       subject: tank,

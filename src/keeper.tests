@@ -374,6 +374,32 @@ test "a second pump that filled the tank, and then weakens, isn't taken for a bl
   expect rig.faults() == "dry_running P1, {second}"
 }
 
+test "a pump counts as sound on a line that leaks, or once a check has cleared it" {
+  var rig = rig_of(with_tanks([3900, 8000]))
+  rig.world.motors[0].strength = 0.0
+  while rig.world.runs.size < 2 { rig.run(5s) }
+  if each(true, false) { rig.suffer(:leak) } else { rig.world.roofs[0].draw = 6000.0 }
+  while rig.world.runs.size < 3 { rig.run(5s) }
+  rig.world.motors[1].strength = 0.5
+  rig.run(10m)
+  expect rig.faults().ends_with("weak_pump P2")
+}
+
+test "a valve that's shut later costs one more pump, though the rest have filled its tank" {
+  var world = with_tanks([1000, 8000])
+  world.motors.push(building.Motor { name: "P3" })
+  world.motors[0].strength = 0.0
+  var rig = rig_of(world)
+  rig.run(1h)
+  rig.world.roofs[0].litres = 3900.0
+  rig.run(1h)
+  expect rig.world.history() == "P1>A P2>A P3>A"
+  rig.world.roofs[0].litres = 3900.0
+  rig.world.roofs[0].is_blocked = true
+  rig.run(30m)
+  expect rig.faults() == "dry_running P1, dry_running P3, blocked_line A"
+}
+
 // Has this tank need six minutes of water, from whichever pump is chosen, at this strength.
 fn Rig.fill_once(edit self, tank: Size, strength: F64) -> Text {
   for edit motor in @world.motors { motor.strength = strength }

@@ -204,21 +204,20 @@ spec fn is_rated(plan: Site, job: Job, measured: Measured) -> Bool {
 }
 
 // Whether the check's flows bear out this problem with this pump or tank, given the faults that are
-// already listed.
+// already listed, and the sound fills since.
 pub spec fn Suspicion.bears_out(
   self,
   flows: Flows,
   plan: Site,
   listed: [Fault],
+  sound: [SoundFill],
   problem: Problem,
   subject: Str,
 ) -> Bool {
   pump = plan.pumps.get(@job.pump) else return false
   tank = plan.tanks.get(@job.tank) else return false
   has_failed = @was_cut_short and @measured.least.are_under(70) and flows.are_under(70)
-  is_second = plan.tanks.size > 1 and any fault in listed {
-    fault.finding.problem is :dry_running | :weak_pump and fault.finding.filling == tank.name
-  }
+  is_second = plan.tanks.size > 1 and ledger.doubts_line(listed, sound, tank.name, pump.name)
 
   match problem {
     :dry_running | :weak_pump =>

@@ -1,4 +1,5 @@
-// What the keeper has to remember across restarts: each pump's starts and wear, and the faults.
+// What the keeper has to remember across restarts: each pump's starts and wear, the faults, and
+// what it takes to judge the next.
 import json { Json }
 import time
 
@@ -33,6 +34,10 @@ pub fn Fault.describe(self) -> Text {
   "{@finding.problem.title} at {@finding.subject}: {@finding.evidence}. {@finding.problem.effect}"
 }
 
+// Since the fault with this number put another pump out, this one's flows into the same tank have
+// been measured as sound.
+pub data SoundFill { pump: Text, fault: Int }
+
 // Pumps are kept by name, and stay here when they leave the site's file, so that taking one out of
 // that file and putting it back clears nothing.
 pub type Ledger {
@@ -41,6 +46,7 @@ pub type Ledger {
   pub readonly run_times: Map<Text, time.Milliseconds> = Map(),
   pub readonly faults: List<Fault> = [],
   pub readonly faults_found: Size = 0,
+  pub readonly sound_fills: List<SoundFill> = [],
 }
   // No two faults share a number, and nor will the next. A ledger that's read is tested for this.
   claim every fault in @faults { fault.number <= @faults_found }
@@ -157,10 +163,36 @@ pub fn Ledger.is_cut_off(self, tank: Str) -> Bool {
   @has(:burst_line, tank) or @has(:blocked_line, tank)
 }
 
-pub fn Ledger.has_pump_failed_on(self, tank: Str) -> Bool {
+// A pump is out for failing on this tank, and this one hasn't been measured as sound there since.
+pub spec fn doubts_line(faults: [Fault], sound: [SoundFill], tank: Str, pump: Str) -> Bool {
+  any fault in faults {
+    fault.finding.problem is :dry_running | :weak_pump
+      and fault.finding.filling == tank
+      and every fill in sound { fill.fault != fault.number or fill.pump != pump }
+  }
+}
+
+fn Fault.is_pump_failure_on(self, tank: Str) -> Bool {
+  @finding.problem is :dry_running | :weak_pump and @finding.filling == tank
+}
+
+// Whether the tank's line would explain both this pump's failure and an earlier one's.
+pub fn Ledger.is_line_in_doubt(self, tank: Str, pump: Str) -> Bool {
+  claim result == doubts_line(@faults, @sound_fills, tank, pump)
+
   @faults.any(fault => {
-    fault.finding.problem is :dry_running | :weak_pump and fault.finding.filling == tank
+    fault.is_pump_failure_on(tank) and not @sound_fills.has(SoundFill { pump, fault: fault.number })
   })
+}
+
+pub fn Ledger.record_sound_fill(edit self, tank: Str, pump: Str) {
+  claim identical(self, Ledger { ..old self, sound_fills: @sound_fills })
+
+  for fault in @faults {
+    if fault.is_pump_failure_on(tank) {
+      @sound_fills.push_unique(SoundFill { pump, fault: fault.number })
+    }
+  }
 }
 
 // Lists the fault and returns it, unless its subject is already listed with that problem.
@@ -181,5 +213,6 @@ pub fn Ledger.clear(edit self, number: Int) -> Bool {
 
   listed = @faults.size
   @faults.retain(fault => fault.number != number)
+  @sound_fills.retain(fill => fill.fault != number)
   @faults.size < listed
 }

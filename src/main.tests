@@ -648,6 +648,21 @@ test "a fault is saved at once, though no start follows it" {
   })
 }
 
+test "a power cut just after a pump was measured as sound doesn't get its line blamed" {
+  Peers.world.motors[0].strength = 0.0
+  with_site(story: () => {
+    _ = start_command(keeper_command)
+    scenarios.wait_for(10m, () => Peers.world.history() == "P1>A P2>A")
+    wait(220s)
+    power_loss()
+    Peers.world.motors[1].strength = 0.5
+    keeper = start_command(keeper_command)
+    wait(9m)
+    expect status().contains("1. Dry running at P1") and status().contains("2. Weak pump at P2")
+    shut_down(keeper)
+  })
+}
+
 test "a fault can be cleared while no keeper runs" {
   with_site(story: () => {
     shut_down(judge_first_pump())

@@ -7,11 +7,12 @@ import ./devices { Panel, Sensor }
 import ./folder { Folder }
 import ./gauge { Reading }
 import ./keeper { Keeper, Order, Vessel }
-import ./ledger { Fault, Ledger, Uptime }
+import ./ledger { Fault, Ledger, SoundFill, Uptime }
 import ./report
 import ./site { Site }
 
-// Starts and faults are saved at once. Wear and the clock can wait this long, to spare the disk.
+// Starts, faults and sound fills are saved at once. Wear and the clock can wait this long, to spare
+// the disk.
 const save_interval = 1m
 
 // Time for the last stop and the last save, after a signal.
@@ -94,7 +95,11 @@ fn Source.poll(self, interval: Duration, clock: Stopwatch) {
 // ## Giving orders
 
 // What the latest save held.
-data Saved { faults: List<Fault>, at: Uptime }
+data Saved { faults: List<Fault>, sound_fills: List<SoundFill>, at: Uptime }
+
+fn Saved.of(book: Ledger) -> Saved {
+  Saved { faults: book.faults, sound_fills: book.sound_fills, at: book.clock }
+}
 
 type Runner {
   keeper: Keeper,
@@ -150,7 +155,7 @@ pub fn run(plan: Site, take equipment: Equipment, state: Folder) {
   state.save_ledger(book)
 
   clock = Stopwatch { began: Clock.monotonic(), base: book.clock }
-  saved = Saved { faults: book.faults, at: book.clock }
+  saved = Saved.of(book)
   var runner = Runner { keeper: Keeper.new(plan, book), panel, state, clock, saved }
   log("The keeper has started.")
 
@@ -292,7 +297,9 @@ fn Runner.send(edit self, order: Order) {
 
 fn Runner.needs_save(self) -> Bool {
   saved = @saved else return true
-  saved.faults != @keeper.ledger.faults or @keeper.now() - saved.at >= save_interval
+  saved.faults != @keeper.ledger.faults
+    or saved.sound_fills != @keeper.ledger.sound_fills
+    or @keeper.now() - saved.at >= save_interval
 }
 
 // A failure doesn't end the keeper, which would forget any fault that it couldn't save.
@@ -308,7 +315,7 @@ fn Runner.save(edit self) -> Bool {
   }
 
   if @saved is none and not tasks.is_canceled() { log("The ledger has been saved.") }
-  @saved = Saved { faults: @keeper.ledger.faults, at: @keeper.now() }
+  @saved = Saved.of(@keeper.ledger)
   true
 }
 
