@@ -14,6 +14,7 @@ pub data Roof {
   usual_draw: Int = 500,
   line_loses: F64 = 0.0,  // The share of what's pumped that doesn't arrive.
   is_blocked: Bool = false,
+  is_jammed: Bool = false,  // The panel refuses every start into it.
   has_sensor: Bool = true,
 }
 
@@ -85,6 +86,7 @@ fn Building.pump(edit self, run: Run, for_hours: F64) {
 
 pub fn Building.start(edit self, pump: Str, tank: Str, lease: Duration) -> Bool {
   if @running() is not none or @is_tripped(pump) { return false }
+  if @roofs.any(roof => roof.name == tank and roof.is_jammed) { return false }
   @runs.push(Run { pump, tank, began: @now, until: @now + lease })
   expect @runs.count(run => run.pump == pump and @now - run.began <= 1h) <= @starts_per_hour
   true

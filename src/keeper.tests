@@ -269,6 +269,19 @@ test "whatever the panel does, the log's last word on it is soon true" (
   }
 }
 
+// ## A tank that the panel refuses
+
+fn Rig.tries(self, tank: Str) -> Int {
+  @keeper.news.count(line => line.ends_with("to fill {tank}."))
+}
+
+test "a jammed valve doesn't keep water from the other tower" {
+  var rig = rig_of(with_tanks([100, 200]))
+  rig.world.roofs[0].is_jammed = true
+  rig.run(55m)
+  expect rig.tries("A") <= 3 and rig.world.roofs[1].litres > 8000.0 and rig.faults() == ""
+}
+
 // ## Faults
 
 // The listed faults, as in "weak_pump P1, line_leak A".
