@@ -282,6 +282,29 @@ test "a jammed valve doesn't keep water from the other tower" {
   expect rig.tries("A") <= 3 and rig.world.roofs[1].litres > 8000.0 and rig.faults() == ""
 }
 
+type Few = Int where 1 <= it <= 3
+type Allowance = Int where 1 <= it <= 6
+
+test "however many valves jam, a tank that can be filled gets its start" (
+  jammed: Few,
+  pumps: Few,
+  starts_per_hour: Allowance,
+) {
+  var world = Building { ..with_tanks(List.filled(jammed, 0) + [3900]), starts_per_hour }
+  world.motors = List.filled_by(pumps, at => building.Motor { name: "P{at + 1}" })
+  for edit roof in world.roofs[..jammed] { roof.is_jammed = true }
+  var rig = rig_of(world)
+
+  // It takes these starts to find the jams, which may be more than an hour allows.
+  to_find = jammed * max(pumps, 2)
+  rig.run(63m * (to_find / (pumps * starts_per_hour)) + 1m * (to_find + 1))
+  expect not rig.world.runs.is_empty()
+
+  // The retries then cost its fill a few pauses, and no wait for a start.
+  rig.run(35m)
+  expect rig.world.roofs[jammed].litres > 8800.0
+}
+
 // ## Faults
 
 // The listed faults, as in "weak_pump P1, line_leak A".
