@@ -4,9 +4,9 @@
 - **Should the site's file give the level of the cistern's float valve?** Without it, a cistern
   sensor that sticks looks like a generous street, and the keeper pumps right through the reserve
   with no fault listed. With it, a level that stands still anywhere lower could stop the pumps.
-- **Can the panel refuse one tank, as for a jammed valve?** A refusal is held against the pump alone.
-  So that tank stays the most urgent and uses up the starts, and the others only get a turn once
-  they're dry. It could go last instead, though it runs out soonest.
+- **Should repairing a pump end a tank's passing over?** It doesn't. If every pump that can start is
+  tripped, that looks like a jammed valve, so the tank waits out its ten checks even once a pump is
+  reset or cleared. Restarting the keeper ends the wait.
 
 ## Rules that must always hold
 1. No pump is started more often in any hour than it's allowed, even if the keeper restarts or the
@@ -16,7 +16,9 @@ manager clears it, even after a power cut. 5. Of the tanks that need water and c
 that will run out soonest is filled first. 6. A pump isn't blamed for a leak while the cistern shows
 it moving its water. 7. No pump is left running when the keeper is gone. 8. A line that loses over a
 quarter of the pump's flow is listed, whether or not the street is running, wherever the levels can
-show it. 9. A sound line and a sound pump aren't blamed for what the street does.
+show it. 9. A sound line and a sound pump aren't blamed for what the street does. 10. A tank that the
+panel refuses doesn't use up the starts that the others need, beyond those that it takes to find that
+out.
 
 README.md lists what the levels can't show, under "Limits".
 
@@ -58,6 +60,8 @@ README.md lists what the levels can't show, under "Limits".
   pump is chosen again. Neither happens unless some pump may start.
 - Of two tanks that will run out at the same time, the one that was filled longer ago goes first.
 - A pump that the panel refuses, or never confirms, isn't a fault. It's the last choice for an hour.
+- Only a 409 to a start counts as refusing a tank. A start that goes unanswered neither adds to a run
+  of refusals nor ends it.
 - A tower's draw is what was last measured while its tank wasn't being filled, or its
   `usual_litres_per_hour` if that's more. No tower is measured while the panel refuses to stop, since
   a pump that's run by hand may be filling any tank.

@@ -18,6 +18,9 @@ const pump_turn = 1h
 // A pump that didn't run when it was told to is the last choice for this long.
 const balk_memory = 1h
 
+// A tank that the panel keeps refusing is passed over for this many checks.
+const checks_passed_over = 10
+
 // Tanks and pumps are numbered by their places in the site's lists.
 pub type Vessel = cistern | tank(Size)
 pub data Job { pump: Size, tank: Size }
@@ -78,6 +81,12 @@ pub type Keeper {
   pub readonly last_answer: Answer = :unknown,
   // The pumps that didn't run when they were last told to, and when that was.
   pub readonly balked: Map<Size, Uptime> = Map(),
+  // When the panel last refused to start each job, and the tanks that have been passed over for
+  // that. Both forget a tank once a start into it is accepted.
+  pub readonly refused: Map<Job, Uptime> = Map(),
+  pub readonly passed_over: Map<Size, Uptime> = Map(),
+  // As this round began, just one start was left, and a tank that isn't among those was waiting.
+  pub readonly is_last_start_needed: Bool = false,
   pub readonly suspicion: Suspicion? = none,
   // What each pump was last measured to move into each tank, by watching the levels after it
   // stopped.
@@ -90,7 +99,10 @@ pub type Keeper {
   claim if @phase is :filling(fill) and fill.measured is some(it) { is_rated(@site, fill.job, it) }
   claim every method { identical(@site, old @site) }
   claim every method except [hear] {
-    @last_answer == old @last_answer and identical(@balked, old @balked)
+    @last_answer == old @last_answer
+      and identical(@balked, old @balked)
+      and identical(@refused, old @refused)
+      and identical(@passed_over, old @passed_over)
   }
 
   // Only `observe` changes what's known of a level.
@@ -176,8 +188,27 @@ pub fn Keeper.tower(self, at: Size) -> Tower? {
     litres: (try levels.fresh(@now(), @site.timing)).litres,
     full: tank.full_litres,
     draw: supply.expected_draw(tank.usual_litres_per_hour, levels.drift),
-    can_be_filled: not @ledger.is_cut_off(tank.name),
+    can_be_filled: not @ledger.is_cut_off(tank.name) and not @is_passed_over(at),
   }
+}
+
+pub fn Keeper.is_passed_over(self, tank: Size) -> Bool {
+  since = @passed_over.get(tank) else return false
+  @now() - since < @site.timing.check * checks_passed_over or @is_last_start_needed
+}
+
+// Whether trying a refused tank again would leave no start for one that's waiting.
+fn Keeper.needs_last_start(self) -> Bool {
+  ready = @ready_pumps().map(at => @site.pumps[at])
+  if ready.sum(pump => pump.starts_per_hour - @ledger.recent_starts(pump.name)) != 1 {
+    return false
+  }
+
+  for at in 0..@tanks.size {
+    if not @passed_over.has(at) and @waiting(at) is not none { return true }
+  }
+
+  false
 }
 
 fn Keeper.tank_hazard(self, at: Size) -> Hazard? {
@@ -228,14 +259,21 @@ fn Keeper.next_tank(self) -> Size? {
   supply.most_urgent(waiting)?.tank
 }
 
-// The pump that has run least, of those that may start.
-fn Keeper.next_pump(self) -> Size? {
+// The pump that has run least, of those that may start. While the panel refuses the tank, each pump
+// is tried in turn.
+fn Keeper.next_pump(self, tank: Size) -> Size? {
   claim (result is not none) == @has_ready_pump()
   claim if result is some(pump) { @can_run(pump, @site.timing.lease()) }
-  claim if result is some(pump) { @can_start(pump) and @is_least_worn(pump) }
+  claim if result is some(pump) { @can_start(pump) and @is_least_worn(Job { pump, tank }) }
 
-  ready = List.filled_by(@site.pumps.size, at => at).filter(at => @is_ready(at))
-  ready.min_by(at => (@has_just_balked(at), @ledger.run_time(@site.pumps[at].name)))
+  @ready_pumps().min_by(pump => {
+    refused = @refused.get(Job { pump, tank }) else -forever
+    (refused, @has_just_balked(pump), @ledger.run_time(@site.pumps[pump].name))
+  })
+}
+
+fn Keeper.ready_pumps(self) -> List<Int> {
+  List.filled_by(@site.pumps.size, at => at).filter(at => @is_ready(at))
 }
 
 fn Keeper.is_ready(self, at: Size) -> Bool {
@@ -314,7 +352,7 @@ pub fn Keeper.decide(edit self, now: Uptime, date: Moment, may_start: Bool) -> O
   claim @ledger.clock == max(old @ledger.clock, now)
   claim if result is :start(job) | :keep(job) { @is_safe(job) }
   claim if result is :start(job) { @is_most_urgent(job.tank) }
-  claim if result is :start(job) { @is_worth_starting(job.pump) and @is_least_worn(job.pump) }
+  claim if result is :start(job) { @is_worth_starting(job.pump) and @is_least_worn(job) }
   claim if result is :start(job) { @has_had_room(job.tank) and @has_had_water(job.pump) }
   claim if result is :start(job) { may_start and has_counted(@ledger, @site.pumps[job.pump]) }
   claim if result is not :start(_) { @ledger.starts == old @ledger.starts }
@@ -395,6 +433,7 @@ pub fn Keeper.decide(edit self, now: Uptime, date: Moment, may_start: Bool) -> O
   }
 
   @ledger.advance_to(now)
+  @is_last_start_needed = @needs_last_start()
   order: Order = match copy @phase {
     :filling(fill) => @continue_fill(fill)
     :stopping(_) => :stop
@@ -422,7 +461,8 @@ pub fn Keeper.is_still_safe(edit self, job: Job, now: Uptime) -> Bool {
 }
 
 fn Keeper.begin_fill(edit self) -> Order {
-  job = Job { tank: @next_tank() else return :stop, pump: @next_pump() else return :stop }
+  tank = @next_tank() else return :stop
+  job = Job { tank, pump: @next_pump(tank) else return :stop }
   pump = copy @site.pumps[job.pump]
   @ledger.record_start(pump.name, pump.starts_per_hour)
   began_empty = @tanks[job.tank].levels.is_empty(@site.timing.coarsest_step(pump))
@@ -452,7 +492,7 @@ fn Keeper.reason_to_stop(self, fill: Fill) -> Text? {
   }
 
   // Water is better than none, so a turn only ends when a pump can start the next.
-  if @next_pump() is none { return none }
+  if @next_pump(fill.job.tank) is none { return none }
   ran = @now() - fill.began
   if ran >= tank_turn and @next_tank() is some(next) and next != fill.job.tank {
     return "{@site.tanks[next].name} will run out sooner"
@@ -517,23 +557,50 @@ pub fn Keeper.hear(edit self, answer: Answer, now: Uptime) {
     (old self).job()?.pump == pump or @balked.get(pump) == (old @balked).get(pump)
   }
 
+  // A tank is only passed over by a second refusal running, once every pump that can start has had
+  // one, and from then on by each refusal. A start that's accepted ends that.
+  claim every tank: Size {
+    if (old self).job()?.tank == tank and answer is :done {
+      not @passed_over.has(tank) and not @was_refused(tank)
+    } else if answer is :refused
+        and (old self).awaits_start(tank)
+        and ((old @passed_over).has(tank)
+          or ((old self).was_refused(tank) and @has_tried_every_pump(tank))) {
+      @passed_over.get(tank) == @now()
+    } else {
+      @passed_over.get(tank) == (old @passed_over).get(tank)
+    }
+  }
+
   @ledger.advance_to(now)
   if answer != @logged_answer and @phase is not :filling(_) {
     @logged_answer = answer
     @news.push("The panel is {answer.panel_state}.")
   }
 
-  @last_answer = answer
+  previous = replace(edit @last_answer, answer)
   match (copy @phase, answer) {
     (:filling(fill), :done) => {
       @count_run_time(fill)
       confirmed = Confirmed { first: fill.confirmed?.first else @now(), latest: @now() }
       @phase = :filling(Fill { ..fill, confirmed })
       _ = @balked.swap_remove(fill.job.pump)
+      _ = @passed_over.swap_remove(fill.job.tank)
+      @refused.retain((job, _) => job.tank != fill.job.tank)
     }
     (:filling(fill), :refused) => {
       @balked[fill.job.pump] = @now()
       @end_fill("the panel says that it isn't running")
+
+      // If the start went unanswered, this only refused to renew it.
+      if fill.confirmed is none and previous is :done {
+        if @refusal_blames_tank(fill.job) {
+          @passed_over[fill.job.tank] = @now()
+          @news.push("Passing over {@site.tanks[fill.job.tank].name}, which the panel refuses.")
+        }
+
+        @refused[fill.job] = @now()
+      }
     }
     (:filling(fill), :unknown) if fill.confirmed is none => @balked[fill.job.pump] = @now()
     (:stopping(_), :done) => @phase = :resting(@now())
@@ -545,6 +612,13 @@ pub fn Keeper.hear(edit self, answer: Answer, now: Uptime) {
     }
     (_, :unknown) | (:resting(_), :done) => {}
   }
+}
+
+// Whether a new refusal to start this job has its tank passed over.
+fn Keeper.refusal_blames_tank(self, job: Job) -> Bool {
+  is_repeat = @refused.any((earlier, _) => earlier.tank == job.tank)
+  has_tried_all = @ready_pumps().all(pump => pump == job.pump or @refused.has(Job { ..job, pump }))
+  @passed_over.has(job.tank) or (is_repeat and has_tried_all)
 }
 
 // ## Finding faults

@@ -240,7 +240,7 @@ test "a pump that has run since the panel refused it is no longer the last choic
   expect rig.keeper.balked.keys() == [0, 1]
   rig.world.motors[0].is_tripped = false
   rig.run(1m)
-  expect rig.world.history() == "P1>A" and rig.keeper.balked.keys() == [1]
+  expect rig.world.history() == "P1>B" and rig.keeper.balked.keys() == [1]
 }
 
 test "no starts are spent on a panel that doesn't answer" {
@@ -280,6 +280,52 @@ test "a jammed valve doesn't keep water from the other tower" {
   rig.world.roofs[0].is_jammed = true
   rig.run(55m)
   expect rig.tries("A") <= 3 and rig.world.roofs[1].litres > 8000.0 and rig.faults() == ""
+}
+
+test "a tank isn't passed over for one pump's refusals, or for starts that went unanswered" {
+  var rig = rig_of(with_tanks([100, 3000]))
+  rig.world.motors[0].is_tripped = true
+  for _ in 0..each(0, 3) {
+    rig.unknown_pumps = [0, 1]
+    while rig.keeper.job() is none { rig.run(5s) }
+    rig.unknown_pumps = []
+    rig.run(5s)
+  }
+
+  rig.run(2m)
+  expect rig.world.history() == "P2>A" and not rig.keeper.is_passed_over(0)
+}
+
+test "a refused tank is tried with every pump, and then once in ten checks until it's accepted" {
+  var world = with_tanks([1000])
+  world.motors = List.filled_by(each(1..=3), at => building.Motor { name: "P{at + 1}" })
+  var rig = rig_of(world)
+  for _ in 0..2 {
+    rig.world.roofs[0].litres = 1000.0
+    rig.world.roofs[0].is_jammed = true
+    _ = rig.keeper.take_news()
+    while not rig.keeper.is_passed_over(0) { rig.run(5s) }
+    for retries in 0..3 {
+      rig.run(30m - 5s)
+      expect rig.tries("A") == max(world.motors.size, 2) + retries
+      rig.run(5s)
+    }
+
+    rig.world.roofs[0].is_jammed = false
+    rig.run(80m)
+    expect rig.world.roofs[0].litres > 8900.0
+  }
+}
+
+test "a pump that's still tripped doesn't get every retry, however long the checks" {
+  var rig = rig_of(with_tanks([1000]))
+  plan = Site { ..rig.keeper.site, timing: site.Timing { check: 10m } }
+  rig.keeper = Keeper.new(plan, Ledger.new())
+  for edit motor in rig.world.motors { motor.is_tripped = true }
+  rig.run(5m)
+  rig.world.motors[1].is_tripped = false
+  rig.run(200m)
+  expect rig.world.history() == "P2>A"
 }
 
 type Few = Int where 1 <= it <= 3

@@ -65,7 +65,34 @@ pub spec fn has_counted(book: Ledger, pump: Pump) -> Bool {
 // ## Choosing a tank
 
 pub spec fn Keeper.is_waiting(self, tank: Int) -> Bool {
-  @can_take_water(tank) and @has_had_room(tank) and @tanks[tank].needs_water
+  @can_take_water(tank)
+    and @has_had_room(tank)
+    and @tanks[tank].needs_water
+    and not @is_set_aside(tank)
+}
+
+// The tank was passed over under ten checks ago, or its retry would take a start that's needed.
+pub spec fn Keeper.is_set_aside(self, tank: Size) -> Bool {
+  @passed_over.get(tank) is some(since)
+    and (@ledger.clock - since < @site.timing.check * 10 or @is_last_start_needed)
+}
+
+// The panel has been told to start a pump into this tank, and no answer has been taken since.
+pub spec fn Keeper.awaits_start(self, tank: Size) -> Bool {
+  @phase is :filling(fill)
+    and fill.job.tank == tank
+    and fill.confirmed is none
+    and @last_answer is :done
+}
+
+pub spec fn Keeper.was_refused(self, tank: Size) -> Bool {
+  any job, _ in @refused { job.tank == tank }
+}
+
+pub spec fn Keeper.has_tried_every_pump(self, tank: Size) -> Bool {
+  every pump in 0..@site.pumps.size {
+    if @can_start(pump) { @refused.has(Job { pump, tank }) }
+  }
 }
 
 // At the tower's measured draw, or its usual one if that's more.
@@ -110,15 +137,25 @@ pub spec fn Keeper.can_start(self, pump: Int) -> Bool {
 }
 
 // No other pump that can start has run less, except that one which the panel didn't run in the last
-// hour comes after all the rest.
-pub spec fn Keeper.is_least_worn(self, pump: Size) -> Bool {
+// hour comes after all the rest. Those that it has refused for this tank come last of all, in the
+// order of their refusals.
+pub spec fn Keeper.is_least_worn(self, job: Job) -> Bool {
+  pump = job.pump
   pump < @site.pumps.size and every other in 0..@site.pumps.size {
     if @can_start(other) {
       has_balked = @balked.get(pump) is some(when) and @ledger.clock - when < 1h
       other_has_balked = @balked.get(other) is some(when) and @ledger.clock - when < 1h
       wear = @ledger.run_times.get(@site.pumps[pump].name) else 0s
       other_wear = @ledger.run_times.get(@site.pumps[other].name) else 0s
-      if has_balked == other_has_balked { wear <= other_wear } else { other_has_balked }
+      refused = @refused.get(job) else -forever
+      other_refused = @refused.get(Job { ..job, pump: other }) else -forever
+      if refused != other_refused {
+        refused < other_refused
+      } else if has_balked == other_has_balked {
+        wear <= other_wear
+      } else {
+        other_has_balked
+      }
     }
   }
 }

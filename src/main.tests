@@ -528,17 +528,30 @@ test "the low end of the supply leaves out the cistern while no pump will start"
   with_site(story: () => {
     keeper = start_command(keeper_command)
     wait(10s)
-    why = if each(true, false) {
+    (supply, why) = if each(true, false) {
       for edit motor in Peers.world.motors { motor.is_tripped = true }
-      "didn't run when last told to"
+      ("1.9 hours", "didn't run when last told to")  // A is passed over too.
     } else {
       set_disk_fault(:error)
-      "held until the ledger can be saved"
+      ("1.9 to ", "held until the ledger can be saved")
     }
 
     wait(3m)
-    expect Peers.world.history() == "" and status().starts_with("Supply remaining: 1.9 to ")
+    expect Peers.world.history() == "" and status().starts_with("Supply remaining: {supply}")
     expect status().count(why) == 2
+    shut_down(keeper)
+  })
+}
+
+test "the status shows a tank that the panel refuses, and gives it only its own water" {
+  Peers.world.roofs[0].is_jammed = true
+  Peers.world.roofs[1].litres = 3000.0
+  with_site(story: () => {
+    keeper = start_command(keeper_command)
+    wait(3m)
+    expect Peers.world.history() == "P1>B" and status().starts_with("Supply remaining: 1.9 hours")
+    expect status().contains("1.9  refused by the panel")
+      and status().contains("No suspected faults.")
     shut_down(keeper)
   })
 }
@@ -614,6 +627,8 @@ test "a faulty pump stays out through a power cut, until the manager clears it" 
       == CommandResult { stdout: "Cleared fault 1: Dry running at P1.\n" }
     expect status().contains("No suspected faults.")
     wait(1m)
+    expect status().contains("P1          0.0  1 of 6  ready")
+    wait(28m)  // P2's refusals had A passed over.
     expect Peers.world.history() == "P1>A P1>A"
     expect run_command("clear 1 --state state").exit_code == 1
     shut_down(keeper)

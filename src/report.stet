@@ -58,8 +58,10 @@ fn cistern_level(state: Keeper) -> Text {
 fn tank_row(state: Keeper, at: Size) -> List<Text> {
   (name, tank) = (state.site.tanks[at].name, state.tanks[at])
   tower = state.tower(at) else return [name, litres(tank.levels), "?", "?", "stale reading"]
-  note = if not tower.can_be_filled {
+  note = if state.ledger.is_cut_off(name) {
     "cut off by a fault"
+  } else if state.is_passed_over(at) {
+    "refused by the panel"
   } else if state.job()?.tank == at {
     "filling"
   } else if tank.needs_water {
