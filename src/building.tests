@@ -32,7 +32,8 @@ pub data Building {
   motors: List<Motor> = [Motor { name: "P1" }, Motor { name: "P2" }],
   cistern: F64 = 40_000.0,
   has_cistern_sensor: Bool = true,
-  street: F64 = 0.0,  // It comes in while the cistern has under 50,000 litres.
+  stuck_reading: F64? = none,  // What that sensor says, whatever the level.
+  street: F64 = 0.0,           // It comes in while the cistern has under 50,000 litres.
   starts_per_hour: Int = 6,
   now: Duration = 0s,
   runs: List<Run> = [],
@@ -47,6 +48,8 @@ pub fn with_tanks(levels: [Int]) -> Building {
     }),
   }
 }
+
+pub fn Building.cistern_reading(self) -> F64 { @stuck_reading else @cistern }
 
 pub fn Building.running(self) -> Run? {
   run = try @runs.last()

@@ -57,7 +57,10 @@ fn Rig.send(edit self, order: Order) -> Answer {
 pub fn Rig.run(edit self, time: Duration) {
   for _ in 0..time / 5s {
     @world.advance_to(@world.now + 5s)
-    if @world.has_cistern_sensor { @keeper.observe(:cistern, @reading(@world.cistern)) }
+    if @world.has_cistern_sensor {
+      @keeper.observe(:cistern, @reading(@world.cistern_reading()))
+    }
+
     for at, roof in @world.roofs {
       if roof.has_sensor { @keeper.observe(:tank(at), @reading(roof.litres)) }
     }
@@ -1199,6 +1202,18 @@ test "whatever the tower drew before, pumping that brings no water comes to an e
   earlier = rig.time_pumped()
   rig.run(2h)
   expect rig.time_pumped() - earlier <= 75m
+}
+
+// ## A stuck sensor at the cistern
+
+fn stuck_rig(levels: [Int], cistern: Int) -> Rig {
+  rig_of(Building { ..with_tanks(levels), cistern: F64(cistern), stuck_reading: F64(cistern) })
+}
+
+test "a stuck sensor is listed, and costs neither the reserve nor a pump" {
+  var rig = stuck_rig([1000, 3000], 7000)
+  rig.run(50m)
+  expect 5000.0 <= rig.world.cistern <= 5400.0 and rig.faults() == "stuck_sensor the cistern"
 }
 
 // ## Anything at all

@@ -24,7 +24,7 @@ Devices is Peers {
   fn respond(edit self, request: PeerRequest) -> FakeResponse {
     @catch_up()
     if @replies.get(request.peer) is some(body) { return FakeResponse { body } }
-    if request.peer == "cistern" { return level(@world.cistern) }
+    if request.peer == "cistern" { return level(@world.cistern_reading()) }
     if @world.roofs.first_where(roof => roof.name == request.peer.upper_ascii()) is some(roof) {
       return level(roof.litres + @tank_offset)
     }
@@ -253,6 +253,21 @@ test "power cuts and changes of date earn a pump no more starts" {
     }
 
     expect Peers.world.history() == "P1>A P2>A"
+  })
+}
+
+test "a stuck sensor doesn't cost the reserve, though the keeper keeps dying" {
+  Peers.world = Building { ..with_tanks([500, 600]), cistern: 8000.0, stuck_reading: 8000.0 }
+  is_power_cut = each(false, true)
+  with_site(story: () => {
+    for _ in 0..8 {
+      keeper = start_command(keeper_command)
+      wait(6m)
+      if is_power_cut { power_loss() } else { keeper.signal(:kill) }
+    }
+
+    expect not is_pumping() and 5000.0 <= Peers.world.cistern < 6000.0
+    expect status().contains("1. Stuck sensor at the cistern")
   })
 }
 
