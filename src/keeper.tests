@@ -30,15 +30,18 @@ pub data Rig {
   can_save: Bool = true,
   sensor_step: Int = 1,            // The sensors round down to this many litres.
   unknown_pumps: List<Size> = [],  // The panel answers any order to run these with an error.
+  downtime: Duration = 0s,         // The keeper's clock stands still while no keeper runs.
 }
 
 pub fn rig_of(take world: Building) -> Rig {
   Rig { keeper: Keeper.new(site_of(world), Ledger.new()), world }
 }
 
+fn Rig.uptime(self) -> Uptime { @world.now - @downtime }
+
 fn Rig.reading(self, litres: F64) -> Reading {
   whole = litres.to_int() else panic("a level is a number")
-  Reading { litres: Litres(whole - whole % @sensor_step), taken: @world.now }
+  Reading { litres: Litres(whole - whole % @sensor_step), taken: @uptime() }
 }
 
 fn Rig.send(edit self, order: Order) -> Answer {
@@ -65,8 +68,8 @@ pub fn Rig.run(edit self, time: Duration) {
       if roof.has_sensor { @keeper.observe(:tank(at), @reading(roof.litres)) }
     }
 
-    answer = @send(@keeper.decide(@world.now, Moment.epoch(), @can_save))
-    @keeper.hear(answer, @world.now)
+    answer = @send(@keeper.decide(@uptime(), Moment.epoch(), @can_save))
+    @keeper.hear(answer, @uptime())
   }
 }
 
@@ -1214,6 +1217,37 @@ test "a stuck sensor is listed, and costs neither the reserve nor a pump" {
   var rig = stuck_rig([1000, 3000], 7000)
   rig.run(50m)
   expect 5000.0 <= rig.world.cistern <= 5400.0 and rig.faults() == "stuck_sensor the cistern"
+}
+
+type Upset = sticks | silence(Bool) | link(Link) | dies(rounds: u8)
+type NearReserve = Int where 5000 <= it <= 12_000
+
+// The building checks the reserve.
+test "whenever the cistern's sensor sticks, and whatever else fails, the reserve is left" (
+  cistern: NearReserve,
+  story: List<(Upset, Pause)>,
+) {
+  var rig = rig_of(Building { ..unequal_building([500, 600]), cistern: F64(cistern) })
+  for (upset, rounds) in story {
+    match upset {
+      :sticks => rig.world.stuck_reading = rig.world.cistern_reading()
+      :silence(is_silent) => rig.world.has_cistern_sensor = not is_silent
+      :link(link) => rig.link = link
+      :dies(down) => {
+        rig.restart()
+        rig.world.advance_to(rig.world.now + 5s * Int(down))
+        rig.downtime += 5s * Int(down)
+      }
+    }
+
+    rig.run(5s * rounds)
+  }
+
+  rig.world.stuck_reading = rig.world.cistern_reading()
+  rig.world.has_cistern_sensor = true
+  rig.link = :working
+  rig.run(150m)
+  expect rig.keeper.spare_litres() == 0
 }
 
 // ## Anything at all
