@@ -1,9 +1,13 @@
 # Notes
 
 ## Open questions about the spec
-- **Should the site's file give the level of the cistern's float valve?** Without it, a cistern
-  sensor that sticks looks like a generous street, and the keeper pumps right through the reserve
-  with no fault listed. With it, a level that stands still anywhere lower could stop the pumps.
+- **Should a dry or blocked fill count after all, once the sensor is found to be stuck?** It only
+  counts for what reached the tank. But with the cistern's sensor stuck, a burst pipe or a stuck
+  sensor in the tank looks just like a dry pump. One sound pump then goes out, the line is listed as
+  blocked, and the water of those two fills, about 1,400 litres by default, can come out of the
+  reserve. Counting them would hold back as much after every pump that really is dry.
+- **Should pumping by hand be counted?** It isn't, since the panel doesn't say what's running. So
+  with a stuck sensor, the keeper can then take as much again from the reserve.
 - **Should repairing a pump end a tank's passing over?** It doesn't. If every pump that can start is
   tripped, that looks like a jammed valve, so the tank waits out its ten checks even once a pump is
   reset or cleared. Restarting the keeper ends the wait.
@@ -18,7 +22,8 @@ it moving its water. 7. No pump is left running when the keeper is gone. 8. A li
 quarter of the pump's flow is listed, whether or not the street is running, wherever the levels can
 show it. 9. A sound line and a sound pump aren't blamed for what the street does. 10. A tank that the
 panel refuses doesn't use up the starts that the others need, beyond those that it takes to find that
-out.
+out. 11. A cistern reading that stops changing never lets the pumps into the reserve, beyond the
+margin's known limit, unless the manager clears its fault. The first two open questions are exceptions.
 
 README.md lists what the levels can't show, under "Limits".
 
@@ -51,6 +56,16 @@ README.md lists what the levels can't show, under "Limits".
   sound. Its levels are always watched when it ends.
 - Pumping stops a little above the reserve, by what the pump could move before its lease ends. A pump
   only starts if there's water for a lease, a pause and a check, which is 4 minutes by default.
+- The cistern's readings are compared in whole litres, and checks of pumping are counted by time.
+- The count takes a pump to have run from any order that wasn't refused, until its lease ends or a
+  stop is confirmed. So hours of unanswered starts can list a sound sensor whose level is still.
+- If a keeper dies in a fill, the next counts two leases past the last save. It does so even if the
+  reading has changed, since the sensor may have stuck meanwhile. Likewise for what was pumped while
+  the sensor was silent. That's dropped at the reading's next change.
+- A fill that's judged dry or blocked still counts for any water that was seen to reach its tank.
+- No stuck sensor is listed while its reading is stale, or for holding a pump during a check. The
+  status marks the reading as stuck while the fault is listed and the count is a check or more.
+- While the ledger can't be saved, a fill stops once the count reaches half a lease.
 - One wild reading can end a fill, or have a tank topped up early. It can't start a pump against
   another reading that's still fresh.
 - Pumping also stops when the cistern's reading is stale.
@@ -78,7 +93,7 @@ README.md lists what the levels can't show, under "Limits".
 - No pump starts while the ledger can't be saved, and the keeper won't run on a damaged ledger. One
   whose faults share a number, or have one over its `faults_found`, counts as damaged. Other edits by
   hand aren't covered: a member that's left out is taken to be empty.
-- A restart keeps the starts, the wear, the faults, and which pumps have been measured as sound since
-  another went out. It forgets its checks, even one under way, and a tank that was being filled but
-  is above its low mark waits until it's low again.
+- A restart keeps the starts, the wear, the faults, the count, and which pumps have been measured as
+  sound since another went out. It forgets its checks, even one under way, and a tank that was being
+  filled but is above its low mark waits until it's low again.
 - Pumps and tanks are known by name, so a renamed one has no starts, wear or faults.

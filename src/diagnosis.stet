@@ -111,7 +111,7 @@ pub spec fn Flows.show(self, problem: Problem) -> Bool {
     :weak_pump => @are_under(70) and not @are_under(15)
     :burst_line => not @are_under(70) and is_burst
     :line_leak => not @are_under(70) and not is_burst and (@left - @arrived) * 4 > @rated
-    :blocked_line | :cistern_leak => false
+    :blocked_line | :cistern_leak | :stuck_sensor => false
   }
 }
 

@@ -38,6 +38,11 @@ pub spec fn spares_reserve(
       > cistern.reserve_litres * 3_600_000_000
 }
 
+// From this level, the pump can run for this long at its rated flow and leave the reserve.
+pub spec fn has_enough(cistern: Cistern, litres: Int, pump: Pump, run: Duration) -> Bool {
+  (litres - cistern.reserve_litres) * 3_600_000_000 > pump.litres_per_hour * run.micros()
+}
+
 pub spec fn all_show_room(tank: Tank, readings: [Reading], now: Uptime, timing: Timing) -> Bool {
   every level in readings {
     if now - level.taken < timing.stale { level.litres < tank.full_litres }
@@ -65,10 +70,12 @@ pub fn tank_hazard(tank: Tank, levels: Gauge, now: Uptime, timing: Timing) -> Ha
   if level.litres >= tank.full_litres { :tank_full } else { none }
 }
 
-// Whether the pump could reach the reserve if it ran for this long from now.
+// Whether the pump could reach the reserve if it ran for this long from now. `counted` is the
+// litres pumped since the reading last changed.
 pub fn cistern_hazard(
   cistern: Cistern,
   levels: Gauge,
+  counted: Int,
   pump: Pump,
   run: Duration,
   now: Uptime,
@@ -77,14 +84,23 @@ pub fn cistern_hazard(
   spec latest = levels.readings.last()
   claim if result is none { has_water(cistern, latest, now, timing) }
   claim if has_water(cistern, latest, now, timing) {
-    (result is none) == spares_reserve(cistern, latest, pump, run, now)
+    (result is none)
+      == (spares_reserve(cistern, latest, pump, run, now)
+        and latest is some(it)
+        and has_enough(cistern, it.litres - counted, pump, run))
   }
 
   level = levels.fresh(now, timing) else return :cistern_stale
   spare = level.litres - cistern.reserve_litres
   if spare <= 0 { return :reserve }
-  lasts = 1us * (spare * 1h.micros()).ceil_div(pump.litres_per_hour)
-  if lasts <= now - level.taken + run { :reserve } else { none }
+  if could_move(pump, spare, now - level.taken + run) { return :reserve }
+  if could_move(pump, spare - counted, run) { :reserve } else { none }
+}
+
+fn could_move(pump: Pump, litres: Int, time: Duration) -> Bool {
+  claim result == (litres * 3_600_000_000 <= pump.litres_per_hour * time.micros())
+
+  (litres * 1h.micros()).ceil_div(pump.litres_per_hour) <= time.micros()
 }
 
 // One wild reading mustn't start a pump, so a start goes by every fresh one.
@@ -113,9 +129,11 @@ test "pumping stops just early enough to leave the reserve" {
   cistern = Cistern { sensor: "cistern", reserve_litres: 5000 }
   pump = Pump { name: "P1", litres_per_hour: 3600, starts_per_hour: 6 }
   var levels = Gauge.new(0s)
-  expect cistern_hazard(cistern, levels, pump, 30s, 0s, Timing {}) == :cistern_stale
+  expect cistern_hazard(cistern, levels, 0, pump, 30s, 0s, Timing {}) == :cistern_stale
   levels.add(Reading { litres: 5040, taken: 0s }, Timing {})
-  expect cistern_hazard(cistern, levels, pump, 30s, 9s, Timing {}) is none
-  expect cistern_hazard(cistern, levels, pump, 30s, 10s, Timing {}) == :reserve
-  expect cistern_hazard(cistern, levels, pump, 0s, 30s, Timing {}) == :cistern_stale
+  expect cistern_hazard(cistern, levels, 0, pump, 30s, 9s, Timing {}) is none
+  expect cistern_hazard(cistern, levels, 0, pump, 30s, 10s, Timing {}) == :reserve
+  expect cistern_hazard(cistern, levels, 9, pump, 30s, 9s, Timing {}) is none
+  expect cistern_hazard(cistern, levels, 10, pump, 30s, 0s, Timing {}) == :reserve
+  expect cistern_hazard(cistern, levels, 0, pump, 0s, 30s, Timing {}) == :cistern_stale
 }

@@ -8,6 +8,7 @@ import ./interlock { Hazard }
 import ./ledger { Fault, Finding, Ledger, Problem, SoundFill, Uptime }
 import ./site { Flow, Litres, Pump, Site, Tank }
 import ./supply { Forecast, Tower }
+import ./tally { Tally }
 
 // How long a tank is filled before one that will run out sooner may take its place.
 const tank_turn = 15m
@@ -116,6 +117,9 @@ pub type Keeper {
   }
 
   claim every pub method except [decide, clear] { @ledger.faults == old @ledger.faults }
+  claim every pub method except [observe, decide, hear, clear] {
+    @ledger.tally == old @ledger.tally
+  }
 
   claim every method { ledger.remembers_starts(old @ledger, @ledger) }
 
@@ -125,10 +129,13 @@ pub type Keeper {
   }
 
 pub fn Keeper.new(take site: Site, take ledger: Ledger) -> Keeper {
-  claim identical(result.ledger, old ledger) and identical(result.site, old site)
+  claim result.ledger.differs_only_in_tally(old ledger)
+  claim result.ledger.tally.total(result.now()) >= (old ledger).tally.total(result.now())
+  claim identical(result.site, old site)
   claim result.phase is :stopping(_)
 
   // An earlier keeper may have left a pump running.
+  ledger.set_tally(ledger.tally.after_restart(ledger.clock, site.timing))
   levels = Gauge.new(ledger.clock + site.timing.settle())
   tanks = site.tanks.map(_ => TankState { levels })
   Keeper { site, ledger, cistern: levels, tanks }
@@ -166,8 +173,22 @@ pub fn Keeper.observe(edit self, vessel: Vessel, reading: Reading) {
         and (level.litres <= @site.tanks[at].low_litres or (old @tanks)[at].needs_water))
   }
 
+  // Only a change in the cistern's reading starts the count again.
+  claim if vessel is not :cistern or @cistern.readings.last()?.litres == old @ledger.tally.reading {
+    @ledger.tally == Tally { ..old @ledger.tally, last_seen: @ledger.tally.last_seen }
+  }
+
   match vessel {
-    :cistern => @cistern.add(reading, @site.timing)
+    :cistern => {
+      // The jump of a sensor that comes unstuck is neither the street nor a leak.
+      if reading.litres != @ledger.tally.reading and @has_stood_still(checks: 1) {
+        @cistern.disturb_until(reading.taken)
+      }
+
+      @cistern.add(reading, @site.timing)
+      latest = @cistern.latest() else panic("a reading was just added")
+      @ledger.set_tally(@ledger.tally.after_reading(latest, @site.timing))
+    }
     :tank(at) => {
       edit state = @tanks[at]
       state.levels.add(reading, @site.timing)
@@ -176,6 +197,25 @@ pub fn Keeper.observe(edit self, vessel: Vessel, reading: Reading) {
       if litres >= @site.tanks[at].full_litres { state.needs_water = false }
     }
   }
+}
+
+// ## The cistern's level
+
+pub fn Keeper.counted_litres(self) -> Int { @ledger.tally.litres(@now()) }
+
+// Whether the reading has stayed the same through this many checks of pumping.
+fn Keeper.has_stood_still(self, checks: Int) -> Bool {
+  @ledger.tally.time(@now()) >= @site.timing.check * checks
+}
+
+// The reading, less what has been pumped since it last changed. None if it's stale.
+pub fn Keeper.cistern_level(self) -> Int? {
+  max((try @cistern.fresh(@now(), @site.timing)).litres - @counted_litres(), 0)
+}
+
+// Whether the sensor is listed as stuck, and still is.
+pub fn Keeper.has_stuck_reading(self) -> Bool {
+  @ledger.has(:stuck_sensor, "the cistern") and @has_stood_still(checks: 1)
 }
 
 // ## Choosing a tank and a pump
@@ -216,7 +256,15 @@ fn Keeper.tank_hazard(self, at: Size) -> Hazard? {
 }
 
 fn Keeper.cistern_hazard(self, pump: Size, run: Duration) -> Hazard? {
-  interlock.cistern_hazard(@site.cistern, @cistern, @site.pumps[pump], run, @now(), @site.timing)
+  interlock.cistern_hazard(
+    @site.cistern,
+    @cistern,
+    @counted_litres(),
+    @site.pumps[pump],
+    run,
+    @now(),
+    @site.timing,
+  )
 }
 
 // A pump isn't started unless the cistern has water for this long, so that a trickle from the
@@ -273,6 +321,11 @@ fn Keeper.next_pump(self, tank: Size) -> Size? {
 }
 
 fn Keeper.ready_pumps(self) -> List<Int> {
+  claim every pump in result { @can_start(pump) and @can_run(pump, @site.timing.lease()) }
+  claim every pump in 0..@site.pumps.size {
+    if @can_start(pump) { result.has(pump) }
+  }
+
   List.filled_by(@site.pumps.size, at => at).filter(at => @is_ready(at))
 }
 
@@ -329,10 +382,10 @@ fn Keeper.slowest_flow(self) -> Flow? {
 
 // The cistern's water that a pump in service could be started for.
 fn Keeper.spare_litres(self) -> Litres? {
-  level = try @cistern.fresh(@now(), @site.timing)
+  level = try @cistern_level()
   slowest = @slowest_flow() else return 0
   margin = slowest * @shortest_run().ms() / 1h.ms()
-  max(level.litres - @site.cistern.reserve_litres - margin, 0)
+  max(level - @site.cistern.reserve_litres - margin, 0)
 }
 
 // ## A round
@@ -356,6 +409,8 @@ pub fn Keeper.decide(edit self, now: Uptime, date: Moment, may_start: Bool) -> O
   claim if result is :start(job) { @has_had_room(job.tank) and @has_had_water(job.pump) }
   claim if result is :start(job) { may_start and has_counted(@ledger, @site.pumps[job.pump]) }
   claim if result is not :start(_) { @ledger.starts == old @ledger.starts }
+  claim @ledger.tally.total(@now()) == (old @ledger.tally).total(@now())
+    or Keeper.judged_flows returned _
 
   // A pump is only started after a rest, and only the fill that's under way is kept going.
   claim match (old @phase, result) {
@@ -376,14 +431,7 @@ pub fn Keeper.decide(edit self, now: Uptime, date: Moment, may_start: Bool) -> O
   claim if old @suspicion is none and old @phase is not :filling(_) { @suspicion is none }
   claim if @has_rested(@site.timing.stale + @site.timing.check) { @suspicion is none }
 
-  // A fill is only stopped for one of these reasons.
-  claim if old @phase is :filling(fill) and result is :stop {
-    not @is_safe(fill.job)
-      or not @has_lease(fill)
-      or @has_had_turn(fill)
-      or @is_paused_for_check(fill)
-  }
-
+  claim if old @phase is :filling(fill) and result is :stop { @has_cause_to_stop(fill, may_start) }
   claim if old @phase is :filling(fill) and result is :keep(_) { @is_within_turn(fill) }
 
   // A check that ends is judged, unless it began late or had too few readings.
@@ -398,7 +446,7 @@ pub fn Keeper.decide(edit self, now: Uptime, date: Moment, may_start: Bool) -> O
   // No fill is judged by a rest that began over a lease after it ended.
   claim before Keeper.judged_flows(_, suspicion, _) { (old self).rested_promptly(suspicion.job) }
 
-  // Apart from the cistern's leak, it lists what that check bears out, and nothing else.
+  // Apart from the cistern's own faults, it lists what that check bears out, and nothing else.
   claim every Keeper.judged_flows(_, suspicion, _) returned flows {
     every problem: Problem {
       every subject: Text {
@@ -420,6 +468,7 @@ pub fn Keeper.decide(edit self, now: Uptime, date: Moment, may_start: Bool) -> O
     Finding { problem, subject, .. } = fault.finding
     (old @ledger.faults).has(fault)
       or problem is :cistern_leak
+      or (problem is :stuck_sensor and (old @ledger.tally).time(@now()) >= @site.timing.check)
       or any Keeper.judged_flows(_, suspicion, _) returned flows {
         suspicion.bears_out(
           flows,
@@ -432,10 +481,17 @@ pub fn Keeper.decide(edit self, now: Uptime, date: Moment, may_start: Bool) -> O
       }
   }
 
+  // A fresh reading that has stood still through five checks of pumping is listed.
+  claim if @cistern.fresh(@now(), @site.timing) is not none
+      and (old @ledger.tally).time(@now()) >= @site.timing.check * 5 {
+    @ledger.has(:stuck_sensor, "the cistern")
+  }
+
   @ledger.advance_to(now)
   @is_last_start_needed = @needs_last_start()
+  @check_cistern_sensor(date)
   order: Order = match copy @phase {
-    :filling(fill) => @continue_fill(fill)
+    :filling(fill) => @continue_fill(fill, can_save: may_start)
     :stopping(_) => :stop
     :resting(since) => {
       @settle_suspicion(since, date)
@@ -461,22 +517,36 @@ pub fn Keeper.is_still_safe(edit self, job: Job, now: Uptime) -> Bool {
 }
 
 fn Keeper.begin_fill(edit self) -> Order {
+  claim if result is :start(job) { @is_most_urgent(job.tank) }
+
   tank = @next_tank() else return :stop
   job = Job { tank, pump: @next_pump(tank) else return :stop }
   pump = copy @site.pumps[job.pump]
   @ledger.record_start(pump.name, pump.starts_per_hour)
+  @ledger.set_tally(@ledger.tally.after_start(pump.litres_per_hour, @now()))
   began_empty = @tanks[job.tank].levels.is_empty(@site.timing.coarsest_step(pump))
   @phase = :filling(Fill { job, began: @now(), before: @rates_before(job), began_empty })
   @news.push("Starting {pump.name} to fill {@site.tanks[job.tank].name}.")
   :start(job)
 }
 
-fn Keeper.continue_fill(edit self, fill: Fill) -> Order {
+fn Keeper.continue_fill(edit self, fill: Fill, can_save: Bool) -> Order {
+  proved require @phase == :filling(fill)
+
+  claim if result is :stop { @has_cause_to_stop(fill, can_save) } else { @is_within_turn(fill) }
+
   doubt = @watch_flows(fill)
   if @undoubted_flows() is some(flows) { @record_if_sound(fill.job, flows) }
-  reason = doubt else @reason_to_stop(fill) else return :keep(fill.job)
+  reason =
+    doubt else @reason_to_stop(fill) else @unsaved_count(can_save) else return :keep(fill.job)
   @end_fill(reason)
   :stop
+}
+
+// Returns a reason to stop, if a restart could lose what the pump goes on to move.
+fn Keeper.unsaved_count(self, can_save: Bool) -> Text? {
+  if can_save or not @ledger.tally.needs_saving(@now(), @site.timing) { return none }
+  "the cistern's reading isn't changing, and what's pumped can't be saved"
 }
 
 fn Keeper.reason_to_stop(self, fill: Fill) -> Text? {
@@ -572,7 +642,23 @@ pub fn Keeper.hear(edit self, answer: Answer, now: Uptime) {
     }
   }
 
+  // A pump that may have got its order is counted until its lease ends, or a stop is confirmed.
+  claim if old @ledger.tally.run is some(run) {
+    match (old @phase, answer) {
+      (:filling(_), :done | :unknown) => @ledger.tally == Tally {
+        ..old @ledger.tally,
+        run: tally.Run { ..run, until: @now() + @site.timing.stale },
+      }
+      (:stopping(_), :done) => @ledger.tally.total(@now()) == (old @ledger.tally).total(@now())
+      else => @ledger.tally == old @ledger.tally
+    }
+  }
+
   @ledger.advance_to(now)
+  if @phase is :filling(_) and answer is not :refused {
+    @ledger.set_tally(@ledger.tally.after_lease(until: @now() + @site.timing.lease()))
+  }
+
   if answer != @logged_answer and @phase is not :filling(_) {
     @logged_answer = answer
     @news.push("The panel is {answer.panel_state}.")
@@ -603,7 +689,10 @@ pub fn Keeper.hear(edit self, answer: Answer, now: Uptime) {
       }
     }
     (:filling(fill), :unknown) if fill.confirmed is none => @balked[fill.job.pump] = @now()
-    (:stopping(_), :done) => @phase = :resting(@now())
+    (:stopping(_), :done) => {
+      @ledger.set_tally(@ledger.tally.after_stop(@now()))
+      @phase = :resting(@now())
+    }
     // Someone is running a pump by hand, and may be filling any tank.
     (:resting(_) | :stopping(_), :refused) => {
       if @phase is :resting(_) { @phase = :stopping(none) }
@@ -616,6 +705,12 @@ pub fn Keeper.hear(edit self, answer: Answer, now: Uptime) {
 
 // Whether a new refusal to start this job has its tank passed over.
 fn Keeper.refusal_blames_tank(self, job: Job) -> Bool {
+  claim result
+    == (@passed_over.has(job.tank)
+      or (@was_refused(job.tank) and every pump in 0..@site.pumps.size {
+        if @can_start(pump) { pump == job.pump or @refused.has(Job { ..job, pump }) }
+      }))
+
   is_repeat = @refused.any((earlier, _) => earlier.tank == job.tank)
   has_tried_all = @ready_pumps().all(pump => pump == job.pump or @refused.has(Job { ..job, pump }))
   @passed_over.has(job.tank) or (is_repeat and has_tried_all)
@@ -776,6 +871,10 @@ fn Keeper.settle_suspicion(edit self, resting_since: Uptime, date: Moment) {
 
   flows = @judged_flows(suspicion, idle)
   if @blame(suspicion, flows) is some(finding) {
+    if finding.problem is :dry_running | :blocked_line {
+      @ledger.set_tally(@ledger.tally.after_failed_fill(flows.arrived, @now()))
+    }
+
     @report(finding, date)
   } else if flows.problem() is none {
     @news.push("The flows were right after all.")
@@ -852,6 +951,40 @@ fn Keeper.check_cistern(edit self, date: Moment) {
     evidence = "it lost {(-drift).with_commas()} L/h with every pump off"
     @report(Finding { problem: :cistern_leak, subject: "the cistern", evidence }, date)
   }
+}
+
+fn Keeper.check_cistern_sensor(edit self, date: Moment) {
+  claim every tank: Text {
+    every pump: Text {
+      ledger.doubts_line(@ledger.faults, @ledger.sound_fills, tank, pump)
+        == ledger.doubts_line(old @ledger.faults, old @ledger.sound_fills, tank, pump)
+    }
+  }
+
+  level = @cistern.fresh(@now(), @site.timing) else return
+  if @has_stood_still(checks: 5) or (@has_stood_still(checks: 1) and @is_short_of_water()) {
+    evidence = "it has read {level.litres.with_commas()} litres while the pumps ran for "
+      + "{@counted_litres().with_commas()} litres"
+    @report(Finding { problem: :stuck_sensor, subject: "the cistern", evidence }, date)
+  }
+}
+
+// Whether the reserve stops the pump that's running, or holds one that a tank is waiting for.
+fn Keeper.is_short_of_water(self) -> Bool {
+  if @job() is some(job) {
+    return @cistern_hazard(job.pump, @site.timing.lease()) == :reserve
+  }
+
+  // A fill that's being checked may yet be judged dry, and then it won't count.
+  if @suspicion is not none or @next_tank() is none { return false }
+  for at, pump in @site.pumps {
+    if @ledger.may_start(pump.name, pump.starts_per_hour)
+        and @cistern_hazard(at, @shortest_run()) == :reserve {
+      return true
+    }
+  }
+
+  false
 }
 
 fn Keeper.report(edit self, take finding: Finding, date: Moment) {

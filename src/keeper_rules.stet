@@ -5,7 +5,7 @@ part of keeper
 // ## Running a pump
 
 // Neither the pump nor the tank's line is listed as out, and by fresh readings the tank has room
-// and the cistern has water for a whole lease.
+// and the cistern has water for a whole lease, even if its sensor is stuck.
 pub spec fn Keeper.is_safe(self, job: Job) -> Bool {
   @can_take_water(job.tank) and @can_run(job.pump, @site.timing.lease())
 }
@@ -28,6 +28,13 @@ pub spec fn Keeper.can_run(self, pump: Int, run: Duration) -> Bool {
     and ledger.is_in_service(@ledger.faults, @site.pumps[pump].name)
     and interlock.has_water(@site.cistern, latest, @ledger.clock, @site.timing)
     and interlock.spares_reserve(@site.cistern, latest, @site.pumps[pump], run, @ledger.clock)
+    and latest is some(level)
+    and interlock.has_enough(
+      @site.cistern,
+      level.litres - @ledger.tally.total(@ledger.clock),
+      @site.pumps[pump],
+      run,
+    )
 }
 
 // No fresh reading says that the tank is full.
@@ -226,6 +233,15 @@ pub spec fn Keeper.is_paused_for_check(self, fill: Fill) -> Bool {
     and suspicion.was_cut_short
 }
 
+// A fill is only stopped for one of these reasons.
+pub spec fn Keeper.has_cause_to_stop(self, fill: Fill, can_save: Bool) -> Bool {
+  not @is_safe(fill.job)
+    or not @has_lease(fill)
+    or @has_had_turn(fill)
+    or @is_paused_for_check(fill)
+    or (not can_save and @ledger.tally.time(@ledger.clock) >= @site.timing.stale / 2)
+}
+
 // ## Listing faults
 
 // The panel said that every pump was off within a lease of the end of this job's fill.
@@ -261,6 +277,6 @@ pub spec fn Suspicion.bears_out(
       subject == pump.name and flows.show(problem) and has_failed and not is_second
     :blocked_line => subject == tank.name and has_failed and is_second
     :line_leak | :burst_line => subject == tank.name and flows.show(problem)
-    :cistern_leak => false
+    :cistern_leak | :stuck_sensor => false
   }
 }

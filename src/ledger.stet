@@ -2,6 +2,7 @@
 // what it takes to judge the next.
 import json { Json }
 import time
+import ./tally { Tally }
 
 // A time on the keeper's own clock, which counts how long keepers have run on this ledger. It
 // ignores the date and stands still between runs, so it's never ahead of the time that really
@@ -21,6 +22,7 @@ pub table Problem | title: Str                   | effect: Str {
   burst_line      | "Burst pipe or stuck sensor" | "The tank isn't being filled."
   blocked_line    | "Blocked pipe or valve"      | "The tank isn't being filled."
   cistern_leak    | "Likely leak"                | "Pumping goes on."
+  stuck_sensor    | "Stuck sensor"               | "Pumping goes by that count, down to the reserve."
 }
 
 // `subject` names the pump or the tank that has the problem, and `filling` the tank that was being
@@ -47,6 +49,7 @@ pub type Ledger {
   pub readonly faults: List<Fault> = [],
   pub readonly faults_found: Size = 0,
   pub readonly sound_fills: List<SoundFill> = [],
+  pub readonly tally: Tally = Tally {},
 }
   // No two faults share a number, and nor will the next. A ledger that's read is tested for this.
   claim every fault in @faults { fault.number <= @faults_found }
@@ -68,12 +71,19 @@ pub type Ledger {
 
   claim every method except [record_start] { @starts == old @starts }
   claim every method except [add_run_time] { identical(@run_times, old @run_times) }
+  claim every method except [set_tally, clear] { @tally == old @tally }
 
 pub Ledger is Json { is_saved = true }
 
 pub fn Ledger.new() -> Ledger { Ledger {} }
 
 pub fn Ledger.advance_to(edit self, now: Uptime) { @clock = max(@clock, now) }
+
+pub fn Ledger.set_tally(edit self, count: Tally) { @tally = count }
+
+pub spec fn Ledger.differs_only_in_tally(self, other: Ledger) -> Bool {
+  identical(self, Ledger { ..other, tally: @tally })
+}
 
 // ## Starts and wear
 
@@ -210,6 +220,19 @@ pub fn Ledger.add_fault(edit self, take finding: Finding, found: Moment) -> Faul
 // Returns whether such a fault was listed.
 pub fn Ledger.clear(edit self, number: Int) -> Bool {
   claim @faults == (old @faults).filter(fault => fault.number != number)
+
+  // The count starts again just if the manager vouches for the reading.
+  claim if any fault in old @faults {
+    fault.number == number and fault.finding.problem is :stuck_sensor
+  } {
+    @tally == (old @tally).counted_from(@clock)
+  } else {
+    @tally == old @tally
+  }
+
+  if @faults.any(fault => fault.number == number and fault.finding.problem is :stuck_sensor) {
+    @tally = @tally.counted_from(@clock)
+  }
 
   listed = @faults.size
   @faults.retain(fault => fault.number != number)

@@ -271,6 +271,40 @@ test "a stuck sensor doesn't cost the reserve, though the keeper keeps dying" {
   })
 }
 
+test "whenever the power fails, even with a bad disk, a stuck sensor's count covers what was pumped" {
+  Peers.world.cistern = 6900.0
+  with_site(story: () => {
+    _ = start_command(keeper_command)
+    wait(each(0s, 50s))
+    Peers.catch_up()
+    Peers.world.stuck_reading = Peers.world.cistern
+    wait(each(12s, 48s, 90s))
+    if each(false, true) {
+      set_disk_fault(:full)
+      wait(2m)
+    }
+
+    power_loss()
+    set_disk_fault(:ok)
+    wait(1m)
+    keeper = start_command(keeper_command)
+    wait(10m)
+    expect not is_pumping() and 5080.0 <= Peers.world.cistern <= 5400.0
+    shut_down(keeper)
+  })
+}
+
+test "a full disk doesn't end a fill while the cistern's reading changes" {
+  with_site(story: () => {
+    keeper = start_command(keeper_command)
+    wait(1m)
+    set_disk_fault(:full)
+    wait(3m)
+    expect is_pumping()
+    shut_down(keeper)
+  })
+}
+
 test "no pump starts while the ledger can't be saved" {
   with_site(story: () => {
     keeper = start_command(keeper_command)
@@ -567,6 +601,24 @@ test "the status shows a tank that the panel refuses, and gives it only its own 
     expect Peers.world.history() == "P1>B" and status().starts_with("Supply remaining: 1.9 hours")
     expect status().contains("1.9  refused by the panel")
       and status().contains("No suspected faults.")
+    shut_down(keeper)
+  })
+}
+
+test "the status goes by the counted level, until the manager vouches for the reading" {
+  Peers.world = Building { ..with_tanks([1000, 8000]), cistern: 12_000.0, stuck_reading: 12_000.0 }
+  with_site(story: () => {
+    keeper = start_command(keeper_command)
+    wait(16m)
+    expect status().starts_with("Supply remaining: 7.8 to 14.0 hours")
+    expect status().contains("Cistern: 8,9") and status().contains(" litres (stuck reading), with")
+    expect status().contains(
+      "1. Stuck sensor at the cistern: it has read 12,000 litres while the pumps ran for 3,0"
+    )
+
+    expect run_command("clear 1 --state state").exit_code == 0
+    wait(10s)
+    expect status().contains("Cistern: 12,000 litres, with") and status().contains("No suspected")
     shut_down(keeper)
   })
 }

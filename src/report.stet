@@ -50,9 +50,13 @@ fn litres(levels: Gauge) -> Text { levels.latest()?.litres.with_commas() else "?
 
 fn cistern_level(state: Keeper) -> Text {
   reserve = state.site.cistern.reserve_litres.with_commas()
-  is_stale = state.cistern.fresh(state.now(), state.site.timing) is none
-  note = if is_stale { " (stale reading)" } else { "" }
-  "{litres(state.cistern)} litres{note}, with a reserve of {reserve}"
+  level = match state.cistern_level() {
+    none => "{litres(state.cistern)} litres (stale reading)"
+    some(counted) if state.has_stuck_reading() => "{counted.with_commas()} litres (stuck reading)"
+    some(_) => "{litres(state.cistern)} litres"
+  }
+
+  "{level}, with a reserve of {reserve}"
 }
 
 fn tank_row(state: Keeper, at: Size) -> List<Text> {

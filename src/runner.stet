@@ -10,9 +10,10 @@ import ./keeper { Keeper, Order, Vessel }
 import ./ledger { Fault, Ledger, SoundFill, Uptime }
 import ./report
 import ./site { Site }
+import ./tally
 
-// Starts, faults and sound fills are saved at once. Wear and the clock can wait this long, to spare
-// the disk.
+// Starts, faults and sound fills are saved at once, and so is what's pumped while the cistern's
+// reading stands still. Wear and the clock can wait this long, to spare the disk.
 const save_interval = 1m
 
 // Time for the last stop and the last save, after a signal.
@@ -95,10 +96,10 @@ fn Source.poll(self, interval: Duration, clock: Stopwatch) {
 // ## Giving orders
 
 // What the latest save held.
-data Saved { faults: List<Fault>, sound_fills: List<SoundFill>, at: Uptime }
+data Saved { faults: List<Fault>, sound_fills: List<SoundFill>, run: tally.Run?, at: Uptime }
 
 fn Saved.of(book: Ledger) -> Saved {
-  Saved { faults: book.faults, sound_fills: book.sound_fills, at: book.clock }
+  Saved { faults: book.faults, sound_fills: book.sound_fills, run: book.tally.run, at: book.clock }
 }
 
 type Runner {
@@ -297,8 +298,10 @@ fn Runner.send(edit self, order: Order) {
 
 fn Runner.needs_save(self) -> Bool {
   saved = @saved else return true
+  count = @keeper.ledger.tally
   saved.faults != @keeper.ledger.faults
     or saved.sound_fills != @keeper.ledger.sound_fills
+    or (saved.run != count.run and count.needs_saving(@keeper.now(), @keeper.site.timing))
     or @keeper.now() - saved.at >= save_interval
 }
 
