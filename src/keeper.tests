@@ -354,7 +354,7 @@ test "however many valves jam, a tank that can be filled gets its start" (
 
   // The retries then cost its fill a few pauses, and no wait for a start.
   rig.run(35m)
-  expect rig.world.roofs[jammed].litres > 8800.0
+  expect rig.keeper.news.any(line => line.ends_with("the tank is full."))
 }
 
 // ## Faults
