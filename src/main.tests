@@ -294,6 +294,23 @@ test "whenever the power fails, even with a bad disk, a stuck sensor's count cov
   })
 }
 
+test "a power cut just after a fill adds nothing to the count" {
+  Peers.world.roofs[0].litres = 3900.0
+  with_site(story: () => {
+    _ = start_command(keeper_command)
+    wait(50s)
+    Peers.world.roofs[0].litres = 9010.0
+    wait(20s)
+    power_loss()
+    Peers.world.roofs[0].litres = 3900.0
+    Peers.world.cistern = 5810.0  // This is just enough to start a pump for.
+    keeper = start_command(keeper_command)
+    wait(1m)
+    expect is_pumping()
+    shut_down(keeper)
+  })
+}
+
 test "a full disk doesn't end a fill while the cistern's reading changes" {
   with_site(story: () => {
     keeper = start_command(keeper_command)

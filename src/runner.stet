@@ -12,8 +12,8 @@ import ./report
 import ./site { Site }
 import ./tally
 
-// Starts, faults and sound fills are saved at once, and so is what's pumped while the cistern's
-// reading stands still. Wear and the clock can wait this long, to spare the disk.
+// Starts, stops, faults and sound fills are saved at once, and so is what's pumped while the
+// cistern's reading stands still. Wear and the clock can wait this long, to spare the disk.
 const save_interval = 1m
 
 // Time for the last stop and the last save, after a signal.
@@ -301,6 +301,7 @@ fn Runner.needs_save(self) -> Bool {
   count = @keeper.ledger.tally
   saved.faults != @keeper.ledger.faults
     or saved.sound_fills != @keeper.ledger.sound_fills
+    or saved.run?.is_open != count.run?.is_open
     or (saved.run != count.run and count.needs_saving(@keeper.now(), @keeper.site.timing))
     or @keeper.now() - saved.at >= save_interval
 }
