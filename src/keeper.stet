@@ -482,7 +482,8 @@ pub fn Keeper.decide(edit self, now: Uptime, date: Moment, may_start: Bool) -> O
   }
 
   // A fresh reading that has stood still through five checks of pumping is listed.
-  claim if @cistern.fresh(@now(), @site.timing) is not none
+  claim if @cistern.readings.last() is some(level)
+      and @now() - level.taken < @site.timing.stale
       and (old @ledger.tally).time(@now()) >= @site.timing.check * 5 {
     @ledger.has(:stuck_sensor, "the cistern")
   }
@@ -854,6 +855,10 @@ fn Keeper.suspect_hidden_leak(edit self, fill: Fill) {
 }
 
 fn Keeper.settle_suspicion(edit self, resting_since: Uptime, date: Moment) {
+  claim if (old @ledger).has(:stuck_sensor, "the cistern") {
+    @ledger.has(:stuck_sensor, "the cistern")
+  }
+
   if @now() - resting_since < @site.timing.settle() + @site.timing.check { return }
   suspicion = @suspicion.take() else return
 
@@ -954,6 +959,12 @@ fn Keeper.check_cistern(edit self, date: Moment) {
 }
 
 fn Keeper.check_cistern_sensor(edit self, date: Moment) {
+  claim if @cistern.readings.last() is some(latest)
+      and @now() - latest.taken < @site.timing.stale
+      and @ledger.tally.time(@now()) >= @site.timing.check * 5 {
+    @ledger.has(:stuck_sensor, "the cistern")
+  }
+
   claim every tank: Text {
     every pump: Text {
       ledger.doubts_line(@ledger.faults, @ledger.sound_fills, tank, pump)
