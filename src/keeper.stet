@@ -409,8 +409,16 @@ pub fn Keeper.decide(edit self, now: Uptime, date: Moment, may_start: Bool) -> O
   claim if result is :start(job) { @has_had_room(job.tank) and @has_had_water(job.pump) }
   claim if result is :start(job) { may_start and has_counted(@ledger, @site.pumps[job.pump]) }
   claim if result is not :start(_) { @ledger.starts == old @ledger.starts }
+
+  // Only judging a fill lowers the count, and a new fill is counted at its own pump's rated flow.
   claim @ledger.tally.total(@now()) == (old @ledger.tally).total(@now())
     or Keeper.judged_flows returned _
+  claim if result is :keep(_) { @ledger.tally == old @ledger.tally }
+  claim if result is :start(job) {
+    @ledger.tally.run is some(run)
+      and run.from == @now()
+      and run.rate == @site.pumps[job.pump].litres_per_hour
+  }
 
   // A pump is only started after a rest, and only the fill that's under way is kept going.
   claim match (old @phase, result) {
