@@ -1,16 +1,9 @@
 # Notes
 
 ## Open questions about the spec
-- **Should a dry or blocked fill count after all, once the sensor is found to be stuck?** It only
-  counts for what reached the tank. But with the cistern's sensor stuck, a burst pipe or a stuck
-  sensor in the tank looks just like a dry pump. One sound pump then goes out, the line is listed as
-  blocked, and the water of those two fills, about 1,400 litres by default, can come out of the
-  reserve. Counting them would hold back as much after every pump that really is dry.
-- **Should pumping by hand be counted?** It isn't, since the panel doesn't say what's running. So
-  with a stuck sensor, the keeper can then take as much again from the reserve.
-- **Should repairing a pump end a tank's passing over?** It doesn't. If every pump that can start is
-  tripped, that looks like a jammed valve, so the tank waits out its ten checks even once a pump is
-  reset or cleared. Restarting the keeper ends the wait.
+- **Should releasing the cistern wait for its reading to change?** It doesn't, since a release leaves
+  the stuck sensor's count alone. But if the sensor is stuck while the cistern is drained, the keeper
+  goes by the old level afterward, and can pump into the reserve.
 
 ## Rules that must always hold
 1. No pump is started more often in any hour than it's allowed, even if the keeper restarts or the
@@ -23,7 +16,11 @@ quarter of the pump's flow is listed, whether or not the street is running, wher
 show it. 9. A sound line and a sound pump aren't blamed for what the street does. 10. A tank that the
 panel refuses doesn't use up the starts that the others need, beyond those that it takes to find that
 out. 11. A cistern reading that stops changing never lets the pumps into the reserve, beyond the
-margin's known limit, unless the manager clears its fault. The first two open questions are exceptions.
+margin's known limit, unless the manager clears its fault. The exceptions are water that isn't
+counted: a fill that's judged dry or blocked, and what's pumped or drained by hand. 12. From
+`stale_seconds` after a hold succeeds until the manager releases it, the panel gets no order to run
+that involves the held thing, even after a restart or a power cut. 13. Nothing done to a tank or the
+cistern while it's held lists a fault.
 
 README.md lists what the levels can't show, under "Limits".
 
@@ -76,15 +73,17 @@ README.md lists what the levels can't show, under "Limits".
 - Of two tanks that will run out at the same time, the one that was filled longer ago goes first.
 - A pump that the panel refuses, or never confirms, isn't a fault. It's the last choice for an hour.
 - Only a 409 to a start counts as refusing a tank. A start that goes unanswered neither adds to a run
-  of refusals nor ends it.
+  of refusals nor ends it. Resetting, clearing or releasing a pump doesn't end a tank's passing over.
 - A tower's draw is what was last measured while its tank wasn't being filled, or its
   `usual_litres_per_hour` if that's more. No tower is measured while the panel refuses to stop, since
   a pump that's run by hand may be filling any tank.
 - The low end of the supply counts only the tanks' own water if a leak is listed, the panel isn't
   answering, the ledger can't be saved, or a pump in service can't keep up with the towers. Likewise
-  if each pump is out, didn't run when last told to, or is out of starts while some tank has 62
-  minutes or less.
-- The supply is unknown while any reading is stale, or if the keeper hasn't reported for a minute.
+  if each pump is out, is held, didn't run when last told to, or is out of starts while some tank has
+  62 minutes or less.
+- The supply leaves a held tank out, and counts only the tanks' own water while the cistern is held.
+  It's unknown while a vessel that isn't held has a stale reading, while every tank is held, or if
+  the keeper hasn't reported for a minute.
 - The cistern's own leak is only judged by readings that span four of its five checks.
 - A tank's level from -50 up to 0 is taken as 0, except exactly -1. Any other negative level, or one
   over 100 million litres, is no reading.
@@ -93,7 +92,32 @@ README.md lists what the levels can't show, under "Limits".
 - No pump starts while the ledger can't be saved, and the keeper won't run on a damaged ledger. One
   whose faults share a number, or have one over its `faults_found`, counts as damaged. Other edits by
   hand aren't covered: a member that's left out is taken to be empty.
-- A restart keeps the starts, the wear, the faults, the count, and which pumps have been measured as
-  sound since another went out. It forgets its checks, even one under way, and a tank that was being
-  filled but is above its low mark waits until it's low again.
-- Pumps and tanks are known by name, so a renamed one has no starts, wear or faults.
+- A restart keeps the starts, the wear, the faults, the count, the holds, the tanks that remain in a
+  top-up, and which pumps have been measured as sound since another went out. It forgets its checks,
+  even one under way. Outside a top-up, a tank that was being filled but is above its low mark waits
+  until it's low again.
+- Pumps and tanks are known by name, so a renamed one has no starts, wear, faults or hold.
+
+### Holds
+- A fill or a check that involves a held thing ends unjudged. Its pumping stays in the stuck sensor's
+  count even if the pump was dry, so near the reserve that can list a sound sensor.
+- A held vessel's readings are never evidence of a fault or of a tower's draw. If the cistern's
+  changes, that still starts the count again.
+- A released tank draws its usual amount until it's measured again, and is no longer passed over. It
+  needs water once a reading taken after the release is at or below its low mark.
+- A hold has those effects even if it's released before the keeper has seen it.
+- Holding and releasing change no faults, starts, wear or count. Clearing a fault releases nothing.
+- A hold outlasts its name leaving the site's file, and can still be released.
+- A blank reason is no reason. The status sorts names by their code points, so Z comes before Á.
+- While the keeper can't read the holds within a third of `stale_seconds`, it acts as if the cistern
+  were held, and measures no tower. If `status` can't read them it says so in their place, and `hold`,
+  `release` and `top-up` exit 1.
+- A keeper that starts logs the holds that stand, and the releases that it missed.
+
+### Top-ups
+- In a top-up a tank needs water until it's full, held, cut off or gone from the site's file, or until
+  it isn't being filled and a fresh reading is within one check of the smallest pump's flow of its
+  full mark. The smallest pump is the site's, even if that's held or out.
+- A tank that has been held at any time since the top-up was asked for has left it, even if no keeper
+  was running. One that's passed over or has a stale reading stays in it, for however long.
+- One wild reading can take a tank out of a top-up.
