@@ -10,6 +10,7 @@ pub table Hazard | reason: Str {
   reserve        | "the cistern has reached its reserve"
   pump_out       | "it was judged faulty"
   tank_cut_off   | "the tank's line is burst or blocked"
+  held           | "it, the tank or the cistern is held"
 }
 
 // The tank has a reading that isn't stale, and that's below its full mark.

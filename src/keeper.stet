@@ -1,6 +1,6 @@
 // The keeper's decisions. It uses no ports: it's given readings, the time and the panel's answers,
 // and returns one order in each round.
-part keeper_rules
+part keeper_rules, keeper_works
 
 import ./diagnosis { Checked, Flows, Rates }
 import ./gauge { Gauge, Reading }
@@ -9,6 +9,7 @@ import ./ledger { Fault, Finding, Ledger, Problem, SoundFill, Uptime }
 import ./site { Flow, Litres, Pump, Site, Tank }
 import ./supply { Forecast, Tower }
 import ./tally { Tally }
+import ./works { Progress, Target, Works }
 
 // How long a tank is filled before one that will run out sooner may take its place.
 const tank_turn = 15m
@@ -89,6 +90,8 @@ pub type Keeper {
   // As this round began, just one start was left, and a tank that isn't among those was waiting.
   pub readonly is_last_start_needed: Bool = false,
   pub readonly suspicion: Suspicion? = none,
+  pub readonly planned: Works = Works.new(),  // As they were last read.
+  pub readonly can_read_holds: Bool = true,
   // What each pump was last measured to move into each tank, by watching the levels after it
   // stopped.
   checked: Map<Job, Checked> = Map(),
@@ -278,6 +281,7 @@ fn Keeper.waiting(self, at: Size) -> supply.Waiting? {
   claim (result is not none) == @is_waiting(at)
   claim if result is some(entry) { entry.tank == at and @agrees_with(entry) }
 
+  if @is_tank_held(at) { return none }
   state = @tanks[at]
   tower = try @tower(at)
   if not state.needs_water or not tower.can_be_filled or @tank_hazard(at) is not none {
@@ -335,6 +339,8 @@ fn Keeper.is_ready(self, at: Size) -> Bool {
 
   pump = @site.pumps[at]
   @ledger.may_start(pump.name, pump.starts_per_hour)
+    and not @is_pump_held(pump)
+    and not @is_cistern_held()
     and @cistern_hazard(at, @shortest_run()) is none
     and not interlock.was_just_at_reserve(@site.cistern, @cistern, pump, @now(), @site.timing)
 }
@@ -396,6 +402,10 @@ fn Keeper.hazard(self, job: Job) -> Hazard? {
 
   if @ledger.is_out(@site.pumps[job.pump].name) { return :pump_out }
   if @ledger.is_cut_off(@site.tanks[job.tank].name) { return :tank_cut_off }
+  if @is_cistern_held() or @is_tank_held(job.tank) or @is_pump_held(@site.pumps[job.pump]) {
+    return :held
+  }
+
   @tank_hazard(job.tank) else @cistern_hazard(job.pump, @site.timing.lease())
 }
 
@@ -998,6 +1008,7 @@ fn Keeper.is_short_of_water(self) -> Bool {
   if @suspicion is not none or @next_tank() is none { return false }
   for at, pump in @site.pumps {
     if @ledger.may_start(pump.name, pump.starts_per_hour)
+        and not @is_pump_held(pump)
         and @cistern_hazard(at, @shortest_run()) == :reserve {
       return true
     }

@@ -26,6 +26,8 @@ type Link = working | loses_orders | loses_answers | refuses_orders
 pub data Rig {
   world: Building,
   keeper: Keeper,
+  planned: Works = Works.new(),
+  can_read_holds: Bool = true,
   link: Link = :working,
   can_save: Bool = true,
   sensor_step: Int = 1,            // The sensors round down to this many litres.
@@ -45,6 +47,12 @@ fn Rig.reading(self, litres: F64) -> Reading {
 }
 
 fn Rig.send(edit self, order: Order) -> Answer {
+  if order is :start(job) | :keep(job) {
+    expect @can_read_holds and not @planned.is_held(:cistern)
+    expect not @planned.is_held(:pump(@world.motors[job.pump].name))
+    expect not @planned.is_held(:tank(@world.roofs[job.tank].name))
+  }
+
   if @link is :loses_orders { return :unknown }
   if @link is :refuses_orders { return :refused }
   if order is :start(job) | :keep(job) and @unknown_pumps.has(job.pump) { return :unknown }
@@ -60,6 +68,7 @@ fn Rig.send(edit self, order: Order) -> Answer {
 pub fn Rig.run(edit self, time: Duration) {
   for _ in 0..time / 5s {
     @world.advance_to(@world.now + 5s)
+    if @can_read_holds { @keeper.heed(@planned, @uptime()) } else { @keeper.lose_holds(@uptime()) }
     if @world.has_cistern_sensor {
       @keeper.observe(:cistern, @reading(@world.cistern_reading()))
     }
@@ -1357,6 +1366,138 @@ test "whenever the cistern's sensor sticks, and whatever else fails, the reserve
   rig.link = :working
   rig.run(150m)
   expect rig.keeper.spare_litres() == 0
+}
+
+// ## Holds
+
+fn Rig.hold(edit self, target: Target) { @planned.hold(target, none) }
+fn Rig.release(edit self, target: Target) { expect @planned.release(target) }
+
+// What the first fill involves.
+const first_job: List<Target> = [:cistern, :tank("A"), :pump("P1")]
+
+test "another pump takes over from a held one, even after a restart" {
+  var rig = rig_of(with_tanks([1000]))
+  rig.run(35s + 5m)
+  rig.hold(:pump("P1"))
+  rig.run(5s)
+  expect rig.world.running() is none
+  rig.run(8m)
+  expect rig.keeper.ledger.run_time("P1") < rig.keeper.ledger.run_time("P2")
+  rig.restart()
+  rig.run(1h)
+  expect rig.world.history() == "P1>A P2>A P2>A" and rig.faults() == ""
+}
+
+test "a dry pump that's held in its check is judged after its release, and then stays out" {
+  var rig = rig_of(Building { ..with_tanks([1000]), motors: [building.Motor { name: "P1" }] })
+  rig.suffer(:dry)
+  rig.run(5m)
+  expect rig.keeper.suspicion is not none
+  for faults in ["", "dry_running P1"] {
+    rig.hold(:pump("P1"))
+    rig.run(10m)
+    expect rig.faults() == faults
+    rig.release(:pump("P1"))
+    rig.run(10m)
+    expect rig.faults() == "dry_running P1" and rig.keeper.ledger.recent_starts("P1") == 2
+  }
+}
+
+test "a hold ends a fill or its check unjudged, even if it's released before the next round" {
+  var rig = rig_of(with_tanks([1000]))
+  rig.suffer(each(Failure.all))
+  rig.run(each(4m, 7m))
+  target = each(first_job)
+  rig.hold(target)
+  if each(false, true) { rig.release(target) }
+  rig.run(5s)
+  expect rig.world.running()?.pump != "P1" and rig.keeper.suspicion is none
+  rig.run(6m)
+  expect rig.faults() == ""
+}
+
+test "a fill that a hold ends isn't checked for a leak that the street hid" {
+  var rig = rig_of(Building { ..with_tanks([1000]), cistern: 50_000.0, street: 3000.0 })
+  rig.world.roofs[0].line_loses = 0.4
+  rig.run(10m)
+  expect rig.world.running() is not none
+  rig.hold(each(first_job))
+  rig.run(5m)
+  expect rig.faults() == ""
+}
+
+test "holding something else disturbs neither a fill nor its check" {
+  var rig = rig_of(with_tanks([1000, 8000]))
+  failure = each(Failure.all)
+  rig.suffer(failure)
+  wait = each(2m, 6m)
+  rig.run(wait)
+  rig.hold(each(Target.tank("B"), :pump("P2"), :pump("A"), :tank("P1")))
+  rig.run(8m - wait)
+  expect rig.faults() == failure.faults
+}
+
+test "clearing a fault releases nothing" {
+  var rig = rig_of(with_tanks([1000]))
+  rig.list(:weak_pump, "P1")
+  rig.hold(:pump("P1"))
+  rig.run(5s)
+  rig.keeper.clear(1)
+  rig.run(5m)
+  expect rig.world.history() == "P2>A"
+}
+
+test "holding and releasing leave the faults, the starts, the wear and a stuck sensor's count" {
+  var rig = stuck_rig([1000], 7000)
+  rig.run(20m)
+  (was, counted) = (copy rig.keeper.ledger, rig.keeper.counted_litres())
+  target = each(first_job)
+  rig.hold(target)
+  rig.run(10m)
+  rig.release(target)
+  rig.run(10m)
+  book = rig.keeper.ledger
+  expect book.faults == was.faults and book.starts == was.starts and book.run_times == was.run_times
+  expect rig.faults() == stuck and rig.keeper.counted_litres() == counted
+}
+
+test "nothing is pumped while the holds can't be read, and the fill then goes on" {
+  var rig = rig_of(with_tanks([3900]))
+  rig.run(5m)
+  rig.can_read_holds = false
+  rig.run(10m)
+  rig.can_read_holds = true
+  rig.run(5s)
+  expect rig.world.history() == "P1>A P2>A"
+}
+
+test "each hold and release is logged once, and a hold that stands again after a restart" {
+  var rig = rig_of(with_tanks([8000]))
+  rig.planned.hold(:cistern, "cleaning")
+  rig.hold(:pump("P1"))
+  rig.hold(:tank("A"))
+  rig.release(:tank("A"))
+  rig.run(1m)
+  expect rig.keeper.take_news() == [
+    "The manager held the cistern (cleaning).",
+    "The manager held pump P1.",
+    "The manager held tank A.",
+    "The manager released tank A.",
+    "The panel is answering.",
+  ]
+
+  rig.release(:cistern)
+  rig.restart()
+  rig.run(1m)
+  rig.planned = Works.new()
+  rig.run(1m)
+  expect rig.keeper.take_news() == [
+    "The manager released the cistern.",
+    "The manager held pump P1.",
+    "The panel is answering.",
+    "The hold on pump P1 was removed by hand.",
+  ]
 }
 
 // ## Anything at all

@@ -4,8 +4,9 @@ part of keeper
 
 // ## Running a pump
 
-// Neither the pump nor the tank's line is listed as out, and by fresh readings the tank has room
-// and the cistern has water for a whole lease, even if its sensor is stuck.
+// Neither the pump nor the tank's line is listed as out, nothing that the job involves is held, and
+// by fresh readings the tank has room and the cistern has water for a whole lease, even if its
+// sensor is stuck.
 pub spec fn Keeper.is_safe(self, job: Job) -> Bool {
   @can_take_water(job.tank) and @can_run(job.pump, @site.timing.lease())
 }
@@ -14,6 +15,7 @@ pub spec fn Keeper.can_take_water(self, tank: Int) -> Bool {
   0 <= tank < @site.tanks.size
     and tank < @tanks.size
     and ledger.has_open_line(@ledger.faults, @site.tanks[tank].name)
+    and not @planned.is_held(:tank(@site.tanks[tank].name))
     and interlock.has_room(
       @site.tanks[tank],
       @tanks[tank].levels.readings.last(),
@@ -26,6 +28,9 @@ pub spec fn Keeper.can_run(self, pump: Int, run: Duration) -> Bool {
   latest = @cistern.readings.last()
   0 <= pump < @site.pumps.size
     and ledger.is_in_service(@ledger.faults, @site.pumps[pump].name)
+    and @can_read_holds
+    and not @planned.is_held(:cistern)
+    and not @planned.is_held(:pump(@site.pumps[pump].name))
     and interlock.has_water(@site.cistern, latest, @ledger.clock, @site.timing)
     and interlock.spares_reserve(@site.cistern, latest, @site.pumps[pump], run, @ledger.clock)
     and latest is some(level)

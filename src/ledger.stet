@@ -1,8 +1,9 @@
-// What the keeper has to remember across restarts: each pump's starts and wear, the faults, and
-// what it takes to judge the next.
+// What the keeper has to remember across restarts: each pump's starts and wear, the faults, what it
+// takes to judge the next, and how far it has got with the manager's works.
 import json { Json }
 import time
 import ./tally { Tally }
+import ./works { Progress }
 
 // A time on the keeper's own clock, which counts how long keepers have run on this ledger. It
 // ignores the date and stands still between runs, so it's never ahead of the time that really
@@ -50,6 +51,7 @@ pub type Ledger {
   pub readonly faults_found: Size = 0,
   pub readonly sound_fills: List<SoundFill> = [],
   pub readonly tally: Tally = Tally {},
+  pub readonly progress: Progress = Progress {},
 }
   // No two faults share a number, and nor will the next. A ledger that's read is tested for this.
   claim every fault in @faults { fault.number <= @faults_found }
@@ -80,6 +82,7 @@ pub fn Ledger.new() -> Ledger { Ledger {} }
 pub fn Ledger.advance_to(edit self, now: Uptime) { @clock = max(@clock, now) }
 
 pub fn Ledger.set_tally(edit self, count: Tally) { @tally = count }
+pub fn Ledger.set_progress(edit self, progress: Progress) { @progress = progress }
 
 pub spec fn Ledger.differs_only_in_tally(self, other: Ledger) -> Bool {
   identical(self, Ledger { ..other, tally: @tally })
