@@ -11,6 +11,9 @@ pub type Gauge {
   pub readonly drift: Flow? = none,
   // No pump has affected the level since this time.
   pub readonly calm_since: Uptime,
+  // No reading up to this time is evidence, and no rate is measured by one. It's when the vessel
+  // was last released, or forever while it's held.
+  pub readonly held_until: Uptime = -forever,
 }
 
 pub fn Gauge.new(calm_since: Uptime) -> Gauge { Gauge { calm_since } }
@@ -39,6 +42,26 @@ pub fn Gauge.latest(self) -> Reading? { @readings.last() }
 pub fn Gauge.fresh(self, now: Uptime, timing: Timing) -> Reading? {
   latest = try @latest()
   if now - latest.taken < timing.stale { latest } else { none }
+}
+
+pub fn Gauge.is_evidence(self, reading: Reading) -> Bool { reading.taken > @held_until }
+
+// The latest reading, unless it's stale or was taken during a hold.
+pub fn Gauge.fresh_evidence(self, now: Uptime, timing: Timing) -> Reading? {
+  level = try @fresh(now, timing)
+  if @is_evidence(level) { level } else { none }
+}
+
+pub fn Gauge.hold(edit self) {
+  @held_until = forever
+  @drift = none
+}
+
+// Does nothing unless it's held.
+pub fn Gauge.release(edit self, now: Uptime) {
+  if @held_until != forever { return }
+  @held_until = now
+  @disturb_until(now)
 }
 
 // Like `drift`, but over just the last check, so that it follows a recent change.
@@ -91,7 +114,9 @@ pub fn Gauge.fall_since(self, since: Uptime, step: Int, timing: Timing) -> Flow?
 pub fn Gauge.is_empty(self, step: Int) -> Bool { @latest() is some(level) and level.litres <= step }
 
 fn Gauge.readings_since(self, since: Uptime) -> [Reading] {
-  @readings[@readings.partition_point(reading => reading.taken < since)..]
+  @readings[
+    @readings.partition_point(reading => reading.taken < since or not @is_evidence(reading))..
+  ]
 }
 
 // The rate of a short run, unless the sensor's steps could account for too much of it.

@@ -84,7 +84,7 @@ pub type Keeper {
   // The pumps that didn't run when they were last told to, and when that was.
   pub readonly balked: Map<Size, Uptime> = Map(),
   // When the panel last refused to start each job, and the tanks that have been passed over for
-  // that. Both forget a tank once a start into it is accepted.
+  // that. Both forget a tank once a start into it is accepted, or it's held.
   pub readonly refused: Map<Job, Uptime> = Map(),
   pub readonly passed_over: Map<Size, Uptime> = Map(),
   // As this round began, just one start was left, and a tank that isn't among those was waiting.
@@ -103,17 +103,23 @@ pub type Keeper {
   claim if @phase is :filling(fill) and fill.measured is some(it) { is_rated(@site, fill.job, it) }
   claim every method { identical(@site, old @site) }
   claim every method except [hear] {
-    @last_answer == old @last_answer
-      and identical(@balked, old @balked)
-      and identical(@refused, old @refused)
-      and identical(@passed_over, old @passed_over)
+    @last_answer == old @last_answer and identical(@balked, old @balked)
   }
 
-  // Only `observe` changes what's known of a level.
+  claim every method except [hear, heed, heed_tank] {
+    identical(@refused, old @refused) and identical(@passed_over, old @passed_over)
+  }
+
+  // Only `observe` changes what's known of a level, and only a hold forgets what follows from it.
   claim every method except [observe] {
-    @cistern.readings == old @cistern.readings and every at, state in @tanks {
+    @cistern.readings == old @cistern.readings
+      and every at, state in @tanks { state.levels.readings == (old @tanks)[at].levels.readings }
+  }
+
+  claim every method except [observe, heed, heed_tank] {
+    every at, state in @tanks {
       was = (old @tanks)[at]
-      state.levels.readings == was.levels.readings
+      state.levels.held_until == was.levels.held_until
         and state.levels.drift == was.levels.drift
         and state.needs_water == was.needs_water
     }
@@ -169,11 +175,12 @@ pub fn Keeper.observe(edit self, vessel: Vessel, reading: Reading) {
     }
   }
 
-  // A tank needs water from when it reaches its low mark until it's full.
+  // A tank needs water from when it's at its low mark, outside a hold, until it's full.
   claim if vessel is :tank(at) and @tanks[at].levels.readings.last() is some(level) {
+    is_low =
+      level.litres <= @site.tanks[at].low_litres and level.taken > @tanks[at].levels.held_until
     @tanks[at].needs_water
-      == (level.litres < @site.tanks[at].full_litres
-        and (level.litres <= @site.tanks[at].low_litres or (old @tanks)[at].needs_water))
+      == (level.litres < @site.tanks[at].full_litres and (is_low or (old @tanks)[at].needs_water))
   }
 
   // Only a change in the cistern's reading starts the count again.
@@ -195,9 +202,10 @@ pub fn Keeper.observe(edit self, vessel: Vessel, reading: Reading) {
     :tank(at) => {
       edit state = @tanks[at]
       state.levels.add(reading, @site.timing)
-      litres = (state.levels.latest() else panic("a reading was just added")).litres
-      if litres <= @site.tanks[at].low_litres { state.needs_water = true }
-      if litres >= @site.tanks[at].full_litres { state.needs_water = false }
+      level = state.levels.latest() else panic("a reading was just added")
+      is_low = level.litres <= @site.tanks[at].low_litres
+      if is_low and state.levels.is_evidence(level) { state.needs_water = true }
+      if level.litres >= @site.tanks[at].full_litres { state.needs_water = false }
     }
   }
 }
@@ -499,8 +507,9 @@ pub fn Keeper.decide(edit self, now: Uptime, date: Moment, may_start: Bool) -> O
       }
   }
 
-  // A fresh reading that has stood still through five checks of pumping is listed.
+  // A fresh reading that has stood still through five checks of pumping is listed, outside a hold.
   claim if @cistern.readings.last() is some(level)
+      and level.taken > @cistern.held_until
       and @now() - level.taken < @site.timing.stale
       and (old @ledger.tally).time(@now()) >= @site.timing.check * 5 {
     @ledger.has(:stuck_sensor, "the cistern")
@@ -978,6 +987,7 @@ fn Keeper.check_cistern(edit self, date: Moment) {
 
 fn Keeper.check_cistern_sensor(edit self, date: Moment) {
   claim if @cistern.readings.last() is some(latest)
+      and latest.taken > @cistern.held_until
       and @now() - latest.taken < @site.timing.stale
       and @ledger.tally.time(@now()) >= @site.timing.check * 5 {
     @ledger.has(:stuck_sensor, "the cistern")
@@ -990,7 +1000,7 @@ fn Keeper.check_cistern_sensor(edit self, date: Moment) {
     }
   }
 
-  level = @cistern.fresh(@now(), @site.timing) else return
+  level = @cistern.fresh_evidence(@now(), @site.timing) else return
   if @has_stood_still(checks: 5) or (@has_stood_still(checks: 1) and @is_short_of_water()) {
     evidence = "it has read {level.litres.with_commas()} litres while the pumps ran for "
       + "{@counted_litres().with_commas()} litres"

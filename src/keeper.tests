@@ -1500,6 +1500,152 @@ test "each hold and release is logged once, and a hold that stands again after a
   ]
 }
 
+test "a held tank is drained and unplugged, and once released it's filled at its usual draw" {
+  var rig = rig_of(with_tanks([4600, 4300]))
+  rig.run(4m)
+  rig.hold(:tank("A"))
+  rig.world.roofs[0].draw = 9000.0
+  rig.run(21m)
+  rig.world.roofs[0].has_sensor = each(false, true)
+  rig.run(45m)
+  expect rig.world.history() == "P1>B"
+  rig.world.roofs[0].draw = 500.0
+  rig.world.roofs[0].has_sensor = true
+  rig.release(:tank("A"))
+  rig.run(10s)
+  expect rig.world.history() == "P1>B P2>A" and rig.keeper.tower(0)?.draw == 500
+  rig.run(1h)
+  expect rig.world.history() == "P1>B P2>A" and rig.faults() == ""
+}
+
+test "a cistern that's drained while it's held, or may be, is no leak" {
+  var rig = rig_of(with_tanks([3000, 6000]))
+  rig.hold(:cistern)
+  rig.can_read_holds = each(true, false)
+  rig.world.street = -15_000.0
+  rig.run(30m)
+  rig.world.street = 0.0
+  rig.release(:cistern)
+  rig.can_read_holds = true
+  rig.run(1h)
+  expect rig.world.history() == "P1>A" and rig.faults() == ""
+}
+
+test "a released tank draws its usual amount until it's measured again" {
+  var rig = rig_of(with_tanks([8000]))
+  rig.world.roofs[0].draw = 3600.0
+  rig.run(10m)
+  rig.hold(:tank("A"))
+  rig.run(each(0s, 5m))
+  rig.world.roofs[0].draw = 1440.0
+  rig.release(:tank("A"))
+  rig.run(1m)
+  expect rig.keeper.tower(0)?.draw == 500
+  rig.run(1m)
+  expect rig.keeper.tower(0)?.draw == 1440
+}
+
+test "no tower is measured while the holds can't be read" {
+  var rig = Rig { ..rig_of(with_tanks([8000])), can_read_holds: false }
+  rig.world.roofs[0].draw = 9000.0
+  rig.run(10m)
+  expect rig.keeper.tower(0)?.draw == 500
+}
+
+test "a released tank waits for its low mark, though it was low before or during the hold" {
+  var rig = rig_of(with_tanks([3900]))
+  rig.run(5m)
+  rig.hold(:tank("A"))
+  rig.world.roofs[0].litres = 0.0
+  rig.run(5m)
+  rig.world.roofs[0].has_sensor = false
+  rig.world.roofs[0].litres = 4500.0
+  rig.release(:tank("A"))
+  rig.run(5s)
+  rig.keeper.observe(:tank(0), Reading { litres: 0, taken: rig.uptime() - 3s })  // It came late.
+  rig.world.roofs[0].has_sensor = true
+  rig.run(58m)
+  expect rig.world.history() == "P1>A"
+  rig.run(3m)
+  expect rig.world.history() == "P1>A P2>A"
+}
+
+test "a released tank is no longer passed over, and its refusals are forgotten" {
+  var rig = rig_of(with_tanks([1000]))
+  rig.world.roofs[0].is_jammed = true
+  rig.run(5m)
+  expect rig.keeper.is_passed_over(0)
+  rig.hold(:tank("A"))
+  rig.run(each(0s, 1m))
+  rig.world.roofs[0].is_jammed = false
+  rig.world.motors[0].is_tripped = true
+  rig.release(:tank("A"))
+  rig.run(1m)
+  expect rig.world.history() == "P2>A"
+}
+
+test "a stuck sensor isn't listed until the cistern is released" {
+  var rig = stuck_rig([1000], 40_000)
+  rig.run(35s + 15m - 5s)
+  rig.hold(:cistern)
+  rig.run(10m)
+  expect rig.faults() == ""
+  rig.release(:cistern)
+  rig.run(10s)
+  expect rig.faults() == stuck
+}
+
+// What the workers do to a vessel while it's held.
+data Work {
+  is_cistern: Bool,
+  is_first: Bool,
+  drain_hundreds: u8,
+  shuts_valve: Bool,
+  has_sensor: Bool,
+  can_read_holds: Bool,
+  restarts: Bool,
+  rounds: u8,
+}
+
+fn Rig.carry_out(edit self, work: Work) {
+  at = pick(work.is_first)
+  target: Target = if work.is_cistern { :cistern } else { :tank(@world.roofs[at].name) }
+  drain = F64(work.drain_hundreds) * 100.0
+  @hold(target)
+  @can_read_holds = work.can_read_holds
+  if work.restarts { @restart() }
+  if work.is_cistern {
+    @world.street = -drain
+    @world.has_cistern_sensor = work.has_sensor
+    for edit roof in @world.roofs { roof.is_blocked = work.shuts_valve }
+  } else {
+    @world.roofs[at].draw = drain
+    @world.roofs[at].has_sensor = work.has_sensor
+    @world.roofs[at].is_blocked = work.shuts_valve
+  }
+
+  @run(5s * Int(work.rounds))
+  @world.roofs = @world.roofs.map(roof => building.Roof { name: roof.name, litres: roof.litres })
+  @world.street = 0.0
+  @world.has_cistern_sensor = true
+  @can_read_holds = true
+  @release(target)
+}
+
+test "nothing done to a held vessel lists a fault, pauses a fill or passes for a draw" (
+  story: List<(Pause, Work)>,
+) {
+  var rig = rig_of(with_tanks([3900, 4100]))
+  for (rounds, work) in story {
+    rig.run(5s * rounds)
+    for at in 0..2 { expect (rig.keeper.tower(at)?.draw else 500) < 600 }
+    rig.carry_out(work)
+  }
+
+  rig.run(30m)
+  expect rig.faults() == "" and not rig.has_paused()
+}
+
 // ## Anything at all
 
 type Happening =

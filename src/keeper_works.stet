@@ -20,7 +20,22 @@ pub fn Keeper.heed(edit self, latest: Works, now: Uptime) {
 
   @planned = latest
   @can_read_holds = true
+  if latest.was_held_since(:cistern, heeded) { @cistern.hold() }
+  if not latest.is_held(:cistern) { @cistern.release(@now()) }
+  for at in 0..@tanks.size { @heed_tank(at) }
   @ledger.set_progress(Progress { heeded: max(heeded, latest.last_command) })
+}
+
+fn Keeper.heed_tank(edit self, at: Size) {
+  if @planned.was_held_since(:tank(@site.tanks[at].name), @ledger.progress.heeded) {
+    @tanks[at].levels.hold()
+    @tanks[at].needs_water = false
+    @tanks[at].checked_drift = none
+    _ = @passed_over.swap_remove(at)
+    @refused.retain((job, _) => job.tank != at)
+  }
+
+  if not @is_tank_held(at) { @tanks[at].levels.release(@now()) }
 }
 
 // Takes the place of `heed` when the works couldn't be read.
@@ -28,6 +43,8 @@ pub fn Keeper.lose_holds(edit self, now: Uptime) {
   @ledger.advance_to(now)
   @end_unjudged("the holds can't be read")
   @can_read_holds = false
+  @cistern.hold()
+  for edit state in @tanks { state.levels.disturb_until(now) }
 }
 
 // What the job involves that's held, or has been since the keeper last heeded the works.
