@@ -359,10 +359,14 @@ fn Keeper.has_just_balked(self, pump: Size) -> Bool {
 
 // ## The supply
 
-// None if a reading is stale. `may_start` is as for `decide`.
+// None if every tank is held, or a reading that counts is stale. `may_start` is as for `decide`.
 pub fn Keeper.forecast(self, may_start: Bool) -> Forecast? {
   var towers = List<Tower>()
-  for at in 0..@tanks.size { towers.push(try @tower(at)) }
+  for at in 0..@tanks.size {
+    if not @is_tank_held(at) { towers.push(try @tower(at)) }
+  }
+
+  if towers.is_empty() { return none }
   spare = try @spare_litres()
   Forecast {
     worst: supply.worst_time(towers, if may_start and @can_deliver(towers) { spare } else { 0 }),
@@ -381,21 +385,26 @@ fn Keeper.can_deliver(self, towers: [Tower]) -> Bool {
 fn Keeper.will_start_in_time(self, towers: [Tower]) -> Bool {
   can_wait = towers.all(tower => tower.time_left() > ledger.start_window)
   for at, pump in @site.pumps {
-    if @balked.has(at) or @ledger.is_out(pump.name) { continue }
+    if @balked.has(at) or not @is_in_service(pump) { continue }
     if can_wait or @ledger.may_start(pump.name, pump.starts_per_hour) { return true }
   }
 
   false
 }
 
-// None if every pump is out.
+fn Keeper.is_in_service(self, pump: Pump) -> Bool {
+  not @ledger.is_out(pump.name) and not @is_pump_held(pump)
+}
+
+// None if every pump is out or held.
 fn Keeper.slowest_flow(self) -> Flow? {
-  in_service = @site.pumps.filter(pump => not @ledger.is_out(pump.name))
+  in_service = @site.pumps.filter(pump => @is_in_service(pump))
   in_service.map(pump => Int(pump.litres_per_hour)).min()
 }
 
 // The cistern's water that a pump in service could be started for.
 fn Keeper.spare_litres(self) -> Litres? {
+  if @is_cistern_held() { return 0 }
   level = try @cistern_level()
   slowest = @slowest_flow() else return 0
   margin = slowest * @shortest_run().ms() / 1h.ms()

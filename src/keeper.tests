@@ -1,5 +1,6 @@
 // These tests run the keeper against the simulated building, with no network between them.
 import ./building { Building, with_tanks }
+import ./report
 import ./site { Cistern, Litres, Pump }
 
 fn site_of(world: Building) -> Site {
@@ -1508,7 +1509,7 @@ test "a held tank is drained and unplugged, and once released it's filled at its
   rig.run(21m)
   rig.world.roofs[0].has_sensor = each(false, true)
   rig.run(45m)
-  expect rig.world.history() == "P1>B"
+  expect rig.world.history() == "P1>B" and rig.keeper.forecast(rig.can_save) is not none
   rig.world.roofs[0].draw = 500.0
   rig.world.roofs[0].has_sensor = true
   rig.release(:tank("A"))
@@ -1728,7 +1729,7 @@ test "the first tower goes dry within the hours that were forecast" {
   expect rig.world.roofs.any(roof => roof.litres == 0.0)
 }
 
-type PumpState = sound | tripped | unknown_to_panel | out_of_starts | out
+type PumpState = sound | tripped | unknown_to_panel | out_of_starts | out | held
 type LowLevel = Int where 100 <= it <= 4000
 
 test "whatever keeps the pumps from starting, a tower lasts to the low end of the supply" (
@@ -1751,6 +1752,7 @@ test "whatever keeps the pumps from starting, a tower lasts to the low end of th
       :unknown_to_panel => rig.unknown_pumps.push(at)
       :out_of_starts => for _ in 0..2 { rig.keeper.ledger.record_start(name, 2) }
       :out => rig.list(:weak_pump, name)
+      :held => rig.hold(:pump(name))
     }
   }
 
@@ -1787,6 +1789,63 @@ test "the cistern isn't counted on while its water may not arrive" {
   rig.run(20m)
   expect rig.keeper.forecast(rig.can_save) is some(it)
     and it.worst == rig.keeper.tower(0)?.time_left()
+}
+
+fn Rig.overview(self) -> Text { report.overview(@keeper, @can_save) }
+
+fn Rig.later_forecast(edit self) -> Forecast {
+  @run(1m)
+  @keeper.forecast(@can_save) else panic("the readings that count are fresh")
+}
+
+test "the supply is as if a held tank weren't there" {
+  var rig = rig_of(with_tanks([8000, 100])), without = rig_of(with_tanks([8000]))
+  rig.world.roofs[1].has_sensor = each(true, false)
+  rig.hold(:tank("B"))
+  expect rig.later_forecast() == without.later_forecast()
+}
+
+test "the supply is as if a held pump were out" {
+  var rig = rig_of(unequal_building([8000])), faulty = rig_of(unequal_building([8000]))
+  for pump in ["P1", "P2"] {
+    if each(true, false) {
+      rig.hold(:pump(pump))
+      faulty.list(:weak_pump, pump)
+    }
+  }
+
+  expect rig.later_forecast() == faulty.later_forecast()
+}
+
+test "only the tanks' own water counts while the cistern is held, or the holds can't be read" {
+  var rig = rig_of(with_tanks([3000, 6000]))
+  rig.world.has_cistern_sensor = each(true, false)
+  if each(true, false) { rig.hold(:cistern) } else { rig.can_read_holds = false }
+  forecast = rig.later_forecast()
+  expect forecast.worst == forecast.best and forecast.best == rig.keeper.tower(0)?.time_left()
+}
+
+test "with every tank held the supply is unknown, and a hold's note comes before any other" {
+  var rig = rig_of(with_tanks([3000, 6000]))
+  rig.world.roofs[0].has_sensor = false
+  rig.list(:burst_line, "B")
+  rig.list(:weak_pump, "P1")
+  for target in [Target.tank("A"), :tank("B"), :pump("P1")] { rig.hold(target) }
+  rig.run(1m)
+  expect rig.overview() == """
+    Supply remaining: unknown, as every tank is held
+    Cistern: 40,000 litres, with a reserve of 5,000
+    Panel: answering
+
+    Tank  Litres  Draw L/h  Hours
+    A          ?         ?      ?  held
+    B      5,991       500   11.9  held
+
+    Pump  Hours run  Starts
+    P1          0.0  0 of 6  held
+    P2          0.0  0 of 6  ready
+
+    """
 }
 
 // ## Wild readings

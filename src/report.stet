@@ -40,6 +40,10 @@ pub fn date(moment: Moment) -> Text { "{moment}".first_bytes(19).replace("T", " 
 fn hours(time: Duration) -> Text { "{time / 1h}.{time / 6m % 10}" }
 
 fn supply_remaining(state: Keeper, may_start: Bool) -> Text {
+  if state.site.tanks.all(tank => state.planned.is_held(:tank(tank.name))) {
+    return "unknown, as every tank is held"
+  }
+
   forecast = state.forecast(may_start) else return "unknown, as a reading is stale"
   (worst, best) = (hours(forecast.worst), hours(forecast.best))
   range = if worst == best { worst } else { "{worst} to {best}" }
@@ -61,8 +65,11 @@ fn cistern_level(state: Keeper) -> Text {
 
 fn tank_row(state: Keeper, at: Size) -> List<Text> {
   (name, tank) = (state.site.tanks[at].name, state.tanks[at])
-  tower = state.tower(at) else return [name, litres(tank.levels), "?", "?", "stale reading"]
-  note = if state.ledger.is_cut_off(name) {
+  note = if state.is_tank_held(at) {
+    "held"
+  } else if state.tower(at) is none {
+    "stale reading"
+  } else if state.ledger.is_cut_off(name) {
     "cut off by a fault"
   } else if state.is_passed_over(at) {
     "refused by the panel"
@@ -74,13 +81,16 @@ fn tank_row(state: Keeper, at: Size) -> List<Text> {
     "ok"
   }
 
+  tower = state.tower(at) else return [name, litres(tank.levels), "?", "?", note]
   [name, litres(tank.levels), tower.draw.with_commas(), hours(tower.time_left()), note]
 }
 
 fn pump_row(state: Keeper, at: Size, may_start: Bool) -> List<Text> {
   pump = state.site.pumps[at]
   starts = state.ledger.recent_starts(pump.name)
-  note = if state.ledger.is_out(pump.name) {
+  note = if state.is_pump_held(pump) {
+    "held"
+  } else if state.ledger.is_out(pump.name) {
     "out of service"
   } else if state.job()?.pump == at {
     "running"
@@ -92,6 +102,8 @@ fn pump_row(state: Keeper, at: Size, may_start: Bool) -> List<Text> {
     "out of starts for now"
   } else if not may_start {
     "held until the ledger can be saved"
+  } else if not state.can_read_holds {
+    "off until the holds can be read"
   } else {
     "ready"
   }
