@@ -1,8 +1,10 @@
-// The state folder. Only the running keeper writes the ledger.
+// The state folder. Only the running keeper writes the ledger, and only the manager's commands
+// write the works.
 import error
 import io
 import json
 import ./ledger { Ledger }
+import ./works { Works }
 
 pub data Folder { path: Path }
 
@@ -67,6 +69,36 @@ fn request_number(name: Str) -> Int? {
 }
 
 pub fn Folder.remove_clear_request(self, number: Int) { io.remove("{@path}/clear/{number}") }
+
+// ## The planned works
+
+fn Folder.works_file(self) -> Path { "{@path}/works.json" }
+
+// A damaged file is a failure, since starting afresh would release every hold.
+fn Folder.decode_works(self, saved: [u8]) -> Works {
+  json.decode_saved<Works>(saved) catch e {
+    fail error.other("{@works_file().display()} is damaged: {e}")
+  }
+}
+
+pub fn Folder.load_works(self) -> Works {
+  saved = io.read(@works_file()) catch e {
+    // A folder that has gone may have had holds in it.
+    if e.reason is :missing and io.exists(@path) { return Works.new() }
+    fail e
+  }
+
+  @decode_works(saved)
+}
+
+// Commands that run at once take turns here. Nothing is saved if `change` fails.
+pub fn Folder.change_works(self, change: readonly fn(edit Works) fails error.Error) {
+  io.update(@works_file(), contents => {
+    var planned = if contents is some(saved) { @decode_works(saved) } else { Works.new() }
+    change(edit planned)
+    json.encode(planned).into_bytes()
+  })
+}
 
 // ## The overview
 

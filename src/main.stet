@@ -1,6 +1,8 @@
 // pumpkeeper run --site FILE --state FOLDER
 // pumpkeeper status --state FOLDER
 // pumpkeeper clear FAULT --state FOLDER
+// pumpkeeper hold (pump NAME | tank NAME | cistern) --site FILE [--why TEXT] --state FOLDER
+// pumpkeeper release (pump NAME | tank NAME | cistern) --state FOLDER
 //
 // Keeps a condominium's rooftop tanks filled from its cistern.
 import cli
@@ -8,6 +10,7 @@ import client
 import io
 import settings
 import sockets
+import system
 import ./devices
 import ./folder { Folder }
 import ./keeper
@@ -15,6 +18,7 @@ import ./ledger
 import ./manager
 import ./runner
 import ./site { Site }
+import ./works { Target }
 
 // There's one way to the panel, so the claims along it cover every order.
 claim never uses Http.send except [devices.Panel.send, devices.Sensor.read]
@@ -33,6 +37,7 @@ claim never uses files except [
   Folder.save_ledger,
   Folder.request_clear,
   Folder.remove_clear_request,
+  Folder.change_works,
   Folder.save_overview,
   Folder.remove_overview,
 ]
@@ -44,21 +49,32 @@ data Options {
 }
 
 type Command =
-  | run(Run)           // poll the levels and work the pumps, until stopped
-  | status             // show the hours of supply remaining, and the suspected faults
-  | clear(fault: Int)  // clear the fault that has this number, once it's repaired
+  | run(Run)            // poll the levels and work the pumps, until stopped
+  | status              // show the hours of supply remaining, and the suspected faults
+  | clear(fault: Int)   // clear the fault that has this number, once it's repaired
+  | hold(Target, Hold)  // keep a pump, a tank or the cistern out of use, for planned works
+  | release(Target)     // put what's held back to work
 
 data Run {
   site: cli.File,  // the JSON file that describes the tanks and pumps
 }
 
+data Hold {
+  site: cli.File,  // the JSON file that describes the tanks and pumps
+  why: Text?,      // a reason for the status to show
+}
+
 Options is cli.Cli { state as "--state FOLDER", command as "COMMAND" }
 Run is cli.Cli { site as "--site FILE" }
+Hold is cli.Cli { site as "--site FILE", why as "--why TEXT" }
 
 fn load_site() -> Site {
   settings.load(() => {
-    :run(options) = cli.given<Options>().command else panic("only `run` loads the site")
-    settings.read_json<Site>(options.site.path())
+    match cli.given<Options>().command {
+      :run(options) => settings.read_json<Site>(options.site.path())
+      :hold(_, options) => settings.read_json<Site>(options.site.path())
+      else => panic("only `run` and `hold` load the site")
+    }
   })
 }
 
@@ -86,6 +102,18 @@ fn main() -> u8 {
       :run(_) => return run_keeper(state)
       :status => io.write_stdout(manager.status(state))
       :clear(fault) => io.write_stdout(manager.clear(state, fault))
+      :hold(target, given) => {
+        plan = load_site() catch e { return io.report(2, "pumpkeeper: {e}") }
+        if not plan.has(target) {
+          return io.report(
+            2,
+            "pumpkeeper: the site has no {system.unquoted_line(target.describe())}",
+          )
+        }
+
+        io.write_stdout(manager.hold(state, target, given.why))
+      }
+      :release(target) => io.write_stdout(manager.release(state, target))
     }
   } catch e {
     return io.report(1, "pumpkeeper: {e}")

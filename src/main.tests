@@ -835,7 +835,119 @@ test "whatever fails while managers clear one fault at once, the other stays" {
 
 test "the manager's commands refuse a folder that no keeper has used" {
   with_site(story: () => {
-    result = run_command("{each("status", "clear 1")} --state typo")
+    if each(false, true) { write_file("typo/other", "") }
+    command = each("status", "clear 1", "hold cistern --site site.json", "release pump P1")
+    result = run_command("{command} --state typo")
     expect result.exit_code == 1 and result.stderr.contains("no keeper has used")
+    expect read_file("typo/works.json") is none
+  })
+}
+
+// ## Planned works
+
+fn hold_command(words: Str) -> Text { "hold {words} --site site.json --state state" }
+fn release_command(words: Str) -> Text { "release {words} --state state" }
+fn hold(words: Str) { expect run_command(hold_command(words)).exit_code == 0 }
+fn release(words: Str) { expect run_command(release_command(words)).exit_code == 0 }
+
+fn use_folder() {
+  write_file("state/ledger.json", json.encode(ledger.Ledger.new()))
+}
+
+// The status's lines for the works, while no keeper reports and no fault is listed.
+fn works_lines() -> Text {
+  status()
+    .trim_prefix("The keeper isn't reporting, so the supply is unknown.\n\n")
+    .trim_suffix("No suspected faults.\n")
+}
+
+test "each kind of thing is held, and can be released once" {
+  (words, name) = each(("pump P1", "pump P1"), ("tank Ipê", "tank Ipê"), ("cistern", "the cistern"))
+  with_site(story: () => {
+    use_folder()
+    write_file("site.json", site_file(6).replace(`"A"`, `"Ipê"`))
+    expect run_command(hold_command(words)) == CommandResult { stdout: "Held {name}.\n" }
+    expect works_lines() == "Held: {name}\n\n"
+    expect run_command(release_command(words)) == CommandResult { stdout: "Released {name}.\n" }
+    expect works_lines() == ""
+    expect run_command(release_command(words))
+      == CommandResult { exit_code: 1, stderr: "pumpkeeper: {name} isn't held\n" }
+  })
+}
+
+test "a name that the site lacks can't be held" {
+  words = each("tank P2", "pump A", "pump p1")
+  with_site(story: () => {
+    use_folder()
+    expect run_command(hold_command(words))
+      == CommandResult { exit_code: 2, stderr: "pumpkeeper: the site has no {words}\n" }
+    expect works_lines() == ""
+  })
+}
+
+test "the status lists the holds in order, each with its latest reason" {
+  with_site(story: () => {
+    use_folder()
+    for words in ["pump P2", "tank B", "pump P1", "cistern", "tank A"] { hold("{words} --why old") }
+    hold("pump P1 --why 'new\nbearings'")
+    hold("tank B --why ' '")
+    hold("tank A")
+    expect works_lines()
+      == "Held: the cistern (old)\nHeld: tank A\nHeld: tank B\n"
+        + "Held: pump P1 (new\u{fffd}bearings)\nHeld: pump P2 (old)\n\n"
+  })
+}
+
+test "a held pump stops, and stays off after a kill or a power cut" {
+  with_site(story: () => {
+    first = start_command(keeper_command)
+    wait(35s + 5m)
+    hold("pump P1")
+    wait(6s)
+    expect not is_pumping() and first.stderr().contains("The manager held pump P1.")
+    wait(8m)
+    if each(true, false) { first.signal(:kill) } else { power_loss() }
+    second = start_command(keeper_command)
+    wait(1m)
+    expect Peers.world.history() == "P1>A P2>A P2>A"
+    expect status().ends_with(
+      "1 of 6  held\nP2          0.1  2 of 6  running\n\nHeld: pump P1\n\nNo suspected faults.\n"
+    )
+
+    shut_down(second)
+  })
+}
+
+test "a cistern that's held while no keeper runs can be drained" {
+  Peers.world = Building { ..with_tanks([3000, 6000]), street: -15_000.0 }
+  with_site(story: () => {
+    use_folder()
+    hold("cistern")
+    keeper = start_command(keeper_command)
+    wait(31m)
+    expect Peers.world.history() == "" and status().starts_with("Supply remaining: 5.4 hours,")
+    Peers.world.street = 0.0
+    release("cistern")
+    wait(10m)
+    expect Peers.world.history() == "P1>A" and is_pumping() and status().contains("No suspected")
+    expect keeper.stderr().contains("The manager released the cistern.")
+    shut_down(keeper)
+  })
+}
+
+test "holding a pump or a tank leaves its namesake at work" {
+  (kind, history) = each(("pump", "P2>Bloco 1/2"), ("tank", "Bloco 1/2>B"))
+  Peers.world = with_tanks([1000, 3000])
+  Peers.world.roofs[0].name = "Bloco 1/2"
+  Peers.world.motors[0].name = "Bloco 1/2"
+  Peers.replies["a"] = level_json(1000.0)
+  with_site(story: () => {
+    use_folder()
+    write_file("site.json", site_file(6).replace(`"A"`, `"Bloco 1/2"`).replace("P1", "Bloco 1/2"))
+    hold("{kind} 'Bloco 1/2'")
+    keeper = start_command(keeper_command)
+    wait(1m)
+    expect Peers.world.history() == history
+    shut_down(keeper)
   })
 }

@@ -1,32 +1,46 @@
 // The manager's commands. They work through the state folder, whether or not a keeper is running.
 import error
 import printf
+import system
 import ./folder { Folder }
-import ./ledger { Fault }
+import ./ledger { Fault, Ledger }
 import ./report
+import ./works { Target }
 
 // A running keeper writes its overview in every round, and no round should take this long.
 const overview_life = 1m
+
+fn used_ledger(state: Folder) -> Ledger {
+  state.load_ledger() else fail error.other("no keeper has used {state.path.display()}")
+}
 
 // The faults that the manager hasn't asked to clear.
 fn open_faults(state: Folder) -> List<Fault> {
   // A request is only removed once the ledger is saved without its fault, so in this order a
   // cleared fault can't show again.
   cleared = state.clear_requests()
-  book = state.load_ledger() else fail error.other("no keeper has used {state.path.display()}")
-  book.faults.filter(fault => not cleared.has(fault.number))
+  used_ledger(state).faults.filter(fault => not cleared.has(fault.number))
+}
+
+fn works_list(state: Folder) -> Text {
+  planned = state.load_works() catch e {
+    return printf.replace_control_chars("Can't read the holds: {e}") + "\n\n"
+  }
+
+  report.works_list(planned)
 }
 
 pub fn status(state: Folder) -> Text {
   faults = report.fault_list(open_faults(state))
+  lists = works_list(state) + faults
   (overview, written) = state.load_overview()
-    else return "The keeper isn't reporting, so the supply is unknown.\n\n{faults}"
+    else return "The keeper isn't reporting, so the supply is unknown.\n\n{lists}"
   if (Clock.now() - written).abs() > overview_life {
     return "The keeper hasn't reported since {report.date(written)}, so the supply is unknown.\n\n"
-      + faults
+      + lists
   }
 
-  "{overview}\n{faults}"
+  "{overview}\n{lists}"
 }
 
 pub fn clear(state: Folder, number: Int) -> Text {
@@ -45,4 +59,27 @@ pub fn clear(state: Folder, number: Int) -> Text {
   state.request_clear(number)
   subject = printf.replace_control_chars(fault.finding.subject)
   "Cleared fault {number}: {fault.finding.problem.title} at {subject}.\n"
+}
+
+pub fn hold(state: Folder, target: Target, why: Text?) -> Text {
+  progress = used_ledger(state).progress
+  reason: Text? = if why?.is_blank() == true { none } else { why }
+  state.change_works((edit planned) => {
+    planned.number_after(progress)
+    planned.hold(target, reason)
+  })
+
+  "Held {printf.replace_control_chars(target.describe())}.\n"
+}
+
+pub fn release(state: Folder, target: Target) -> Text {
+  progress = used_ledger(state).progress
+  state.change_works((edit planned) => {
+    planned.number_after(progress)
+    if not planned.release(target) {
+      fail error.other(system.unquoted_line("{target.describe()} isn't held"))
+    }
+  })
+
+  "Released {printf.replace_control_chars(target.describe())}.\n"
 }

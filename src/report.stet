@@ -4,6 +4,7 @@ import unicode
 import ./gauge { Gauge }
 import ./keeper { Keeper }
 import ./ledger { Fault }
+import ./works { Target, Works }
 
 // The hours of supply, the levels and the pumps, as the keeper sees them now. `may_start` is false
 // while the ledger can't be saved.
@@ -21,6 +22,26 @@ pub fn overview(state: Keeper, may_start: Bool) -> Text {
     {unicode.format_table(tanks, [:left, :right, :right, :right])}
     {unicode.format_table(pumps, [:left, :right, :right])}
     """
+}
+
+// Ends with a blank line, unless it's empty.
+pub fn works_list(planned: Works) -> Text {
+  var text = ""
+  for hold in planned.holds.sorted_by(hold => place_in_list(hold.target)) {
+    if hold.released is none {
+      text.add("Held: {printf.replace_control_chars(hold.describe())}\n")
+    }
+  }
+
+  if text.is_empty() { text } else { text + "\n" }
+}
+
+fn place_in_list(target: Target) -> (Int, Text) {
+  match target {
+    :cistern => (0, "")
+    :tank(name) => (1, name)
+    :pump(name) => (2, name)
+  }
 }
 
 pub fn fault_list(faults: [Fault]) -> Text {

@@ -6,14 +6,16 @@ import tasks
 import ./devices { Panel, Sensor }
 import ./folder { Folder }
 import ./gauge { Reading }
-import ./keeper { Keeper, Order, Vessel }
+import ./keeper { Job, Keeper, Order, Vessel }
 import ./ledger { Fault, Ledger, SoundFill, Uptime }
 import ./report
 import ./site { Site }
 import ./tally
+import ./works { Progress, Works }
 
-// Starts, stops, faults and sound fills are saved at once, and so is what's pumped while the
-// cistern's reading stands still. Wear and the clock can wait this long, to spare the disk.
+// Starts, stops, faults, sound fills and progress with the works are saved at once, and so is
+// what's pumped while the cistern's reading stands still. Wear and the clock can wait this long, to
+// spare the disk.
 const save_interval = 1m
 
 // Time for the last stop and the last save, after a signal.
@@ -96,10 +98,22 @@ fn Source.poll(self, interval: Duration, clock: Stopwatch) {
 // ## Giving orders
 
 // What the latest save held.
-data Saved { faults: List<Fault>, sound_fills: List<SoundFill>, run: tally.Run?, at: Uptime }
+data Saved {
+  faults: List<Fault>,
+  sound_fills: List<SoundFill>,
+  run: tally.Run?,
+  progress: Progress,
+  at: Uptime,
+}
 
 fn Saved.of(book: Ledger) -> Saved {
-  Saved { faults: book.faults, sound_fills: book.sound_fills, run: book.tally.run, at: book.clock }
+  Saved {
+    faults: book.faults,
+    sound_fills: book.sound_fills,
+    run: book.tally.run,
+    progress: book.progress,
+    at: book.clock,
+  }
 }
 
 type Runner {
@@ -172,11 +186,13 @@ pub fn run(plan: Site, take equipment: Equipment, state: Folder) {
 
 fn Runner.round(edit self) {
   // Each round gives the panel one order. It's the one that was decided on, except that a start
-  // becomes a stop if it wasn't saved, or is no longer safe.
+  // becomes a stop if it wasn't saved, may have been held since, or is no longer safe.
   claim Keeper.decide.calls.size == 1 and Panel.send.calls.size == 1
   claim before Keeper.decide(_, _, _, may_start) { may_start == (old @saved is not none) }
   claim before Panel.send(_, _, order) {
-    is_called_off = Folder.save_ledger failed _ or Keeper.is_still_safe returned false
+    is_called_off = Folder.save_ledger failed _
+      or Runner.late_hold returned some(_)
+      or Keeper.is_still_safe returned false
     last Keeper.decide returned decided
       and if is_called_off { order is :stop } else { order == decided }
   }
@@ -186,7 +202,7 @@ fn Runner.round(edit self) {
     Panel.send returned _ or Keeper.decide returned :start(_)
   }
 
-  // Nor does it wait for the manager's files, though each round sees to those.
+  // Nor does it wait for the requests or the overview, though each round sees to those.
   claim Folder.clear_requests called and Folder.save_overview called
   claim before Folder.save_overview(_, _) { Panel.send returned _ }
   claim before Folder.clear_requests(_) { Panel.send returned _ }
@@ -223,12 +239,19 @@ fn Runner.round(edit self) {
   claim if @saved is some(saved) { saved.faults == @keeper.ledger.faults }
   claim if @saved is none { Folder.save_ledger failed _ }
 
-  for vessel, reading in Inbox.take_all() { @keeper.observe(vessel, reading) }
+  // In this order, no reading that was taken during a hold can reach the keeper before the hold.
+  readings = Inbox.take_all()
+  @heed_works()
+  for vessel, reading in readings { @keeper.observe(vessel, reading) }
   match @keeper.decide(@clock.now(), Clock.now(), @saved is not none) {
     :start(job) => {
       // The start is saved first, so that no crash can leave it uncounted. A slow save may have let
-      // the readings go stale.
-      if @save() and @keeper.is_still_safe(job, @clock.now()) {
+      // the readings go stale, or a hold come in.
+      is_saved = @save()
+      if is_saved and @late_hold(job) is some(reason) {
+        @keeper.end_fill(reason)
+        @send(:stop)
+      } else if is_saved and @keeper.is_still_safe(job, @clock.now()) {
         @send(:start(job))
       } else {
         @keeper.end_fill("its start couldn't be saved in time")
@@ -242,6 +265,36 @@ fn Runner.round(edit self) {
   if @needs_save() { _ = @save() }
   @serve_manager()
   for line in @keeper.take_news() { log(line) }
+}
+
+// What a slow read returns may be out of date. After a prompt one, an order is sent or given up
+// within `stale_seconds` of any hold that it missed.
+fn Runner.read_works(self) -> Works {
+  asked = @clock.now()
+  planned = @state.load_works()
+  took = @clock.now() - asked
+  if took > @keeper.site.timing.timeout() { fail error.other("reading them took {took}") }
+  planned
+}
+
+fn Runner.heed_works(edit self) {
+  planned = @read_works() catch e {
+    if @keeper.can_read_holds and not tasks.is_canceled() {
+      log("Can't read the holds, so nothing will be pumped: {e}")
+    }
+
+    @keeper.lose_holds(@clock.now())
+    return
+  }
+
+  if not @keeper.can_read_holds { log("The holds can be read again.") }
+  @keeper.heed(planned, @clock.now())
+}
+
+// Returns a reason not to start the job, if it may have been held since it was decided on.
+fn Runner.late_hold(self, job: Job) -> Text? {
+  planned = @read_works() catch e { return "the holds can't be read: {e}" }
+  "{(try @keeper.interruption(job, planned)).describe()} was held"
 }
 
 // Neither job's failure holds up the other.
@@ -301,6 +354,7 @@ fn Runner.needs_save(self) -> Bool {
   count = @keeper.ledger.tally
   saved.faults != @keeper.ledger.faults
     or saved.sound_fills != @keeper.ledger.sound_fills
+    or saved.progress != @keeper.ledger.progress
     or saved.run?.is_open != count.run?.is_open
     or (saved.run != count.run and count.needs_saving(@keeper.now(), @keeper.site.timing))
     or @keeper.now() - saved.at >= save_interval

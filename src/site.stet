@@ -2,6 +2,7 @@
 import json { Json }
 import system { Setting }
 import time
+import ./works { Target }
 
 // These ranges are far beyond any building. They're here to keep the arithmetic from overflowing.
 pub type Litres = Int where 0 <= it <= 100_000_000
@@ -71,5 +72,13 @@ pub data Site is Json {
   where not tanks.is_empty() and not pumps.is_empty(), "there has to be a tank and a pump",
     are_distinct(tanks.map(tank => tank.name)), "two tanks have the same name",
     are_distinct(pumps.map(pump => pump.name)), "two pumps have the same name"
+
+pub fn Site.has(self, target: Target) -> Bool {
+  match target {
+    :cistern => true
+    :tank(name) => @tanks.any(tank => tank.name == name)
+    :pump(name) => @pumps.any(pump => pump.name == name)
+  }
+}
 
 fn are_distinct(names: [Name]) -> Bool { Set.of(names).size == names.size }

@@ -1,5 +1,6 @@
 // The manager's planned works. Each command has a number, so that a keeper can tell what has
 // happened since it last looked, even a hold that has already been released.
+import json { Json }
 
 pub type Target = cistern | tank(name: Text) | pump(name: Text)
 
@@ -23,6 +24,8 @@ pub type Works {
   pub readonly holds: List<Hold>,  // Each target's latest.
 }
 
+pub Works is Json { is_saved = true }
+
 pub fn Works.new() -> Works { Works { last_command: 0, holds: [] } }
 
 pub fn Works.is_held(self, target: Target) -> Bool {
@@ -32,6 +35,11 @@ pub fn Works.is_held(self, target: Target) -> Bool {
 // Whether it has been held at any time since the command with this number.
 pub fn Works.was_held_since(self, target: Target, command: Size) -> Bool {
   @holds.any(hold => not (hold.released is some(at) and at <= command) and hold.target == target)
+}
+
+// If the works' file was removed, its numbers mustn't be used again.
+pub fn Works.number_after(edit self, progress: Progress) {
+  @last_command = max(@last_command, progress.heeded)
 }
 
 pub fn Works.hold(edit self, target: Target, why: Text?) {
