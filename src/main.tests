@@ -951,3 +951,122 @@ test "holding a pump or a tank leaves its namesake at work" {
     shut_down(keeper)
   })
 }
+
+test "a hold outlasts its name leaving the site's file, and can still be released" {
+  with_site(story: () => {
+    use_folder()
+    hold("pump P1")
+    write_file("site.json", site_file(6).replace("P1", "P3"))
+    first = start_command(keeper_command)
+    wait(20s)
+    is_released = each(false, true)
+    if is_released { release("pump P1") }
+    shut_down(first)
+    write_file("site.json", site_file(6))
+    second = start_command(keeper_command)
+    wait(1m)
+    expect Peers.world.history() == if is_released { "P1>A" } else { "P2>A" }
+    shut_down(second)
+  })
+}
+
+test "a start isn't sent if a hold came while it was saved" {
+  with_site(story: () => {
+    use_folder()
+    (words, history) =
+      each(("cistern", ""), ("tank A", ""), ("pump P1", "P2>A"), ("tank B", "P1>A"))
+    hold(words)
+    held = read_file("state/works.json") else panic("a hold was saved")
+    scenarios.remove_file("state/works.json")
+
+    keeper = start_command(keeper_command)
+    wait(32s)
+    set_disk_fault(:slow(5s))
+    wait(10s)
+    expect Peers.world.history() == ""
+    write_file("state/works.json", held)  // The command itself would wait for the slow disk.
+    set_disk_fault(:ok)
+    wait(1m)
+    expect keeper.stderr().contains("Starting P1 to fill A.") and Peers.world.history() == history
+    shut_down(keeper)
+  })
+}
+
+test "nothing is pumped while the holds are damaged, and no command replaces them" {
+  with_site(story: () => {
+    keeper = start_command(keeper_command)
+    wait(each(0s, 1m))
+    damaged = each("", "\{\}", `{"last_command": 1, "holds": [`)
+    write_file("state/works.json", damaged)
+    wait(6s)
+    expect scenarios.consistently(2m, () => not is_pumping())
+    expect keeper.stderr().count("Can't read the holds") == 1
+      and keeper.stderr().contains("damaged")
+    expect status().contains("Can't read the holds: ")
+    expect status().count("off until the holds can be read") == 2
+    expect run_command(hold_command("tank B")).exit_code == 1
+    expect read_file("state/works.json") == damaged
+
+    scenarios.remove_file("state/works.json")
+    wait(10s)
+    expect is_pumping()
+    shut_down(keeper)
+  })
+}
+
+test "holds that took too long to read aren't relied on" {
+  with_site(story: () => {
+    use_folder()
+    hold("tank B")
+    keeper = start_command(keeper_command)
+    wait(1m)
+    set_disk_fault(:stalled("state/works.json"))
+    wait(17s)
+    expect is_pumping()
+    set_disk_fault(:ok)
+    wait(1s)
+    expect not is_pumping() and keeper.stderr().contains("reading them took")
+    shut_down(keeper)
+  })
+}
+
+test "commands that run at once take turns" {
+  commands = [hold_command("tank A"), hold_command("pump P1 --why new"), release_command("pump P1")]
+  with_site(story: () => {
+    use_folder()
+    hold("pump P1")
+    scenarios.check_concurrent(each(commands), each(commands), ["status --state state"])
+  })
+}
+
+test "whatever fails, a command is carried out whole or not at all" {
+  with_site(story: () => {
+    use_folder()
+    hold("pump P1")
+    command = each(hold_command("tank A"), release_command("pump P1"))
+    scenarios.check_all_or_nothing(command, reads: ["status --state state"])
+  })
+}
+
+test "whatever fails while managers hold both pumps at once, one that was held never runs" {
+  with_site(story: () => {
+    use_folder()
+    pumps = ["P1", "P2"]
+    results = simulate(() => {
+      keeper = start_command(keeper_command)
+      wait(4990ms)  // The commands meet the keeper's first round.
+      ended = tasks.map(pumps, pump => run_command(hold_command("pump {pump}")))
+      keeper.signal(:kill)
+      ended
+    })
+
+    power_loss()
+    keeper = start_command(keeper_command)
+    wait(1m)
+    for at, result in results {
+      expect result.exit_code != 0 or not Peers.world.history().contains(pumps[at])
+    }
+
+    shut_down(keeper)
+  })
+}
