@@ -292,9 +292,7 @@ fn Keeper.waiting(self, at: Size) -> supply.Waiting? {
   if @is_tank_held(at) { return none }
   state = @tanks[at]
   tower = try @tower(at)
-  if not state.needs_water or not tower.can_be_filled or @tank_hazard(at) is not none {
-    return none
-  }
+  if not @needs_water(at) or not tower.can_be_filled or @tank_hazard(at) is not none { return none }
 
   if interlock.was_just_full(@site.tanks[at], state.levels, @now(), @site.timing) { return none }
   supply.Waiting { tank: at, lasts: tower.time_left(), filled: state.last_filled }
@@ -525,6 +523,7 @@ pub fn Keeper.decide(edit self, now: Uptime, date: Moment, may_start: Bool) -> O
   }
 
   @ledger.advance_to(now)
+  @review_top_up()
   @is_last_start_needed = @needs_last_start()
   @check_cistern_sensor(date)
   order: Order = match copy @phase {
@@ -987,8 +986,7 @@ fn Keeper.blame(self, suspicion: Suspicion, flows: Flows) -> Finding? {
 // Water that leaves the cistern while no pump runs isn't arriving anywhere.
 fn Keeper.check_cistern(edit self, date: Moment) {
   drift = @cistern.long_drift(@now(), @site.timing) else return
-  smallest = @site.pumps.map(pump => pump.litres_per_hour).min() else panic("a site has a pump")
-  if diagnosis.is_cistern_leaking(drift, smallest) {
+  if diagnosis.is_cistern_leaking(drift, @site.smallest_flow()) {
     evidence = "it lost {(-drift).with_commas()} L/h with every pump off"
     @report(Finding { problem: :cistern_leak, subject: "the cistern", evidence }, date)
   }

@@ -1647,6 +1647,105 @@ test "nothing done to a held vessel lists a fault, pauses a fill or passes for a
   expect rig.faults() == "" and not rig.has_paused()
 }
 
+// ## Top-ups
+
+fn Rig.is_topping_up(self) -> Bool { @planned.is_topping_up(@keeper.ledger.progress) }
+
+fn topping_rig(take world: Building) -> Rig {
+  var rig = rig_of(world)
+  rig.planned.ask_for_top_up()
+  rig
+}
+
+test "a top-up fills each tank in turn, but not one that's nearly full, even across a restart" {
+  var rig = topping_rig(with_tanks([7000, 8000, 8700]))
+  rig.run(35s + 3m)
+  expect rig.keeper.take_news().count(line => line == "A top-up has begun.") == 1
+  (restarts, history) = each((false, "P1>A P2>B"), (true, "P1>A P2>A P1>B"))
+  if restarts { rig.restart() }
+  rig.run(8m)
+  expect rig.is_topping_up() and rig.world.roofs[0].litres > 8990.0
+  rig.run(2h)
+  expect rig.world.history() == history and not rig.is_topping_up()
+  expect rig.keeper.news.filter(line => line.contains("top-up")) == ["The top-up has ended."]
+}
+
+test "a tank is left if it's within one check of the smallest pump's flow of its full mark" {
+  (litres, runs) = each((8699, 1), (8700, 0))
+  var rig = topping_rig(unequal_building([litres]))
+  rig.world.roofs[0].draw = 0.0
+  rig.run(10m)
+  expect rig.world.runs.size == runs and not rig.is_topping_up()
+}
+
+test "a top-up stops at the reserve, and waits" {
+  var rig = topping_rig(Building { ..with_tanks([5000]), cistern: 6500.0 })
+  rig.run(30m)
+  expect 5000.0 <= rig.world.cistern <= 5400.0 and rig.is_topping_up()
+}
+
+test "a held tank leaves the top-up, and waits for its low mark once it's released" {
+  var rig = rig_of(with_tanks([7000, 7000]))
+  is_held_first = each(true, false)
+  if is_held_first { rig.hold(:tank("A")) }
+  rig.planned.ask_for_top_up()
+  rig.run(each(0s, 10s))
+  if not is_held_first { rig.hold(:tank("A")) }
+  rig.run(each(0s, 2m, 20m))
+  rig.release(:tank("A"))
+  rig.run(1h)
+  expect rig.world.history() == "P1>B" and not rig.is_topping_up()
+}
+
+test "a tank that's released just before a top-up is in it, unless it's nearly full" {
+  (litres, history) = each((7000, "P1>A"), (8700, ""))
+  var rig = rig_of(with_tanks([litres]))
+  rig.hold(:tank("A"))
+  rig.run(each(0s, 1m))
+  rig.release(:tank("A"))
+  rig.planned.ask_for_top_up()
+  rig.run(20m)
+  expect rig.world.history() == history
+}
+
+test "a top-up waits for a held cistern or pump, a stale reading or a jammed valve" {
+  var rig = topping_rig(with_tanks([7000]))
+  match each(0..4) {
+    0 => rig.hold(:cistern)
+    1 => for pump in ["P1", "P2"] { rig.hold(:pump(pump)) }
+    2 => rig.world.roofs[0].has_sensor = false
+    else => rig.world.roofs[0].is_jammed = true
+  }
+
+  rig.run(20m)
+  expect rig.world.history() == "" and rig.is_topping_up()
+}
+
+test "a tank that's cut off, or gone from the site, leaves the top-up for good" {
+  var rig = topping_rig(with_tanks([7000]))
+  rig.run(2m)
+  if each(true, false) {
+    rig.list(:burst_line, "A")
+  } else {
+    _ = rig.world.stop()
+    rig.world.roofs[0].name = "Z"
+    rig.keeper = Keeper.new(site_of(rig.world), rig.keeper.ledger)
+  }
+
+  rig.run(5s)
+  rig.keeper.clear(1)
+  rig.run(5m)
+  expect rig.world.history() == "P1>A" and not rig.is_topping_up()
+}
+
+test "asking again begins the top-up afresh" {
+  var rig = topping_rig(with_tanks([7000, 8410]))
+  rig.run(each(5m, 30m))
+  rig.planned.ask_for_top_up()
+  rig.run(30m)
+  expect rig.world.history() == "P1>A P2>B" and not rig.is_topping_up()
+}
+
 // ## Anything at all
 
 type Happening =
@@ -1659,6 +1758,8 @@ type Happening =
   | street(hundreds: u8)
   | restart
   | clear(u8)
+  | hold_or_release(u8)
+  | top_up
 
 type Pause = Int where 1 <= it <= 120
 
@@ -1683,6 +1784,11 @@ test "whatever happens, the building comes to no harm, and recovers" (
       :street(hundreds) => rig.world.street = F64(hundreds) * 100.0
       :restart => rig.restart()
       :clear(number) => rig.keeper.clear(number % 4)
+      :hold_or_release(which) => {
+        target = first_job[which % 3]
+        if not rig.planned.release(target) { rig.hold(target) }
+      }
+      :top_up => rig.planned.ask_for_top_up()
     }
 
     out = rig.world.motors.map(motor => motor.name).filter(name => rig.keeper.ledger.is_out(name))
@@ -1693,7 +1799,8 @@ test "whatever happens, the building comes to no harm, and recovers" (
     expect not rig.world.runs[earlier..].any(run => out.has(run.pump) or cut_off.has(run.tank))
   }
 
-  // Once all is mended and cleared, both towers get their water.
+  // Once all is mended, released and cleared, both towers get their water.
+  for target in first_job { _ = rig.planned.release(target) }
   rig.link = :working
   rig.world = Building {
     ..rig.world,

@@ -79,7 +79,7 @@ pub spec fn has_counted(book: Ledger, pump: Pump) -> Bool {
 pub spec fn Keeper.is_waiting(self, tank: Int) -> Bool {
   @can_take_water(tank)
     and @has_had_room(tank)
-    and @tanks[tank].needs_water
+    and (@tanks[tank].needs_water or @ledger.progress.topping_up.has(@site.tanks[tank].name))
     and not @is_set_aside(tank)
 }
 

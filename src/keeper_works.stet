@@ -23,7 +23,15 @@ pub fn Keeper.heed(edit self, latest: Works, now: Uptime) {
   if latest.was_held_since(:cistern, heeded) { @cistern.hold() }
   if not latest.is_held(:cistern) { @cistern.release(@now()) }
   for at in 0..@tanks.size { @heed_tank(at) }
-  @ledger.set_progress(Progress { heeded: max(heeded, latest.last_command) })
+
+  topping_up: List<Text> = if latest.top_up > heeded {
+    @site.tanks.map(tank => tank.name)
+  } else {
+    @ledger.progress.topping_up
+  }
+
+  @ledger.set_progress(Progress { heeded: max(heeded, latest.last_command), topping_up })
+  @narrow_top_up(latest.left_in_top_up(topping_up, heeded))
 }
 
 fn Keeper.heed_tank(edit self, at: Size) {
@@ -64,4 +72,39 @@ fn Keeper.end_unjudged(edit self, reason: Str) {
   if @suspicion is not none { @news.push("The flows won't be judged: {reason}.") }
   @end_fill(reason)
   @suspicion = none
+}
+
+// ## Top-ups
+
+pub fn Keeper.needs_water(self, at: Size) -> Bool {
+  @tanks[at].needs_water or @ledger.progress.topping_up.has(@site.tanks[at].name)
+}
+
+// A tank that's gone from the site's file leaves too.
+fn Keeper.review_top_up(edit self) {
+  var remaining = List<Text>()
+  for at, tank in @site.tanks {
+    if @ledger.progress.topping_up.has(tank.name) and not @leaves_top_up(at) {
+      remaining.push(tank.name)
+    }
+  }
+
+  @narrow_top_up(remaining)
+}
+
+fn Keeper.leaves_top_up(self, at: Size) -> Bool {
+  tank = @site.tanks[at]
+  if @ledger.is_cut_off(tank.name) { return true }
+  level = @tanks[at].levels.fresh(@now(), @site.timing) else return false
+  room = tank.full_litres - level.litres
+  if @job()?.tank == at { return room <= 0 }
+  room <= @site.smallest_flow() * @site.timing.check.ms() / 1h.ms()
+}
+
+fn Keeper.narrow_top_up(edit self, take remaining: List<Text>) {
+  if remaining.is_empty() and not @ledger.progress.topping_up.is_empty() {
+    @news.push("The top-up has ended.")
+  }
+
+  @ledger.set_progress(Progress { ..@ledger.progress, topping_up: remaining })
 }

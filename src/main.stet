@@ -3,6 +3,7 @@
 // pumpkeeper clear FAULT --state FOLDER
 // pumpkeeper hold (pump NAME | tank NAME | cistern) --site FILE [--why TEXT] --state FOLDER
 // pumpkeeper release (pump NAME | tank NAME | cistern) --state FOLDER
+// pumpkeeper top-up --state FOLDER
 //
 // Keeps a condominium's rooftop tanks filled from its cistern.
 import cli
@@ -54,6 +55,7 @@ type Command =
   | clear(fault: Int)   // clear the fault that has this number, once it's repaired
   | hold(Target, Hold)  // keep a pump, a tank or the cistern out of use, for planned works
   | release(Target)     // put what's held back to work
+  | top_up              // fill every tank, whatever its low mark
 
 data Run {
   site: cli.File,  // the JSON file that describes the tanks and pumps
@@ -114,6 +116,7 @@ fn main() -> u8 {
         io.write_stdout(manager.hold(state, target, given.why))
       }
       :release(target) => io.write_stdout(manager.release(state, target))
+      :top_up => io.write_stdout(manager.top_up(state))
     }
   } catch e {
     return io.report(1, "pumpkeeper: {e}")

@@ -836,7 +836,8 @@ test "whatever fails while managers clear one fault at once, the other stays" {
 test "the manager's commands refuse a folder that no keeper has used" {
   with_site(story: () => {
     if each(false, true) { write_file("typo/other", "") }
-    command = each("status", "clear 1", "hold cistern --site site.json", "release pump P1")
+    command =
+      each("status", "clear 1", "hold cistern --site site.json", "release pump P1", "top-up")
     result = run_command("{command} --state typo")
     expect result.exit_code == 1 and result.stderr.contains("no keeper has used")
     expect read_file("typo/works.json") is none
@@ -844,6 +845,8 @@ test "the manager's commands refuse a folder that no keeper has used" {
 }
 
 // ## Planned works
+
+const top_up_command = "top-up --state state"
 
 fn hold_command(words: Str) -> Text { "hold {words} --site site.json --state state" }
 fn release_command(words: Str) -> Text { "release {words} --state state" }
@@ -1031,7 +1034,13 @@ test "holds that took too long to read aren't relied on" {
 }
 
 test "commands that run at once take turns" {
-  commands = [hold_command("tank A"), hold_command("pump P1 --why new"), release_command("pump P1")]
+  set_time_limit(120s)
+  commands = [
+    hold_command("tank A"),
+    hold_command("pump P1 --why new"),
+    release_command("pump P1"),
+    top_up_command,
+  ]
   with_site(story: () => {
     use_folder()
     hold("pump P1")
@@ -1043,7 +1052,7 @@ test "whatever fails, a command is carried out whole or not at all" {
   with_site(story: () => {
     use_folder()
     hold("pump P1")
-    command = each(hold_command("tank A"), release_command("pump P1"))
+    command = each(hold_command("tank A"), release_command("pump P1"), top_up_command)
     scenarios.check_all_or_nothing(command, reads: ["status --state state"])
   })
 }
@@ -1067,6 +1076,65 @@ test "whatever fails while managers hold both pumps at once, one that was held n
       expect result.exit_code != 0 or not Peers.world.history().contains(pumps[at])
     }
 
+    shut_down(keeper)
+  })
+}
+
+test "works are planned in a folder from before there were holds" {
+  with_site(story: () => {
+    write_file("site.json", site_file(6).replace(`"A"`, `"Ipê"`).replace(`"B"`, `"Cedro"`))
+    write_file(
+      "state/ledger.json",
+      """
+        \{"clock":780000,"starts":[\{"pump":"P1","at":360000\}],"run_times":\{"P1":225000\},
+        "faults":[\{"number":1,"found":"2027-01-07T09:13:00Z","finding":\{"problem":"dry_running",
+        "subject":"P1","evidence":"it was dry","filling":"Cedro"\}\}],"faults_found":1\}
+        """,
+    )
+
+    hold("pump P1 --why 'new bearings'")
+    hold("tank Ipê")
+    expect run_command("clear 1 --state state").exit_code == 0
+    expect run_command(top_up_command) == CommandResult { stdout: "Topping up.\n" }
+    expect status()
+      == "The keeper isn't reporting, so the supply is unknown.\n\n"
+        + "Held: tank Ipê\nHeld: pump P1 (new bearings)\nTopping up.\n\nNo suspected faults.\n"
+  })
+}
+
+test "after a power cut, a top-up goes on with just the tanks that remained" {
+  Peers.world = with_tanks([7000, 8410])
+  with_site(story: () => {
+    use_folder()
+    expect run_command(top_up_command).exit_code == 0
+    _ = start_command(keeper_command)
+    wait(each(10s, 35s + 3m))
+    power_loss()
+    wait(2m)  // B is now over 600 litres from its full mark.
+    expect status().ends_with("is unknown.\n\nTopping up.\n\nNo suspected faults.\n")
+    keeper = start_command(keeper_command)
+    wait(13m)
+    expect Peers.world.roofs[0].litres > 8900.0 and not Peers.world.history().contains("B")
+    expect keeper.stderr().contains("The top-up has ended.")
+      and not status().contains("Topping up.")
+    shut_down(keeper)
+  })
+}
+
+test "holding its last tank ends a top-up at once, and one can follow the works' removal" {
+  Peers.world = with_tanks([7000, 9000])
+  with_site(story: () => {
+    use_folder()
+    expect run_command(top_up_command).exit_code == 0
+    keeper = start_command(keeper_command)
+    wait(10s)
+    hold("tank A")
+    expect status().ends_with("\n\nHeld: tank A\n\nNo suspected faults.\n")
+    wait(10s)
+    scenarios.remove_file("state/works.json")
+    expect run_command(top_up_command).exit_code == 0
+    wait(30s)
+    expect Peers.world.history() == "P1>A"
     shut_down(keeper)
   })
 }

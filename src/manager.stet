@@ -27,7 +27,7 @@ fn works_list(state: Folder) -> Text {
     return printf.replace_control_chars("Can't read the holds: {e}") + "\n\n"
   }
 
-  report.works_list(planned)
+  report.works_list(planned, used_ledger(state).progress)
 }
 
 pub fn status(state: Folder) -> Text {
@@ -82,4 +82,14 @@ pub fn release(state: Folder, target: Target) -> Text {
   })
 
   "Released {printf.replace_control_chars(target.describe())}.\n"
+}
+
+pub fn top_up(state: Folder) -> Text {
+  progress = used_ledger(state).progress
+  state.change_works((edit planned) => {
+    planned.number_after(progress)
+    planned.ask_for_top_up()
+  })
+
+  "Topping up.\n"
 }

@@ -4,7 +4,7 @@ import unicode
 import ./gauge { Gauge }
 import ./keeper { Keeper }
 import ./ledger { Fault }
-import ./works { Target, Works }
+import ./works { Progress, Target, Works }
 
 // The hours of supply, the levels and the pumps, as the keeper sees them now. `may_start` is false
 // while the ledger can't be saved.
@@ -25,7 +25,7 @@ pub fn overview(state: Keeper, may_start: Bool) -> Text {
 }
 
 // Ends with a blank line, unless it's empty.
-pub fn works_list(planned: Works) -> Text {
+pub fn works_list(planned: Works, progress: Progress) -> Text {
   var text = ""
   for hold in planned.holds.sorted_by(hold => place_in_list(hold.target)) {
     if hold.released is none {
@@ -33,6 +33,7 @@ pub fn works_list(planned: Works) -> Text {
     }
   }
 
+  if planned.is_topping_up(progress) { text.add("Topping up.\n") }
   if text.is_empty() { text } else { text + "\n" }
 }
 
@@ -96,7 +97,7 @@ fn tank_row(state: Keeper, at: Size) -> List<Text> {
     "refused by the panel"
   } else if state.job()?.tank == at {
     "filling"
-  } else if tank.needs_water {
+  } else if state.needs_water(at) {
     "waiting for water"
   } else {
     "ok"

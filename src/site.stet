@@ -73,6 +73,10 @@ pub data Site is Json {
     are_distinct(tanks.map(tank => tank.name)), "two tanks have the same name",
     are_distinct(pumps.map(pump => pump.name)), "two pumps have the same name"
 
+pub fn Site.smallest_flow(self) -> Rate {
+  @pumps.map(pump => pump.litres_per_hour).min() else panic("a site has a pump")
+}
+
 pub fn Site.has(self, target: Target) -> Bool {
   match target {
     :cistern => true

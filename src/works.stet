@@ -22,11 +22,12 @@ pub fn Hold.describe(self) -> Text {
 pub type Works {
   pub readonly last_command: Size,
   pub readonly holds: List<Hold>,  // Each target's latest.
+  pub readonly top_up: Size,       // The number of the latest command that asked for one, or 0.
 }
 
 pub Works is Json { is_saved = true }
 
-pub fn Works.new() -> Works { Works { last_command: 0, holds: [] } }
+pub fn Works.new() -> Works { Works { last_command: 0, holds: [], top_up: 0 } }
 
 pub fn Works.is_held(self, target: Target) -> Bool {
   @holds.any(hold => hold.released is none and hold.target == target)
@@ -57,6 +58,21 @@ pub fn Works.release(edit self, target: Target) -> Bool {
   true
 }
 
+pub fn Works.ask_for_top_up(edit self) {
+  @last_command += 1
+  @top_up = @last_command
+}
+
+// Those of these tanks that no hold has taken out of the top-up, since it was asked for or since
+// the command with this number.
+pub fn Works.left_in_top_up(self, tanks: [Text], heeded: Size) -> List<Text> {
+  tanks.filter(name => not @was_held_since(:tank(name), max(heeded, @top_up)))
+}
+
+pub fn Works.is_topping_up(self, progress: Progress) -> Bool {
+  @top_up > progress.heeded or not @left_in_top_up(progress.topping_up, progress.heeded).is_empty()
+}
+
 // The lines to log, for a keeper that had read `known` and heeded the commands up to this number.
 pub fn Works.news(self, known: Works, heeded: Size) -> List<Text> {
   var lines = List<Text>()
@@ -76,10 +92,12 @@ pub fn Works.news(self, known: Works, heeded: Size) -> List<Text> {
     }
   }
 
+  if @top_up > heeded { lines.push("A top-up has begun.") }
   lines
 }
 
 // How far the keepers have got with the works.
 pub data Progress {
-  heeded: Size = 0,  // The number of the latest command that one has acted on.
+  heeded: Size = 0,             // The number of the latest command that one has acted on.
+  topping_up: List<Text> = [],  // The tanks that remain in the top-up.
 }
