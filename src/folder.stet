@@ -82,6 +82,18 @@ fn Folder.decode_works(self, saved: [u8]) -> Works {
 }
 
 pub fn Folder.load_works(self) -> Works {
+  claim io.read.calls.size == 1
+  claim before io.read(path, _) { path == @works_file() }
+
+  // If the file has what a command saved, these are those very works.
+  claim every io.read(_, _) returned saved {
+    every planned: Works {
+      if json.spells(saved, planned) { succeeds and result == planned }
+    }
+  }
+
+  claim every io.read(_, _) failed problem { fails or problem.reason is :missing }
+
   saved = io.read(@works_file()) catch e {
     // A folder that has gone may have had holds in it.
     if e.reason is :missing and io.exists(@path) { return Works.new() }

@@ -11,10 +11,12 @@ pub type Gauge {
   pub readonly drift: Flow? = none,
   // No pump has affected the level since this time.
   pub readonly calm_since: Uptime,
-  // No reading up to this time is evidence, and no rate is measured by one. It's when the vessel
-  // was last released, or forever while it's held.
-  pub readonly held_until: Uptime = -forever,
+  pub readonly is_held: Bool = false,
+  pub readonly released: Uptime? = none,  // When the vessel's latest hold ended.
 }
+  claim every later in 0..@readings.size {
+    every earlier in 0..later { @readings[earlier].taken < @readings[later].taken }
+  }
 
 pub fn Gauge.new(calm_since: Uptime) -> Gauge { Gauge { calm_since } }
 
@@ -44,7 +46,17 @@ pub fn Gauge.fresh(self, now: Uptime, timing: Timing) -> Reading? {
   if now - latest.taken < timing.stale { latest } else { none }
 }
 
-pub fn Gauge.is_evidence(self, reading: Reading) -> Bool { reading.taken > @held_until }
+pub spec fn Gauge.is_after_hold(self, reading: Reading) -> Bool {
+  not @is_held and if @released is some(at) { reading.taken > at }
+}
+
+// Whether the reading may show a fault or a tower's draw.
+pub fn Gauge.is_evidence(self, reading: Reading) -> Bool {
+  claim result == @is_after_hold(reading)
+
+  if @is_held { return false }
+  reading.taken > (@released else return true)
+}
 
 // The latest reading, unless it's stale or was taken during a hold.
 pub fn Gauge.fresh_evidence(self, now: Uptime, timing: Timing) -> Reading? {
@@ -53,14 +65,15 @@ pub fn Gauge.fresh_evidence(self, now: Uptime, timing: Timing) -> Reading? {
 }
 
 pub fn Gauge.hold(edit self) {
-  @held_until = forever
+  @is_held = true
   @drift = none
 }
 
 // Does nothing unless it's held.
 pub fn Gauge.release(edit self, now: Uptime) {
-  if @held_until != forever { return }
-  @held_until = now
+  if not @is_held { return }
+  @is_held = false
+  @released = now
   @disturb_until(now)
 }
 
@@ -114,6 +127,9 @@ pub fn Gauge.fall_since(self, since: Uptime, step: Int, timing: Timing) -> Flow?
 pub fn Gauge.is_empty(self, step: Int) -> Bool { @latest() is some(level) and level.litres <= step }
 
 fn Gauge.readings_since(self, since: Uptime) -> [Reading] {
+  // Every rate is measured by these.
+  claim every reading in result { @is_after_hold(reading) }
+
   @readings[
     @readings.partition_point(reading => reading.taken < since or not @is_evidence(reading))..
   ]

@@ -101,6 +101,17 @@ pub type Keeper {
   claim @tanks.size == @site.tanks.size
   claim if @suspicion is some(it) { is_rated(@site, it.job, it.measured) }
   claim if @phase is :filling(fill) and fill.measured is some(it) { is_rated(@site, fill.job, it) }
+  claim if @phase is :filling(fill) and @suspicion is some(it) { it.job == fill.job }
+
+  // No fill or check involves what's held, and a held cistern's readings are no evidence.
+  claim if @phase is :filling(fill) { @can_read_holds and is_unheld(@site, fill.job, @planned) }
+  claim if @suspicion is some(it) { @can_read_holds and is_unheld(@site, it.job, @planned) }
+  claim if not @can_read_holds or works.is_standing(@planned.holds, :cistern) { @cistern.is_held }
+
+  claim every method except [heed, lose_holds] {
+    @planned == old @planned and @can_read_holds == old @can_read_holds
+  }
+
   claim every method { identical(@site, old @site) }
   claim every method except [hear] {
     @last_answer == old @last_answer and identical(@balked, old @balked)
@@ -119,7 +130,8 @@ pub type Keeper {
   claim every method except [observe, heed, heed_tank] {
     every at, state in @tanks {
       was = (old @tanks)[at]
-      state.levels.held_until == was.levels.held_until
+      state.levels.is_held == was.levels.is_held
+        and state.levels.released == was.levels.released
         and state.levels.drift == was.levels.drift
         and state.needs_water == was.needs_water
     }
@@ -177,8 +189,7 @@ pub fn Keeper.observe(edit self, vessel: Vessel, reading: Reading) {
 
   // A tank needs water from when it's at its low mark, outside a hold, until it's full.
   claim if vessel is :tank(at) and @tanks[at].levels.readings.last() is some(level) {
-    is_low =
-      level.litres <= @site.tanks[at].low_litres and level.taken > @tanks[at].levels.held_until
+    is_low = level.litres <= @site.tanks[at].low_litres and @tanks[at].levels.is_after_hold(level)
     @tanks[at].needs_water
       == (level.litres < @site.tanks[at].full_litres and (is_low or (old @tanks)[at].needs_water))
   }
@@ -514,9 +525,18 @@ pub fn Keeper.decide(edit self, now: Uptime, date: Moment, may_start: Bool) -> O
       }
   }
 
+  // Nothing is listed while the cistern may be held, or for a fill of a tank that's held.
+  claim every fault in @ledger.faults {
+    (old @ledger.faults).has(fault)
+      or (@can_read_holds
+        and not works.is_standing(@planned.holds, :cistern)
+        and not (fault.finding.filling is some(tank)
+          and works.is_standing(@planned.holds, :tank(tank))))
+  }
+
   // A fresh reading that has stood still through five checks of pumping is listed, outside a hold.
   claim if @cistern.readings.last() is some(level)
-      and level.taken > @cistern.held_until
+      and @cistern.is_after_hold(level)
       and @now() - level.taken < @site.timing.stale
       and (old @ledger.tally).time(@now()) >= @site.timing.check * 5 {
     @ledger.has(:stuck_sensor, "the cistern")
@@ -553,6 +573,8 @@ pub fn Keeper.is_still_safe(edit self, job: Job, now: Uptime) -> Bool {
 }
 
 fn Keeper.begin_fill(edit self) -> Order {
+  proved require @suspicion is none
+
   claim if result is :start(job) { @is_most_urgent(job.tank) }
 
   tank = @next_tank() else return :stop
@@ -800,6 +822,8 @@ fn Keeper.flows(self, job: Job, pumping: Rates, idle: Rates) -> Flows {
 
 // Returns a reason to stop, if the flows over the last check have looked wrong for long enough.
 fn Keeper.watch_flows(edit self, fill: Fill) -> Text? {
+  proved require @phase == :filling(fill)
+
   claim identical(self, Keeper { ..old self, phase: @phase, suspicion: @suspicion })
   claim if result is none { @suspicion == old @suspicion } else { @is_paused_for_check(fill) }
 
@@ -985,6 +1009,8 @@ fn Keeper.blame(self, suspicion: Suspicion, flows: Flows) -> Finding? {
 
 // Water that leaves the cistern while no pump runs isn't arriving anywhere.
 fn Keeper.check_cistern(edit self, date: Moment) {
+  claim if @cistern.is_held { @ledger.faults == old @ledger.faults }
+
   drift = @cistern.long_drift(@now(), @site.timing) else return
   if diagnosis.is_cistern_leaking(drift, @site.smallest_flow()) {
     evidence = "it lost {(-drift).with_commas()} L/h with every pump off"
@@ -993,8 +1019,9 @@ fn Keeper.check_cistern(edit self, date: Moment) {
 }
 
 fn Keeper.check_cistern_sensor(edit self, date: Moment) {
+  claim if @cistern.is_held { @ledger.faults == old @ledger.faults }
   claim if @cistern.readings.last() is some(latest)
-      and latest.taken > @cistern.held_until
+      and @cistern.is_after_hold(latest)
       and @now() - latest.taken < @site.timing.stale
       and @ledger.tally.time(@now()) >= @site.timing.check * 5 {
     @ledger.has(:stuck_sensor, "the cistern")

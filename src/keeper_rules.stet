@@ -15,7 +15,7 @@ pub spec fn Keeper.can_take_water(self, tank: Int) -> Bool {
   0 <= tank < @site.tanks.size
     and tank < @tanks.size
     and ledger.has_open_line(@ledger.faults, @site.tanks[tank].name)
-    and not @planned.is_held(:tank(@site.tanks[tank].name))
+    and not works.is_standing(@planned.holds, :tank(@site.tanks[tank].name))
     and interlock.has_room(
       @site.tanks[tank],
       @tanks[tank].levels.readings.last(),
@@ -29,8 +29,8 @@ pub spec fn Keeper.can_run(self, pump: Int, run: Duration) -> Bool {
   0 <= pump < @site.pumps.size
     and ledger.is_in_service(@ledger.faults, @site.pumps[pump].name)
     and @can_read_holds
-    and not @planned.is_held(:cistern)
-    and not @planned.is_held(:pump(@site.pumps[pump].name))
+    and not works.is_standing(@planned.holds, :cistern)
+    and not works.is_standing(@planned.holds, :pump(@site.pumps[pump].name))
     and interlock.has_water(@site.cistern, latest, @ledger.clock, @site.timing)
     and interlock.spares_reserve(@site.cistern, latest, @site.pumps[pump], run, @ledger.clock)
     and latest is some(level)
@@ -40,6 +40,15 @@ pub spec fn Keeper.can_run(self, pump: Int, run: Duration) -> Bool {
       @site.pumps[pump],
       run,
     )
+}
+
+// These works hold neither the job's pump, its tank nor the cistern.
+pub spec fn is_unheld(plan: Site, job: Job, planned: Works) -> Bool {
+  plan.pumps.get(job.pump) is some(pump)
+    and plan.tanks.get(job.tank) is some(tank)
+    and not works.is_standing(planned.holds, :pump(pump.name))
+    and not works.is_standing(planned.holds, :tank(tank.name))
+    and not works.is_standing(planned.holds, :cistern)
 }
 
 // No fresh reading says that the tank is full.

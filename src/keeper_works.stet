@@ -11,6 +11,9 @@ fn Keeper.is_cistern_held(self) -> Bool { not @can_read_holds or @planned.is_hel
 
 // Takes the works as they were just read.
 pub fn Keeper.heed(edit self, latest: Works, now: Uptime) {
+  claim @planned == latest and @can_read_holds
+  claim @ledger.starts == old @ledger.starts
+
   @ledger.advance_to(now)
   heeded = @ledger.progress.heeded
   @news.append(latest.news(@planned, heeded))
@@ -18,9 +21,9 @@ pub fn Keeper.heed(edit self, latest: Works, now: Uptime) {
     @end_unjudged("{target.describe()} was held")
   }
 
+  if latest.was_held_since(:cistern, heeded) { @cistern.hold() }
   @planned = latest
   @can_read_holds = true
-  if latest.was_held_since(:cistern, heeded) { @cistern.hold() }
   if not latest.is_held(:cistern) { @cistern.release(@now()) }
   for at in 0..@tanks.size { @heed_tank(at) }
 
@@ -48,10 +51,12 @@ fn Keeper.heed_tank(edit self, at: Size) {
 
 // Takes the place of `heed` when the works couldn't be read.
 pub fn Keeper.lose_holds(edit self, now: Uptime) {
+  claim not @can_read_holds
+
   @ledger.advance_to(now)
   @end_unjudged("the holds can't be read")
-  @can_read_holds = false
   @cistern.hold()
+  @can_read_holds = false
   for edit state in @tanks { state.levels.disturb_until(now) }
 }
 

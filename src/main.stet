@@ -26,10 +26,12 @@ claim never uses Http.send except [devices.Panel.send, devices.Sensor.read]
 claim never uses devices.Panel.send except [runner.Runner.send]
 claim never uses runner.Runner.send except [runner.Runner.round, runner.Runner.shut_down]
 
-// Likewise for clearing a fault, and for changing the state folder.
+// Likewise for clearing a fault, releasing a hold, and changing the state folder.
 claim never uses ledger.Ledger.clear except [keeper.Keeper.clear]
 claim never uses keeper.Keeper.clear except [runner.Runner.clear_faults]
 claim never uses Folder.request_clear except [manager.clear]
+claim never uses works.Works.release except [manager.release]
+claim never uses Folder.change_works except [manager.hold, manager.release, manager.top_up]
 claim never uses Folder.save_ledger except [runner.run]
 
 claim never uses files except [

@@ -216,6 +216,16 @@ fn Runner.round(edit self) {
     }
   }
 
+  // An order to run involves nothing that's held, by works that were read in this round, after any
+  // save.
+  claim before Panel.send(_, plan, order) {
+    if order is :start(job) | :keep(job) {
+      last Runner.read_works returned planned
+        and keeper.is_unheld(plan, job, planned)
+        and after Folder.save_ledger(_, _) returned _ { Runner.read_works called }
+    }
+  }
+
   // No start is sent until a ledger has been saved that counts it, within the pump's allowance.
   claim before Panel.send(_, plan, order) {
     if order is :start(job) {
@@ -270,6 +280,8 @@ fn Runner.round(edit self) {
 // What a slow read returns may be out of date. After a prompt one, an order is sent or given up
 // within `stale_seconds` of any hold that it missed.
 fn Runner.read_works(self) -> Works {
+  claim if succeeds { last Folder.load_works returned loaded and result == loaded }
+
   asked = @clock.now()
   planned = @state.load_works()
   took = @clock.now() - asked

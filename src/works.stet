@@ -24,12 +24,25 @@ pub type Works {
   pub readonly holds: List<Hold>,  // Each target's latest.
   pub readonly top_up: Size,       // The number of the latest command that asked for one, or 0.
 }
+  // Only `release` ends a hold.
+  claim every method except [release] {
+    every target: Target {
+      if is_standing(old @holds, target) { is_standing(@holds, target) }
+    }
+  }
+
+// One of these holds is on the target, and hasn't been released.
+pub spec fn is_standing(holds: [Hold], target: Target) -> Bool {
+  any hold in holds { hold.target == target and hold.released is none }
+}
 
 pub Works is Json { is_saved = true }
 
 pub fn Works.new() -> Works { Works { last_command: 0, holds: [], top_up: 0 } }
 
 pub fn Works.is_held(self, target: Target) -> Bool {
+  claim result == is_standing(@holds, target)
+
   @holds.any(hold => hold.released is none and hold.target == target)
 }
 
@@ -44,6 +57,10 @@ pub fn Works.number_after(edit self, progress: Progress) {
 }
 
 pub fn Works.hold(edit self, target: Target, why: Text?) {
+  claim every it: Target {
+    is_standing(@holds, it) == (it == target or is_standing(old @holds, it))
+  }
+
   @last_command += 1
   @holds.retain(hold => hold.target != target)
   @holds.push(Hold { target, why, placed: @last_command, released: none })
@@ -51,6 +68,11 @@ pub fn Works.hold(edit self, target: Target, why: Text?) {
 
 // Returns whether it was held.
 pub fn Works.release(edit self, target: Target) -> Bool {
+  claim result == is_standing(old @holds, target)
+  claim every it: Target {
+    is_standing(@holds, it) == (it != target and is_standing(old @holds, it))
+  }
+
   if not @is_held(target) { return false }
   @last_command += 1
   released = @last_command
