@@ -525,13 +525,13 @@ pub fn Keeper.decide(edit self, now: Uptime, date: Moment, may_start: Bool) -> O
       }
   }
 
-  // Nothing is listed while the cistern may be held, or for a fill of a tank that's held.
-  claim every fault in @ledger.faults {
-    (old @ledger.faults).has(fault)
-      or (@can_read_holds
-        and not works.is_standing(@planned.holds, :cistern)
-        and not (fault.finding.filling is some(tank)
-          and works.is_standing(@planned.holds, :tank(tank))))
+  // Nothing is listed while the cistern may be held, and no fill of what's held is judged.
+  claim if not old @can_read_holds or works.is_standing(old @planned.holds, :cistern) {
+    @ledger.faults == old @ledger.faults
+  }
+
+  claim before Keeper.judged_flows(keeper, suspicion, _) {
+    is_unheld(keeper.site, suspicion.job, keeper.planned)
   }
 
   // A fresh reading that has stood still through five checks of pumping is listed, outside a hold.

@@ -294,3 +294,50 @@ pub spec fn Suspicion.bears_out(
     :cistern_leak | :stuck_sensor => false
   }
 }
+
+// ## Planned works
+
+// The job's pump, its tank or the cistern has been held since the command with this number.
+pub spec fn was_interrupted(plan: Site, job: Job, planned: Works, command: Int) -> Bool {
+  pump = plan.pumps.get(job.pump) else return false
+  tank = plan.tanks.get(job.tank) else return false
+  works.has_stood_since(planned.holds, :pump(pump.name), command)
+    or works.has_stood_since(planned.holds, :tank(tank.name), command)
+    or works.has_stood_since(planned.holds, :cistern, command)
+}
+
+// The tank has no measured draw, no need for water and no refusals.
+spec fn Keeper.starts_afresh(self, tank: Size) -> Bool {
+  @tanks.get(tank) is some(state)
+    and state.levels.drift is none
+    and not state.needs_water
+    and not @passed_over.has(tank)
+    and not @was_refused(tank)
+}
+
+// Those are all as they were.
+pub spec fn Keeper.keeps_tank(self, earlier: Keeper, tank: Size) -> Bool {
+  @tanks.get(tank) is some(state)
+    and earlier.tanks.get(tank) is some(was)
+    and state.levels.drift == was.levels.drift
+    and state.needs_water == was.needs_water
+    and @passed_over.get(tank) == earlier.passed_over.get(tank)
+    and every job: Job {
+      job.tank != tank or @refused.get(job) == earlier.refused.get(job)
+    }
+}
+
+// The tank isn't cut off. If its reading is fresh, it isn't full, and either it's being filled or
+// it has room for over a check of some pump's flow.
+spec fn Keeper.is_worth_topping_up(self, at: Int) -> Bool {
+  tank = @site.tanks.get(at) else return false
+  ledger.has_open_line(@ledger.faults, tank.name)
+    and if @tanks.get(at)?.levels.readings.last() is some(level)
+        and @ledger.clock - level.taken < @site.timing.stale {
+          room = tank.full_litres - level.litres
+          room > 0
+            and ((@phase is :filling(fill) and fill.job.tank == at) or any pump in @site.pumps {
+              room * 3_600_000 > pump.litres_per_hour * @site.timing.check.ms()
+            })
+        }
+}

@@ -14,6 +14,29 @@ pub fn Keeper.heed(edit self, latest: Works, now: Uptime) {
   claim @planned == latest and @can_read_holds
   claim @ledger.starts == old @ledger.starts
 
+  // A fill or a check ends just if something that it involves has been held.
+  spec since = old @ledger.progress.heeded
+  claim if (old self).job_in_hand() is some(job) and was_interrupted(@site, job, latest, since) {
+    @phase is not :filling(_) and @suspicion is none
+  } else {
+    @phase == old @phase and @suspicion == old @suspicion
+  }
+
+  claim @cistern.is_held == works.is_standing(latest.holds, :cistern)
+
+  // A tank that hasn't been held carries on as it was.
+  claim every at in 0..@tanks.size {
+    works.has_stood_since(latest.holds, :tank(@site.tanks[at].name), since)
+      or @keeps_tank(old self, at)
+  }
+
+  // A new top-up takes in every tank, and a hold takes its own out.
+  claim every tank in @site.tanks {
+    @ledger.progress.topping_up.has(tank.name)
+      == ((latest.top_up > since or (old @ledger.progress.topping_up).has(tank.name))
+        and not works.has_stood_since(latest.holds, :tank(tank.name), max(since, latest.top_up)))
+  }
+
   @ledger.advance_to(now)
   heeded = @ledger.progress.heeded
   @news.append(latest.news(@planned, heeded))
@@ -38,6 +61,22 @@ pub fn Keeper.heed(edit self, latest: Works, now: Uptime) {
 }
 
 fn Keeper.heed_tank(edit self, at: Size) {
+  claim @tanks[at].levels.is_held == works.is_standing(@planned.holds, :tank(@site.tanks[at].name))
+
+  // Only a tank that has been held starts afresh.
+  claim every tank in 0..@tanks.size {
+    if tank == at
+        and works.has_stood_since(
+          @planned.holds,
+          :tank(@site.tanks[at].name),
+          @ledger.progress.heeded,
+        ) {
+      @starts_afresh(tank)
+    } else {
+      @keeps_tank(old self, tank)
+    }
+  }
+
   if @planned.was_held_since(:tank(@site.tanks[at].name), @ledger.progress.heeded) {
     @tanks[at].levels.hold()
     @tanks[at].needs_water = false
@@ -87,6 +126,17 @@ pub fn Keeper.needs_water(self, at: Size) -> Bool {
 
 // A tank that's gone from the site's file leaves too.
 fn Keeper.review_top_up(edit self) {
+  claim every name in @ledger.progress.topping_up {
+    (old @ledger.progress.topping_up).has(name)
+      and any at, tank in @site.tanks { tank.name == name and @is_worth_topping_up(at) }
+  }
+
+  claim every at, tank in @site.tanks {
+    if (old @ledger.progress.topping_up).has(tank.name) and @is_worth_topping_up(at) {
+      @ledger.progress.topping_up.has(tank.name)
+    }
+  }
+
   var remaining = List<Text>()
   for at, tank in @site.tanks {
     if @ledger.progress.topping_up.has(tank.name) and not @leaves_top_up(at) {
@@ -98,6 +148,8 @@ fn Keeper.review_top_up(edit self) {
 }
 
 fn Keeper.leaves_top_up(self, at: Size) -> Bool {
+  claim result == not @is_worth_topping_up(at)
+
   tank = @site.tanks[at]
   if @ledger.is_cut_off(tank.name) { return true }
   level = @tanks[at].levels.fresh(@now(), @site.timing) else return false

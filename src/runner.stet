@@ -305,6 +305,13 @@ fn Runner.heed_works(edit self) {
 
 // Returns a reason not to start the job, if it may have been held since it was decided on.
 fn Runner.late_hold(self, job: Job) -> Text? {
+  claim if result is not none {
+    Runner.read_works failed _
+      or any Runner.read_works(_) returned latest {
+        keeper.was_interrupted(@keeper.site, job, latest, @keeper.ledger.progress.heeded)
+      }
+  }
+
   planned = @read_works() catch e { return "the holds can't be read: {e}" }
   "{(try @keeper.interruption(job, planned)).describe()} was held"
 }

@@ -36,6 +36,13 @@ pub spec fn is_standing(holds: [Hold], target: Target) -> Bool {
   any hold in holds { hold.target == target and hold.released is none }
 }
 
+// One of them was on the target at some time after the command with this number.
+pub spec fn has_stood_since(holds: [Hold], target: Target, command: Int) -> Bool {
+  any hold in holds {
+    hold.target == target and if hold.released is some(at) { at > command }
+  }
+}
+
 pub Works is Json { is_saved = true }
 
 pub fn Works.new() -> Works { Works { last_command: 0, holds: [], top_up: 0 } }
@@ -48,6 +55,8 @@ pub fn Works.is_held(self, target: Target) -> Bool {
 
 // Whether it has been held at any time since the command with this number.
 pub fn Works.was_held_since(self, target: Target, command: Size) -> Bool {
+  claim result == has_stood_since(@holds, target, command)
+
   @holds.any(hold => not (hold.released is some(at) and at <= command) and hold.target == target)
 }
 
