@@ -72,13 +72,30 @@ def many_towers(port):
     site = demo_site(port)
     site["timing"] = {"poll_seconds": 3, "stale_seconds": 15, "check_seconds": 60}
     site["tanks"] = [
-        site["tanks"][0] | {"name": name, "sensor": f"http://127.0.0.1:{port}/levels/{i}"}
+        site["tanks"][0] | {"name": name, "sensor": f"http://127.0.0.1:{port}/levels/{i}", "full_litres": 2000}
         for i, name in enumerate(names)
     ]
     start_keeper(site, "large")
     wait_for(60, building.is_running)
     assert building.starts == [("P1", "T137")], building.starts
     wait_for(10, lambda: "hours, if the street" in command("status", "--state", "large"))
+
+    def for_each_tank(verb, *options):
+        with concurrent.futures.ThreadPoolExecutor(8) as managers:
+            list(managers.map(lambda name: command(verb, "tank", name, "--state", "large", *options), names))
+
+    for_each_tank("hold", "--site", "large.json")
+    assert command("status", "--state", "large").count("Held: tank") == len(names)
+    wait_for(15, lambda: "as every tank is held" in command("status", "--state", "large"))
+    assert not building.is_running()
+
+    # Only a top-up fills a tank that's over its low mark.
+    with building.lock:
+        building.tanks.update({name: 1900.0 for name in names} | {"T42": 900.0})
+    for_each_tank("release")
+    command("top-up", "--state", "large")
+    wait_for(30, building.is_running)
+    assert building.starts[-1][1] == "T42", building.starts
 
 
 try:
