@@ -97,6 +97,10 @@ def many_towers(port):
     wait_for(30, building.is_running)
     assert building.starts[-1][1] == "T42", building.starts
 
+    # A folder that has gone isn't one without holds.
+    os.rename("large", "moved")
+    wait_for(15, lambda: not building.is_running())
+
 
 try:
     with concurrent.futures.ThreadPoolExecutor() as pool:
