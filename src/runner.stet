@@ -305,7 +305,9 @@ fn Runner.heed_works(edit self) {
 
 // Returns a reason not to start the job, if it may have been held since it was decided on.
 fn Runner.late_hold(self, job: Job) -> Text? {
-  claim if result is not none {
+  claim if result is none {
+    last Runner.read_works returned latest and keeper.is_unheld(@keeper.site, job, latest)
+  } else {
     Runner.read_works failed _
       or any Runner.read_works(_) returned latest {
         keeper.was_interrupted(@keeper.site, job, latest, @keeper.ledger.progress.heeded)
