@@ -1,9 +1,9 @@
 # Notes
 
 ## Open questions about the spec
-- **Should releasing the cistern wait for its reading to change?** It doesn't, since a release leaves
-  the stuck sensor's count alone. But if the sensor is stuck while the cistern is drained, the keeper
-  goes by the old level afterward, and can pump into the reserve.
+- **Should a replaced pump's starts begin again too?** They don't, though its record of use is to begin
+  "as for a new pump". The keeper can't tell that the motor was really changed, so a repeated or late
+  `replace` would let one motor break rule 1. A new pump may wait up to 62 minutes for a start.
 
 ## Rules that must always hold
 1. No pump is started more often in any hour than it's allowed, even if the keeper restarts or the
@@ -20,7 +20,9 @@ margin's known limit, unless the manager clears its fault. The exceptions are wa
 counted: a fill that's judged dry or blocked, and what's pumped or drained by hand. 12. From
 `stale_seconds` after a hold succeeds until the manager releases it, the panel gets no order to run
 that involves the held thing, even after a restart or a power cut. 13. Nothing done to a tank or the
-cistern while it's held lists a fault.
+cistern while it's held lists a fault. 14. Each replacement of a pump takes effect once. The old
+pump's hours never come back, and a restart or a power cut never wipes the new one's. 15. Replacing
+one pump changes no other pump's record.
 
 README.md lists what the levels can't show, under "Limits".
 
@@ -111,7 +113,7 @@ README.md lists what the levels can't show, under "Limits".
 - A blank reason is no reason. The status sorts names by their code points, so Z comes before Á.
 - While the keeper can't read the holds within a third of `stale_seconds`, it acts as if the cistern
   were held, and measures no tower. If `status` can't read them it says so in their place, and `hold`,
-  `release` and `top-up` exit 1.
+  `release`, `top-up` and `replace` exit 1.
 - A keeper that starts logs the holds that stand, and the releases that it missed.
 
 ### Top-ups
@@ -121,3 +123,13 @@ README.md lists what the levels can't show, under "Limits".
 - A tank that has been held at any time since the top-up was asked for has left it, even if no keeper
   was running. One that's passed over or has a stale reading stays in it, for however long.
 - One wild reading can take a tank out of a top-up.
+
+### Replacements
+- The new pump's hours count from when a keeper acts on the replacement, even in the middle of a fill.
+  An order that it doesn't run after that makes it the last choice, even one to keep that fill going.
+- What checks measured of the old pump is forgotten, except on a tank whose fill or check with it is
+  under way. Its sound flows still show that a line was open, so a new pump that fails there goes out.
+- While the panel is refusing a tank, the new pump takes the old one's turn to be tried on it.
+- A replacement takes effect even if the keeper's site lacks that pump.
+- Replacements of one pump that no keeper has yet acted on count as one, and are logged once.
+- If a keeper ends before it can save a replacement, the next one acts on it, and may log it again.
