@@ -83,6 +83,8 @@ pub type Keeper {
   pub readonly last_answer: Answer = :unknown,
   // The pumps that didn't run when they were last told to, and when that was.
   pub readonly balked: Map<Size, Uptime> = Map(),
+  // When this keeper last acted on each pump's replacement.
+  pub readonly replaced: Map<Size, Uptime> = Map(),
   // When the panel last refused to start each job, and the tanks that have been passed over for
   // that. Both forget a tank once a start into it is accepted, or it's held.
   pub readonly refused: Map<Job, Uptime> = Map(),
@@ -113,9 +115,8 @@ pub type Keeper {
   }
 
   claim every method { identical(@site, old @site) }
-  claim every method except [hear] {
-    @last_answer == old @last_answer and identical(@balked, old @balked)
-  }
+  claim every method except [hear] { @last_answer == old @last_answer }
+  claim every method except [hear, heed, replace_pump] { identical(@balked, old @balked) }
 
   claim every method except [hear, heed, heed_tank] {
     identical(@refused, old @refused) and identical(@passed_over, old @passed_over)
@@ -642,7 +643,8 @@ pub fn Keeper.end_fill(edit self, reason: Str) {
 
 fn Keeper.count_run_time(edit self, fill: Fill) {
   confirmed = fill.confirmed else return
-  @ledger.add_run_time(@site.pumps[fill.job.pump].name, @now() - confirmed.latest)
+  since = max(confirmed.latest, @replaced.get(fill.job.pump) else -forever)
+  @ledger.add_run_time(@site.pumps[fill.job.pump].name, @now() - since)
 }
 
 fn Keeper.disturb_gauges(edit self) {

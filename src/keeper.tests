@@ -1746,6 +1746,148 @@ test "asking again begins the top-up afresh" {
   expect rig.world.history() == "P1>A P2>B" and not rig.is_topping_up()
 }
 
+// ## Replacements
+
+// P1 has run for 2,000 hours, and P2 for 1,500.
+fn worn_rig(take world: Building) -> Rig {
+  var rig = rig_of(world)
+  rig.keeper.ledger.add_run_time("P1", 2000h)
+  rig.keeper.ledger.add_run_time("P2", 1500h)
+  rig
+}
+
+fn Rig.wear(self) -> List<Duration> { @world.motors.map(it => @keeper.ledger.run_time(it.name)) }
+
+test "a replaced pump gets the fills until its hours catch up" {
+  var rig = rig_of(with_tanks([3900]))
+  rig.keeper.ledger.add_run_time("P1", 2000h)
+  rig.keeper.ledger.add_run_time("P2", 45m)
+  rig.planned.replace_pump("P1")
+  rig.run(22h)
+  expect rig.world.history() == "P1>A P1>A P2>A"
+}
+
+test "a pump that's replaced in a fill is charged with none of the time before that" {
+  var rig = worn_rig(with_tanks([2500]))
+  rig.run(5m)
+  rig.link = each(Link.working, Link.loses_answers)
+  rig.run(15s)
+  rig.link = :working
+  rig.planned.replace_pump("P2")
+  (is_held, wear) = each((false, 1m), (true, 0s))
+  if is_held { rig.hold(:cistern) }
+  rig.run(5s + 1m)
+  expect rig.world.history() == "P2>A" and rig.wear() == [2000h, wear]
+}
+
+test "a replacement disturbs neither a fill nor its check" {
+  var rig = rig_of(with_tanks([1000, 8000]))
+  failure = each(Failure.all)
+  rig.suffer(failure)
+  wait = each(2m, 6m)
+  rig.run(wait)
+  rig.planned.replace_pump("P1")
+  rig.run(8m - wait)
+  expect rig.faults() == failure.faults
+}
+
+test "a replacement earns a pump no more starts" {
+  var rig = worn_rig(Building { ..with_tanks([100, 200, 300]), starts_per_hour: 1 })
+  for _ in 0..12 {
+    rig.planned.replace_pump("P1")
+    rig.restart()
+    rig.run(5m)
+  }
+
+  expect rig.world.history() == "P1>A P2>B"
+}
+
+test "a replacement clears no fault, and releases no hold" {
+  var rig = worn_rig(with_tanks([2500]))
+  if each(true, false) { rig.list(:weak_pump, "P1") } else { rig.hold(:pump("P1")) }
+  rig.planned.replace_pump("P1")
+  rig.run(5m)
+  expect rig.world.history() == "P2>A" and rig.wear()[0] == 0s
+}
+
+test "a tank that the panel refuses is tried just as if no pump had been replaced" {
+  var rig = worn_rig(with_tanks([2500]))
+  rig.world.roofs[0].is_jammed = true
+  rig.run(each(40s, 5m))
+  var without = copy rig
+  rig.planned.replace_pump(each("P1", "P2"))
+  for _ in 0..70 {
+    rig.run(1m)
+    without.run(1m)
+    expect rig.keeper.ledger.starts == without.keeper.ledger.starts
+    expect rig.keeper.is_passed_over(0) == without.keeper.is_passed_over(0)
+  }
+}
+
+test "the old pump's flows don't excuse a weak new one, unless its fill is under way" {
+  var rig = rig_of(Building { ..with_tanks([3900]), motors: [building.Motor { name: "P1" }] })
+  rig.world.motors[0].strength = 0.72
+  rig.run(1h)
+  rig.world.motors[0].strength = 0.66
+  rig.world.roofs[0].litres = 4100.0
+  (wait, faults) = each((5m, "weak_pump P1"), (15m, ""))
+  rig.run(wait)
+  rig.planned.replace_pump("P1")
+  rig.run(30m - wait)
+  expect rig.faults() == faults and rig.world.history() == "P1>A P1>A"
+}
+
+test "a dry new pump isn't taken for a blocked pipe, if the old one showed that it was open" {
+  var rig = rig_of(with_tanks([1000, 8000]))
+  rig.suffer(:dry)
+  rig.run(20m)
+  rig.planned.replace_pump("P2")
+  rig.world.motors[1].strength = 0.0
+  rig.restart()
+  rig.run(15m)
+  expect rig.faults() == "dry_running P1, dry_running P2"
+}
+
+test "a pump is replaced though the keeper's site lacks it" {
+  var rig = worn_rig(Building { ..with_tanks([8000]), motors: [building.Motor { name: "P2" }] })
+  rig.planned.replace_pump("P1")
+  rig.run(5s)
+  expect rig.keeper.ledger.run_time("P1") == 0s and rig.wear() == [1500h]
+}
+
+type Upkeep = replace_pump(is_first: Bool) | hold_or_release(u8) | top_up | restart
+
+test "a pump's hours are what the building saw it run since it was last replaced" (
+  story: List<(Upkeep, Pause)>,
+) {
+  var rig = rig_of(with_tanks([1000, 3000])), fitted = [0s, 0s]
+  for (upkeep, rounds) in story {
+    match upkeep {
+      :replace_pump(is_first) => {
+        rig.planned.replace_pump(rig.world.motors[pick(is_first)].name)
+        fitted[pick(is_first)] = rig.world.now + 5s
+      }
+      :hold_or_release(which) => {
+        target = first_job[which % 3]
+        if not rig.planned.release(target) { rig.hold(target) }
+      }
+      :top_up => rig.planned.ask_for_top_up()
+      :restart => {
+        _ = rig.world.stop()
+        rig.restart()
+      }
+    }
+
+    rig.run(5s * rounds)
+    for at, motor in rig.world.motors {
+      ran = rig.world.runs
+        .filter(run => run.pump == motor.name and run.until > fitted[at])
+        .sum(run => (min(run.until, rig.world.now) - max(run.began, fitted[at])).seconds())
+      expect rig.wear()[at] == 1s * ran
+    }
+  }
+}
+
 // ## Anything at all
 
 type Happening =
@@ -1760,6 +1902,7 @@ type Happening =
   | clear(u8)
   | hold_or_release(u8)
   | top_up
+  | replace_pump(is_first: Bool)
 
 type Pause = Int where 1 <= it <= 120
 
@@ -1789,6 +1932,7 @@ test "whatever happens, the building comes to no harm, and recovers" (
         if not rig.planned.release(target) { rig.hold(target) }
       }
       :top_up => rig.planned.ask_for_top_up()
+      :replace_pump(is_first) => rig.planned.replace_pump(rig.world.motors[pick(is_first)].name)
     }
 
     out = rig.world.motors.map(motor => motor.name).filter(name => rig.keeper.ledger.is_out(name))

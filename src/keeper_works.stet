@@ -44,6 +44,8 @@ pub fn Keeper.heed(edit self, latest: Works, now: Uptime) {
     @end_unjudged("{target.describe()} was held")
   }
 
+  for pump in latest.replaced_since(heeded) { @replace_pump(pump) }
+
   if latest.was_held_since(:cistern, heeded) { @cistern.hold() }
   @planned = latest
   @can_read_holds = true
@@ -164,4 +166,19 @@ fn Keeper.narrow_top_up(edit self, take remaining: List<Text>) {
   }
 
   @ledger.set_progress(Progress { ..@ledger.progress, topping_up: remaining })
+}
+
+// ## Replacements
+
+// The pump keeps its starts, or saying that it was replaced would let one motor start too often.
+fn Keeper.replace_pump(edit self, name: Str) {
+  @ledger.reset_run_time(name)
+  @news.push("The manager replaced pump {name}.")
+  pump = @site.pumps.find_where(it => it.name == name) else return
+  @replaced[pump] = @now()
+  _ = @balked.swap_remove(pump)
+
+  // The old pump's flows mustn't excuse the new one's, but what's under way goes on as it was.
+  in_hand = @job_in_hand()
+  @checked.retain((job, _) => job.pump != pump or job == in_hand)
 }

@@ -72,7 +72,7 @@ pub type Ledger {
   }
 
   claim every method except [record_start] { @starts == old @starts }
-  claim every method except [add_run_time] { identical(@run_times, old @run_times) }
+  claim every method except [add_run_time, reset_run_time] { identical(@run_times, old @run_times) }
   claim every method except [set_tally, clear] { @tally == old @tally }
 
 pub Ledger is Json { is_saved = true }
@@ -142,6 +142,8 @@ pub fn Ledger.add_run_time(edit self, pump: Str, ran: Duration) {
 
   @run_times[pump] = @run_time(pump) + ran
 }
+
+pub fn Ledger.reset_run_time(edit self, pump: Str) { @run_times[pump] = 0s }
 
 // ## Faults
 

@@ -23,7 +23,12 @@ pub type Works {
   pub readonly last_command: Size,
   pub readonly holds: List<Hold>,  // Each target's latest.
   pub readonly top_up: Size,       // The number of the latest command that asked for one, or 0.
+  // The number of the latest command that replaced each pump.
+  pub readonly replacements: Map<Text, Size> = Map(),
 }
+  // A keeper that has heeded the last command has no replacement left to act on.
+  claim every _, command in @replacements { command <= @last_command }
+
   // Only `release` ends a hold.
   claim every method except [release] {
     every target: Target {
@@ -87,6 +92,16 @@ pub fn Works.release(edit self, target: Target) -> Bool {
   released = @last_command
   @holds = @holds.map(hold => if hold.target == target { Hold { ..hold, released } } else { hold })
   true
+}
+
+pub fn Works.replace_pump(edit self, pump: Str) {
+  @last_command += 1
+  @replacements[pump] = @last_command
+}
+
+// The pumps that have been replaced since the command with this number.
+pub fn Works.replaced_since(self, command: Size) -> List<Text> {
+  @replacements.filter_map((pump, at) => if at > command { pump } else { none })
 }
 
 pub fn Works.ask_for_top_up(edit self) {
