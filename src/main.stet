@@ -4,10 +4,12 @@
 // pumpkeeper hold (pump NAME | tank NAME | cistern) --site FILE [--why TEXT] --state FOLDER
 // pumpkeeper release (pump NAME | tank NAME | cistern) --state FOLDER
 // pumpkeeper top-up --state FOLDER
+// pumpkeeper replace pump NAME --site FILE --state FOLDER
 //
 // Keeps a condominium's rooftop tanks filled from its cistern.
 import cli
 import client
+import error
 import io
 import settings
 import sockets
@@ -26,12 +28,20 @@ claim never uses Http.send except [devices.Panel.send, devices.Sensor.read]
 claim never uses devices.Panel.send except [runner.Runner.send]
 claim never uses runner.Runner.send except [runner.Runner.round, runner.Runner.shut_down]
 
-// Likewise for clearing a fault, releasing a hold, and changing the state folder.
+// Likewise for clearing a fault, releasing a hold, replacing a pump, and changing the state folder.
 claim never uses ledger.Ledger.clear except [keeper.Keeper.clear]
 claim never uses keeper.Keeper.clear except [runner.Runner.clear_faults]
 claim never uses Folder.request_clear except [manager.clear]
 claim never uses works.Works.release except [manager.release]
-claim never uses Folder.change_works except [manager.hold, manager.release, manager.top_up]
+claim never uses works.Works.replace_pump except [manager.replace_pump]
+
+claim never uses Folder.change_works except [
+  manager.hold,
+  manager.release,
+  manager.top_up,
+  manager.replace_pump,
+]
+
 claim never uses Folder.save_ledger except [runner.run]
 
 claim never uses files except [
@@ -52,12 +62,16 @@ data Options {
 }
 
 type Command =
-  | run(Run)            // poll the levels and work the pumps, until stopped
-  | status              // show the hours of supply remaining, and the suspected faults
-  | clear(fault: Int)   // clear the fault that has this number, once it's repaired
-  | hold(Target, Hold)  // keep a pump, a tank or the cistern out of use, for planned works
-  | release(Target)     // put what's held back to work
-  | top_up              // fill every tank, whatever its low mark
+  | run(Run)                // poll the levels and work the pumps, until stopped
+  | status                  // show the hours of supply remaining, and the suspected faults
+  | clear(fault: Int)       // clear the fault that has this number, once it's repaired
+  | hold(Target, Hold)      // keep a pump, a tank or the cistern out of use, for planned works
+  | release(Target)         // put what's held back to work
+  | top_up                  // fill every tank, whatever its low mark
+  | replace(Part, Replace)  // record that a new pump has been fitted
+
+// What can be replaced.
+type Part = | pump(name: Text)
 
 data Run {
   site: cli.File,  // the JSON file that describes the tanks and pumps
@@ -68,18 +82,30 @@ data Hold {
   why: Text?,      // a reason for the status to show
 }
 
+data Replace {
+  site: cli.File,  // the JSON file that describes the tanks and pumps
+}
+
 Options is cli.Cli { state as "--state FOLDER", command as "COMMAND" }
 Run is cli.Cli { site as "--site FILE" }
 Hold is cli.Cli { site as "--site FILE", why as "--why TEXT" }
+Replace is cli.Cli { site as "--site FILE" }
 
 fn load_site() -> Site {
   settings.load(() => {
     match cli.given<Options>().command {
       :run(options) => settings.read_json<Site>(options.site.path())
       :hold(_, options) => settings.read_json<Site>(options.site.path())
-      else => panic("only `run` and `hold` load the site")
+      :replace(_, options) => settings.read_json<Site>(options.site.path())
+      else => panic("only `run`, `hold` and `replace` load the site")
     }
   })
+}
+
+fn check_site_has(target: Target) {
+  if not load_site().has(target) {
+    fail error.other(system.unquoted_line("the site has no {target.describe()}"))
+  }
 }
 
 fn run_keeper(state: Folder) -> u8 {
@@ -107,18 +133,15 @@ fn main() -> u8 {
       :status => io.write_stdout(manager.status(state))
       :clear(fault) => io.write_stdout(manager.clear(state, fault))
       :hold(target, given) => {
-        plan = load_site() catch e { return io.report(2, "pumpkeeper: {e}") }
-        if not plan.has(target) {
-          return io.report(
-            2,
-            "pumpkeeper: the site has no {system.unquoted_line(target.describe())}",
-          )
-        }
-
+        check_site_has(target) catch e { return io.report(2, "pumpkeeper: {e}") }
         io.write_stdout(manager.hold(state, target, given.why))
       }
       :release(target) => io.write_stdout(manager.release(state, target))
       :top_up => io.write_stdout(manager.top_up(state))
+      :replace(:pump(name), _) => {
+        check_site_has(:pump(name)) catch e { return io.report(2, "pumpkeeper: {e}") }
+        io.write_stdout(manager.replace_pump(state, name))
+      }
     }
   } catch e {
     return io.report(1, "pumpkeeper: {e}")

@@ -836,8 +836,14 @@ test "whatever fails while managers clear one fault at once, the other stays" {
 test "the manager's commands refuse a folder that no keeper has used" {
   with_site(story: () => {
     if each(false, true) { write_file("typo/other", "") }
-    command =
-      each("status", "clear 1", "hold cistern --site site.json", "release pump P1", "top-up")
+    command = each(
+      "status",
+      "clear 1",
+      "hold cistern --site site.json",
+      "release pump P1",
+      "top-up",
+      "replace pump P1 --site site.json",
+    )
     result = run_command("{command} --state typo")
     expect result.exit_code == 1 and result.stderr.contains("no keeper has used")
     expect read_file("typo/works.json") is none
@@ -1135,6 +1141,157 @@ test "holding its last tank ends a top-up at once, and one can follow the works'
     expect run_command(top_up_command).exit_code == 0
     wait(30s)
     expect Peers.world.history() == "P1>A"
+    shut_down(keeper)
+  })
+}
+
+// ## Replacements
+
+fn replace_command(words: Str) -> Text { "replace {words} --site site.json --state state" }
+
+fn replace_pump(name: Str) {
+  expect run_command(replace_command("pump {name}"))
+    == CommandResult { stdout: "Replaced pump {name}.\n" }
+}
+
+// P1 has run for 2,000 hours, and P2 for 1,500.
+fn use_worn_pumps() {
+  write_file(
+    "state/ledger.json",
+    `{"clock": 90000000000, "run_times": {"P1": 7200000000, "P2": 5400000000}}`,
+  )
+}
+
+// P1's and P2's in the status, as in "0.5 1500.0".
+fn hours_run() -> Text {
+  rows = status().lines().filter(line => line.starts_with("P1 ") or line.starts_with("P2 "))
+  rows.filter_map(row => row.words().get(1)).join(" ")
+}
+
+const replaced_first = "The manager replaced pump P1."
+
+test "a replacement leaves the status's holds and faults, and adds no line" {
+  evidence = "P2 should move 12,000 L/h; 6,000 L/h left the cistern and 6,000 L/h reached Cedro"
+  with_site(story: () => {
+    write_file(
+      "state/ledger.json",
+      """
+        \{"clock":90000000000,"starts":[],"run_times":\{"P1":7200000000,"P2":5400000000\},
+        "faults":[\{"number":1,"found":"2027-01-07T09:13:00Z","finding":\{"problem":"weak_pump",
+        "subject":"P2","evidence":"{evidence}","filling":"Cedro"\}\}],"faults_found":1\}
+        """,
+    )
+
+    replace_pump("P1")
+    replace_pump("P1")
+    hold("pump P2 --why 'new pump'")
+    replace_pump("P2")
+    expect status()
+      == "The keeper isn't reporting, so the supply is unknown.\n\nHeld: pump P2 (new pump)\n\n"
+        + "Suspected faults:\n1. Weak pump at P2: {evidence}. The pump is out of service. "
+        + "Found 2027-01-07 09:13:00 UTC.\n"
+  })
+}
+
+test "only one of the site's pumps can be replaced" {
+  (command, message) = each(
+    (replace_command("pump A"), "pumpkeeper: the site has no pump A\n"),
+    (replace_command("tank A"), "tank"),
+    (replace_command("cistern"), "cistern"),
+    (replace_command("pump P1").replace("site.json", "typo.json"), "typo.json"),
+  )
+  with_site(story: () => {
+    use_worn_pumps()
+    result = run_command(command)
+    expect result.exit_code == 2 and result.stdout == "" and result.stderr.contains(message)
+    expect read_file("state/works.json") is none
+  })
+}
+
+test "a pump is replaced in works from before there were replacements" {
+  with_site(story: () => {
+    use_worn_pumps()
+    write_file(
+      "state/works.json",
+      `{"last_command":1,"holds":[{"target":"cistern","placed":1}],"top_up":0}`,
+    )
+    replace_pump("P1")
+    expect works_lines() == "Held: the cistern\n\n"
+  })
+}
+
+test "the next keeper acts on a replacement just once, and the pump can be replaced again" {
+  Peers.world.roofs[0].litres = 2500.0
+  with_site(story: () => {
+    use_worn_pumps()
+    replace_pump("P1")
+    first = start_command(keeper_command)
+    wait(35m)
+    expect first.stderr().contains("Stopping P1: the tank is full.")
+    expect Peers.world.history() == "P1>A" and hours_run() == "0.5 1500.0"
+    if each(true, false) { first.signal(:kill) } else { power_loss() }
+    second = start_command(keeper_command)
+    wait(6s)
+    expect hours_run() == "0.5 1500.0"
+    expect (first.stderr() + second.stderr()).count(replaced_first) == 1
+
+    replace_pump("P1")
+    wait(6s)
+    expect hours_run() == "0.0 1500.0" and second.stderr().count(replaced_first) == 1
+    shut_down(second)
+  })
+}
+
+test "the old hours don't come back, whenever the keeper dies after a replacement" {
+  Peers.world.roofs[0].litres = 8000.0
+  with_site(story: () => {
+    use_worn_pumps()
+    first = start_command(keeper_command)
+    wait(12s)
+    replace_pump("P1")
+    wait(each(0s, 6s))
+    if each(true, false) { first.signal(:kill) } else { power_loss() }
+    second = start_command(keeper_command)
+    wait(6s)
+    expect hours_run() == "0.0 1500.0"
+    expect (first.stderr() + second.stderr()).count(replaced_first) == 1
+    shut_down(second)
+  })
+}
+
+test "a fill goes on without a break when its pump is replaced" {
+  Peers.world.roofs[0].litres = 2500.0
+  with_site(story: () => {
+    use_worn_pumps()
+    keeper = start_command(keeper_command)
+    wait(35s + 14m)
+    replace_pump("P2")
+    wait(21m)
+    expect keeper.stderr().contains("Stopping P2: the tank is full.")
+    expect Peers.world.history() == "P2>A" and hours_run() == "2000.0 0.3"
+    expect status().contains("No suspected faults.")
+    shut_down(keeper)
+  })
+}
+
+test "a new pump isn't the last choice for an order that the old one didn't run" {
+  Peers.world = with_tanks([2500, 3500])
+  Peers.world.motors[1].is_tripped = true
+  with_site(story: () => {
+    use_worn_pumps()
+    keeper = start_command(keeper_command)
+    wait(5m)
+    expect status().contains("P2       1500.0  1 of 6  didn't run when last told to")
+    (pump, row, history) = each(
+      ("P2", "P2          0.0  1 of 6  ready", "P1>A P2>B"),
+      ("P1", "P2       1500.0  1 of 6  didn't run when last told to", "P1>A P1>B"),
+    )
+    replace_pump(pump)
+    Peers.world.motors[1].is_tripped = false
+    wait(6s)
+    expect status().contains(row)
+    wait(13m)
+    expect Peers.world.history() == history
     shut_down(keeper)
   })
 }

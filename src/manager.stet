@@ -93,3 +93,13 @@ pub fn top_up(state: Folder) -> Text {
 
   "Topping up.\n"
 }
+
+pub fn replace_pump(state: Folder, name: Str) -> Text {
+  progress = used_ledger(state).progress
+  state.change_works((edit planned) => {
+    planned.number_after(progress)
+    planned.replace_pump(name)
+  })
+
+  "Replaced pump {printf.replace_control_chars(name)}.\n"
+}
