@@ -1005,7 +1005,12 @@ test "nothing is pumped while the holds are damaged, and no command replaces the
   with_site(story: () => {
     keeper = start_command(keeper_command)
     wait(each(0s, 1m))
-    damaged = each("", "\{\}", `{"last_command": 1, "holds": [`)
+    damaged = each(
+      "",
+      "\{\}",
+      `{"last_command": 1, "holds": [`,
+      `{"last_command": 1, "holds": [], "top_up": 0, "replacements": {"P1": 2}}`,
+    )
     write_file("state/works.json", damaged)
     wait(6s)
     expect scenarios.consistently(2m, () => not is_pumping())
@@ -1014,6 +1019,7 @@ test "nothing is pumped while the holds are damaged, and no command replaces the
     expect status().contains("Can't read the holds: ")
     expect status().count("off until the holds can be read") == 2
     expect run_command(hold_command("tank B")).exit_code == 1
+    expect run_command(replace_command("pump P1")).exit_code == 1
     expect read_file("state/works.json") == damaged
 
     scenarios.remove_file("state/works.json")
@@ -1292,6 +1298,87 @@ test "a new pump isn't the last choice for an order that the old one didn't run"
     expect status().contains(row)
     wait(13m)
     expect Peers.world.history() == history
+    shut_down(keeper)
+  })
+}
+
+test "a replacement that a keeper couldn't save is carried out by the next" {
+  with_site(story: () => {
+    use_worn_pumps()
+    first = start_command(keeper_command)
+    wait(12s)
+    replace_pump("P1")
+    set_disk_fault(:full)
+    wait(1m)
+    expect first.stderr().count(replaced_first) == 1
+    power_loss()
+    set_disk_fault(:ok)
+    second = start_command(keeper_command)
+    wait(1m)
+    expect Peers.world.history() == "P1>A" and hours_run() == "0.0 1500.0"
+    shut_down(second)
+  })
+}
+
+test "removing the works neither undoes a replacement nor hides the next" {
+  with_site(story: () => {
+    use_worn_pumps()
+    replace_pump("P1")
+    first = start_command(keeper_command)
+    wait(7m)
+    shut_down(first)
+    scenarios.remove_file("state/works.json")
+    replace_pump("P2")
+    second = start_command(keeper_command)
+    wait(6s)
+    expect hours_run() == "0.1 0.0"
+    shut_down(second)
+  })
+}
+
+test "whatever fails while managers replace both pumps at once, neither replacement is lost" {
+  with_site(story: () => {
+    use_worn_pumps()
+    results = simulate(() => {
+      keeper = start_command(keeper_command)
+      wait(4990ms)  // The commands meet the keeper's first round.
+      ended = tasks.map(["P1", "P2"], pump => run_command(replace_command("pump {pump}")))
+      wait(6s)
+      keeper.signal(:kill)
+      ended
+    })
+
+    power_loss()
+    keeper = start_command(keeper_command)
+    wait(6s)
+    for at, result in results {
+      expect result.exit_code != 0 or hours_run().words().get(at) == "0.0"
+    }
+
+    shut_down(keeper)
+  })
+}
+
+test "whatever fails while another pump is replaced, a new pump keeps its hours" {
+  with_site(story: () => {
+    use_worn_pumps()
+    replace_pump("P1")
+    write_file(
+      "state/ledger.json",
+      `{"run_times": {"P1": 1800000, "P2": 5400000000}, "progress": {"heeded": 1}}`,
+    )
+
+    simulate(() => {
+      keeper = start_command(keeper_command)
+      _ = run_command(replace_command("pump P2"))
+      wait(6s)
+      keeper.signal(:kill)
+    })
+
+    power_loss()
+    keeper = start_command(keeper_command)
+    wait(6s)
+    expect hours_run().starts_with("0.5 ") and not keeper.stderr().contains(replaced_first)
     shut_down(keeper)
   })
 }
