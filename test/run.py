@@ -102,10 +102,31 @@ def many_towers(port):
     wait_for(15, lambda: not building.is_running())
 
 
+def many_pumps(port):
+    names = [f"N{i}" for i in range(200)]
+    serve(Building(dict.fromkeys(demo_building().tanks, 9000.0), dict.fromkeys(names, 12000)), port)
+    site = demo_site(port)
+    site["pumps"] = [site["pumps"][0] | {"name": name} for name in names]
+    os.mkdir("worn")
+    pathlib.Path("worn/ledger.json").write_text(json.dumps({"run_times": dict.fromkeys(names, 7_200_000_000)}))
+    start_keeper(site, "worn")
+
+    def replace(name):
+        assert command("replace", "pump", name, "--site", "worn.json", "--state", "worn") == f"Replaced pump {name}.\n"
+
+    def hours_run():
+        rows = [line.split() for line in command("status", "--state", "worn").splitlines() if line]
+        return [row[1] for row in rows if row[0] in names]
+
+    with concurrent.futures.ThreadPoolExecutor(8) as managers:
+        list(managers.map(replace, names[1:]))
+    wait_for(15, lambda: hours_run() == ["2000.0"] + ["0.0"] * 199)
+
+
 try:
     with concurrent.futures.ThreadPoolExecutor() as pool:
         port = int(os.environ["PORT"])
-        for story in [pool.submit(dry_pump, port), pool.submit(many_towers, port + 1)]:
+        for story in [pool.submit(dry_pump, port), pool.submit(many_towers, port + 1), pool.submit(many_pumps, port + 2)]:
             story.result()
 finally:
     for keeper in keepers:
