@@ -116,7 +116,9 @@ pub type Keeper {
 
   claim every method { identical(@site, old @site) }
   claim every method except [hear] { @last_answer == old @last_answer }
-  claim every method except [hear, heed, replace_pump] { identical(@balked, old @balked) }
+  claim every method except [hear, heed, heed_replacements, replace_pump] {
+    identical(@balked, old @balked)
+  }
 
   claim every method except [hear, heed, heed_tank] {
     identical(@refused, old @refused) and identical(@passed_over, old @passed_over)
@@ -144,6 +146,15 @@ pub type Keeper {
   }
 
   claim every method { ledger.remembers_starts(old @ledger, @ledger) }
+
+  // Only a replacement lowers a pump's hours, and nothing makes one that was heeded look new.
+  claim if @phase is :filling(fill) and fill.confirmed is some(it) { it.latest <= @ledger.clock }
+  claim every _, at in @replaced { at <= @ledger.clock }
+  claim every method except [heed] { @ledger.progress.heeded == old @ledger.progress.heeded }
+  claim every method except [heed, heed_replacements, replace_pump] {
+    identical(@replaced, old @replaced)
+      and every pump: Text { @wear(pump) >= (old self).wear(pump) }
+  }
 
   // Only `clear` takes a fault off the list.
   claim every method except [clear] {
@@ -642,8 +653,16 @@ pub fn Keeper.end_fill(edit self, reason: Str) {
 }
 
 fn Keeper.count_run_time(edit self, fill: Fill) {
+  proved require @phase == :filling(fill)
+
+  // A new pump is charged with no time from before its replacement.
+  claim if @replaced.get(fill.job.pump) is some(at) {
+    name = @site.pumps[fill.job.pump].name
+    @wear(name) <= (old self).wear(name) + (@now() - at)
+  }
+
   confirmed = fill.confirmed else return
-  since = max(confirmed.latest, @replaced.get(fill.job.pump) else -forever)
+  since = max(confirmed.latest, @replaced.get(fill.job.pump) else confirmed.latest)
   @ledger.add_run_time(@site.pumps[fill.job.pump].name, @now() - since)
 }
 

@@ -341,3 +341,34 @@ spec fn Keeper.is_worth_topping_up(self, at: Int) -> Bool {
             })
         }
 }
+
+// ## Replacements
+
+pub spec fn Keeper.wear(self, pump: Str) -> Duration { @ledger.run_times.get(pump) else 0s }
+
+// The order that the pump didn't run, its checks and the time that its hours count from are all as
+// they were.
+pub spec fn Keeper.keeps_pump(self, earlier: Keeper, pump: Size) -> Bool {
+  @balked.get(pump) == earlier.balked.get(pump)
+    and @replaced.get(pump) == earlier.replaced.get(pump)
+    and every job: Job {
+      job.pump != pump or @checked.get(job) == earlier.checked.get(job)
+    }
+}
+
+// It has no order against it, and its hours count from now.
+pub spec fn Keeper.is_just_fitted(self, pump: Size) -> Bool {
+  not @balked.has(pump) and @replaced.get(pump) == @ledger.clock
+}
+
+// Apart from the pumps' records and the log, all is as it was.
+spec fn Keeper.differs_only_in_pumps(self, earlier: Keeper) -> Bool {
+  @ledger.differs_only_in_wear(earlier.ledger) and identical(self, Keeper {
+    ..earlier,
+    ledger: @ledger,
+    balked: @balked,
+    replaced: @replaced,
+    checked: @checked,
+    news: @news,
+  })
+}

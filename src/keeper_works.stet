@@ -37,6 +37,32 @@ pub fn Keeper.heed(edit self, latest: Works, now: Uptime) {
         and not works.has_stood_since(latest.holds, :tank(tank.name), max(since, latest.top_up)))
   }
 
+  // A pump's hours begin again just if it has been replaced. Any other's only change if a hold ends
+  // its fill, and never fall.
+  claim every name: Text {
+    if latest.was_replaced_since(name, since) {
+      @wear(name) == 0s
+    } else if old @phase is :filling(fill)
+        and @phase != old @phase
+        and @site.pumps[fill.job.pump].name == name {
+      @wear(name) >= (old self).wear(name)
+    } else {
+      @wear(name) == (old self).wear(name)
+    }
+  }
+
+  claim every at, pump in @site.pumps {
+    if latest.was_replaced_since(pump.name, since) {
+      @is_just_fitted(at)
+    } else {
+      @keeps_pump(old self, at)
+    }
+  }
+
+  // None of these replacements can take effect again, for any keeper that has this ledger.
+  claim @ledger.progress.heeded >= since
+  claim every _, command in latest.replacements { command <= @ledger.progress.heeded }
+
   @ledger.advance_to(now)
   heeded = @ledger.progress.heeded
   @news.append(latest.news(@planned, heeded))
@@ -44,13 +70,22 @@ pub fn Keeper.heed(edit self, latest: Works, now: Uptime) {
     @end_unjudged("{target.describe()} was held")
   }
 
-  for pump in latest.replaced_since(heeded) { @replace_pump(pump) }
+  @heed_replacements(latest)
 
   if latest.was_held_since(:cistern, heeded) { @cistern.hold() }
   @planned = latest
   @can_read_holds = true
   if not latest.is_held(:cistern) { @cistern.release(@now()) }
-  for at in 0..@tanks.size { @heed_tank(at) }
+  spec book = @ledger
+  for at in 0..@tanks.size {
+    invariant identical(@ledger, book)
+    invariant every tank in 0..@tanks.size {
+      works.has_stood_since(latest.holds, :tank(@site.tanks[tank].name), since)
+        or @keeps_tank(old self, tank)
+    }
+
+    @heed_tank(at)
+  }
 
   topping_up: List<Text> = if latest.top_up > heeded {
     @site.tanks.map(tank => tank.name)
@@ -63,6 +98,7 @@ pub fn Keeper.heed(edit self, latest: Works, now: Uptime) {
 }
 
 fn Keeper.heed_tank(edit self, at: Size) {
+  claim identical(@ledger, old @ledger) and identical(@checked, old @checked)
   claim @tanks[at].levels.is_held == works.is_standing(@planned.holds, :tank(@site.tanks[at].name))
 
   // Only a tank that has been held starts afresh.
@@ -115,6 +151,11 @@ pub fn Keeper.interruption(self, job: Job, latest: Works) -> Target? {
 fn Keeper.job_in_hand(self) -> Job? { @job() else @suspicion?.job }
 
 fn Keeper.end_unjudged(edit self, reason: Str) {
+  claim every name: Text {
+    @wear(name) == (old self).wear(name)
+      or (old @phase is :filling(fill) and @site.pumps[fill.job.pump].name == name)
+  }
+
   if @suspicion is not none { @news.push("The flows won't be judged: {reason}.") }
   @end_fill(reason)
   @suspicion = none
@@ -170,8 +211,47 @@ fn Keeper.narrow_top_up(edit self, take remaining: List<Text>) {
 
 // ## Replacements
 
+fn Keeper.heed_replacements(edit self, latest: Works) {
+  claim @differs_only_in_pumps(old self)
+  spec since = old @ledger.progress.heeded
+  claim every name: Text {
+    @wear(name) == if latest.was_replaced_since(name, since) { 0s } else { (old self).wear(name) }
+  }
+
+  claim every at, pump in @site.pumps {
+    if latest.was_replaced_since(pump.name, since) {
+      @is_just_fitted(at)
+    } else {
+      @keeps_pump(old self, at)
+    }
+  }
+
+  names = latest.replaced_since(@ledger.progress.heeded)
+  for done, name in names {
+    invariant @differs_only_in_pumps(old self)
+    invariant every it: Text {
+      @wear(it) == if names[..done].has(it) { 0s } else { (old self).wear(it) }
+    }
+
+    invariant every at, pump in @site.pumps {
+      if names[..done].has(pump.name) { @is_just_fitted(at) } else { @keeps_pump(old self, at) }
+    }
+
+    @replace_pump(name)
+  }
+}
+
 // The pump keeps its starts, or saying that it was replaced would let one motor start too often.
 fn Keeper.replace_pump(edit self, name: Str) {
+  claim @differs_only_in_pumps(old self)
+  claim every it: Text {
+    @wear(it) == if it == name { 0s } else { (old self).wear(it) }
+  }
+
+  claim every at, pump in @site.pumps {
+    if pump.name == name { @is_just_fitted(at) } else { @keeps_pump(old self, at) }
+  }
+
   @ledger.reset_run_time(name)
   @news.push("The manager replaced pump {name}.")
   pump = @site.pumps.find_where(it => it.name == name) else return

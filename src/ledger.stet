@@ -88,6 +88,10 @@ pub spec fn Ledger.differs_only_in_tally(self, other: Ledger) -> Bool {
   identical(self, Ledger { ..other, tally: @tally })
 }
 
+pub spec fn Ledger.differs_only_in_wear(self, other: Ledger) -> Bool {
+  identical(self, Ledger { ..other, run_times: @run_times })
+}
+
 // ## Starts and wear
 
 // How many of the pump's starts were at this time or later.

@@ -28,6 +28,7 @@ pub type Works {
 }
   // A keeper that has heeded the last command has no replacement left to act on.
   claim every _, command in @replacements { command <= @last_command }
+  claim every method except [replace_pump] { identical(@replacements, old @replacements) }
 
   // Only `release` ends a hold.
   claim every method except [release] {
@@ -46,6 +47,10 @@ pub spec fn has_stood_since(holds: [Hold], target: Target, command: Int) -> Bool
   any hold in holds {
     hold.target == target and if hold.released is some(at) { at > command }
   }
+}
+
+pub spec fn Works.was_replaced_since(self, pump: Str, command: Int) -> Bool {
+  @replacements.get(pump) is some(at) and at > command
 }
 
 pub Works is Json { is_saved = true }
@@ -95,12 +100,19 @@ pub fn Works.release(edit self, target: Target) -> Bool {
 }
 
 pub fn Works.replace_pump(edit self, pump: Str) {
+  claim @was_replaced_since(pump, old @last_command)
+  claim every other: Text {
+    other == pump or @replacements.get(other) == (old @replacements).get(other)
+  }
+
   @last_command += 1
   @replacements[pump] = @last_command
 }
 
 // The pumps that have been replaced since the command with this number.
 pub fn Works.replaced_since(self, command: Size) -> List<Text> {
+  claim every pump: Text { result.has(pump) == @was_replaced_since(pump, command) }
+
   @replacements.filter_map((pump, at) => if at > command { pump } else { none })
 }
 
