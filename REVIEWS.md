@@ -99,3 +99,96 @@ are only tested:
 | `hear` records an unanswered start as refused | Recording the refusals that pass a tank over |
 | `Works.release` gives every release the number 0 | Noticing a hold that's already been released |
 | `Works.ask_for_top_up` sets `top_up` to 0 | Beginning a top-up when it's asked for |
+
+## 2027-01-08, a second review, of 81a1c80
+Five more bugs, and more gaps. The code is as the first review found it, so its bugs still stand.
+
+### What was tried
+- **`main` on the simulated machine,** in about 160 stories of up to 24 hours: water shortages, a tripped
+  pump on a site that's short of starts, slow panels and sensors, and steps in the cistern's level.
+  Gradual float valves, pipes that drain back and gateways that lag up to 24 seconds put no wrong fault
+  on the list.
+- **The built program, with real sockets:** HTTP/1.0, chunked and dropped replies, extreme ages, secrets
+  in addresses, odd options and reasons, and slips in the site's file. None of those showed a bug.
+
+The defaults are the first review's. Every bug was seen on the simulated machine, and 2, 3 and 4 also in
+the built program, at the default timing for 15 to 20 minutes.
+
+### Bugs, worst first
+**1. One tripped pump leaves towers dry, though the other could supply them.**
+- Input: the panel refuses every start of P1, and P2 is sound. Each may start once an hour. Tanks A to D
+  hold 3,000, 3,100, 3,200 and 3,300, and each draws its usual 2,000 L/h. The street sends 9,000 L/h
+  while the cistern is under 50,000, where it begins. Run for 24 hours.
+- Right: P2 fills whichever will run out soonest, by rule 5. With P1 left out of the site's file, all
+  four are filled in turn, and none is dry for over 87 minutes. "Limits" allows a wait of ten checks.
+- Seen: **C got no water at all, and was dry for 22 hours** beside a full cistern. Its note was "refused
+  by the panel", though it was never tried with P2, which made 23 fills of the others. At minute 325 P2
+  stood "ready" while C was dry. No fault was listed.
+- With 6 starts an hour it takes smaller tanks. Six begin full, with marks of 1,000 and 1,700 and draws
+  of 1,500 L/h, and the street sends 10,000 L/h. In eight hours they were dry for **642 minutes** between
+  them, against 3 with P1 left out. All 14 such sites that were tried did worse with P1 than without it.
+
+**2. A panel that takes 15 to 30 seconds to start a pump never fills a tank.**
+- Input: on `/start` the panel takes 18 seconds to open the valve, and then runs the pump and answers
+  200. It answers other calls at once, and refuses `/keep` while no pump is running, as it has to.
+- Right: A is filled. README.md only asks the panel to "act on a call within 30 seconds or not at all".
+  At 14 seconds, A is filled in one start.
+- Seen: every run was stopped after 2 seconds, and all twelve starts were gone in 11 minutes. In four
+  hours **48 starts moved 327 litres**, A was dry for 81 minutes, and no fault was listed. At 22 seconds,
+  with a stop calling off a start that's under way, nothing was pumped at all.
+
+**3. In a water shortage, a burst pipe goes unlisted and takes most of what the street sends.**
+- Input: the cistern holds 5,500, and the street sends 1,000 L/h. B holds 3,000, and A's line loses
+  everything. The pumps really move 13,800 L/h, 15% over their rating. Run for twelve hours.
+- Right: A is cut off, by rule 8, and B gets the water. With pumps of 12,000 or 13,200 L/h that happens
+  after the first fill, and B ends with over 8,000 litres.
+- Seen: **9,280 litres went down the burst pipe**, B was dry for 76 minutes, and no fault was listed.
+  With a street of 500 L/h, 10% over the rating is enough. If instead the line is sound, both tanks hold
+  8,000 and A's sensor sticks at 0, A is pumped 5,400 litres past its full mark, again with no fault.
+- The owner has settled that short fills aren't judged. But here the keeper picks their length, and each
+  lasted about 200 seconds, where 210 are needed.
+
+**4. One small drop in the cistern's reading is listed as a leak, at twice its rate.**
+- Input: both tanks hold 8,000. At minute 30 the caretaker draws 80 litres from the cistern in a minute.
+- Right: no fault. That's 320 L/h over five checks, and README.md's threshold is 600. A steady loss of
+  500 L/h isn't listed.
+- Seen: "Likely leak at the cistern: it lost 639 L/h with every pump off." The low end of the supply was
+  then 14.9 hours and not 40.0.
+- Likewise if the sensor sticks for the last 2 minutes of a fill, and comes free 18 minutes later. Nothing
+  is lost, but the fault says 3,679 L/h. Stuck for the last 5 minutes, it rightly lists nothing.
+
+**5. One wild reading at the end of a check puts a sound pump out for a leak.**
+- Input: the cistern stands at its float valve, at 50,000, and the street sends 8,000 L/h. A holds 4,150,
+  and its line loses half. For the 5 seconds from minute 25, the cistern's sensor answers 0.
+- Right: "Likely leak at A", with both pumps in service, by rule 6. That's what happens if the wild
+  reading comes 5 seconds earlier or later.
+- Seen: "Weak pump at P1", with 7,118 L/h leaving the cistern, where 12,000 did. P1 went out of service.
+
+### For the owner to decide
+Each was seen, and could hurt. These are named in README.md or NOTES.md:
+- **Two slightly weak pumps leave every tower dry.** Both moved 8,200 L/h, eight times what the towers
+  drew. Both went out, and A was listed as blocked though all of that reached it. Both towers then ran
+  dry beside 38,500 litres.
+- **A stuck cistern sensor that jitters by one litre** let the cistern be pumped from 7,000 to 0. Both
+  sound pumps then went out as dry.
+- **One wild reading ends a top-up.** A read 9,999 once, and "Topping up." left the status with A at
+  about 5,400 of 9,000. README.md's cleaning day takes that as the sign to drain the cistern.
+- **A leak of 4,050 L/h went unlisted for nearly twelve hours,** through three whole fills. The pumps moved
+  15,000 L/h, the line lost 27%, A drew 1,500 L/h, and the float valve hid a street of 3,000 L/h.
+- **A restart during a dry pump's check can stop all pumping.** A was the only tank, the cistern held
+  6,400, and the keeper was restarted at minute 6. The sound sensor was listed as stuck, dry P1 wasn't
+  listed, and P2 never started, so A ran dry.
+
+These aren't named:
+- **A hold can succeed while its pump runs on.** P1 was renamed Bomba1 in the site's file, without
+  restarting the keeper. `hold pump Bomba1` printed "Held pump Bomba1.", and ten minutes later that pump
+  was still running. `hold pump P1` exited 2. Nothing says that an edit needs a restart.
+- **A listed leak that gets worse keeps its first evidence.** A loss of 30% grew to 80%, and 19,400 litres
+  were lost in about four hours. The status still said that 8,397 L/h reached A, where 2,400 did.
+- **One tank's slow sensor takes the others' starts.** A's gave a new value once a minute, with its age,
+  and A drew 1,500 L/h. Its fills lasted 30 seconds each, and 159 starts went in 14 hours. A was dry for
+  four hours and B, from 5,000 litres, for 21 minutes. No fault was listed.
+- **A device has to answer within a third of `stale_seconds`.** If the panel or the sensors always took 11
+  seconds, nothing was ever pumped.
+- **The site's file can't be kept in the state folder.** `run --site site.json --state .` exits 2, saying
+  "access is denied".
