@@ -1338,6 +1338,34 @@ test "a sensor that sticks while it's silent doesn't cost the reserve" {
   expect rig.faults() == stuck
 }
 
+test "a stuck sensor doesn't cost the reserve, though the pumps are a quarter over their rating" {
+  var rig = stuck_rig([1000, 3000], 15_000)
+  for edit motor in rig.world.motors { motor.strength = 1.25 }
+  rig.run(70m)
+  expect 5000.0 <= rig.world.cistern <= 5400.0 and rig.faults() == stuck
+}
+
+fn thirsty_building(levels: [Int]) -> Building {
+  var world = with_tanks(levels)
+  for edit roof in world.roofs {
+    roof.draw = 2000.0
+    roof.usual_draw = 2000
+  }
+
+  world
+}
+
+test "a stuck sensor doesn't cost the reserve over hours of strong pumping, even with a restart" {
+  var world = Building { ..thirsty_building([500, 500, 500, 500]), stuck_reading: 40_000.0 }
+  for edit motor in world.motors { motor.strength = 1.15 }
+  var rig = rig_of(world)
+  rig.run(100m)
+  restarts = each(false, true)
+  if restarts { rig.restart() }
+  rig.run(140m)
+  expect rig.world.cistern >= 5000.0 and (restarts or rig.world.cistern <= 6300.0)
+}
+
 type Upset = sticks | silence(Bool) | link(Link) | dies(rounds: u8)
 type NearReserve = Int where 5000 <= it <= 12_000
 
