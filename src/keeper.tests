@@ -1397,6 +1397,58 @@ test "whenever the cistern's sensor sticks, and whatever else fails, the reserve
   expect rig.keeper.spare_litres() == 0
 }
 
+type Strength = Int where 100 <= it <= 150
+type UsualDraw = Int where 1 <= it <= 2500
+
+// Each may cut a fill short, or hide its end from the keeper.
+type Break = restart | tanks_go_silent | wild_reading(is_high: Bool) | hold(u8) | loses_prime
+
+fn Rig.suffer_break(edit self, what: Break) {
+  match what {
+    :restart => @restart()
+    :tanks_go_silent => {
+      for edit roof in @world.roofs { roof.has_sensor = false }
+      @run(2m)
+      for edit roof in @world.roofs { roof.has_sensor = true }
+    }
+    :wild_reading(is_high) => @misread(is_cistern: false, litres: if is_high { 65_535 } else { 0 })
+    :hold(which) => {
+      @hold(first_job[which % 3])
+      @run(1m)
+      @release(first_job[which % 3])
+    }
+    :loses_prime => @suffer(:dry)
+  }
+}
+
+// The building checks the reserve. What's left is the margin for a start, and up to a dry fill for
+// each break.
+test "however strong the pumps, a stuck sensor's count follows the water that reaches the tanks" (
+  strengths: [Strength; 2],
+  draws: [UsualDraw; 2],
+  is_coarse: Bool,
+  sticks_after: u8,
+  story: [(Pause, Break?); 5],
+) {
+  var world = Building { ..with_tanks([500, 600]), cistern: 20_000.0 }
+  for at in 0..2 {
+    world.motors[at].strength = F64(strengths[at]) / 100.0
+    world.roofs[at].draw = F64(draws[at])
+    world.roofs[at].usual_draw = draws[at]
+  }
+
+  var rig = Rig { ..rig_of(world), sensor_step: if is_coarse { 20 } else { 1 } }
+  rig.run(5s * Int(sticks_after))
+  rig.world.stuck_reading = rig.world.cistern
+  for (rounds, what) in story {
+    rig.run(15s + 5s * rounds)
+    if what is some(it) { rig.suffer_break(it) }
+  }
+
+  rig.run(150m)
+  expect rig.world.cistern < 6300.0 + 800.0 * F64(story.count(((_, what)) => what is not none))
+}
+
 // ## Holds
 
 fn Rig.hold(edit self, target: Target) { @planned.hold(target, none) }
