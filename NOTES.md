@@ -16,8 +16,9 @@ quarter of the pump's flow is listed, whether or not the street is running, wher
 show it. 9. A sound line and a sound pump aren't blamed for what the street does. 10. A tank that the
 panel refuses doesn't use up the starts that the others need, beyond those that it takes to find that
 out. 11. A cistern reading that stops changing never lets the pumps into the reserve, beyond the
-margin's known limit, unless the manager clears its fault. The exceptions are water that isn't
-counted: a fill that's judged dry or blocked, and what's pumped or drained by hand. 12. From
+margin's known limit, unless the manager clears its fault. That holds for a pump that beats its rating
+too, while the tank's readings show its water. The exceptions are water that isn't counted: what the
+tank doesn't show of a fill that's judged dry or blocked, and what's pumped or drained by hand. 12. From
 `stale_seconds` after a hold succeeds until the manager releases it, the panel gets no order to run
 that involves the held thing, even after a restart or a power cut. 13. Nothing done to a tank or the
 cistern while it's held lists a fault. 14. Each replacement of a pump takes effect once. The old
@@ -61,7 +62,12 @@ README.md lists what the levels can't show, under "Limits".
 - If a keeper dies in a fill, the next counts two leases past the last save. It does so even if the
   reading has changed, since the sensor may have stuck meanwhile. Likewise for what was pumped while
   the sensor was silent. That's dropped at the reading's next change.
-- A fill that's judged dry or blocked still counts for any water that was seen to reach its tank.
+- What a tank shows of a fill is taken from the middle one of each three readings, until a pause after
+  the stop, or a check after it if the sensor is late. Holding the tank ends that, and a level that's
+  more than two leases of pumping over the full mark is left out. Pumping that the readings haven't
+  shown yet counts at the flow that they have. A count of under a tenth of a check goes by the rating.
+- A fill that's judged dry or blocked still counts for any water that was seen to reach its tank, even
+  before it failed. Whether any did goes by the draw that its check measured.
 - No stuck sensor is listed while its reading is stale, or for holding a pump during a check. The
   status marks the reading as stuck while the fault is listed and the count is a check or more.
 - While the ledger can't be saved, a fill stops once the count reaches half a lease.

@@ -64,6 +64,13 @@ pub fn Gauge.fresh_evidence(self, now: Uptime, timing: Timing) -> Reading? {
   if @is_evidence(level) { level } else { none }
 }
 
+// The middle level of the last three, so that one wild reading doesn't move it. After an outage or
+// a hold it's just the latest.
+pub fn Gauge.steady(self, timing: Timing) -> Reading? {
+  recent = @readings_since((try @latest()).taken - timing.stale * 2).last_items(3)
+  if recent.size < 3 { recent.last() } else { recent.sorted_by(reading => reading.litres)[1] }
+}
+
 pub fn Gauge.hold(edit self) {
   @is_held = true
   @drift = none

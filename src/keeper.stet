@@ -6,7 +6,7 @@ import ./diagnosis { Checked, Flows, Rates }
 import ./gauge { Gauge, Reading }
 import ./interlock { Hazard }
 import ./ledger { Fault, Finding, Ledger, Problem, SoundFill, Uptime }
-import ./site { Flow, Litres, Pump, Site, Tank }
+import ./site { Flow, Litres, Pump, Rate, Site, Tank }
 import ./supply { Forecast, Tower }
 import ./tally { Tally }
 import ./works { Progress, Target, Works }
@@ -68,6 +68,15 @@ pub data Fill {
 // nothing is decided until the levels have been watched with the pump off.
 pub data Suspicion { job: Job, measured: Measured, was_cut_short: Bool }
 
+// What a tank has shown of the part of its fill that's in the count.
+pub data Delivery {
+  job: Job,
+  began: Uptime,
+  draw: Flow,  // The tower's, as the fill began.
+  from: Reading?,
+  to: Reading? = none,
+}
+
 // Only one pump runs at a time, so the water that leaves the cistern has just one place to go.
 pub type Phase =
   | filling(Fill)
@@ -92,6 +101,7 @@ pub type Keeper {
   // As this round began, just one start was left, and a tank that isn't among those was waiting.
   pub readonly is_last_start_needed: Bool = false,
   pub readonly suspicion: Suspicion? = none,
+  pub readonly delivery: Delivery? = none,    // Of the latest fill.
   pub readonly planned: Works = Works.new(),  // As they were last read.
   pub readonly can_read_holds: Bool = true,
   // What each pump was last measured to move into each tank, by watching the levels after it
@@ -207,8 +217,19 @@ pub fn Keeper.observe(edit self, vessel: Vessel, reading: Reading) {
   }
 
   // Only a change in the cistern's reading starts the count again.
-  claim if vessel is not :cistern or @cistern.readings.last()?.litres == old @ledger.tally.reading {
+  claim if vessel is :cistern and @cistern.readings.last()?.litres == old @ledger.tally.reading {
     @ledger.tally == Tally { ..old @ledger.tally, last_seen: @ledger.tally.last_seen }
+  }
+
+  // A tank's reading only changes the flow that its own fill counts at, and never to under the
+  // pump's rating.
+  claim if vessel is :tank(at) and @ledger.tally != old @ledger.tally {
+    @delivery is some(delivery)
+      and delivery.job.tank == at
+      and @ledger.tally.run is some(run)
+      and run.rate >= @site.pumps[delivery.job.pump].litres_per_hour
+      and old @ledger.tally.run is some(was)
+      and @ledger.tally == Tally { ..old @ledger.tally, run: tally.Run { ..was, rate: run.rate } }
   }
 
   match vessel {
@@ -220,6 +241,10 @@ pub fn Keeper.observe(edit self, vessel: Vessel, reading: Reading) {
 
       @cistern.add(reading, @site.timing)
       latest = @cistern.latest() else panic("a reading was just added")
+      if latest.litres != @ledger.tally.reading and edit @delivery is some(delivery) {
+        delivery.from = delivery.to
+      }
+
       @ledger.set_tally(@ledger.tally.after_reading(latest, @site.timing))
     }
     :tank(at) => {
@@ -229,6 +254,7 @@ pub fn Keeper.observe(edit self, vessel: Vessel, reading: Reading) {
       is_low = level.litres <= @site.tanks[at].low_litres
       if is_low and state.levels.is_evidence(level) { state.needs_water = true }
       if level.litres >= @site.tanks[at].full_litres { state.needs_water = false }
+      if @delivery?.job.tank == at { @follow_delivery() }
     }
   }
 }
@@ -236,6 +262,49 @@ pub fn Keeper.observe(edit self, vessel: Vessel, reading: Reading) {
 // ## The cistern's level
 
 pub fn Keeper.counted_litres(self) -> Int { @ledger.tally.litres(@now()) }
+
+// Counts the latest fill at its rated flow, or at what its tank shows if that's more. As a flow,
+// that also covers the pumping that no reading has shown yet.
+fn Keeper.follow_delivery(edit self) {
+  was = copy @delivery else return
+  level = @level_in_fill(was) else return
+  delivery = Delivery { ..was, from: was.from else level, to: level }
+  @delivery = delivery
+
+  flow = max(@site.pumps[delivery.job.pump].litres_per_hour, @seen_flow(delivery) else 0)
+  rate = Rate.of(flow) else return  // Only a wild sensor shows more than any pump can move.
+  @ledger.set_tally(@ledger.tally.at_rate(rate))
+}
+
+// The tank's level, if it can show this fill's water. It can't after a hold, or above the overflow.
+fn Keeper.level_in_fill(self, delivery: Delivery) -> Reading? {
+  Job { pump, tank } = delivery.job
+  levels = @tanks[tank].levels
+  level = try levels.steady(@site.timing)
+  if delivery.from is some(from) and not levels.is_evidence(from) { return none }
+  headroom = tally.litres_moved(@site.pumps[pump].litres_per_hour, @site.timing.stale * 2)
+  if level.litres > @site.tanks[tank].full_litres + headroom { return none }
+
+  // Once the water has settled, a level only adds to the doubt about the tower's draw. But a slow
+  // or silent sensor may not have shown the fill's end by then.
+  stopped = (try @ledger.tally.run).until
+  settled = stopped + @site.timing.settle()
+  saw_end = delivery.to is some(to) and stopped <= to.taken <= settled
+  deadline = if saw_end { settled } else { stopped + @site.timing.check }
+  if level.taken <= deadline { level } else { none }
+}
+
+// The latest fill's average flow, by its tank's rise and its tower's draw.
+fn Keeper.seen_flow(self, delivery: Delivery) -> Flow? {
+  // A pump moves a sensor's step in this time, so a sound cistern's count doesn't get to three.
+  step_time = @site.timing.check / 30
+  if @ledger.tally.time(@now()) < step_time * 3 { return none }
+
+  (from, to) = (try delivery.from, try delivery.to)
+  ran = min(to.taken, (try @ledger.tally.run).until) - max(from.taken, delivery.began)
+  if ran < step_time { return none }
+  ((to.litres - from.litres) * 1h.ms() + delivery.draw * (to.taken - from.taken).ms()) / ran.ms()
+}
 
 // Whether the reading has stayed the same through this many checks of pumping.
 fn Keeper.has_stood_still(self, checks: Int) -> Bool {
@@ -594,6 +663,8 @@ fn Keeper.begin_fill(edit self) -> Order {
   pump = copy @site.pumps[job.pump]
   @ledger.record_start(pump.name, pump.starts_per_hour)
   @ledger.set_tally(@ledger.tally.after_start(pump.litres_per_hour, @now()))
+  draw = @tower(tank)?.draw else panic("a tank that's waiting has a fresh reading")
+  @delivery = Delivery { job, began: @now(), draw, from: @tanks[tank].levels.steady(@site.timing) }
   began_empty = @tanks[job.tank].levels.is_empty(@site.timing.coarsest_step(pump))
   @phase = :filling(Fill { job, began: @now(), before: @rates_before(job), began_empty })
   @news.push("Starting {pump.name} to fill {@site.tanks[job.tank].name}.")
@@ -956,10 +1027,7 @@ fn Keeper.settle_suspicion(edit self, resting_since: Uptime, date: Moment) {
 
   flows = @judged_flows(suspicion, idle)
   if @blame(suspicion, flows) is some(finding) {
-    if finding.problem is :dry_running | :blocked_line {
-      @ledger.set_tally(@ledger.tally.after_failed_fill(flows.arrived, @now()))
-    }
-
+    if finding.problem is :dry_running | :blocked_line { @count_failed_fill(flows, idle) }
     @report(finding, date)
   } else if flows.problem() is none {
     @news.push("The flows were right after all.")
@@ -968,6 +1036,15 @@ fn Keeper.settle_suspicion(edit self, resting_since: Uptime, date: Moment) {
   }
 
   @record_if_sound(suspicion.job, flows)
+}
+
+// Only what was seen to arrive counts, but the fill may have gone well before it failed. The draw
+// that the check measured decides that, since a usual one would make up water for a dry pump.
+fn Keeper.count_failed_fill(edit self, flows: Flows, idle: Rates) {
+  delivery = @delivery else panic("a check follows a fill")
+  var seen = @seen_flow(Delivery { ..delivery, draw: -idle.tank }) else 0
+  if not flows.is_trickle(seen) { seen = @seen_flow(delivery) else seen }
+  @ledger.set_tally(@ledger.tally.after_failed_fill(max(flows.arrived, seen), @now()))
 }
 
 // The flows to judge a fill by, given how the levels moved after it. The check is remembered.

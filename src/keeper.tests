@@ -1366,6 +1366,63 @@ test "a stuck sensor doesn't cost the reserve over hours of strong pumping, even
   expect rig.world.cistern >= 5000.0 and (restarts or rig.world.cistern <= 6300.0)
 }
 
+// What has really left the cistern, less what the keeper has counted.
+fn Rig.uncounted(self) -> F64 {
+  @world.cistern_reading() - @world.cistern - F64(@keeper.counted_litres())
+}
+
+test "a fill's count isn't moved by a wild sensor, or by what's done to its tank afterward" {
+  var rig = stuck_rig([4010], 40_000)
+  rig.hold(:pump("P2"))
+  rig.world.motors[0].strength = 1.25
+  rig.run(1m)
+  rig.misread(is_cistern: false, litres: 0)  // This starts the fill.
+  rig.run(10m)
+  rig.hold(:pump("P1"))
+  match each(0..4) {
+    0 => rig.misread(is_cistern: false, litres: each(0, 9000))
+    1 => for _ in 0..20 { rig.misread(is_cistern: false, litres: 65_535) }
+    2 => {
+      rig.hold(:tank("A"))
+      rig.world.roofs[0].litres = 0.0
+      rig.release(:tank("A"))
+    }
+    else => {
+      rig.run(1m)
+      rig.world.roofs[0].draw = each(-12_000.0, 0.0, 9000.0)
+    }
+  }
+
+  rig.run(10m)
+  expect rig.world.cistern < 37_600.0 and rig.uncounted().abs() < 5.0
+}
+
+test "a strong pump's water is counted though its tank's sensor only answers now and then" {
+  var rig = stuck_rig([1000], 40_000)
+  for edit motor in rig.world.motors { motor.strength = 1.3 }
+  (answers_for, silent_for) = (each(5s, 20s), each(55s, 2m))
+  for _ in 0..10 {
+    rig.world.roofs[0].has_sensor = false
+    rig.run(silent_for)
+    rig.world.roofs[0].has_sensor = true
+    rig.run(answers_for)
+  }
+
+  expect rig.world.runs.size >= 5 and rig.uncounted().abs() < 20.0
+}
+
+test "a fill that goes dry partway counts for the water that it had brought" {
+  var rig = rig_of(with_tanks([1000]))
+  rig.hold(:pump("P2"))
+  rig.world.motors[0].strength = 1.25
+  rig.run(each(0s, 6m, 12m))
+  rig.world.stuck_reading = rig.world.cistern
+  rig.run(12m - rig.world.now)
+  rig.suffer(:dry)
+  rig.run(10m)
+  expect rig.keeper.ledger.is_out("P1") and -50.0 < rig.uncounted() < 10.0
+}
+
 type Upset = sticks | silence(Bool) | link(Link) | dies(rounds: u8)
 type NearReserve = Int where 5000 <= it <= 12_000
 
@@ -1445,6 +1502,7 @@ test "however strong the pumps, a stuck sensor's count follows the water that re
     if what is some(it) { rig.suffer_break(it) }
   }
 
+  rig.planned.ask_for_top_up()  // A restart or a hold may have left a tank half full.
   rig.run(150m)
   expect rig.world.cistern < 6300.0 + 800.0 * F64(story.count(((_, what)) => what is not none))
 }

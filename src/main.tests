@@ -1114,6 +1114,35 @@ test "works are planned in a folder from before there were holds" {
   })
 }
 
+test "a folder whose count went by the rated flow is shown, held and cleared" {
+  evidence = "it has read 15,000 litres while the pumps ran for 3,017 litres"
+  no_keeper = "The keeper isn't reporting, so the supply is unknown.\n\n"
+  held = "Held: pump P1 (lost its prime)\n\n"
+  faults = "Suspected faults:\n1. Stuck sensor at the cistern: {evidence}. "
+    + "Pumping goes by that count, down to the reserve. Found 2027-01-08 05:52:13 UTC.\n"
+  with_site(story: () => {
+    write_file(
+      "state/ledger.json",
+      """
+        \{"clock":1200000,"starts":[\{"pump":"P1","at":35000\}],"run_times":\{"P1":1165000\},
+        "faults":[\{"number":1,"found":"2027-01-08T05:52:13Z","finding":\{"problem":"stuck_sensor",
+        "subject":"the cistern","evidence":"{evidence}"\}\}],"faults_found":1,"sound_fills":[],
+        "tally":\{"reading":15000,"last_seen":1196000,
+        "run":\{"rate":12000,"from":35000,"until":1230000,"is_open":true\},
+        "earlier_litres":0,"earlier_time":0\},"progress":\{"heeded":0,"topping_up":[]\}\}
+        """,
+    )
+
+    expect status() == no_keeper + faults
+    expect run_command(hold_command("pump P1 --why 'lost its prime'"))
+      == CommandResult { stdout: "Held pump P1.\n" }
+    expect status() == no_keeper + held + faults
+    expect run_command("clear 1 --state state")
+      == CommandResult { stdout: "Cleared fault 1: Stuck sensor at the cistern.\n" }
+    expect status() == "{no_keeper}{held}No suspected faults.\n"
+  })
+}
+
 test "after a power cut, a top-up goes on with just the tanks that remained" {
   Peers.world = with_tanks([7000, 8410])
   with_site(story: () => {

@@ -1,12 +1,13 @@
-// What the pumps have run, at their rated flow, since the cistern's reading last changed. A sensor
-// that's stuck goes on answering, so the cistern is taken to hold this much less than it reads.
-// Wherever it's unknown how long a pump ran, the count takes the longest.
+// What the pumps have moved since the cistern's reading last changed. A sensor that's stuck goes on
+// answering, so the cistern is taken to hold this much less than it reads. Wherever it's unknown
+// how long a pump ran, the count takes the longest.
 import time
 import ./gauge { Reading }
 import ./ledger { Uptime }
 import ./site { Flow, Litres, Rate, Timing }
 
-// The part of a fill that counts. While it's open, `until` is when the pump's lease ends.
+// The part of a fill that counts. While it's open, `until` is when the pump's lease ends. `rate` is
+// the pump's rated flow, or the flow that was seen to reach the tank if that's more.
 pub data Run { rate: Rate, from: Uptime, until: Uptime, is_open: Bool }
 
 fn Run.time(self, now: Uptime) -> Duration {
@@ -14,7 +15,9 @@ fn Run.time(self, now: Uptime) -> Duration {
   max(end - @from, 0s)
 }
 
-fn litres_moved(rate: Flow, ran: Duration) -> Int { (rate * ran.micros()).ceil_div(1h.micros()) }
+pub fn litres_moved(rate: Flow, ran: Duration) -> Int {
+  (rate * ran.micros()).ceil_div(1h.micros())
+}
 
 pub data Tally {
   reading: Litres = 0,
@@ -62,6 +65,10 @@ pub fn Tally.after_start(self, rate: Rate, now: Uptime) -> Tally {
 
   run = Run { rate, from: now, until: now, is_open: true }
   Tally { ..self, run, earlier_litres: @litres(now), earlier_time: @time(now) }
+}
+
+pub fn Tally.at_rate(self, rate: Rate) -> Tally {
+  Tally { ..self, run: @run.map(run => Run { ..run, rate }) }
 }
 
 pub fn Tally.after_lease(self, until: Uptime) -> Tally {
