@@ -367,6 +367,44 @@ test "however many valves jam, a tank that can be filled gets its start" (
   expect rig.keeper.news.any(line => line.ends_with("the tank is full."))
 }
 
+// ## A pump that the panel refuses
+
+test "a tripped pump keeps no tank from a sound one that's short of starts" {
+  var world = Building {
+    ..thirsty_building([3000, 3100, 3200, 3300]),
+    cistern: 50_000.0,
+    street: 9000.0,
+    starts_per_hour: 1,
+  }
+
+  world.motors[0].is_tripped = true
+  var rig = rig_of(world), time_dry = [0s; 4]
+  for _ in 0..24h / 1m {
+    rig.run(1m)
+    for at, roof in rig.world.roofs {
+      if roof.litres == 0.0 { time_dry[at] += 1m }
+    }
+  }
+
+  for roof in rig.world.roofs {
+    expect rig.world.runs.count(run => run.tank == roof.name) >= 4
+  }
+
+  expect time_dry.all(time => time <= 2h) and rig.faults() == ""
+}
+
+test "a fill doesn't give way while only a tripped pump could start" {
+  var rig = rig_of(with_tanks([1000, 1100]))
+  var plan = copy rig.keeper.site
+  plan.pumps[1].starts_per_hour = 1
+  rig.keeper = Keeper.new(plan, Ledger.new())
+  rig.world.motors[0].is_tripped = true
+  rig.finish_first_run()
+  expect rig.world.roofs[0].litres >= 9000.0
+  rig.run(70m - rig.world.now)
+  expect rig.world.history() == "P2>A P2>B"
+}
+
 // ## Faults
 
 // The listed faults, as in "weak_pump P1, line_leak A".
