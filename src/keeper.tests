@@ -393,16 +393,56 @@ test "a tripped pump keeps no tank from a sound one that's short of starts" {
   expect time_dry.all(time => time <= 2h) and rig.faults() == ""
 }
 
+fn Rig.allow_starts(edit self, pump: Size, starts_per_hour: Allowance) {
+  var plan = copy @keeper.site
+  plan.pumps[pump].starts_per_hour = starts_per_hour
+  @keeper = Keeper.new(plan, @keeper.ledger)
+}
+
 test "a fill doesn't give way while only a tripped pump could start" {
   var rig = rig_of(with_tanks([1000, 1100]))
-  var plan = copy rig.keeper.site
-  plan.pumps[1].starts_per_hour = 1
-  rig.keeper = Keeper.new(plan, Ledger.new())
+  rig.allow_starts(pump: 1, starts_per_hour: 1)
   rig.world.motors[0].is_tripped = true
   rig.finish_first_run()
   expect rig.world.roofs[0].litres >= 9000.0
   rig.run(70m - rig.world.now)
   expect rig.world.history() == "P2>A P2>B"
+}
+
+// The last pump is sound, and may be held or out at first.
+test "however many pumps are tripped, a sound one only stands idle while they're tried" (
+  tripped: Few,
+  starts: [Allowance; 2],
+  levels: [LowLevel; 4],
+  absence: Minutes,
+  is_held: Bool,
+) {
+  var world = Building { ..thirsty_building(levels.map(it => Int(it))), street: 9000.0 }
+  world.motors = List.filled_by(tripped + 1, at => building.Motor {
+    name: "P{at + 1}",
+    is_tripped: at < tripped,
+  })
+
+  var rig = rig_of(world)
+  for pump in 0..=tripped { rig.allow_starts(pump, starts[pick(pump == tripped)]) }
+  sound = "P{tripped + 1}"
+  if is_held { rig.hold(:pump(sound)) } else { rig.list(:weak_pump, sound) }
+  rig.run(1m * absence)
+  if is_held { rig.release(:pump(sound)) } else { rig.keeper.clear(1) }
+
+  // It's wanted if it has a start and a tank is low, or its fill was stopped before it was done.
+  var idle = 0s, was_cut_short = false
+  for _ in 0..3h / 5s {
+    rig.run(5s)
+    if rig.world.running() is some(run) {
+      was_cut_short = rig.world.roofs.any(roof => roof.name == run.tank and roof.litres < 8900.0)
+    }
+
+    has_start = rig.world.runs.count(run => rig.world.now - run.began <= 62m) < starts[0]
+    is_wanted = was_cut_short or (has_start and rig.world.roofs.any(roof => roof.litres < 4000.0))
+    idle = if is_wanted and rig.world.running() is none { idle + 5s } else { 0s }
+    expect idle <= 40s * (tripped + 1)
+  }
 }
 
 // ## Faults
