@@ -23,7 +23,8 @@ tank doesn't show of a fill that's judged dry or blocked, and what's pumped or d
 that involves the held thing, even after a restart or a power cut. 13. Nothing done to a tank or the
 cistern while it's held lists a fault. 14. Each replacement of a pump takes effect once. The old
 pump's hours never come back, and a restart or a power cut never wipes the new one's. 15. Replacing
-one pump changes no other pump's record.
+one pump changes no other pump's record. 16. A pump that the panel refuses never keeps a sound pump
+from a tank, beyond the time that trying it takes.
 
 README.md lists what the levels can't show, under "Limits".
 
@@ -77,11 +78,16 @@ README.md lists what the levels can't show, under "Limits".
 - Every start that's decided on counts for 62 minutes, even if the pump didn't run. Time with no
   keeper running doesn't count toward those, so after an outage a pump may wait longer than it has to.
 - After 15 minutes a fill gives way to a waiting tank that will run out sooner. After an hour the
-  pump is chosen again. Neither happens unless some pump may start.
+  pump is chosen again. Neither happens if every pump that may start failed to run when last told to,
+  however long ago. A replacement or a restart forgets that failure.
 - Of two tanks that will run out at the same time, the one that was filled longer ago goes first.
 - A pump that the panel refuses, or never confirms, isn't a fault. It's the last choice for an hour.
 - Only a 409 to a start counts as refusing a tank. A start that goes unanswered neither adds to a run
-  of refusals nor ends it. Resetting, clearing or releasing a pump doesn't end a tank's passing over.
+  of refusals nor ends it.
+- Resetting, clearing or releasing a pump doesn't end a tank's passing over for it, if it was refused
+  there. A tank keeps its note while the only pumps that it isn't passed over for can't start.
+- A waiting tank's last start is its last with the pumps that it isn't passed over for, or with those
+  of them that didn't fail to run when last told to.
 - A tower's draw is what was last measured while its tank wasn't being filled, or its
   `usual_litres_per_hour` if that's more. No tower is measured while the panel refuses to stop, since
   a pump that's run by hand may be filling any tank.

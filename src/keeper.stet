@@ -98,7 +98,7 @@ pub type Keeper {
   // that. Both forget a tank once a start into it is accepted, or it's held.
   pub readonly refused: Map<Job, Uptime> = Map(),
   pub readonly passed_over: Map<Size, Uptime> = Map(),
-  // As this round began, just one start was left, and a tank that isn't among those was waiting.
+  // As this round began, a tank that was waiting had just one start to count on.
   pub readonly is_last_start_needed: Bool = false,
   pub readonly suspicion: Suspicion? = none,
   pub readonly delivery: Delivery? = none,    // Of the latest fill.
@@ -335,23 +335,35 @@ pub fn Keeper.tower(self, at: Size) -> Tower? {
   }
 }
 
+// A tank is only passed over for the pumps that were refused on it, so not while another can start.
 pub fn Keeper.is_passed_over(self, tank: Size) -> Bool {
+  claim result == @is_set_aside(tank)
+
   since = @passed_over.get(tank) else return false
-  @now() - since < @site.timing.check * checks_passed_over or @is_last_start_needed
+  (@now() - since < @site.timing.check * checks_passed_over or @is_last_start_needed)
+    and @job()?.tank != tank
+    and @ready_pumps().all(pump => @refused.has(Job { pump, tank }))
 }
 
-// Whether trying a refused tank again would leave no start for one that's waiting.
+// Whether trying a refused tank again could leave no start for one that's waiting. Its last start
+// with a pump that ran when last told to is needed too, since the others may be tripped.
 fn Keeper.needs_last_start(self) -> Bool {
-  ready = @ready_pumps().map(at => @site.pumps[at])
-  if ready.sum(pump => pump.starts_per_hour - @ledger.recent_starts(pump.name)) != 1 {
-    return false
-  }
-
-  for at in 0..@tanks.size {
-    if not @passed_over.has(at) and @waiting(at) is not none { return true }
+  if @passed_over.is_empty() { return false }
+  ready = @ready_pumps()
+  for tank in 0..@tanks.size {
+    usable = ready.filter(pump => not (@passed_over.has(tank) and @refused.has(Job { pump, tank })))
+    trusted = usable.filter(pump => not @balked.has(pump))
+    is_short = @has_one_start(usable) or @has_one_start(trusted)
+    if is_short and @waiting(tank) is not none { return true }
   }
 
   false
+}
+
+// Whether these ready pumps have just one start left between them.
+fn Keeper.has_one_start(self, ready: [Int]) -> Bool {
+  [at] = ready else return false
+  @site.pumps[at].starts_per_hour - @ledger.recent_starts(@site.pumps[at].name) == 1
 }
 
 fn Keeper.tank_hazard(self, at: Size) -> Hazard? {
@@ -702,8 +714,8 @@ fn Keeper.reason_to_stop(self, fill: Fill) -> Text? {
     return "the panel hasn't confirmed that it's running"
   }
 
-  // Water is better than none, so a turn only ends when a pump can start the next.
-  if @next_pump(fill.job.tank) is none { return none }
+  // Water is better than none, so a turn only ends when a pump can be expected to start the next.
+  if @ready_pumps().all(pump => @balked.has(pump)) { return none }
   ran = @now() - fill.began
   if ran >= tank_turn and @next_tank() is some(next) and next != fill.job.tank {
     return "{@site.tanks[next].name} will run out sooner"

@@ -357,8 +357,9 @@ test "however many valves jam, a tank that can be filled gets its start" (
   for edit roof in world.roofs[..jammed] { roof.is_jammed = true }
   var rig = rig_of(world)
 
-  // It takes these starts to find the jams, which may be more than an hour allows.
-  to_find = jammed * max(pumps, 2)
+  // It takes these starts to find the jams, which may be more than an hour allows. Every pump tries
+  // each, and one may do so twice while the rest are out of starts.
+  to_find = jammed * if jammed <= starts_per_hour { max(pumps, 2) } else { pumps + 1 }
   rig.run(63m * (to_find / (pumps * starts_per_hour)) + 1m * (to_find + 1))
   expect not rig.world.runs.is_empty()
 
@@ -409,6 +410,36 @@ test "a fill doesn't give way while only a tripped pump could start" {
   expect rig.world.history() == "P2>A P2>B"
 }
 
+test "a pump's failure holds up a turn's end however old it is, unless the pump is replaced" {
+  var rig = rig_of(with_tanks([3900, 8000]))
+  rig.allow_starts(pump: 1, starts_per_hour: 1)
+  rig.world.motors[0].is_tripped = true
+  rig.run(3h)
+  rig.world.motors[0].is_tripped = false
+  rig.keeper.ledger.add_run_time("P1", 100h)
+  for edit roof in rig.world.roofs { roof.litres = 1000.0 }
+  rig.run(5m)
+  (is_replaced, history) = each((false, "P2>A P2>B"), (true, "P2>A P2>B P1>A"))
+  if is_replaced { rig.planned.replace_pump("P1") }
+  rig.run(15m)
+  expect rig.world.history() == history
+}
+
+test "a tripped pump's spare starts don't let a jammed valve take the sound pump's last" {
+  var rig = rig_of(with_tanks([100, 8000]))
+  rig.allow_starts(pump: 1, starts_per_hour: 1)
+  rig.world.motors[0].is_tripped = true
+  rig.world.roofs[0].is_jammed = true
+  rig.run(5m)
+  rig.world.roofs[1].litres = 3900.0
+  rig.run(each(0s, 5m))  // By then B is passed over too, but only for P1.
+  rig.hold(:cistern)
+  rig.run(1h)
+  rig.release(:cistern)
+  rig.run(3m)
+  expect rig.world.history() == "P2>B"
+}
+
 // The last pump is sound, and may be held or out at first.
 test "however many pumps are tripped, a sound one only stands idle while they're tried" (
   tripped: Few,
@@ -440,7 +471,8 @@ test "however many pumps are tripped, a sound one only stands idle while they're
 
     has_start = rig.world.runs.count(run => rig.world.now - run.began <= 62m) < starts[0]
     is_wanted = was_cut_short or (has_start and rig.world.roofs.any(roof => roof.litres < 4000.0))
-    idle = if is_wanted and rig.world.running() is none { idle + 5s } else { 0s }
+    is_busy = rig.world.running() is not none or rig.keeper.suspicion is not none
+    idle = if is_wanted and not is_busy { idle + 5s } else { 0s }
     expect idle <= 40s * (tripped + 1)
   }
 }

@@ -92,10 +92,13 @@ pub spec fn Keeper.is_waiting(self, tank: Int) -> Bool {
     and not @is_set_aside(tank)
 }
 
-// The tank was passed over under ten checks ago, or its retry would take a start that's needed.
+// The tank was passed over under ten checks ago, or its retry would take a start that's needed. It
+// isn't being tried, and every pump that can start was refused on it.
 pub spec fn Keeper.is_set_aside(self, tank: Size) -> Bool {
   @passed_over.get(tank) is some(since)
     and (@ledger.clock - since < @site.timing.check * 10 or @is_last_start_needed)
+    and not (@phase is :filling(fill) and fill.job.tank == tank)
+    and @has_tried_every_pump(tank)
 }
 
 // The panel has been told to start a pump into this tank, and no answer has been taken since.
@@ -191,6 +194,11 @@ pub spec fn Keeper.has_ready_pump(self) -> Bool {
   any pump in 0..@site.pumps.size { @can_start(pump) }
 }
 
+// A pump can start that didn't fail to run when it was last told to.
+pub spec fn Keeper.has_trusted_pump(self) -> Bool {
+  any pump in 0..@site.pumps.size { @can_start(pump) and not @balked.has(pump) }
+}
+
 pub spec fn Keeper.is_filling(self, job: Job, began: Uptime) -> Bool {
   @phase is :filling(fill) and fill.job == job and fill.began == began
 }
@@ -222,18 +230,18 @@ pub spec fn Keeper.has_rival(self, tank: Int) -> Bool {
   }
 }
 
-// A pump can start the next fill, and this one has had an hour, or a quarter of one against a
-// rival.
+// A trusted pump can start the next fill, and this one has had an hour, or a quarter of one against
+// a rival.
 pub spec fn Keeper.has_had_turn(self, fill: Fill) -> Bool {
   ran = @ledger.clock - fill.began
-  @has_ready_pump() and (ran >= 1h or (ran >= 15m and @has_rival(fill.job.tank)))
+  @has_trusted_pump() and (ran >= 1h or (ran >= 15m and @has_rival(fill.job.tank)))
 }
 
-// If a pump can start the next fill, this one has had under an hour, and under a quarter of one
-// unless no other tank is more urgent.
+// If a trusted pump can start the next fill, this one has had under an hour, and under a quarter of
+// one unless no other tank is more urgent.
 pub spec fn Keeper.is_within_turn(self, fill: Fill) -> Bool {
   ran = @ledger.clock - fill.began
-  if @has_ready_pump() {
+  if @has_trusted_pump() {
     ran < 1h and (ran < 15m or not @has_waiting_tank() or @is_most_urgent(fill.job.tank))
   }
 }

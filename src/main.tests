@@ -711,8 +711,7 @@ test "a faulty pump stays out through a power cut, until the manager clears it" 
       == CommandResult { stdout: "Cleared fault 1: Dry running at P1.\n" }
     expect status().contains("No suspected faults.")
     wait(1m)
-    expect status().contains("P1          0.0  1 of 6  ready")
-    wait(28m)  // P2's refusals had A passed over.
+    expect status().contains("P1          0.0  2 of 6  running")  // A was only passed over for P2.
     expect Peers.world.history() == "P1>A P1>A"
     expect run_command("clear 1 --state state").exit_code == 1
     shut_down(keeper)
