@@ -14,7 +14,9 @@ pub data Roof {
   usual_draw: Int = 500,
   line_loses: F64 = 0.0,  // The share of what's pumped that doesn't arrive.
   is_blocked: Bool = false,
-  is_jammed: Bool = false,  // The panel refuses every start into it.
+  is_jammed: Bool = false,             // The panel refuses every start into it.
+  drops_runs_after: Duration? = none,  // The panel then refuses to keep one, and stops its pump.
+  gives_errors: Bool = false,          // The panel answers every start into it with an error.
   has_sensor: Bool = true,
 }
 
@@ -97,6 +99,12 @@ pub fn Building.start(edit self, pump: Str, tank: Str, lease: Duration) -> Bool 
 
 pub fn Building.keep(edit self, pump: Str, tank: Str, lease: Duration) -> Bool {
   if not (@running() is some(run) and run.pump == pump and run.tank == tank) { return false }
+  ran = @now - @runs[@runs.size - 1].began
+  if @roofs.any(roof => roof.name == tank and ran >= (roof.drops_runs_after else forever)) {
+    _ = @stop()
+    return false
+  }
+
   @runs[@runs.size - 1].until = @now + lease
   true
 }

@@ -29,6 +29,11 @@ Devices is Peers {
       return level(roof.litres + @tank_offset)
     }
 
+    if request.route is ["POST", "start"]
+        and @world.roofs.any(roof => roof.gives_errors and roof.name == request.text_at("tank")) {
+      return FakeResponse { status: 500 }
+    }
+
     is_done = match request.route {
       ["POST", "start"] => @world.start(
         request.text_at("pump"),
@@ -620,6 +625,31 @@ test "the status shows a tank that the panel refuses, and gives it only its own 
       and status().contains("No suspected faults.")
     shut_down(keeper)
   })
+}
+
+fn expect_first_tank_passed_over() {
+  with_site(story: () => {
+    keeper = start_command(keeper_command)
+    wait(55m)
+    expect keeper.stderr().count("to fill A.") <= 3 and Peers.world.roofs[1].litres > 8000.0
+    expect status()
+      .lines()
+      .any(row => row.starts_with("A ") and row.ends_with("refused by the panel"))
+    expect status().contains("No suspected faults.")
+    shut_down(keeper)
+  })
+}
+
+test "a valve that drops each run doesn't keep water from the other tower" {
+  Peers.world = with_tanks([100, 200])
+  Peers.world.roofs[0].drops_runs_after = 0s
+  expect_first_tank_passed_over()
+}
+
+test "a valve whose starts get an error doesn't keep water from the other tower" {
+  Peers.world = with_tanks([100, 200])
+  Peers.world.roofs[0].gives_errors = true
+  expect_first_tank_passed_over()
 }
 
 test "the status goes by the counted level, until the manager vouches for the reading" {
