@@ -57,6 +57,7 @@ fn Rig.send(edit self, order: Order) -> Answer {
   if @link is :loses_orders { return :unknown }
   if @link is :refuses_orders { return :refused }
   if order is :start(job) | :keep(job) and @unknown_pumps.has(job.pump) { return :unknown }
+  if order is :start(job) and @world.roofs[job.tank].gives_errors { return :unknown }
   is_done = match order {
     :start(job) => @world.start(@world.motors[job.pump].name, @world.roofs[job.tank].name, 30s)
     :keep(job) => @world.keep(@world.motors[job.pump].name, @world.roofs[job.tank].name, 30s)
@@ -347,25 +348,63 @@ test "a pump that's still tripped doesn't get every retry, however long the chec
 type Few = Int where 1 <= it <= 3
 type Allowance = Int where 1 <= it <= 6
 
-test "however many valves jam, a tank that can be filled gets its start" (
-  jammed: Few,
+// The last tank can be filled, and the others are more urgent. A try of one takes under `each_try`.
+fn expect_last_tank_filled(
+  failing: [building.Roof],
   pumps: Few,
   starts_per_hour: Allowance,
+  each_try: Duration,
 ) {
+  jammed = failing.size
   var world = Building { ..with_tanks(List.filled(jammed, 0) + [3900]), starts_per_hour }
   world.motors = List.filled_by(pumps, at => building.Motor { name: "P{at + 1}" })
-  for edit roof in world.roofs[..jammed] { roof.is_jammed = true }
+  for at, roof in failing {
+    world.roofs[at] = building.Roof { ..roof, name: world.roofs[at].name }
+  }
+
   var rig = rig_of(world)
 
   // It takes these starts to find the jams, which may be more than an hour allows. Every pump tries
   // each, and one may do so twice while the rest are out of starts.
   to_find = jammed * if jammed <= starts_per_hour { max(pumps, 2) } else { pumps + 1 }
-  rig.run(63m * (to_find / (pumps * starts_per_hour)) + 1m * (to_find + 1))
-  expect not rig.world.runs.is_empty()
+  rig.run(63m * (to_find / (pumps * starts_per_hour)) + each_try * (to_find + 1))
+  expect rig.world.runs.any(run => run.tank == world.roofs[jammed].name)
 
   // The retries then cost its fill a few pauses, and no wait for a start.
-  rig.run(35m)
+  rig.run(32m + each_try * 3)
   expect rig.keeper.news.any(line => line.ends_with("the tank is full."))
+}
+
+const empty_roof = building.Roof { name: "", litres: 0.0 }
+
+test "however many valves jam, a tank that can be filled gets its start" (
+  jammed: Few,
+  pumps: Few,
+  starts_per_hour: Allowance,
+) {
+  failing = List.filled(jammed, building.Roof { ..empty_roof, is_jammed: true })
+  expect_last_tank_filled(failing, pumps, starts_per_hour, each_try: 1m)
+}
+
+type RoundInCheck = Int where 0 <= it <= 36
+type ValveFailure = jams | gives_errors | drops_runs(RoundInCheck)
+
+test "however its neighbors' valves fail, a tank that can be filled gets its start" (
+  first: ValveFailure,
+  second: ValveFailure?,
+  pumps: Few,
+  starts_per_hour: Allowance,
+) {
+  var failures: List<ValveFailure> = [first]
+  if second is some(failure) { failures.push(failure) }
+  failing = failures.map(failure => match failure {
+    :jams => building.Roof { ..empty_roof, is_jammed: true }
+    :gives_errors => building.Roof { ..empty_roof, gives_errors: true }
+    :drops_runs(round) => building.Roof { ..empty_roof, drops_runs_after: 5s * round }
+  })
+
+  longest_run = failing.filter_map(roof => roof.drops_runs_after).max() else 0s
+  expect_last_tank_filled(failing, pumps, starts_per_hour, each_try: 1m + longest_run)
 }
 
 // ## A pump that the panel refuses
