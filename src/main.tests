@@ -630,7 +630,7 @@ test "the status shows a tank that the panel refuses, and gives it only its own 
 fn expect_first_tank_passed_over() {
   with_site(story: () => {
     keeper = start_command(keeper_command)
-    wait(55m)
+    wait(55m, jumps: 1000)  // With fewer, the keeper would miss rounds.
     expect keeper.stderr().count("to fill A.") <= 3 and Peers.world.roofs[1].litres > 8000.0
     expect status()
       .lines()
