@@ -82,8 +82,10 @@ README.md lists what the levels can't show, under "Limits".
   however long ago. A replacement or a restart forgets that failure.
 - Of two tanks that will run out at the same time, the one that was filled longer ago goes first.
 - A pump that the panel refuses, or never confirms, isn't a fault. It's the last choice for an hour.
-- Only a 409 to a start counts as refusing a tank. A start that goes unanswered neither adds to a run
-  of refusals nor ends it.
+- An error from the panel is any status but a 2xx or 409. The status and the log call it not answering.
+- A start that goes unanswered neither adds to a run of refusals nor ends it. But the panel accepts any
+  start by agreeing to keep it. An accepted start ends the run after a check, or when its fill ends if
+  that's sooner.
 - Resetting, clearing or releasing a pump doesn't end a tank's passing over for it, if it was refused
   there. A tank keeps its note while the only pumps that it isn't passed over for can't start.
 - A waiting tank's last start is its last with the pumps that it isn't passed over for, or with those

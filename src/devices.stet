@@ -86,6 +86,7 @@ pub fn Panel.send(self, plan: Site, order: Order) -> Answer {
   claim last web.Client.send returned sent
     and (result is :done) == (sent is :response(response) and 200 <= response.status <= 299)
     and (result is :refused) == (sent is :response(refusal) and refusal.status == 409)
+    and (result is :unknown) == (sent is not :response(_))
 
   sent = match order {
     // This one is never sent twice, since each copy could start the pump.
@@ -102,7 +103,7 @@ pub fn Panel.send(self, plan: Site, order: Order) -> Answer {
   match response.status {
     200..=299 => :done
     409 => :refused
-    else => :unknown
+    else => :error
   }
 }
 

@@ -30,10 +30,12 @@ pub data Job { pump: Size, tank: Size }
 // `keep` renews the lease of a pump that's running, and never starts one.
 pub type Order = start(Job) | keep(Job) | stop
 
-// After `unknown`, the panel may or may not have followed the order.
+// After `error`, or `unknown` for no answer at all, the panel may or may not have followed the
+// order.
 pub table Answer | panel_state: Str {
   done           | "answering"
   refused        | "refusing orders"
+  error          | "not answering"
   unknown        | "not answering"
 }
 
@@ -68,6 +70,10 @@ pub data Fill {
 // nothing is decided until the levels have been watched with the pump off.
 pub data Suspicion { job: Job, measured: Measured, was_cut_short: Bool }
 
+// How a start counts for its tank so far. That's only final once its fill has ended, or has run for
+// a check.
+pub data Trial { job: Job, is_refusal: Bool }
+
 // What a tank has shown of the part of its fill that's in the count.
 pub data Delivery {
   job: Job,
@@ -94,8 +100,9 @@ pub type Keeper {
   pub readonly balked: Map<Size, Uptime> = Map(),
   // When this keeper last acted on each pump's replacement.
   pub readonly replaced: Map<Size, Uptime> = Map(),
-  // When the panel last refused to start each job, and the tanks that have been passed over for
-  // that. Both forget a tank once a start into it is accepted, or it's held.
+  pub readonly trial: Trial? = none,
+  // When the panel last refused each job, and the tanks that have been passed over for that. Both
+  // forget a tank once a start into it passes its trial, or it's held.
   pub readonly refused: Map<Job, Uptime> = Map(),
   pub readonly passed_over: Map<Size, Uptime> = Map(),
   // As this round began, a tank that was waiting had just one start to count on.
@@ -114,6 +121,13 @@ pub type Keeper {
   claim if @suspicion is some(it) { is_rated(@site, it.job, it.measured) }
   claim if @phase is :filling(fill) and fill.measured is some(it) { is_rated(@site, fill.job, it) }
   claim if @phase is :filling(fill) and @suspicion is some(it) { it.job == fill.job }
+  claim if @trial is some(it) {
+    match @phase {
+      :filling(fill) => it.job == fill.job and it.is_refusal == (fill.confirmed is none)
+      :stopping(_) => true
+      :resting(_) => false
+    }
+  }
 
   // No fill or check involves what's held, and a held cistern's readings are no evidence.
   claim if @phase is :filling(fill) { @can_read_holds and is_unheld(@site, fill.job, @planned) }
@@ -130,7 +144,7 @@ pub type Keeper {
     identical(@balked, old @balked)
   }
 
-  claim every method except [hear, heed, heed_tank] {
+  claim every method except [hear, record_refusal, forget_refusals, heed, heed_tank] {
     identical(@refused, old @refused) and identical(@passed_over, old @passed_over)
   }
 
@@ -777,7 +791,7 @@ pub fn Keeper.hear(edit self, answer: Answer, now: Uptime) {
   }
 
   // Unless the panel has said that it ran, a pump that was told to is the last choice next time.
-  claim if old @phase is :filling(fill) and (fill.confirmed is none or answer is not :unknown) {
+  claim if old @phase is :filling(fill) and (fill.confirmed is none or answer is :done | :refused) {
     if answer is :done {
       not @balked.has(fill.job.pump)
     } else {
@@ -790,12 +804,11 @@ pub fn Keeper.hear(edit self, answer: Answer, now: Uptime) {
   }
 
   // A tank is only passed over by a second refusal running, once every pump that can start has had
-  // one, and from then on by each refusal. A start that's accepted ends that.
+  // one, and from then on by each refusal. A start that stays accepted ends that.
   claim every tank: Size {
-    if (old self).job()?.tank == tank and answer is :done {
+    if (old self).stays_accepted(tank, @now()) {
       not @passed_over.has(tank) and not @was_refused(tank)
-    } else if answer is :refused
-        and (old self).awaits_start(tank)
+    } else if (old self).is_refused_by(answer, tank, @now())
         and ((old @passed_over).has(tank)
           or ((old self).was_refused(tank) and @has_tried_every_pump(tank))) {
       @passed_over.get(tank) == @now()
@@ -807,7 +820,7 @@ pub fn Keeper.hear(edit self, answer: Answer, now: Uptime) {
   // A pump that may have got its order is counted until its lease ends, or a stop is confirmed.
   claim if old @ledger.tally.run is some(run) {
     match (old @phase, answer) {
-      (:filling(_), :done | :unknown) => @ledger.tally == Tally {
+      (:filling(_), :done | :error | :unknown) => @ledger.tally == Tally {
         ..old @ledger.tally,
         run: tally.Run { ..run, until: @now() + @site.timing.stale },
       }
@@ -821,36 +834,26 @@ pub fn Keeper.hear(edit self, answer: Answer, now: Uptime) {
     @ledger.set_tally(@ledger.tally.after_lease(until: @now() + @site.timing.lease()))
   }
 
-  if answer != @logged_answer and @phase is not :filling(_) {
+  if answer.panel_state != @logged_answer?.panel_state and @phase is not :filling(_) {
     @logged_answer = answer
     @news.push("The panel is {answer.panel_state}.")
   }
 
-  previous = replace(edit @last_answer, answer)
+  trial = @trial_after(answer)
+  @trial = none
+  @last_answer = answer
   match (copy @phase, answer) {
     (:filling(fill), :done) => {
       @count_run_time(fill)
       confirmed = Confirmed { first: fill.confirmed?.first else @now(), latest: @now() }
       @phase = :filling(Fill { ..fill, confirmed })
       _ = @balked.swap_remove(fill.job.pump)
-      _ = @passed_over.swap_remove(fill.job.tank)
-      @refused.retain((job, _) => job.tank != fill.job.tank)
     }
     (:filling(fill), :refused) => {
       @balked[fill.job.pump] = @now()
       @end_fill("the panel says that it isn't running")
-
-      // If the start went unanswered, this only refused to renew it.
-      if fill.confirmed is none and previous is :done {
-        if @refusal_blames_tank(fill.job) {
-          @passed_over[fill.job.tank] = @now()
-          @news.push("Passing over {@site.tanks[fill.job.tank].name}, which the panel refuses.")
-        }
-
-        @refused[fill.job] = @now()
-      }
     }
-    (:filling(fill), :unknown) if fill.confirmed is none => @balked[fill.job.pump] = @now()
+    (:filling(fill), :error | :unknown) if fill.confirmed is none => @balked[fill.job.pump] = @now()
     (:stopping(_), :done) => {
       @ledger.set_tally(@ledger.tally.after_stop(@now()))
       @phase = :resting(@now())
@@ -861,11 +864,49 @@ pub fn Keeper.hear(edit self, answer: Answer, now: Uptime) {
       until = @now() + @site.timing.settle()
       for edit state in @tanks { state.levels.disturb_until(until) }
     }
-    (_, :unknown) | (:resting(_), :done) => {}
+    (_, :error | :unknown) | (:resting(_), :done) => {}
+  }
+
+  if @phase is :filling(fill) and not @has_run_for_check(fill) {
+    @trial = trial
+  } else if trial is some(ended) {
+    if ended.is_refusal { @record_refusal(ended.job) } else { @forget_refusals(ended.job.tank) }
   }
 }
 
-// Whether a new refusal to start this job has its tank passed over.
+fn Keeper.has_run_for_check(self, fill: Fill) -> Bool {
+  fill.confirmed is some(confirmed) and @now() - confirmed.first > @site.timing.check
+}
+
+// None for a start that went unanswered, unless the panel goes on to say that it's running.
+fn Keeper.trial_after(self, answer: Answer) -> Trial? {
+  :filling(fill) = @phase else return @trial
+  if @has_run_for_check(fill) { return @trial }
+  is_start = fill.confirmed is none and @last_answer is :done
+  match answer {
+    :done => Trial { job: fill.job, is_refusal: false }
+    :refused | :error if is_start => Trial { job: fill.job, is_refusal: true }
+    :refused if fill.confirmed is not none => Trial { job: fill.job, is_refusal: true }
+    else => @trial
+  }
+}
+
+fn Keeper.record_refusal(edit self, job: Job) {
+  if @refusal_blames_tank(job) {
+    @passed_over[job.tank] = @now()
+    @news.push("Passing over {@site.tanks[job.tank].name}, which the panel refuses.")
+  }
+
+  @refused[job] = @now()
+}
+
+fn Keeper.forget_refusals(edit self, tank: Size) {
+  if @trial?.job.tank == tank { @trial = none }
+  _ = @passed_over.swap_remove(tank)
+  @refused.retain((job, _) => job.tank != tank)
+}
+
+// Whether a new refusal of this job has its tank passed over.
 fn Keeper.refusal_blames_tank(self, job: Job) -> Bool {
   claim result
     == (@passed_over.has(job.tank)

@@ -30,6 +30,7 @@ pub data Rig {
   planned: Works = Works.new(),
   can_read_holds: Bool = true,
   link: Link = :working,
+  loses_starts: Bool = false,
   can_save: Bool = true,
   sensor_step: Int = 1,            // The sensors round down to this many litres.
   unknown_pumps: List<Size> = [],  // The panel answers any order to run these with an error.
@@ -54,10 +55,10 @@ fn Rig.send(edit self, order: Order) -> Answer {
     expect not @planned.is_held(:tank(@world.roofs[job.tank].name))
   }
 
-  if @link is :loses_orders { return :unknown }
+  if @link is :loses_orders or (@loses_starts and order is :start(_)) { return :unknown }
   if @link is :refuses_orders { return :refused }
-  if order is :start(job) | :keep(job) and @unknown_pumps.has(job.pump) { return :unknown }
-  if order is :start(job) and @world.roofs[job.tank].gives_errors { return :unknown }
+  if order is :start(job) | :keep(job) and @unknown_pumps.has(job.pump) { return :error }
+  if order is :start(job) and @world.roofs[job.tank].gives_errors { return :error }
   is_done = match order {
     :start(job) => @world.start(@world.motors[job.pump].name, @world.roofs[job.tank].name, 30s)
     :keep(job) => @world.keep(@world.motors[job.pump].name, @world.roofs[job.tank].name, 30s)
@@ -303,9 +304,9 @@ test "a tank isn't passed over for one pump's refusals, or for starts that went 
   var rig = rig_of(with_tanks([100, 3000]))
   rig.world.motors[0].is_tripped = true
   for _ in 0..each(0, 3) {
-    rig.unknown_pumps = [0, 1]
+    rig.loses_starts = true
     while rig.keeper.job() is none { rig.run(5s) }
-    rig.unknown_pumps = []
+    rig.loses_starts = false
     rig.run(5s)
   }
 
@@ -343,6 +344,54 @@ test "a pump that's still tripped doesn't get every retry, however long the chec
   rig.world.motors[1].is_tripped = false
   rig.run(200m)
   expect rig.world.history() == "P2>A"
+}
+
+// Gives these answers to the next start and to the keeps that follow, and then `done` to a stop.
+fn Rig.answer_fill(edit self, answers: [Answer]) {
+  var given = 0
+  while given == 0 or @keeper.phase is not :resting(_) {
+    @world.advance_to(@world.now + 5s)
+    @keeper.observe(:cistern, @reading(@world.cistern))
+    @keeper.observe(:tank(0), @reading(@world.roofs[0].litres))
+    if given == answers.size { @keeper.end_fill("the test says so") }
+    order = @keeper.decide(@uptime(), Moment.epoch(), true)
+    _ = @send(order)
+    @keeper.hear(if order is :stop { :done } else { answers[given] }, @uptime())
+    if order is not :stop { given += 1 }
+  }
+}
+
+type Effect = refusal | acceptance | neither
+
+fn times(count: Size, answer: Answer) -> List<Answer> { List.filled(count, answer) }
+
+const effects: List<(List<Answer>, Effect)> = [
+  ([:refused], :refusal),
+  ([:done, :refused], :refusal),
+  ([:done, :unknown, :refused], :refusal),
+  (times(36, :done) + times(1, :refused), :refusal),
+  (times(37, :done) + times(1, :refused), :acceptance),
+  ([:done, :done], :acceptance),
+  ([:done, :error], :acceptance),
+  ([:error, :refused], :refusal),
+  ([:error, :unknown], :refusal),
+  (times(9, :error), :refusal),
+  ([:error, :done], :acceptance),
+  ([:error, :done, :refused], :refusal),
+  ([:unknown, :refused], :neither),
+  ([:unknown, :error, :refused], :neither),
+  (times(9, :unknown), :neither),
+  ([:unknown, :done], :acceptance),
+]
+
+test "a start adds to a run of refusals, ends it or does neither, by the panel's answers" {
+  var rig = rig_of(Building { ..with_tanks([1000]), motors: [building.Motor { name: "P1" }] })
+  (answers, effect) = each(effects)
+  rig.answer_fill([:refused])
+  rig.answer_fill(answers)
+  expect rig.keeper.is_passed_over(0) == (effect is :refusal)
+  rig.answer_fill([:refused])
+  expect rig.keeper.is_passed_over(0) == (effect is not :acceptance)
 }
 
 type Few = Int where 1 <= it <= 3
@@ -1870,6 +1919,15 @@ test "a released tank is no longer passed over, and its refusals are forgotten" 
   rig.release(:tank("A"))
   rig.run(1m)
   expect rig.world.history() == "P2>A"
+}
+
+test "holding a tank forgets a start into it that got an error" {
+  var rig = rig_of(with_tanks([1000]))
+  rig.world.roofs[0].gives_errors = true
+  while rig.keeper.job() is none { rig.run(5s) }
+  rig.hold(:tank("A"))
+  rig.run(1m)
+  expect rig.keeper.refused.is_empty()
 }
 
 test "a stuck sensor isn't listed until the cistern is released" {

@@ -101,12 +101,25 @@ pub spec fn Keeper.is_set_aside(self, tank: Size) -> Bool {
     and @has_tried_every_pump(tank)
 }
 
-// The panel has been told to start a pump into this tank, and no answer has been taken since.
-pub spec fn Keeper.awaits_start(self, tank: Size) -> Bool {
-  @phase is :filling(fill)
-    and fill.job.tank == tank
-    and fill.confirmed is none
-    and @last_answer is :done
+// With this answer, a start into the tank counts as refused. The panel refuses it, or refuses to
+// keep it within a check of accepting it, or it got an error and ends unconfirmed.
+pub spec fn Keeper.is_refused_by(self, answer: Answer, tank: Size, now: Uptime) -> Bool {
+  got_error = @trial is some(trial) and trial.job.tank == tank and trial.is_refusal
+  :filling(fill) = @phase else return got_error
+  answer is :refused and fill.job.tank == tank and match fill.confirmed {
+    none => @last_answer is :done or got_error
+    some(confirmed) => now - confirmed.first <= @site.timing.check
+  }
+}
+
+// A start into the tank was accepted, and its fill has ended or run for a check with no refusal.
+pub spec fn Keeper.stays_accepted(self, tank: Size, now: Uptime) -> Bool {
+  @trial is some(trial)
+    and trial.job.tank == tank
+    and not trial.is_refusal
+    and if @phase is :filling(fill) {
+      fill.confirmed is some(confirmed) and now - confirmed.first > @site.timing.check
+    }
 }
 
 pub spec fn Keeper.was_refused(self, tank: Size) -> Bool {

@@ -119,8 +119,7 @@ fn Keeper.heed_tank(edit self, at: Size) {
     @tanks[at].levels.hold()
     @tanks[at].needs_water = false
     @tanks[at].checked_drift = none
-    _ = @passed_over.swap_remove(at)
-    @refused.retain((job, _) => job.tank != at)
+    @forget_refusals(at)
   }
 
   if not @is_tank_held(at) { @tanks[at].levels.release(@now()) }
