@@ -1252,6 +1252,35 @@ test "whenever a street that was measured changes, a leak isn't blamed on the pu
   expect rig.faults() == "line_leak A"
 }
 
+// ## A water shortage
+
+// The cistern is nearly at its reserve, and A's line loses everything.
+fn shortage_rig(street: Int, strength: Int) -> Rig {
+  var rig = rig_of(Building { ..with_tanks([1000, 3000]), cistern: 5500.0, street: F64(street) })
+  for edit motor in rig.world.motors { motor.strength = F64(strength) / 100.0 }
+  rig.suffer(:burst)
+  rig
+}
+
+test "in a shortage, a burst pipe is cut off after its first fill" {
+  var rig = shortage_rig(street: 1000, strength: each(115, 125))
+  for _ in 0..12h / 1m {
+    rig.run(1m)
+    expect rig.world.roofs[1].litres > 0.0
+  }
+
+  expect rig.tries("A") == 1 and rig.faults() == "burst_line A"
+  expect rig.world.roofs[1].litres > 7000.0
+}
+
+test "a pump only starts with six minutes of water above the reserve" {
+  (cistern, history) = each((6150.0, ""), (6200.0, ""), (6201.0, "P1>A"), (6250.0, "P1>A"))
+  var rig = rig_of(Building { ..with_tanks([1000]), cistern })
+  rig.run(30m)
+  expect rig.world.history() == history
+  expect history == "" or 5000.0 <= rig.world.cistern <= 5400.0
+}
+
 // ## A tank that has run dry
 
 // Beyond this, so little stays in a dry tank that it looks like a burst pipe.
