@@ -1281,6 +1281,21 @@ test "a pump only starts with six minutes of water above the reserve" {
   expect history == "" or 5000.0 <= rig.world.cistern <= 5400.0
 }
 
+type Trickle = Int where 300 <= it <= 3000
+
+test "however little the street sends, the first fill is long enough to show a line's fault" (
+  street: Trickle,
+  strength: Strength,
+  is_burst: Bool,
+) {
+  var rig = shortage_rig(street, strength)
+  failure: Failure = if is_burst { :burst } else { :leak }
+  rig.suffer(failure)
+  rig.finish_first_run()
+  rig.run(4m)
+  expect rig.faults() == failure.faults
+}
+
 // ## A tank that has run dry
 
 // Beyond this, so little stays in a dry tank that it looks like a burst pipe.
