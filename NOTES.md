@@ -56,7 +56,8 @@ README.md lists what the levels can't show, under "Limits".
   after the last fill measured a draw that explains it, or the cistern is falling and the flows look
   sound. Its levels are always watched when it ends.
 - Pumping stops a little above the reserve, by what the pump could move before its lease ends. A pump
-  only starts if there's water for a lease, a pause and a check, which is 4 minutes by default.
+  only starts if there's water for half as long again as a lease, a pause and a check, which is 6 minutes
+  at its rated flow by default. The hours of supply leave that water out.
 - The cistern's readings are compared in whole litres, and checks of pumping are counted by time.
 - The count takes a pump to have run from any order that wasn't refused, until its lease ends or a
   stop is confirmed. So hours of unanswered starts can list a sound sensor whose level is still.

@@ -397,9 +397,9 @@ fn Keeper.cistern_hazard(self, pump: Size, run: Duration) -> Hazard? {
 }
 
 // A pump isn't started unless the cistern has water for this long, so that a trickle from the
-// street doesn't use up its starts.
+// street doesn't use up its starts. The extra half lets a pump that beats its rating be judged too.
 fn Keeper.shortest_run(self) -> Duration {
-  @site.timing.lease() + @site.timing.settle() + @site.timing.check
+  (@site.timing.lease() + @site.timing.settle() + @site.timing.check) * 3 / 2
 }
 
 // None unless the tank needs water, and can take it.

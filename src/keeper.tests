@@ -172,13 +172,13 @@ test "pumping stops at the reserve, and goes on when the street brings water" {
   rig.run(30m)
   expect rig.world.history() == "P1>A" and 5000.0 < rig.world.cistern < 5150.0
   rig.world.street = 2000.0
-  rig.run(30m)
+  rig.run(45m)
   expect rig.world.history() == "P1>A P2>A"
 }
 
 test "whenever the keeper dies, the lease ends above the reserve" {
-  var rig = rig_of(Building { ..with_tanks([1000]), cistern: 6000.0 })
-  rig.run(5m - 5s * each(0..8))  // It would stop the pump in the round after five minutes.
+  var rig = rig_of(Building { ..with_tanks([1000]), cistern: 6400.0 })
+  rig.run(7m - 5s * each(0..8))  // It would stop the pump in the round after seven minutes.
   expect rig.world.running() is not none
   rig.world.has_cistern_sensor = false
   rig.run(5s * each(0..6))
@@ -2364,8 +2364,9 @@ test "the first tower goes dry within the hours that were forecast" {
   rig.run(forecast.worst - 1m)
   expect rig.world.roofs.all(roof => roof.litres > 0.0)
 
-  // The forecast leaves out the last 800 litres over the reserve, which may last another hour.
-  rig.run(forecast.best - forecast.worst + 1h)
+  // The forecast leaves out the last 1,200 litres over the reserve. A fill may take 1,100 of them,
+  // which last 92 minutes at 720 L/h.
+  rig.run(forecast.best - forecast.worst + 94m)
   expect rig.world.roofs.any(roof => roof.litres == 0.0)
 }
 

@@ -161,9 +161,10 @@ pub spec fn Keeper.is_most_urgent(self, tank: Int) -> Bool {
 
 // ## Choosing a pump
 
-// The pump is in service, and the cistern has water for a lease, a pause and a check.
+// The pump is in service, and the cistern has water for half as long again as a lease, a pause and
+// a check.
 pub spec fn Keeper.is_worth_starting(self, pump: Int) -> Bool {
-  @can_run(pump, @site.timing.stale * 2 + @site.timing.check)
+  @can_run(pump, (@site.timing.stale * 2 + @site.timing.check) * 3 / 2)
 }
 
 pub spec fn Keeper.can_start(self, pump: Int) -> Bool {

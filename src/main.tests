@@ -308,7 +308,7 @@ test "a power cut just after a fill adds nothing to the count" {
     wait(20s)
     power_loss()
     Peers.world.roofs[0].litres = 3900.0
-    Peers.world.cistern = 5810.0  // This is just enough to start a pump for.
+    Peers.world.cistern = 6210.0  // This is just enough to start a pump for.
     keeper = start_command(keeper_command)
     wait(1m)
     expect is_pumping()
@@ -367,10 +367,10 @@ test "a panel that loses and delays orders does no harm" {
 }
 
 test "a panel that acts on its orders late still leaves the reserve" {
-  Peers.world.cistern = 6000.0
+  Peers.world.cistern = 6400.0
   with_site(story: () => {
     keeper = start_command(keeper_command)
-    wait(290s)
+    wait(410s)
     expect is_pumping()
     set_peer("panel", :late(each(10s, 24s)))
     wait(2m)
@@ -539,9 +539,9 @@ test "the status has the hours of supply, the levels and the pumps" {
     keeper = start_command(keeper_command)
     wait(1m)
 
-    // Of the cistern's 35,000 litres over its reserve, 800 are too few to start a pump for.
+    // Of the cistern's 35,000 litres over its reserve, 1,200 are too few to start a pump for.
     expect status() == """
-      Supply remaining: 38.2 to 47.2 hours, if the street sends no more
+      Supply remaining: 37.8 to 46.8 hours, if the street sends no more
       Cistern: 40,000 litres, with a reserve of 5,000
       Panel: answering
 
@@ -657,7 +657,7 @@ test "the status goes by the counted level, until the manager vouches for the re
   with_site(story: () => {
     keeper = start_command(keeper_command)
     wait(16m)
-    expect status().starts_with("Supply remaining: 7.8 to 14.0 hours")
+    expect status().starts_with("Supply remaining: 7.8 to 13.2 hours")
     expect status().contains("Cistern: 8,9") and status().contains(" litres (stuck reading), with")
     expect status().contains(
       "1. Stuck sensor at the cistern: it has read 12,000 litres while the pumps ran for 3,0"
