@@ -1785,6 +1785,17 @@ test "a dry pump that's held in its check is judged after its release, and then 
   }
 }
 
+test "another pump takes over near the reserve from a dry one that's held in its check" {
+  var rig = rig_of(Building { ..with_tanks([1000]), cistern: 6300.0 })
+  rig.suffer(:dry)
+  while not rig.overview().contains("being checked") { rig.run(5s) }
+  rig.hold(:pump("P1"))
+  rig.run(5m)
+  expect rig.world.history() == "P1>A P2>A"
+  rig.run(30m)
+  expect 5000.0 <= rig.world.cistern <= 5400.0 and rig.keeper.ledger.faults_found == 0
+}
+
 test "a hold ends a fill or its check unjudged, even if it's released before the next round" {
   var rig = rig_of(with_tanks([1000]))
   rig.suffer(each(Failure.all))
