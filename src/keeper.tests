@@ -1796,6 +1796,36 @@ test "another pump takes over near the reserve from a dry one that's held in its
   expect 5000.0 <= rig.world.cistern <= 5400.0 and rig.keeper.ledger.faults_found == 0
 }
 
+type RoundBeforeVerdict = Int where 0 <= it <= 41
+type JustEnough = Int where 6300 <= it <= 8000
+
+// The building checks the reserve, which is at risk if a fill that moved water is left out.
+test "whenever a pump is held in its check, the tank gets all the spare water and no more" (
+  cistern: JustEnough,
+  strength: WeakPercent?,
+  is_stuck: Bool,
+  held_after: RoundBeforeVerdict,
+  released_after: RoundBeforeVerdict?,
+  is_replaced: Bool,
+) {
+  var rig = rig_of(Building { ..with_tanks([1000]), cistern: F64(cistern) })
+  if is_stuck { rig.world.stuck_reading = F64(cistern) }
+  rig.world.motors[0].strength = F64(strength else 0) / 100.0
+  rig.finish_first_run()
+  rig.run(5s * held_after)
+  rig.hold(:pump("P1"))
+  rig.world.motors[0].strength = 1.0
+  if is_replaced { rig.planned.replace_pump("P1") }
+  if released_after is some(rounds) {
+    rig.run(5s * rounds)
+    rig.release(:pump("P1"))
+  }
+
+  rig.run(30m)
+  expect rig.faults() == "" or (is_stuck and rig.faults() == stuck)
+  if strength is none { expect rig.world.cistern <= 5400.0 }
+}
+
 test "a hold ends a fill or its check unjudged, even if it's released before the next round" {
   var rig = rig_of(with_tanks([1000]))
   rig.suffer(each(Failure.all))
