@@ -116,8 +116,9 @@ README.md lists what the levels can't show, under "Limits".
 - Pumps and tanks are known by name, so a renamed one has no starts, wear, faults or hold.
 
 ### Holds
-- A fill or a check that involves a held thing ends unjudged. Its pumping stays in the stuck sensor's
-  count even if the pump was dry, so near the reserve that can list a sound sensor.
+- A fill or a check that involves a held thing ends unjudged, and its pumping stays in the count.
+- But if only the pump is held, in a check, and its flows were under 70%, the levels are still watched
+  and the next fill waits. If they show a dry fill, it counts as any dry fill does. Nothing is listed.
 - A held vessel's readings are never evidence of a fault or of a tower's draw. If the cistern's
   changes, that still starts the count again.
 - A released tank draws its usual amount until it's measured again, and is no longer passed over. It

@@ -68,7 +68,17 @@ pub data Fill {
 // A fill that was cut short because its flows looked wrong, or that ended with the tank getting
 // less than the pump's whole flow. The tower and the street can fake a fault or hide one, so
 // nothing is decided until the levels have been watched with the pump off.
-pub data Suspicion { job: Job, measured: Measured, was_cut_short: Bool }
+pub data Suspicion {
+  job: Job,
+  measured: Measured,
+  was_cut_short: Bool,
+  // If so, the check only decides whether the fill stays in the count.
+  was_pump_held: Bool = false,
+}
+
+fn Suspicion.pump_looked_bad(self) -> Bool {
+  @measured.least.problem() is some(:dry_running | :weak_pump)
+}
 
 // How a start counts for its tank so far. That's only final once its fill has ended, or has run for
 // a check.
@@ -129,9 +139,14 @@ pub type Keeper {
     }
   }
 
-  // No fill or check involves what's held, and a held cistern's readings are no evidence.
+  // No fill involves what's held, nor any check that can list a fault. A held cistern's readings
+  // are no evidence.
   claim if @phase is :filling(fill) { @can_read_holds and is_unheld(@site, fill.job, @planned) }
-  claim if @suspicion is some(it) { @can_read_holds and is_unheld(@site, it.job, @planned) }
+  claim if @suspicion is some(it) {
+    @can_read_holds
+      and has_unheld_vessels(@site, it.job, @planned)
+      and (it.was_pump_held or is_unheld(@site, it.job, @planned))
+  }
   claim if not @can_read_holds or works.is_standing(@planned.holds, :cistern) { @cistern.is_held }
 
   claim every method except [heed, lose_holds] {
@@ -553,9 +568,11 @@ pub fn Keeper.decide(edit self, now: Uptime, date: Moment, may_start: Bool) -> O
   claim if result is :start(job) { may_start and has_counted(@ledger, @site.pumps[job.pump]) }
   claim if result is not :start(_) { @ledger.starts == old @ledger.starts }
 
-  // Only judging a fill lowers the count, and a new fill is counted at its own pump's rated flow.
+  // Only the end of a check lowers the count, and a new fill is counted at its own pump's rated
+  // flow.
   claim @ledger.tally.total(@now()) == (old @ledger.tally).total(@now())
     or Keeper.judged_flows returned _
+    or (old @suspicion is some(suspicion) and suspicion.was_pump_held and @suspicion is none)
   claim if result is :keep(_) { @ledger.tally == old @ledger.tally }
   claim if result is :start(job) {
     @ledger.tally.run is some(run)
@@ -585,8 +602,9 @@ pub fn Keeper.decide(edit self, now: Uptime, date: Moment, may_start: Bool) -> O
   claim if old @phase is :filling(fill) and result is :stop { @has_cause_to_stop(fill, may_start) }
   claim if old @phase is :filling(fill) and result is :keep(_) { @is_within_turn(fill) }
 
-  // A check that ends is judged, unless it began late or had too few readings.
+  // A check that ends is judged, unless its pump was held, it began late or had too few readings.
   claim if old @suspicion is some(suspicion)
+      and not suspicion.was_pump_held
       and (old self).rested_promptly(suspicion.job)
       and @has_rested(@site.timing.stale + @site.timing.check) {
     Keeper.rates_after returned none or Keeper.judged_flows(suspicion: suspicion) returned _
@@ -638,7 +656,7 @@ pub fn Keeper.decide(edit self, now: Uptime, date: Moment, may_start: Bool) -> O
   }
 
   claim before Keeper.judged_flows(keeper, suspicion, _) {
-    is_unheld(keeper.site, suspicion.job, keeper.planned)
+    is_unheld(keeper.site, suspicion.job, keeper.planned) and not suspicion.was_pump_held
   }
 
   // A fresh reading that has stood still through five checks of pumping is listed, outside a hold.
@@ -1078,6 +1096,11 @@ fn Keeper.settle_suspicion(edit self, resting_since: Uptime, date: Moment) {
     return
   }
 
+  if suspicion.was_pump_held {
+    @settle_count(suspicion, idle)
+    return
+  }
+
   flows = @judged_flows(suspicion, idle)
   if @blame(suspicion, flows) is some(finding) {
     if finding.problem is :dry_running | :blocked_line { @count_failed_fill(flows, idle) }
@@ -1089,6 +1112,15 @@ fn Keeper.settle_suspicion(edit self, resting_since: Uptime, date: Moment) {
   }
 
   @record_if_sound(suspicion.job, flows)
+}
+
+// Ends a held pump's check, which lists nothing and isn't remembered.
+fn Keeper.settle_count(edit self, suspicion: Suspicion, idle: Rates) {
+  Suspicion { job, measured, .. } = suspicion
+  flows = diagnosis.reconcile(measured.least, @flows(job, measured.pumping, idle), earlier: none)
+  if flows.problem() != :dry_running { return }
+  @count_failed_fill(flows, idle)
+  @news.push("The last fill was dry, so it isn't counted against the cistern.")
 }
 
 // Only what was seen to arrive counts, but the fill may have gone well before it failed. The draw
@@ -1141,8 +1173,7 @@ fn Keeper.blame(self, suspicion: Suspicion, flows: Flows) -> Finding? {
   }
 
   // A street that goes off as the pump stops makes it look weak, but only afterward.
-  looked_bad = suspicion.measured.least.problem() is some(:dry_running | :weak_pump)
-  if not suspicion.was_cut_short or not looked_bad { return none }
+  if not suspicion.was_cut_short or not suspicion.pump_looked_bad() { return none }
 
   // One shut valve mustn't take out every pump in turn, and leave the other towers dry. If this
   // pump is bad too, it will be caught on the next tank.

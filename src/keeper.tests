@@ -1826,15 +1826,42 @@ test "whenever a pump is held in its check, the tank gets all the spare water an
   if strength is none { expect rig.world.cistern <= 5400.0 }
 }
 
+test "a held pump's fill stays in the count if the levels can't show that it was dry" {
+  var rig = rig_of(Building { ..with_tanks([1000]), motors: [building.Motor { name: "P1" }] })
+  rig.suffer(:dry)
+  rig.finish_first_run()
+  rig.hold(:pump("P1"))
+  rig.run(each(0s, 1m))
+  match each(0..5) {
+    0 => rig.hold(each(Target.cistern, :tank("A")))
+    1 => rig.can_read_holds = false
+    2 => rig.restart()
+    3 => rig.link = :refuses_orders
+    else => rig.world.roofs[0].has_sensor = false
+  }
+
+  rig.run(10m)
+  expect rig.keeper.counted_litres() == 700
+  expect rig.keeper.news.count(line => line.starts_with("The flows won't be judged")) <= 1
+}
+
 test "a hold ends a fill or its check unjudged, even if it's released before the next round" {
   var rig = rig_of(with_tanks([1000]))
-  rig.suffer(each(Failure.all))
-  rig.run(each(4m, 7m))
+  failure = each(Failure.all)
+  rig.suffer(failure)
+  wait = each(4m, 7m)
+  rig.run(wait)
   target = each(first_job)
   rig.hold(target)
   if each(false, true) { rig.release(target) }
   rig.run(5s)
-  expect rig.world.running()?.pump != "P1" and rig.keeper.suspicion is none
+  expect rig.world.running()?.pump != "P1"
+  if wait == 7m and target is :pump(_) and failure is :dry | :weak {
+    expect rig.keeper.suspicion?.was_pump_held == true
+  } else {
+    expect rig.keeper.suspicion is none
+  }
+
   rig.run(6m)
   expect rig.faults() == ""
 }

@@ -45,8 +45,12 @@ pub spec fn Keeper.can_run(self, pump: Int, run: Duration) -> Bool {
 // These works hold neither the job's pump, its tank nor the cistern.
 pub spec fn is_unheld(plan: Site, job: Job, planned: Works) -> Bool {
   plan.pumps.get(job.pump) is some(pump)
-    and plan.tanks.get(job.tank) is some(tank)
     and not works.is_standing(planned.holds, :pump(pump.name))
+    and has_unheld_vessels(plan, job, planned)
+}
+
+pub spec fn has_unheld_vessels(plan: Site, job: Job, planned: Works) -> Bool {
+  plan.tanks.get(job.tank) is some(tank)
     and not works.is_standing(planned.holds, :tank(tank.name))
     and not works.is_standing(planned.holds, :cistern)
 }
@@ -322,9 +326,13 @@ pub spec fn Suspicion.bears_out(
 // The job's pump, its tank or the cistern has been held since the command with this number.
 pub spec fn was_interrupted(plan: Site, job: Job, planned: Works, command: Int) -> Bool {
   pump = plan.pumps.get(job.pump) else return false
-  tank = plan.tanks.get(job.tank) else return false
   works.has_stood_since(planned.holds, :pump(pump.name), command)
-    or works.has_stood_since(planned.holds, :tank(tank.name), command)
+    or was_vessel_held(plan, job, planned, command)
+}
+
+pub spec fn was_vessel_held(plan: Site, job: Job, planned: Works, command: Int) -> Bool {
+  tank = plan.tanks.get(job.tank) else return false
+  works.has_stood_since(planned.holds, :tank(tank.name), command)
     or works.has_stood_since(planned.holds, :cistern, command)
 }
 

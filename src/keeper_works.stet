@@ -14,10 +14,18 @@ pub fn Keeper.heed(edit self, latest: Works, now: Uptime) {
   claim @planned == latest and @can_read_holds
   claim @ledger.starts == old @ledger.starts
 
-  // A fill or a check ends just if something that it involves has been held.
+  // A fill or a check ends just if something that it involves has been held. But if that's only a
+  // pump that looked bad, its check goes on for the count's sake.
   spec since = old @ledger.progress.heeded
   claim if (old self).job_in_hand() is some(job) and was_interrupted(@site, job, latest, since) {
-    @phase is not :filling(_) and @suspicion is none
+    @phase is not :filling(_)
+      and if old @suspicion is some(it)
+          and it.measured.least.are_under(70)
+          and not was_vessel_held(@site, job, latest, since) {
+            @suspicion == Suspicion { ..it, was_pump_held: true }
+          } else {
+            @suspicion is none
+          }
   } else {
     @phase == old @phase and @suspicion == old @suspicion
   }
@@ -67,7 +75,13 @@ pub fn Keeper.heed(edit self, latest: Works, now: Uptime) {
   heeded = @ledger.progress.heeded
   @news.append(latest.news(@planned, heeded))
   if @job_in_hand() is some(job) and @interruption(job, latest) is some(target) {
+    check = copy @suspicion
     @end_unjudged("{target.describe()} was held")
+
+    // The levels can still show that the fill was dry, so that it doesn't stay in the count.
+    if target is :pump(_) and check is some(it) and it.pump_looked_bad() {
+      @suspicion = Suspicion { ..it, was_pump_held: true }
+    }
   }
 
   @heed_replacements(latest)
@@ -136,7 +150,8 @@ pub fn Keeper.lose_holds(edit self, now: Uptime) {
   for edit state in @tanks { state.levels.disturb_until(now) }
 }
 
-// What the job involves that's held, or has been since the keeper last heeded the works.
+// What the job involves that's held, or has been since the keeper last heeded the works. It's only
+// the pump if neither vessel is.
 pub fn Keeper.interruption(self, job: Job, latest: Works) -> Target? {
   involved: List<Target> = [
     :cistern,
@@ -155,7 +170,10 @@ fn Keeper.end_unjudged(edit self, reason: Str) {
       or (old @phase is :filling(fill) and @site.pumps[fill.job.pump].name == name)
   }
 
-  if @suspicion is not none { @news.push("The flows won't be judged: {reason}.") }
+  if @suspicion is some(it) and not it.was_pump_held {
+    @news.push("The flows won't be judged: {reason}.")
+  }
+
   @end_fill(reason)
   @suspicion = none
 }
@@ -257,7 +275,8 @@ fn Keeper.replace_pump(edit self, name: Str) {
   @replaced[pump] = @now()
   _ = @balked.swap_remove(pump)
 
-  // The old pump's flows mustn't excuse the new one's, but what's under way goes on as it was.
-  in_hand = @job_in_hand()
+  // The old pump's flows mustn't excuse the new one's, but what's yet to be judged goes on as it
+  // was.
+  in_hand: Job? = if @suspicion?.was_pump_held == true { none } else { @job_in_hand() }
   @checked.retain((job, _) => job.pump != pump or job == in_hand)
 }
