@@ -698,9 +698,14 @@ pub fn Keeper.is_still_safe(edit self, job: Job, now: Uptime) -> Bool {
 }
 
 fn Keeper.begin_fill(edit self) -> Order {
-  proved require @suspicion is none
+  proved require @phase is :resting(_) and @suspicion is none
 
   claim if result is :start(job) { @is_most_urgent(job.tank) }
+  claim if result is :start(job) {
+    @ledger.tally.run is some(run)
+      and run.from == @now()
+      and run.rate == @site.pumps[job.pump].litres_per_hour
+  }
 
   tank = @next_tank() else return :stop
   job = Job { tank, pump: @next_pump(tank) else return :stop }
@@ -712,6 +717,20 @@ fn Keeper.begin_fill(edit self) -> Order {
   began_empty = @tanks[job.tank].levels.is_empty(@site.timing.coarsest_step(pump))
   @phase = :filling(Fill { job, began: @now(), before: @rates_before(job), began_empty })
   @news.push("Starting {pump.name} to fill {@site.tanks[job.tank].name}.")
+
+  // A start makes no pump ready, so it ends no other tank's passing over.
+  prove every at in 0..@site.pumps.size {
+    if @can_start(at) { (old self).can_start(at) }
+  }
+
+  prove every at in 0..@tanks.size {
+    if at != tank and (old self).is_set_aside(at) { @is_set_aside(at) }
+  }
+
+  prove every at in 0..@tanks.size {
+    if @is_waiting(at) { (old self).is_waiting(at) }
+  }
+
   :start(job)
 }
 
@@ -719,6 +738,13 @@ fn Keeper.continue_fill(edit self, fill: Fill, can_save: Bool) -> Order {
   proved require @phase == :filling(fill)
 
   claim if result is :stop { @has_cause_to_stop(fill, can_save) } else { @is_within_turn(fill) }
+  claim if result is :stop {
+    @phase == :stopping(fill.job.tank)
+  } else {
+    result == :keep(fill.job) and @is_filling(fill.job, fill.began)
+  }
+
+  claim @ledger.faults == old @ledger.faults
 
   doubt = @watch_flows(fill)
   if @undoubted_flows() is some(flows) { @record_if_sound(fill.job, flows) }
@@ -782,6 +808,19 @@ fn Keeper.count_run_time(edit self, fill: Fill) {
 }
 
 fn Keeper.disturb_gauges(edit self) {
+  // It changes nothing that the round was decided by.
+  claim identical(self, Keeper { ..old self, cistern: @cistern, tanks: @tanks })
+  claim @cistern.is_held == old @cistern.is_held and @cistern.released == old @cistern.released
+  claim every fill: Fill {
+    every can_save: Bool {
+      @has_cause_to_stop(fill, can_save) == (old self).has_cause_to_stop(fill, can_save)
+    }
+  }
+
+  claim every at in 0..@site.pumps.size { @can_start(at) == (old self).can_start(at) }
+  claim every at in 0..@tanks.size { @is_waiting(at) == (old self).is_waiting(at) }
+  claim every at in 0..@tanks.size { @is_most_urgent(at) == (old self).is_most_urgent(at) }
+
   tank: Size? = match @phase {
     :filling(fill) => fill.job.tank
     :stopping(tank) => tank
