@@ -1,9 +1,11 @@
 # Notes
 
 ## Open questions about the spec
-- **Should a replaced pump's starts begin again too?** They don't, though its record of use is to begin
-  "as for a new pump". The keeper can't tell that the motor was really changed, so a repeated or late
-  `replace` would let one motor break rule 1. A new pump may wait up to 62 minutes for a start.
+- **Should a dry pump that's held while it still runs be left out of the count too?** Only one that's
+  held in its check is. Near the reserve, the other can still list a sound sensor and stop all pumping.
+- **How far does rule 16's "time that trying it takes" go?** It's taken to cover two longer waits. A fill
+  may give way to a pump that isn't yet known to be tripped, and its own pump may then be out of starts.
+  And if both pumps were refused on a tank, the tripped one's retry passes it over for both again.
 
 ## Rules that must always hold
 1. No pump is started more often in any hour than it's allowed, even if the keeper restarts or the
@@ -18,10 +20,10 @@ panel refuses doesn't use up the starts that the others need, beyond those that 
 out. 11. A cistern reading that stops changing never lets the pumps into the reserve, beyond the
 margin's known limit, unless the manager clears its fault. That holds for a pump that beats its rating
 too, while the tank's readings show its water. The exceptions are water that isn't counted: what the
-tank doesn't show of a fill that's judged dry or blocked, and what's pumped or drained by hand. 12. From
-`stale_seconds` after a hold succeeds until the manager releases it, the panel gets no order to run
-that involves the held thing, even after a restart or a power cut. 13. Nothing done to a tank or the
-cistern while it's held lists a fault. 14. Each replacement of a pump takes effect once. The old
+tank doesn't show of a fill that's judged dry or blocked, and what's pumped or drained by hand. 12.
+From `stale_seconds` after a hold succeeds until the manager releases it, the panel gets no order to
+run that involves the held thing, even after a restart or a power cut. 13. Nothing done to a tank or
+the cistern while it's held lists a fault. 14. Each replacement of a pump takes effect once. The old
 pump's hours never come back, and a restart or a power cut never wipes the new one's. 15. Replacing
 one pump changes no other pump's record. 16. A pump that the panel refuses never keeps a sound pump
 from a tank, beyond the time that trying it takes.
