@@ -276,6 +276,21 @@ test "a stuck sensor doesn't cost the reserve, though the keeper keeps dying" {
   })
 }
 
+test "a strong pump's count survives a kill or a power cut in its fill" {
+  Peers.world = Building { ..with_tanks([1000, 3000]), cistern: 10_000.0, stuck_reading: 10_000.0 }
+  for edit motor in Peers.world.motors { motor.strength = 1.25 }
+  with_site(story: () => {
+    first = start_command(keeper_command)
+    wait(10m)
+    if each(true, false) { first.signal(:kill) } else { power_loss() }
+    wait(1m)
+    second = start_command(keeper_command)
+    wait(12m, jumps: 200)
+    expect not is_pumping() and 5000.0 <= Peers.world.cistern <= 5400.0
+    shut_down(second)
+  })
+}
+
 test "whenever the power fails, even with a bad disk, a stuck sensor's count covers what was pumped" {
   Peers.world.cistern = 6900.0
   with_site(story: () => {
