@@ -1,6 +1,6 @@
 // The keeper's decisions. It uses no ports: it's given readings, the time and the panel's answers,
 // and returns one order in each round.
-part keeper_rules, keeper_works
+part keeper_faults, keeper_forecast, keeper_rules, keeper_works
 
 import ./diagnosis { Checked, Flows, Rates }
 import ./gauge { Gauge, Reading }
@@ -49,12 +49,6 @@ pub data TankState {
 // The first and the latest times at which the panel said that the pump was running.
 pub data Confirmed { first: Uptime, latest: Uptime }
 
-// What the levels showed while a pump ran.
-pub data Measured {
-  pumping: Rates,  // Over the latest check.
-  least: Flows,    // The smallest flows of any check, if the street and the tower were as before.
-}
-
 pub data Fill {
   job: Job,
   began: Uptime,
@@ -63,21 +57,6 @@ pub data Fill {
   measured: Measured? = none,
   confirmed: Confirmed? = none,
   doubted_since: Uptime? = none,  // The flows have looked wrong since this time.
-}
-
-// A fill that was cut short because its flows looked wrong, or that ended with the tank getting
-// less than the pump's whole flow. The tower and the street can fake a fault or hide one, so
-// nothing is decided until the levels have been watched with the pump off.
-pub data Suspicion {
-  job: Job,
-  measured: Measured,
-  was_cut_short: Bool,
-  // If so, the check only decides whether the fill stays in the count.
-  was_pump_held: Bool = false,
-}
-
-fn Suspicion.pump_looked_bad(self) -> Bool {
-  @measured.least.problem() is some(:dry_running | :weak_pump)
 }
 
 // How a start counts for its tank so far. That's only final once its fill has ended, or has run for
@@ -486,60 +465,6 @@ fn Keeper.is_ready(self, at: Size) -> Bool {
 
 fn Keeper.has_just_balked(self, pump: Size) -> Bool {
   @balked.get(pump) is some(when) and @now() - when < balk_memory
-}
-
-// ## The supply
-
-// None if every tank is held, or a reading that counts is stale. `may_start` is as for `decide`.
-pub fn Keeper.forecast(self, may_start: Bool) -> Forecast? {
-  var towers = List<Tower>()
-  for at in 0..@tanks.size {
-    if not @is_tank_held(at) { towers.push(try @tower(at)) }
-  }
-
-  if towers.is_empty() { return none }
-  spare = try @spare_litres()
-  Forecast {
-    worst: supply.worst_time(towers, if may_start and @can_deliver(towers) { spare } else { 0 }),
-    best: supply.best_time(towers, spare),
-  }
-}
-
-// Whether the cistern's water can be counted on to reach the towers in time.
-fn Keeper.can_deliver(self, towers: [Tower]) -> Bool {
-  is_leaking = @ledger.faults.any(fault => fault.finding.problem is :line_leak | :cistern_leak)
-  keeps_up = @slowest_flow() is some(flow) and flow > towers.sum(tower => Int(tower.draw))
-  keeps_up and not is_leaking and @last_answer is :done and @will_start_in_time(towers)
-}
-
-// Whether a pump that ran when it was last told to will have a start before any tower is dry.
-fn Keeper.will_start_in_time(self, towers: [Tower]) -> Bool {
-  can_wait = towers.all(tower => tower.time_left() > ledger.start_window)
-  for at, pump in @site.pumps {
-    if @balked.has(at) or not @is_in_service(pump) { continue }
-    if can_wait or @ledger.may_start(pump.name, pump.starts_per_hour) { return true }
-  }
-
-  false
-}
-
-fn Keeper.is_in_service(self, pump: Pump) -> Bool {
-  not @ledger.is_out(pump.name) and not @is_pump_held(pump)
-}
-
-// None if every pump is out or held.
-fn Keeper.slowest_flow(self) -> Flow? {
-  in_service = @site.pumps.filter(pump => @is_in_service(pump))
-  in_service.map(pump => Int(pump.litres_per_hour)).min()
-}
-
-// The cistern's water that a pump in service could be started for.
-fn Keeper.spare_litres(self) -> Litres? {
-  if @is_cistern_held() { return 0 }
-  level = try @cistern_level()
-  slowest = @slowest_flow() else return 0
-  margin = slowest * @shortest_run().ms() / 1h.ms()
-  max(level - @site.cistern.reserve_litres - margin, 0)
 }
 
 // ## A round
@@ -974,326 +899,4 @@ fn Keeper.refusal_blames_tank(self, job: Job) -> Bool {
   is_repeat = @refused.any((earlier, _) => earlier.tank == job.tank)
   has_tried_all = @ready_pumps().all(pump => pump == job.pump or @refused.has(Job { ..job, pump }))
   @passed_over.has(job.tank) or (is_repeat and has_tried_all)
-}
-
-// ## Finding faults
-
-// How the job's two levels have moved since this time.
-fn Keeper.rates_since(self, job: Job, since: Uptime) -> Rates? {
-  Rates {
-    cistern: try @cistern.rate_since(since, @site.timing),
-    tank: try @tanks[job.tank].levels.rate_since(since, @site.timing),
-  }
-}
-
-// Likewise while the pump runs, but leaving out a rush of showers that has ended.
-fn Keeper.rates_pumping(self, job: Job, since: Uptime) -> Rates? {
-  rates = try @rates_since(job, since)
-  lately = @now() - @site.timing.check / 2
-  tank = @tanks[job.tank].levels.brief_rate(lately, @site.timing) else return rates
-  rated = @site.pumps[job.pump].litres_per_hour
-  if diagnosis.is_clearly_above(tank, rates.tank, rated) { Rates { ..rates, tank } } else { rates }
-}
-
-fn Keeper.rates_before(self, job: Job) -> Rates {
-  Rates {
-    cistern: @cistern.recent_drift(@now(), @site.timing) else 0,
-    tank: @tanks[job.tank].levels.recent_drift(@now(), @site.timing) else 0,
-  }
-}
-
-// What the street and the tower have done since the pump stopped. A strong street may soon have
-// filled the cistern to its float valve, a thirsty tower emptied its tank, or a rush of showers
-// ended, and each only shows until then.
-fn Keeper.rates_after(self, job: Job, stopped: Uptime) -> Rates? {
-  calm = try @rates_since(job, stopped + @site.timing.settle())
-  (pump, levels) = (@site.pumps[job.pump], @tanks[job.tank].levels)
-  step = @site.timing.coarsest_step(pump)
-  at_first = levels.brief_rate(stopped, @site.timing) else calm.tank
-  was_rushed = diagnosis.is_clearly_above(calm.tank, at_first, pump.litres_per_hour)
-  tank = if was_rushed { at_first } else { calm.tank }
-  Rates {
-    cistern: @cistern.climb_since(stopped, step, @site.timing) else calm.cistern,
-    tank: levels.fall_since(stopped, step, @site.timing) else tank,
-  }
-}
-
-fn Keeper.flows(self, job: Job, pumping: Rates, idle: Rates) -> Flows {
-  diagnosis.flows(@site.pumps[job.pump].litres_per_hour, pumping, idle)
-}
-
-// Returns a reason to stop, if the flows over the last check have looked wrong for long enough.
-fn Keeper.watch_flows(edit self, fill: Fill) -> Text? {
-  proved require @phase == :filling(fill)
-
-  claim identical(self, Keeper { ..old self, phase: @phase, suspicion: @suspicion })
-  claim if result is none { @suspicion == old @suspicion } else { @is_paused_for_check(fill) }
-
-  // A pump that has stopped without the keeper's knowing would look dry.
-  if @last_answer is not :done { return none }
-  steady_since = (try fill.confirmed).first + @site.timing.settle()
-  pumping = try @rates_pumping(fill.job, max(steady_since, @now() - @site.timing.check))
-  flows = @flows(fill.job, pumping, fill.before)
-  latest = Measured { pumping, least: flows.least(fill.measured?.least else flows) }
-
-  // Part of a check is enough to raise a doubt, but too rough to judge by.
-  measured: Measured? = if @now() - steady_since >= @site.timing.check { latest } else { none }
-  if not @looks_wrong(fill, pumping) {
-    @phase = :filling(Fill { ..fill, measured, doubted_since: none })
-    return none
-  }
-
-  // A sudden failure looks like a partial one until it fills the whole check, so the doubt has
-  // to last for a while.
-  doubted_since = fill.doubted_since else @now()
-  if @now() - doubted_since < @site.timing.check / 2 {
-    @phase = :filling(Fill { ..fill, measured, doubted_since })
-    return none
-  }
-
-  @suspicion = Suspicion { job: fill.job, measured: latest, was_cut_short: true }
-  "the flows look wrong, so the levels will be watched with it off"
-}
-
-// The flows of the fill that's under way, if a whole check of them has raised no doubt.
-fn Keeper.undoubted_flows(self) -> Flows? {
-  :filling(fill) = @phase else return none
-  if fill.doubted_since is not none { return none }
-  @flows(fill.job, (try fill.measured).pumping, fill.before)
-}
-
-fn Keeper.record_if_sound(edit self, job: Job, flows: Flows) {
-  if flows.are_sound() {
-    @ledger.record_sound_fill(@site.tanks[job.tank].name, @site.pumps[job.pump].name)
-  }
-}
-
-// Whether the flows suggest a new problem, if the street and the tower are as before the fill.
-fn Keeper.looks_wrong(self, fill: Fill, pumping: Rates) -> Bool {
-  job = fill.job
-  drift = @tanks[job.tank].levels.drift
-  var flows = @flows(job, pumping, Rates { cistern: @cistern.drift else 0, tank: drift else 0 })
-
-  // A tower that hasn't been measured is taken to draw its usual amount, but that guess mustn't
-  // keep a pump running dry or into a burst pipe.
-  usual = @site.tanks[job.tank].usual_litres_per_hour
-  if drift is none and flows.problem() is not some(:dry_running | :burst_line) {
-    flows.arrived += usual
-  }
-
-  // An empty tank's tower may be drawing what seems to be missing. Only a draw that a check has
-  // measured can excuse the pump, and a true leak is still found once the fill has ended.
-  if fill.began_empty and flows.problem() is some(:line_leak | :weak_pump) {
-    guess = if flows.problem() == :line_leak { Int(usual) } else { 0 }
-    draw = max(guess, -(@tanks[job.tank].checked_drift else 0))
-    flows.arrived = max(flows.arrived, pumping.tank + draw)
-  }
-
-  // The draw may have ended since it was measured, and then no water is reaching a tank that
-  // hardly rises. So that takes a check's word, or flows that agree.
-  is_stalled = flows.is_trickle(pumping.tank - (@tanks[job.tank].checked_drift else 0))
-  if is_stalled and not flows.add_up() { return true }
-
-  problem = flows.problem() else return false
-  if problem is :line_leak and @ledger.has(:line_leak, @site.tanks[job.tank].name) { return false }
-
-  // If the float valve hid a strong street, even a small loss makes the pump look weak.
-  not (@checked.get(job) is some(last) and flows.are_as_checked(last))
-}
-
-// A street that wasn't measured before the fill makes up for a leak's water, and a draw that has
-// ended makes up for a burst pipe's, so the flows look right.
-fn Keeper.suspect_hidden_leak(edit self, fill: Fill) {
-  proved require @phase == :filling(fill)
-
-  if @suspicion is not none { return }
-  measured = fill.measured else return
-  is_listed = @ledger.has(:line_leak, @site.tanks[fill.job.tank].name)
-  has_stalled = measured.least.is_trickle(measured.pumping.tank)
-  if has_stalled or (measured.least.fell_short() and not is_listed) {
-    @suspicion = Suspicion { job: fill.job, measured, was_cut_short: false }
-  }
-}
-
-fn Keeper.settle_suspicion(edit self, resting_since: Uptime, date: Moment) {
-  claim if (old @ledger).has(:stuck_sensor, "the cistern") {
-    @ledger.has(:stuck_sensor, "the cistern")
-  }
-
-  if @now() - resting_since < @site.timing.settle() + @site.timing.check { return }
-  suspicion = @suspicion.take() else return
-
-  // The street and the tower may have changed while the panel was silent, or was worked by hand.
-  ended = @tanks[suspicion.job.tank].last_filled else panic("a check follows a fill")
-  if resting_since - ended > @site.timing.lease() {
-    @news.push("The pumps were stopped too late to judge the flows.")
-    return
-  }
-
-  idle = @rates_after(suspicion.job, resting_since) else {
-    @news.push("There were too few readings to judge the flows.")
-    return
-  }
-
-  if suspicion.was_pump_held {
-    @settle_count(suspicion, idle)
-    return
-  }
-
-  flows = @judged_flows(suspicion, idle)
-  if @blame(suspicion, flows) is some(finding) {
-    if finding.problem is :dry_running | :blocked_line { @count_failed_fill(flows, idle) }
-    @report(finding, date)
-  } else if flows.problem() is none {
-    @news.push("The flows were right after all.")
-  } else {
-    @news.push("The flows were too unclear to judge.")
-  }
-
-  @record_if_sound(suspicion.job, flows)
-}
-
-// Ends a held pump's check, which lists nothing and isn't remembered.
-fn Keeper.settle_count(edit self, suspicion: Suspicion, idle: Rates) {
-  Suspicion { job, measured, .. } = suspicion
-  flows = diagnosis.reconcile(measured.least, @flows(job, measured.pumping, idle), earlier: none)
-  if flows.problem() != :dry_running { return }
-  @count_failed_fill(flows, idle)
-  @news.push("The last fill was dry, so it isn't counted against the cistern.")
-}
-
-// Only what was seen to arrive counts, but the fill may have gone well before it failed. The draw
-// that the check measured decides that, since a usual one would make up water for a dry pump.
-fn Keeper.count_failed_fill(edit self, flows: Flows, idle: Rates) {
-  delivery = @delivery else panic("a check follows a fill")
-  var seen = @seen_flow(Delivery { ..delivery, draw: -idle.tank }) else 0
-  if not flows.is_trickle(seen) { seen = @seen_flow(delivery) else seen }
-  @ledger.set_tally(@ledger.tally.after_failed_fill(max(flows.arrived, seen), @now()))
-}
-
-// The flows to judge a fill by, given how the levels moved after it. The check is remembered.
-fn Keeper.judged_flows(edit self, suspicion: Suspicion, idle: Rates) -> Flows {
-  proved require is_rated(@site, suspicion.job, suspicion.measured)
-
-  claim result.rated == @site.pumps[suspicion.job.pump].litres_per_hour
-
-  // A pump doesn't look bad if the cistern fell faster by 70% of its flow while it ran.
-  claim if (idle.cistern - suspicion.measured.pumping.cistern) * 10
-      >= @site.pumps[suspicion.job.pump].litres_per_hour * 7 {
-    not result.are_under(70)
-  }
-
-  Suspicion { job, measured, .. } = suspicion
-  after = @flows(job, measured.pumping, idle)
-  earlier = @checked.get(job)?.flows
-  flows = diagnosis.reconcile(measured.least, after, earlier)
-  is_repeat = earlier is some(last) and last.problem() == after.problem()
-  @checked[job] = Checked { flows: after, is_repeat }
-  @tanks[job.tank].checked_drift = idle.tank
-  flows
-}
-
-fn Keeper.blame(self, suspicion: Suspicion, flows: Flows) -> Finding? {
-  claim every problem: Problem {
-    every subject: Text {
-      suspicion.bears_out(flows, @site, @ledger.faults, @ledger.sound_fills, problem, subject)
-        == (result is some(finding) and finding.problem == problem and finding.subject == subject)
-    }
-  }
-
-  claim if result is some(finding) { finding.filling == @site.tanks[suspicion.job.tank].name }
-
-  job = suspicion.job
-  (pump, tank) = (@site.pumps[job.pump].name, @site.tanks[job.tank].name)
-  problem = try flows.problem()
-  evidence = flows.evidence(pump, tank)
-  if problem is not :dry_running | :weak_pump {
-    return Finding { problem, subject: tank, evidence, filling: tank }
-  }
-
-  // A street that goes off as the pump stops makes it look weak, but only afterward.
-  if not suspicion.was_cut_short or not suspicion.pump_looked_bad() { return none }
-
-  // One shut valve mustn't take out every pump in turn, and leave the other towers dry. If this
-  // pump is bad too, it will be caught on the next tank.
-  if @site.tanks.size > 1 and @ledger.is_line_in_doubt(tank, pump) {
-    return Finding {
-      problem: :blocked_line,
-      subject: tank,
-      evidence: "{evidence}, and another pump failed there too",
-      filling: tank,
-    }
-  }
-
-  Finding { problem, subject: pump, evidence, filling: tank }
-}
-
-// Water that leaves the cistern while no pump runs isn't arriving anywhere.
-fn Keeper.check_cistern(edit self, date: Moment) {
-  claim if @cistern.is_held { @ledger.faults == old @ledger.faults }
-
-  drift = @cistern.long_drift(@now(), @site.timing) else return
-  if diagnosis.is_cistern_leaking(drift, @site.smallest_flow()) {
-    evidence = "it lost {(-drift).with_commas()} L/h with every pump off"
-    @report(Finding { problem: :cistern_leak, subject: "the cistern", evidence }, date)
-  }
-}
-
-fn Keeper.check_cistern_sensor(edit self, date: Moment) {
-  claim if @cistern.is_held { @ledger.faults == old @ledger.faults }
-  claim if @cistern.readings.last() is some(latest)
-      and @cistern.is_after_hold(latest)
-      and @now() - latest.taken < @site.timing.stale
-      and @ledger.tally.time(@now()) >= @site.timing.check * 5 {
-    @ledger.has(:stuck_sensor, "the cistern")
-  }
-
-  claim every tank: Text {
-    every pump: Text {
-      ledger.doubts_line(@ledger.faults, @ledger.sound_fills, tank, pump)
-        == ledger.doubts_line(old @ledger.faults, old @ledger.sound_fills, tank, pump)
-    }
-  }
-
-  level = @cistern.fresh_evidence(@now(), @site.timing) else return
-  if @has_stood_still(checks: 5) or (@has_stood_still(checks: 1) and @is_short_of_water()) {
-    evidence = "it has read {level.litres.with_commas()} litres while the pumps ran for "
-      + "{@counted_litres().with_commas()} litres"
-    @report(Finding { problem: :stuck_sensor, subject: "the cistern", evidence }, date)
-  }
-}
-
-// Whether the reserve stops the pump that's running, or holds one that a tank is waiting for.
-fn Keeper.is_short_of_water(self) -> Bool {
-  if @job() is some(job) {
-    return @cistern_hazard(job.pump, @site.timing.lease()) == :reserve
-  }
-
-  // A fill that's being checked may yet be judged dry, and then it won't count.
-  if @suspicion is not none or @next_tank() is none { return false }
-  for at, pump in @site.pumps {
-    if @ledger.may_start(pump.name, pump.starts_per_hour)
-        and not @is_pump_held(pump)
-        and @cistern_hazard(at, @shortest_run()) == :reserve {
-      return true
-    }
-  }
-
-  false
-}
-
-fn Keeper.report(edit self, take finding: Finding, date: Moment) {
-  fault = @ledger.add_fault(finding, date) else return
-  @news.push("Fault {fault.number}. {fault.describe()}")
-}
-
-// Only the manager's request may lead here.
-pub fn Keeper.clear(edit self, number: Int) {
-  claim @ledger.faults == (old @ledger.faults).filter(fault => fault.number != number)
-
-  if not @ledger.clear(number) { return }
-  @news.push("The manager cleared fault {number}.")
-
-  // Readings from before a repair mustn't list the cistern's leak again.
-  @cistern.disturb_until(@now())
 }
