@@ -1,6 +1,6 @@
 // The keeper's decisions. It uses no ports: it's given readings, the time and the panel's answers,
 // and returns one order in each round.
-part keeper_faults, keeper_forecast, keeper_rules, keeper_works
+part keeper_choice, keeper_faults, keeper_forecast, keeper_refusals, keeper_rules, keeper_works
 
 import ./diagnosis { Checked, Flows, Rates }
 import ./gauge { Gauge, Reading }
@@ -16,12 +16,6 @@ const tank_turn = 15m
 
 // How long a pump runs before the pumps are chosen from again.
 const pump_turn = 1h
-
-// A pump that didn't run when it was told to is the last choice for this long.
-const balk_memory = 1h
-
-// A tank that the panel keeps refusing is passed over for this many checks.
-const checks_passed_over = 10
 
 // Tanks and pumps are numbered by their places in the site's lists.
 pub type Vessel = cistern | tank(Size)
@@ -58,10 +52,6 @@ pub data Fill {
   confirmed: Confirmed? = none,
   doubted_since: Uptime? = none,  // The flows have looked wrong since this time.
 }
-
-// How a start counts for its tank so far. That's only final once its fill has ended, or has run for
-// a check.
-pub data Trial { job: Job, is_refusal: Bool }
 
 // What a tank has shown of the part of its fill that's in the count.
 pub data Delivery {
@@ -327,144 +317,6 @@ pub fn Keeper.cistern_level(self) -> Int? {
 // Whether the sensor is listed as stuck, and still is.
 pub fn Keeper.has_stuck_reading(self) -> Bool {
   @ledger.has(:stuck_sensor, "the cistern") and @has_stood_still(checks: 1)
-}
-
-// ## Choosing a tank and a pump
-
-// None if the tank's reading is stale.
-pub fn Keeper.tower(self, at: Size) -> Tower? {
-  tank = @site.tanks[at]
-  levels = @tanks[at].levels
-  Tower {
-    litres: (try levels.fresh(@now(), @site.timing)).litres,
-    full: tank.full_litres,
-    draw: supply.expected_draw(tank.usual_litres_per_hour, levels.drift),
-    can_be_filled: not @ledger.is_cut_off(tank.name) and not @is_passed_over(at),
-  }
-}
-
-// A tank is only passed over for the pumps that were refused on it, so not while another can start.
-pub fn Keeper.is_passed_over(self, tank: Size) -> Bool {
-  claim result == @is_set_aside(tank)
-
-  since = @passed_over.get(tank) else return false
-  (@now() - since < @site.timing.check * checks_passed_over or @is_last_start_needed)
-    and @job()?.tank != tank
-    and @ready_pumps().all(pump => @refused.has(Job { pump, tank }))
-}
-
-// Whether trying a refused tank again could leave no start for one that's waiting. Its last start
-// with a pump that ran when last told to is needed too, since the others may be tripped.
-fn Keeper.needs_last_start(self) -> Bool {
-  if @passed_over.is_empty() { return false }
-  ready = @ready_pumps()
-  for tank in 0..@tanks.size {
-    usable = ready.filter(pump => not (@passed_over.has(tank) and @refused.has(Job { pump, tank })))
-    trusted = usable.filter(pump => not @balked.has(pump))
-    is_short = @has_one_start(usable) or @has_one_start(trusted)
-    if is_short and @waiting(tank) is not none { return true }
-  }
-
-  false
-}
-
-// Whether these ready pumps have just one start left between them.
-fn Keeper.has_one_start(self, ready: [Int]) -> Bool {
-  [at] = ready else return false
-  @site.pumps[at].starts_per_hour - @ledger.recent_starts(@site.pumps[at].name) == 1
-}
-
-fn Keeper.tank_hazard(self, at: Size) -> Hazard? {
-  interlock.tank_hazard(@site.tanks[at], @tanks[at].levels, @now(), @site.timing)
-}
-
-fn Keeper.cistern_hazard(self, pump: Size, run: Duration) -> Hazard? {
-  interlock.cistern_hazard(
-    @site.cistern,
-    @cistern,
-    @counted_litres(),
-    @site.pumps[pump],
-    run,
-    @now(),
-    @site.timing,
-  )
-}
-
-// A pump isn't started unless the cistern has water for this long, so that a trickle from the
-// street doesn't use up its starts. The extra half lets a pump that beats its rating be judged too.
-fn Keeper.shortest_run(self) -> Duration {
-  (@site.timing.lease() + @site.timing.settle() + @site.timing.check) * 3 / 2
-}
-
-// None unless the tank needs water, and can take it.
-fn Keeper.waiting(self, at: Size) -> supply.Waiting? {
-  claim (result is not none) == @is_waiting(at)
-  claim if result is some(entry) { entry.tank == at and @agrees_with(entry) }
-
-  if @is_tank_held(at) { return none }
-  state = @tanks[at]
-  tower = try @tower(at)
-  if not @needs_water(at) or not tower.can_be_filled or @tank_hazard(at) is not none { return none }
-
-  if interlock.was_just_full(@site.tanks[at], state.levels, @now(), @site.timing) { return none }
-  supply.Waiting { tank: at, lasts: tower.time_left(), filled: state.last_filled }
-}
-
-fn Keeper.next_tank(self) -> Size? {
-  claim (result is not none) == @has_waiting_tank()
-  claim if result is some(tank) { @is_most_urgent(tank) }
-
-  var waiting = List<supply.Waiting>()
-  for at in 0..@tanks.size {
-    invariant every entry in waiting { @agrees_with(entry) }
-    invariant every tank in 0..at {
-      if @is_waiting(tank) {
-        any entry in waiting { entry.tank == tank }
-      }
-    }
-
-    if @waiting(at) is some(entry) { waiting.push(entry) }
-  }
-
-  supply.most_urgent(waiting)?.tank
-}
-
-// The pump that has run least, of those that may start. While the panel refuses the tank, each pump
-// is tried in turn.
-fn Keeper.next_pump(self, tank: Size) -> Size? {
-  claim (result is not none) == @has_ready_pump()
-  claim if result is some(pump) { @can_run(pump, @site.timing.lease()) }
-  claim if result is some(pump) { @can_start(pump) and @is_least_worn(Job { pump, tank }) }
-
-  @ready_pumps().min_by(pump => {
-    refused = @refused.get(Job { pump, tank }) else -forever
-    (refused, @has_just_balked(pump), @ledger.run_time(@site.pumps[pump].name))
-  })
-}
-
-fn Keeper.ready_pumps(self) -> List<Int> {
-  claim every pump in result { @can_start(pump) and @can_run(pump, @site.timing.lease()) }
-  claim every pump in 0..@site.pumps.size {
-    if @can_start(pump) { result.has(pump) }
-  }
-
-  List.filled_by(@site.pumps.size, at => at).filter(at => @is_ready(at))
-}
-
-fn Keeper.is_ready(self, at: Size) -> Bool {
-  claim result == @can_start(at)
-  claim if result { @can_run(at, @site.timing.lease()) }
-
-  pump = @site.pumps[at]
-  @ledger.may_start(pump.name, pump.starts_per_hour)
-    and not @is_pump_held(pump)
-    and not @is_cistern_held()
-    and @cistern_hazard(at, @shortest_run()) is none
-    and not interlock.was_just_at_reserve(@site.cistern, @cistern, pump, @now(), @site.timing)
-}
-
-fn Keeper.has_just_balked(self, pump: Size) -> Bool {
-  @balked.get(pump) is some(when) and @now() - when < balk_memory
 }
 
 // ## A round
@@ -854,49 +706,4 @@ pub fn Keeper.hear(edit self, answer: Answer, now: Uptime) {
   } else if trial is some(ended) {
     if ended.is_refusal { @record_refusal(ended.job) } else { @forget_refusals(ended.job.tank) }
   }
-}
-
-fn Keeper.has_run_for_check(self, fill: Fill) -> Bool {
-  fill.confirmed is some(confirmed) and @now() - confirmed.first > @site.timing.check
-}
-
-// None for a start that went unanswered, unless the panel goes on to say that it's running.
-fn Keeper.trial_after(self, answer: Answer) -> Trial? {
-  :filling(fill) = @phase else return @trial
-  if @has_run_for_check(fill) { return @trial }
-  is_start = fill.confirmed is none and @last_answer is :done
-  match answer {
-    :done => Trial { job: fill.job, is_refusal: false }
-    :refused | :error if is_start => Trial { job: fill.job, is_refusal: true }
-    :refused if fill.confirmed is not none => Trial { job: fill.job, is_refusal: true }
-    else => @trial
-  }
-}
-
-fn Keeper.record_refusal(edit self, job: Job) {
-  if @refusal_blames_tank(job) {
-    @passed_over[job.tank] = @now()
-    @news.push("Passing over {@site.tanks[job.tank].name}, which the panel refuses.")
-  }
-
-  @refused[job] = @now()
-}
-
-fn Keeper.forget_refusals(edit self, tank: Size) {
-  if @trial?.job.tank == tank { @trial = none }
-  _ = @passed_over.swap_remove(tank)
-  @refused.retain((job, _) => job.tank != tank)
-}
-
-// Whether a new refusal of this job has its tank passed over.
-fn Keeper.refusal_blames_tank(self, job: Job) -> Bool {
-  claim result
-    == (@passed_over.has(job.tank)
-      or (@was_refused(job.tank) and every pump in 0..@site.pumps.size {
-        if @can_start(pump) { pump == job.pump or @refused.has(Job { ..job, pump }) }
-      }))
-
-  is_repeat = @refused.any((earlier, _) => earlier.tank == job.tank)
-  has_tried_all = @ready_pumps().all(pump => pump == job.pump or @refused.has(Job { ..job, pump }))
-  @passed_over.has(job.tank) or (is_repeat and has_tried_all)
 }
