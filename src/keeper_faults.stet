@@ -204,24 +204,6 @@ fn Keeper.settle_suspicion(edit self, resting_since: Uptime, date: Moment) {
   @record_if_sound(suspicion.job, flows)
 }
 
-// Ends a held pump's check, which lists nothing and isn't remembered.
-fn Keeper.settle_count(edit self, suspicion: Suspicion, idle: Rates) {
-  Suspicion { job, measured, .. } = suspicion
-  flows = diagnosis.reconcile(measured.least, @flows(job, measured.pumping, idle), earlier: none)
-  if flows.problem() != :dry_running { return }
-  @count_failed_fill(flows, idle)
-  @news.push("The last fill was dry, so it isn't counted against the cistern.")
-}
-
-// Only what was seen to arrive counts, but the fill may have gone well before it failed. The draw
-// that the check measured decides that, since a usual one would make up water for a dry pump.
-fn Keeper.count_failed_fill(edit self, flows: Flows, idle: Rates) {
-  delivery = @delivery else panic("a check follows a fill")
-  var seen = @seen_flow(Delivery { ..delivery, draw: -idle.tank }) else 0
-  if not flows.is_trickle(seen) { seen = @seen_flow(delivery) else seen }
-  @ledger.set_tally(@ledger.tally.after_failed_fill(max(flows.arrived, seen), @now()))
-}
-
 // The flows to judge a fill by, given how the levels moved after it. The check is remembered.
 fn Keeper.judged_flows(edit self, suspicion: Suspicion, idle: Rates) -> Flows {
   proved require is_rated(@site, suspicion.job, suspicion.measured)

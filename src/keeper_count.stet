@@ -1,0 +1,89 @@
+// The count of what has been pumped since the cistern's reading last changed.
+part of keeper
+
+// What a tank has shown of the part of its fill that's in the count.
+pub data Delivery {
+  job: Job,
+  began: Uptime,
+  draw: Flow,  // The tower's, as the fill began.
+  from: Reading?,
+  to: Reading? = none,
+}
+
+pub fn Keeper.counted_litres(self) -> Int { @ledger.tally.litres(@now()) }
+
+// Counts the latest fill at its rated flow, or at what its tank shows if that's more. As a flow,
+// that also covers the pumping that no reading has shown yet.
+fn Keeper.follow_delivery(edit self) {
+  was = copy @delivery else return
+  level = @level_in_fill(was) else return
+  delivery = Delivery { ..was, from: was.from else level, to: level }
+  @delivery = delivery
+
+  flow = max(@site.pumps[delivery.job.pump].litres_per_hour, @seen_flow(delivery) else 0)
+  rate = Rate.of(flow) else return  // Only a wild sensor shows more than any pump can move.
+  @ledger.set_tally(@ledger.tally.at_rate(rate))
+}
+
+// The tank's level, if it can show this fill's water. It can't after a hold, or above the overflow.
+fn Keeper.level_in_fill(self, delivery: Delivery) -> Reading? {
+  Job { pump, tank } = delivery.job
+  levels = @tanks[tank].levels
+  level = try levels.steady(@site.timing)
+  if delivery.from is some(from) and not levels.is_evidence(from) { return none }
+  headroom = tally.litres_moved(@site.pumps[pump].litres_per_hour, @site.timing.stale * 2)
+  if level.litres > @site.tanks[tank].full_litres + headroom { return none }
+
+  // Once the water has settled, a level only adds to the doubt about the tower's draw. But a slow
+  // or silent sensor may not have shown the fill's end by then.
+  stopped = (try @ledger.tally.run).until
+  settled = stopped + @site.timing.settle()
+  saw_end = delivery.to is some(to) and stopped <= to.taken <= settled
+  deadline = if saw_end { settled } else { stopped + @site.timing.check }
+  if level.taken <= deadline { level } else { none }
+}
+
+// The latest fill's average flow, by its tank's rise and its tower's draw.
+fn Keeper.seen_flow(self, delivery: Delivery) -> Flow? {
+  // A pump moves a sensor's step in this time, so a sound cistern's count doesn't get to three.
+  step_time = @site.timing.check / 30
+  if @ledger.tally.time(@now()) < step_time * 3 { return none }
+
+  (from, to) = (try delivery.from, try delivery.to)
+  ran = min(to.taken, (try @ledger.tally.run).until) - max(from.taken, delivery.began)
+  if ran < step_time { return none }
+  ((to.litres - from.litres) * 1h.ms() + delivery.draw * (to.taken - from.taken).ms()) / ran.ms()
+}
+
+// Whether the reading has stayed the same through this many checks of pumping.
+fn Keeper.has_stood_still(self, checks: Int) -> Bool {
+  @ledger.tally.time(@now()) >= @site.timing.check * checks
+}
+
+// The reading, less what has been pumped since it last changed. None if it's stale.
+pub fn Keeper.cistern_level(self) -> Int? {
+  max((try @cistern.fresh(@now(), @site.timing)).litres - @counted_litres(), 0)
+}
+
+// Whether the sensor is listed as stuck, and still is.
+pub fn Keeper.has_stuck_reading(self) -> Bool {
+  @ledger.has(:stuck_sensor, "the cistern") and @has_stood_still(checks: 1)
+}
+
+// Ends a held pump's check, which lists nothing and isn't remembered.
+fn Keeper.settle_count(edit self, suspicion: Suspicion, idle: Rates) {
+  Suspicion { job, measured, .. } = suspicion
+  flows = diagnosis.reconcile(measured.least, @flows(job, measured.pumping, idle), earlier: none)
+  if flows.problem() != :dry_running { return }
+  @count_failed_fill(flows, idle)
+  @news.push("The last fill was dry, so it isn't counted against the cistern.")
+}
+
+// Only what was seen to arrive counts, but the fill may have gone well before it failed. The draw
+// that the check measured decides that, since a usual one would make up water for a dry pump.
+fn Keeper.count_failed_fill(edit self, flows: Flows, idle: Rates) {
+  delivery = @delivery else panic("a check follows a fill")
+  var seen = @seen_flow(Delivery { ..delivery, draw: -idle.tank }) else 0
+  if not flows.is_trickle(seen) { seen = @seen_flow(delivery) else seen }
+  @ledger.set_tally(@ledger.tally.after_failed_fill(max(flows.arrived, seen), @now()))
+}
