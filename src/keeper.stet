@@ -36,7 +36,7 @@ pub table Answer | panel_state: Str {
 
 pub data TankState {
   levels: Gauge,
-  needs_water: Bool = false,  // From when it reaches its low mark until it's full.
+  has_run_low: Bool = false,  // It has reached its low mark since it was last full.
   last_filled: Uptime? = none,
   checked_drift: Flow? = none,  // How its level moved in the check after its last fill, if any.
 }
@@ -136,7 +136,7 @@ pub type Keeper {
       state.levels.is_held == was.levels.is_held
         and state.levels.released == was.levels.released
         and state.levels.drift == was.levels.drift
-        and state.needs_water == was.needs_water
+        and state.has_run_low == was.has_run_low
     }
   }
 
@@ -199,11 +199,11 @@ pub fn Keeper.observe(edit self, vessel: Vessel, reading: Reading) {
     }
   }
 
-  // A tank needs water from when it's at its low mark, outside a hold, until it's full.
+  // A tank has run low from when it's at its low mark, outside a hold, until it's full.
   claim if vessel is :tank(at) and @tanks[at].levels.readings.last() is some(level) {
     is_low = level.litres <= @site.tanks[at].low_litres and @tanks[at].levels.is_after_hold(level)
-    @tanks[at].needs_water
-      == (level.litres < @site.tanks[at].full_litres and (is_low or (old @tanks)[at].needs_water))
+    @tanks[at].has_run_low
+      == (level.litres < @site.tanks[at].full_litres and (is_low or (old @tanks)[at].has_run_low))
   }
 
   // Only a change in the cistern's reading starts the count again.
@@ -242,8 +242,8 @@ pub fn Keeper.observe(edit self, vessel: Vessel, reading: Reading) {
       state.levels.add(reading, @site.timing)
       level = state.levels.latest() else panic("a reading was just added")
       is_low = level.litres <= @site.tanks[at].low_litres
-      if is_low and state.levels.is_evidence(level) { state.needs_water = true }
-      if level.litres >= @site.tanks[at].full_litres { state.needs_water = false }
+      if is_low and state.levels.is_evidence(level) { state.has_run_low = true }
+      if level.litres >= @site.tanks[at].full_litres { state.has_run_low = false }
       if @delivery?.job.tank == at { @follow_delivery() }
     }
   }

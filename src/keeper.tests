@@ -580,7 +580,7 @@ fn faults_of_street(street: F64) -> Str {
 }
 
 fn Rig.list(edit self, problem: Problem, subject: Str) {
-  @keeper.report(Finding { problem, subject, evidence: "" }, Moment.epoch())
+  @keeper.list_fault(Finding { problem, subject, evidence: "" }, Moment.epoch())
 }
 
 // A building whose tower A needs water, with coarse or fine sensors, and a street that's on or off.
@@ -710,7 +710,7 @@ fn Rig.fill_once(edit self, tank: Size, strength: F64) -> Text {
   @world.roofs[tank].litres = 3900.0
   earlier = @world.runs.size
   while @world.runs.size == earlier or @world.running() is not none { @run(5s) }
-  @can_save = false  // This holds the next start until the check is over.
+  @can_save = false  // This delays the next start until the check is over.
   @run(5m)
   @world.roofs[tank].litres = F64(@world.roofs[tank].full)
   @run(16m)
@@ -931,7 +931,7 @@ test "a leak is listed though the float valve hid the street before the fill" {
   rig.world.street = each(3000.0, 1000.0, 2000.0, 6000.0)
   rig.run(40m)
   rig.expect_leak(12_000, 120 * (100 - percent))
-  expect not rig.keeper.tanks[0].needs_water
+  expect not rig.keeper.tanks[0].has_run_low
 }
 
 test "a leak is listed in a fill that begins as the keeper starts" {
@@ -1503,7 +1503,7 @@ test "a stuck sensor is listed sooner if a check's count stops a pump" {
   expect rig.faults() == faults and rig.world.cistern < 5150.0
 }
 
-test "a stuck sensor is listed sooner if its count holds a pump that a tank is waiting for" {
+test "a stuck sensor is listed sooner if its count keeps a pump from starting for a waiting tank" {
   var rig = stuck_rig([1000], 6500)
   rig.run(5m)
   rig.world.roofs[0].litres = 9000.0

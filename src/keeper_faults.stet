@@ -194,7 +194,7 @@ fn Keeper.settle_suspicion(edit self, resting_since: Uptime, date: Moment) {
   flows = @judged_flows(suspicion, idle)
   if @blame(suspicion, flows) is some(finding) {
     if finding.problem is :dry_running | :blocked_line { @count_failed_fill(flows, idle) }
-    @report(finding, date)
+    @list_fault(finding, date)
   } else if flows.problem() is none {
     @news.push("The flows were right after all.")
   } else {
@@ -270,7 +270,7 @@ fn Keeper.check_cistern(edit self, date: Moment) {
   drift = @cistern.long_drift(@now(), @site.timing) else return
   if diagnosis.is_cistern_leaking(drift, @site.smallest_flow()) {
     evidence = "it lost {(-drift).with_commas()} L/h with every pump off"
-    @report(Finding { problem: :cistern_leak, subject: "the cistern", evidence }, date)
+    @list_fault(Finding { problem: :cistern_leak, subject: "the cistern", evidence }, date)
   }
 }
 
@@ -294,11 +294,11 @@ fn Keeper.check_cistern_sensor(edit self, date: Moment) {
   if @has_stood_still(checks: 5) or (@has_stood_still(checks: 1) and @is_short_of_water()) {
     evidence = "it has read {level.litres.with_commas()} litres while the pumps ran for "
       + "{@counted_litres().with_commas()} litres"
-    @report(Finding { problem: :stuck_sensor, subject: "the cistern", evidence }, date)
+    @list_fault(Finding { problem: :stuck_sensor, subject: "the cistern", evidence }, date)
   }
 }
 
-// Whether the reserve stops the pump that's running, or holds one that a tank is waiting for.
+// Whether the reserve stops the pump that's running, or keeps one from starting for a waiting tank.
 fn Keeper.is_short_of_water(self) -> Bool {
   if @job() is some(job) {
     return @cistern_hazard(job.pump, @site.timing.lease()) == :reserve
@@ -319,7 +319,7 @@ fn Keeper.is_short_of_water(self) -> Bool {
 
 // ## The list of faults
 
-fn Keeper.report(edit self, take finding: Finding, date: Moment) {
+fn Keeper.list_fault(edit self, take finding: Finding, date: Moment) {
   fault = @ledger.add_fault(finding, date) else return
   @news.push("Fault {fault.number}. {fault.describe()}")
 }

@@ -1,8 +1,8 @@
 // The hours of supply, going by which tanks and pumps the keeper can count on.
 part of keeper
 
-// None if every tank is held, or a reading that counts is stale. `may_start` is as for `decide`.
-pub fn Keeper.forecast(self, may_start: Bool) -> Forecast? {
+// None if every tank is held, or a reading that counts is stale. `can_save` is as for `decide`.
+pub fn Keeper.forecast(self, can_save: Bool) -> Forecast? {
   var towers = List<Tower>()
   for at in 0..@tanks.size {
     if not @is_tank_held(at) { towers.push(try @tower(at)) }
@@ -11,7 +11,7 @@ pub fn Keeper.forecast(self, may_start: Bool) -> Forecast? {
   if towers.is_empty() { return none }
   spare = try @spare_litres()
   Forecast {
-    worst: supply.worst_time(towers, if may_start and @can_deliver(towers) { spare } else { 0 }),
+    worst: supply.worst_time(towers, if can_save and @can_deliver(towers) { spare } else { 0 }),
     best: supply.best_time(towers, spare),
   }
 }
@@ -27,24 +27,24 @@ fn Keeper.can_deliver(self, towers: [Tower]) -> Bool {
 fn Keeper.will_start_in_time(self, towers: [Tower]) -> Bool {
   can_wait = towers.all(tower => tower.time_left() > ledger.start_window)
   for at, pump in @site.pumps {
-    if @balked.has(at) or not @is_in_service(pump) { continue }
+    if @balked.has(at) or not @is_available(pump) { continue }
     if can_wait or @ledger.may_start(pump.name, pump.starts_per_hour) { return true }
   }
 
   false
 }
 
-fn Keeper.is_in_service(self, pump: Pump) -> Bool {
+fn Keeper.is_available(self, pump: Pump) -> Bool {
   not @ledger.is_out(pump.name) and not @is_pump_held(pump)
 }
 
 // None if every pump is out or held.
 fn Keeper.slowest_flow(self) -> Flow? {
-  in_service = @site.pumps.filter(pump => @is_in_service(pump))
-  in_service.map(pump => Int(pump.litres_per_hour)).min()
+  available = @site.pumps.filter(pump => @is_available(pump))
+  available.map(pump => Int(pump.litres_per_hour)).min()
 }
 
-// The cistern's water that a pump in service could be started for.
+// The cistern's water that an available pump could be started for.
 fn Keeper.spare_litres(self) -> Litres? {
   if @is_cistern_held() { return 0 }
   level = try @cistern_level()

@@ -23,14 +23,14 @@ fn Keeper.hazard(self, job: Job) -> Hazard? {
 }
 
 // Decides what the panel should be told now. A `start` is already counted in the ledger, which has
-// to be saved before it's sent, so pass false for `may_start` while saves are failing.
-pub fn Keeper.decide(edit self, now: Uptime, date: Moment, may_start: Bool) -> Order {
+// to be saved before it's sent, so pass false for `can_save` while saves are failing.
+pub fn Keeper.decide(edit self, now: Uptime, date: Moment, can_save: Bool) -> Order {
   claim @ledger.clock == max(old @ledger.clock, now)
   claim if result is :start(job) | :keep(job) { @is_safe(job) }
   claim if result is :start(job) { @is_most_urgent(job.tank) }
   claim if result is :start(job) { @is_worth_starting(job.pump) and @is_least_worn(job) }
   claim if result is :start(job) { @has_had_room(job.tank) and @has_had_water(job.pump) }
-  claim if result is :start(job) { may_start and has_counted(@ledger, @site.pumps[job.pump]) }
+  claim if result is :start(job) { can_save and has_counted(@ledger, @site.pumps[job.pump]) }
   claim if result is not :start(_) { @ledger.starts == old @ledger.starts }
 
   // Only the end of a check lowers the count, and a new fill is counted at its own pump's rated
@@ -56,7 +56,7 @@ pub fn Keeper.decide(edit self, now: Uptime, date: Moment, may_start: Bool) -> O
   }
 
   // It never stays idle while a tank is waiting and a pump can start.
-  claim if may_start {
+  claim if can_save {
     not (@is_idle() and @has_waiting_tank() and @has_ready_pump())
   }
 
@@ -64,7 +64,7 @@ pub fn Keeper.decide(edit self, now: Uptime, date: Moment, may_start: Bool) -> O
   claim if old @suspicion is none and old @phase is not :filling(_) { @suspicion is none }
   claim if @has_rested(@site.timing.stale + @site.timing.check) { @suspicion is none }
 
-  claim if old @phase is :filling(fill) and result is :stop { @has_cause_to_stop(fill, may_start) }
+  claim if old @phase is :filling(fill) and result is :stop { @has_cause_to_stop(fill, can_save) }
   claim if old @phase is :filling(fill) and result is :keep(_) { @is_within_turn(fill) }
 
   // A check that ends is judged, unless its pump was held, it began late or had too few readings.
@@ -137,13 +137,13 @@ pub fn Keeper.decide(edit self, now: Uptime, date: Moment, may_start: Bool) -> O
   @is_last_start_needed = @needs_last_start()
   @check_cistern_sensor(date)
   order: Order = match copy @phase {
-    :filling(fill) => @continue_fill(fill, can_save: may_start)
+    :filling(fill) => @continue_fill(fill, can_save)
     :stopping(_) => :stop
     :resting(since) => {
       @settle_suspicion(since, date)
       @check_cistern(date)
       is_settled = @last_answer is :done and @now() - since >= @site.timing.settle()
-      if may_start and is_settled and @suspicion is none { @begin_fill() } else { :stop }
+      if can_save and is_settled and @suspicion is none { @begin_fill() } else { :stop }
     }
   }
 

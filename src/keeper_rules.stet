@@ -92,7 +92,7 @@ pub spec fn has_counted(book: Ledger, pump: Pump) -> Bool {
 pub spec fn Keeper.is_waiting(self, tank: Int) -> Bool {
   @can_take_water(tank)
     and @has_had_room(tank)
-    and (@tanks[tank].needs_water or @ledger.progress.topping_up.has(@site.tanks[tank].name))
+    and (@tanks[tank].has_run_low or @ledger.progress.topping_up.has(@site.tanks[tank].name))
     and not @is_set_aside(tank)
 }
 
@@ -340,7 +340,7 @@ pub spec fn was_vessel_held(plan: Site, job: Job, planned: Works, command: Int) 
 spec fn Keeper.starts_afresh(self, tank: Size) -> Bool {
   @tanks.get(tank) is some(state)
     and state.levels.drift is none
-    and not state.needs_water
+    and not state.has_run_low
     and not @passed_over.has(tank)
     and not @was_refused(tank)
 }
@@ -350,7 +350,7 @@ pub spec fn Keeper.keeps_tank(self, earlier: Keeper, tank: Size) -> Bool {
   @tanks.get(tank) is some(state)
     and earlier.tanks.get(tank) is some(was)
     and state.levels.drift == was.levels.drift
-    and state.needs_water == was.needs_water
+    and state.has_run_low == was.has_run_low
     and @passed_over.get(tank) == earlier.passed_over.get(tank)
     and every job: Job {
       job.tank != tank or @refused.get(job) == earlier.refused.get(job)

@@ -131,7 +131,7 @@ fn Keeper.heed_tank(edit self, at: Size) {
 
   if @planned.was_held_since(:tank(@site.tanks[at].name), @ledger.progress.heeded) {
     @tanks[at].levels.hold()
-    @tanks[at].needs_water = false
+    @tanks[at].has_run_low = false
     @tanks[at].checked_drift = none
     @forget_refusals(at)
   }
@@ -181,7 +181,7 @@ fn Keeper.end_unjudged(edit self, reason: Str) {
 // ## Top-ups
 
 pub fn Keeper.needs_water(self, at: Size) -> Bool {
-  @tanks[at].needs_water or @ledger.progress.topping_up.has(@site.tanks[at].name)
+  @tanks[at].has_run_low or @ledger.progress.topping_up.has(@site.tanks[at].name)
 }
 
 // A tank that's gone from the site's file leaves too.

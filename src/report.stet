@@ -6,16 +6,16 @@ import ./keeper { Keeper }
 import ./ledger { Fault }
 import ./works { Progress, Target, Works }
 
-// The hours of supply, the levels and the pumps, as the keeper sees them now. `may_start` is false
+// The hours of supply, the levels and the pumps, as the keeper sees them now. `can_save` is false
 // while the ledger can't be saved.
-pub fn overview(state: Keeper, may_start: Bool) -> Text {
+pub fn overview(state: Keeper, can_save: Bool) -> Text {
   var tanks: List<List<Text>> = [["Tank", "Litres", "Draw L/h", "Hours", ""]]
   for at in 0..state.tanks.size { tanks.push(tank_row(state, at)) }
   var pumps: List<List<Text>> = [["Pump", "Hours run", "Starts", ""]]
-  for at in 0..state.site.pumps.size { pumps.push(pump_row(state, at, may_start)) }
+  for at in 0..state.site.pumps.size { pumps.push(pump_row(state, at, can_save)) }
 
   """
-    Supply remaining: {supply_remaining(state, may_start)}
+    Supply remaining: {supply_remaining(state, can_save)}
     Cistern: {cistern_level(state)}
     Panel: {state.last_answer.panel_state}
 
@@ -61,12 +61,12 @@ pub fn date(moment: Moment) -> Text { "{moment}".first_bytes(19).replace("T", " 
 // Rounds down, so as never to promise more than there is.
 fn hours(time: Duration) -> Text { "{time / 1h}.{time / 6m % 10}" }
 
-fn supply_remaining(state: Keeper, may_start: Bool) -> Text {
+fn supply_remaining(state: Keeper, can_save: Bool) -> Text {
   if state.site.tanks.all(tank => state.planned.is_held(:tank(tank.name))) {
     return "unknown, as every tank is held"
   }
 
-  forecast = state.forecast(may_start) else return "unknown, as a reading is stale"
+  forecast = state.forecast(can_save) else return "unknown, as a reading is stale"
   (worst, best) = (hours(forecast.worst), hours(forecast.best))
   range = if worst == best { worst } else { "{worst} to {best}" }
   "{range} hours, if the street sends no more"
@@ -107,7 +107,7 @@ fn tank_row(state: Keeper, at: Size) -> List<Text> {
   [name, litres(tank.levels), tower.draw.with_commas(), hours(tower.time_left()), note]
 }
 
-fn pump_row(state: Keeper, at: Size, may_start: Bool) -> List<Text> {
+fn pump_row(state: Keeper, at: Size, can_save: Bool) -> List<Text> {
   pump = state.site.pumps[at]
   starts = state.ledger.recent_starts(pump.name)
   note = if state.is_pump_held(pump) {
@@ -122,7 +122,7 @@ fn pump_row(state: Keeper, at: Size, may_start: Bool) -> List<Text> {
     "didn't run when last told to"
   } else if starts >= pump.starts_per_hour {
     "out of starts for now"
-  } else if not may_start {
+  } else if not can_save {
     "held until the ledger can be saved"
   } else if not state.can_read_holds {
     "off until the holds can be read"

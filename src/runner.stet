@@ -188,7 +188,7 @@ fn Runner.round(edit self) {
   // Each round gives the panel one order. It's the one that was decided on, except that a start
   // becomes a stop if it wasn't saved, may have been held since, or is no longer safe.
   claim Keeper.decide.calls.size == 1 and Panel.send.calls.size == 1
-  claim before Keeper.decide(_, _, _, may_start) { may_start == (old @saved is not none) }
+  claim before Keeper.decide(_, _, _, can_save) { can_save == (old @saved is not none) }
   claim before Panel.send(_, _, order) {
     is_called_off = Folder.save_ledger failed _
       or Runner.late_hold returned some(_)
@@ -322,7 +322,7 @@ fn Runner.late_hold(self, job: Job) -> Text? {
 fn Runner.serve_manager(edit self) {
   var trouble: Text? = none
   @clear_faults() catch e { trouble = "Can't read or remove the manager's requests: {e}" }
-  overview = report.overview(@keeper, may_start: @saved is not none)
+  overview = report.overview(@keeper, can_save: @saved is not none)
   @state.save_overview(overview) catch e { trouble = "Can't report to the manager: {e}" }
   if trouble is some(line) and not @is_out_of_touch and not tasks.is_canceled() { log(line) }
   @is_out_of_touch = trouble is not none
