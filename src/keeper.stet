@@ -13,7 +13,7 @@ import ./diagnosis { Checked, Flows, Rates }
 import ./gauge { Gauge, Reading }
 import ./interlock { Hazard }
 import ./ledger { Fault, Finding, Ledger, Problem, SoundFill, Uptime }
-import ./site { Flow, Litres, Pump, Rate, Site, Tank }
+import ./site { Flow, Litres, Pump, Rate, Site, Tank, Timing }
 import ./supply { Forecast, Tower }
 import ./tally { Tally }
 import ./works { Progress, Target, Works }
@@ -71,13 +71,7 @@ pub type Keeper {
   pub readonly balked: Map<Size, Uptime> = Map(),
   // When this keeper last acted on each pump's replacement.
   pub readonly replaced: Map<Size, Uptime> = Map(),
-  pub readonly trial: Trial? = none,
-  // When the panel last refused each job, and the tanks that have been passed over for that. Both
-  // forget a tank once a start into it passes its trial, or it's held.
-  pub readonly refused: Map<Job, Uptime> = Map(),
-  pub readonly passed_over: Map<Size, Uptime> = Map(),
-  // As this round began, a tank that was waiting had just one start to count on.
-  pub readonly is_last_start_needed: Bool = false,
+  pub readonly refusals: Refusals = Refusals {},
   pub readonly suspicion: Suspicion? = none,
   pub readonly delivery: Delivery? = none,    // Of the latest fill.
   pub readonly planned: Works = Works.new(),  // As they were last read.
@@ -92,7 +86,7 @@ pub type Keeper {
   claim if @suspicion is some(it) { is_rated(@site, it.job, it.measured) }
   claim if @phase is :filling(fill) and fill.measured is some(it) { is_rated(@site, fill.job, it) }
   claim if @phase is :filling(fill) and @suspicion is some(it) { it.job == fill.job }
-  claim if @trial is some(it) {
+  claim if @refusals.trial is some(it) {
     match @phase {
       :filling(fill) => it.job == fill.job and it.is_refusal == (fill.confirmed is none)
       :stopping(_) => true
@@ -120,8 +114,9 @@ pub type Keeper {
     identical(@balked, old @balked)
   }
 
-  claim every method except [hear, record_refusal, forget_refusals, heed, heed_tank] {
-    identical(@refused, old @refused) and identical(@passed_over, old @passed_over)
+  claim every method except [hear, record_refusal, heed, heed_tank] {
+    identical(@refusals.jobs, old @refusals.jobs)
+      and identical(@refusals.passed_over, old @refusals.passed_over)
   }
 
   // Only `observe` changes what's known of a level, and only a hold forgets what follows from it.

@@ -2039,7 +2039,7 @@ test "holding a tank forgets a start into it that got an error" {
   while rig.keeper.job() is none { rig.run(5s) }
   rig.hold(:tank("A"))
   rig.run(1m)
-  expect rig.keeper.refused.is_empty()
+  expect rig.keeper.refusals.jobs.is_empty()
 }
 
 test "a stuck sensor isn't listed until the cistern is released" {

@@ -79,7 +79,7 @@ fn Keeper.next_pump(self, tank: Size) -> Size? {
   claim if result is some(pump) { @can_start(pump) and @is_least_worn(Job { pump, tank }) }
 
   @ready_pumps().min_by(pump => {
-    refused = @refused.get(Job { pump, tank }) else -forever
+    refused = @refusals.jobs.get(Job { pump, tank }) else -forever
     (refused, @has_just_balked(pump), @ledger.run_time(@site.pumps[pump].name))
   })
 }

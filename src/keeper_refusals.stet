@@ -9,6 +9,30 @@ const checks_passed_over = 10
 // a check.
 pub data Trial { job: Job, is_refusal: Bool }
 
+pub data Refusals {
+  trial: Trial? = none,                    // Of the latest start, until that's final.
+  jobs: Map<Job, Uptime> = Map(),          // When the panel last refused each.
+  passed_over: Map<Size, Uptime> = Map(),  // When each tank was last passed over.
+  // As this round began, a tank that was waiting had just one start to count on.
+  is_last_start_needed: Bool = false,
+}
+
+// A tank is forgotten once a start into it passes its trial, or it's held.
+fn Refusals.forget(edit self, tank: Size) {
+  if @trial?.job.tank == tank { @trial = none }
+  _ = @passed_over.swap_remove(tank)
+  @jobs.retain((job, _) => job.tank != tank)
+}
+
+// Whether the tank was passed over, and isn't to be tried again yet.
+fn Refusals.delays_retry(self, tank: Size, now: Uptime, timing: Timing) -> Bool {
+  since = @passed_over.get(tank) else return false
+  now - since < timing.check * checks_passed_over or @is_last_start_needed
+}
+
+// Whether the job's tank was passed over, and its pump is one that was refused there.
+fn Refusals.is_retry(self, job: Job) -> Bool { @passed_over.has(job.tank) and @jobs.has(job) }
+
 // ## A start's trial
 
 fn Keeper.has_run_for_check(self, fill: Fill) -> Bool {
@@ -17,64 +41,58 @@ fn Keeper.has_run_for_check(self, fill: Fill) -> Bool {
 
 // None for a start that went unanswered, unless the panel goes on to say that it's running.
 fn Keeper.trial_after(self, answer: Answer) -> Trial? {
-  :filling(fill) = @phase else return @trial
-  if @has_run_for_check(fill) { return @trial }
+  :filling(fill) = @phase else return @refusals.trial
+  if @has_run_for_check(fill) { return @refusals.trial }
   is_start = fill.confirmed is none and @last_answer is :done
   match answer {
     :done => Trial { job: fill.job, is_refusal: false }
     :refused | :error if is_start => Trial { job: fill.job, is_refusal: true }
     :refused if fill.confirmed is not none => Trial { job: fill.job, is_refusal: true }
-    else => @trial
+    else => @refusals.trial
   }
-}
-
-fn Keeper.record_refusal(edit self, job: Job) {
-  if @refusal_blames_tank(job) {
-    @passed_over[job.tank] = @now()
-    @news.push("Passing over {@site.tanks[job.tank].name}, which the panel refuses.")
-  }
-
-  @refused[job] = @now()
-}
-
-fn Keeper.forget_refusals(edit self, tank: Size) {
-  if @trial?.job.tank == tank { @trial = none }
-  _ = @passed_over.swap_remove(tank)
-  @refused.retain((job, _) => job.tank != tank)
 }
 
 // ## Passing a tank over
 
+fn Keeper.record_refusal(edit self, job: Job) {
+  if @refusal_blames_tank(job) {
+    @refusals.passed_over[job.tank] = @now()
+    @news.push("Passing over {@site.tanks[job.tank].name}, which the panel refuses.")
+  }
+
+  @refusals.jobs[job] = @now()
+}
+
 // Whether a new refusal of this job has its tank passed over.
 fn Keeper.refusal_blames_tank(self, job: Job) -> Bool {
   claim result
-    == (@passed_over.has(job.tank)
+    == (@refusals.passed_over.has(job.tank)
       or (@was_refused(job.tank) and every pump in 0..@site.pumps.size {
-        if @can_start(pump) { pump == job.pump or @refused.has(Job { ..job, pump }) }
+        if @can_start(pump) { pump == job.pump or @refusals.jobs.has(Job { ..job, pump }) }
       }))
 
-  is_repeat = @refused.any((earlier, _) => earlier.tank == job.tank)
-  has_tried_all = @ready_pumps().all(pump => pump == job.pump or @refused.has(Job { ..job, pump }))
-  @passed_over.has(job.tank) or (is_repeat and has_tried_all)
+  is_repeat = @refusals.jobs.any((earlier, _) => earlier.tank == job.tank)
+  has_tried_all =
+    @ready_pumps().all(pump => pump == job.pump or @refusals.jobs.has(Job { ..job, pump }))
+  @refusals.passed_over.has(job.tank) or (is_repeat and has_tried_all)
 }
 
 // A tank is only passed over for the pumps that were refused on it, so not while another can start.
 pub fn Keeper.is_passed_over(self, tank: Size) -> Bool {
   claim result == @is_set_aside(tank)
 
-  since = @passed_over.get(tank) else return false
-  (@now() - since < @site.timing.check * checks_passed_over or @is_last_start_needed)
+  @refusals.delays_retry(tank, @now(), @site.timing)
     and @job()?.tank != tank
-    and @ready_pumps().all(pump => @refused.has(Job { pump, tank }))
+    and @ready_pumps().all(pump => @refusals.jobs.has(Job { pump, tank }))
 }
 
 // Whether trying a refused tank again could leave no start for one that's waiting. Its last start
 // with a pump that ran when last told to is needed too, since the others may be tripped.
 fn Keeper.needs_last_start(self) -> Bool {
-  if @passed_over.is_empty() { return false }
+  if @refusals.passed_over.is_empty() { return false }
   ready = @ready_pumps()
   for tank in 0..@tanks.size {
-    usable = ready.filter(pump => not (@passed_over.has(tank) and @refused.has(Job { pump, tank })))
+    usable = ready.filter(pump => not @refusals.is_retry(Job { pump, tank }))
     trusted = usable.filter(pump => not @balked.has(pump))
     is_short = @has_one_start(usable) or @has_one_start(trusted)
     if is_short and @waiting(tank) is not none { return true }

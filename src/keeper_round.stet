@@ -134,7 +134,7 @@ pub fn Keeper.decide(edit self, now: Uptime, date: Moment, can_save: Bool) -> Or
 
   @ledger.advance_to(now)
   @review_top_up()
-  @is_last_start_needed = @needs_last_start()
+  @refusals.is_last_start_needed = @needs_last_start()
   @check_cistern_sensor(date)
   order: Order = match copy @phase {
     :filling(fill) => @continue_fill(fill, can_save)
@@ -331,13 +331,13 @@ pub fn Keeper.hear(edit self, answer: Answer, now: Uptime) {
   // one, and from then on by each refusal. A start that stays accepted ends that.
   claim every tank: Size {
     if (old self).stays_accepted(tank, @now()) {
-      not @passed_over.has(tank) and not @was_refused(tank)
+      not @refusals.passed_over.has(tank) and not @was_refused(tank)
     } else if (old self).is_refused_by(answer, tank, @now())
-        and ((old @passed_over).has(tank)
+        and ((old @refusals.passed_over).has(tank)
           or ((old self).was_refused(tank) and @has_tried_every_pump(tank))) {
-      @passed_over.get(tank) == @now()
+      @refusals.passed_over.get(tank) == @now()
     } else {
-      @passed_over.get(tank) == (old @passed_over).get(tank)
+      @refusals.passed_over.get(tank) == (old @refusals.passed_over).get(tank)
     }
   }
 
@@ -364,7 +364,7 @@ pub fn Keeper.hear(edit self, answer: Answer, now: Uptime) {
   }
 
   trial = @trial_after(answer)
-  @trial = none
+  @refusals.trial = none
   @last_answer = answer
   match (copy @phase, answer) {
     (:filling(fill), :done) => {
@@ -392,8 +392,8 @@ pub fn Keeper.hear(edit self, answer: Answer, now: Uptime) {
   }
 
   if @phase is :filling(fill) and not @has_run_for_check(fill) {
-    @trial = trial
+    @refusals.trial = trial
   } else if trial is some(ended) {
-    if ended.is_refusal { @record_refusal(ended.job) } else { @forget_refusals(ended.job.tank) }
+    if ended.is_refusal { @record_refusal(ended.job) } else { @refusals.forget(ended.job.tank) }
   }
 }

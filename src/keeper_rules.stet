@@ -99,8 +99,8 @@ pub spec fn Keeper.is_waiting(self, tank: Int) -> Bool {
 // The tank was passed over under ten checks ago, or its retry would take a start that's needed. It
 // isn't being tried, and every pump that can start was refused on it.
 pub spec fn Keeper.is_set_aside(self, tank: Size) -> Bool {
-  @passed_over.get(tank) is some(since)
-    and (@ledger.clock - since < @site.timing.check * 10 or @is_last_start_needed)
+  @refusals.passed_over.get(tank) is some(since)
+    and (@ledger.clock - since < @site.timing.check * 10 or @refusals.is_last_start_needed)
     and not (@phase is :filling(fill) and fill.job.tank == tank)
     and @has_tried_every_pump(tank)
 }
@@ -108,7 +108,7 @@ pub spec fn Keeper.is_set_aside(self, tank: Size) -> Bool {
 // With this answer, a start into the tank counts as refused. The panel refuses it, or refuses to
 // keep it within a check of accepting it, or it got an error and ends unconfirmed.
 pub spec fn Keeper.is_refused_by(self, answer: Answer, tank: Size, now: Uptime) -> Bool {
-  got_error = @trial is some(trial) and trial.job.tank == tank and trial.is_refusal
+  got_error = @refusals.trial is some(trial) and trial.job.tank == tank and trial.is_refusal
   :filling(fill) = @phase else return got_error
   answer is :refused and fill.job.tank == tank and match fill.confirmed {
     none => @last_answer is :done or got_error
@@ -118,7 +118,7 @@ pub spec fn Keeper.is_refused_by(self, answer: Answer, tank: Size, now: Uptime) 
 
 // A start into the tank was accepted, and its fill has ended or run for a check with no refusal.
 pub spec fn Keeper.stays_accepted(self, tank: Size, now: Uptime) -> Bool {
-  @trial is some(trial)
+  @refusals.trial is some(trial)
     and trial.job.tank == tank
     and not trial.is_refusal
     and if @phase is :filling(fill) {
@@ -127,12 +127,12 @@ pub spec fn Keeper.stays_accepted(self, tank: Size, now: Uptime) -> Bool {
 }
 
 pub spec fn Keeper.was_refused(self, tank: Size) -> Bool {
-  any job, _ in @refused { job.tank == tank }
+  any job, _ in @refusals.jobs { job.tank == tank }
 }
 
 pub spec fn Keeper.has_tried_every_pump(self, tank: Size) -> Bool {
   every pump in 0..@site.pumps.size {
-    if @can_start(pump) { @refused.has(Job { pump, tank }) }
+    if @can_start(pump) { @refusals.jobs.has(Job { pump, tank }) }
   }
 }
 
@@ -189,8 +189,8 @@ pub spec fn Keeper.is_least_worn(self, job: Job) -> Bool {
       other_has_balked = @balked.get(other) is some(when) and @ledger.clock - when < 1h
       wear = @ledger.run_times.get(@site.pumps[pump].name) else 0s
       other_wear = @ledger.run_times.get(@site.pumps[other].name) else 0s
-      refused = @refused.get(job) else -forever
-      other_refused = @refused.get(Job { ..job, pump: other }) else -forever
+      refused = @refusals.jobs.get(job) else -forever
+      other_refused = @refusals.jobs.get(Job { ..job, pump: other }) else -forever
       if refused != other_refused {
         refused < other_refused
       } else if has_balked == other_has_balked {
@@ -341,7 +341,7 @@ spec fn Keeper.starts_afresh(self, tank: Size) -> Bool {
   @tanks.get(tank) is some(state)
     and state.levels.drift is none
     and not state.has_run_low
-    and not @passed_over.has(tank)
+    and not @refusals.passed_over.has(tank)
     and not @was_refused(tank)
 }
 
@@ -351,9 +351,9 @@ pub spec fn Keeper.keeps_tank(self, earlier: Keeper, tank: Size) -> Bool {
     and earlier.tanks.get(tank) is some(was)
     and state.levels.drift == was.levels.drift
     and state.has_run_low == was.has_run_low
-    and @passed_over.get(tank) == earlier.passed_over.get(tank)
+    and @refusals.passed_over.get(tank) == earlier.refusals.passed_over.get(tank)
     and every job: Job {
-      job.tank != tank or @refused.get(job) == earlier.refused.get(job)
+      job.tank != tank or @refusals.jobs.get(job) == earlier.refusals.jobs.get(job)
     }
 }
 

@@ -133,7 +133,7 @@ fn Keeper.heed_tank(edit self, at: Size) {
     @tanks[at].levels.hold()
     @tanks[at].has_run_low = false
     @tanks[at].checked_drift = none
-    @forget_refusals(at)
+    @refusals.forget(at)
   }
 
   if not @is_tank_held(at) { @tanks[at].levels.release(@now()) }
