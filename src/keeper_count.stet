@@ -31,7 +31,7 @@ fn Keeper.level_in_fill(self, delivery: Delivery) -> Reading? {
   levels = @tanks[tank].levels
   level = try levels.steady(@site.timing)
   if delivery.from is some(from) and not levels.is_evidence(from) { return none }
-  headroom = tally.litres_moved(@site.pumps[pump].litres_per_hour, @site.timing.stale * 2)
+  headroom = site.litres_rounded_up(@site.pumps[pump].litres_per_hour, @site.timing.stale * 2)
   if level.litres > @site.tanks[tank].full_litres + headroom { return none }
 
   // Once the water has settled, a level only adds to the doubt about the tower's draw. But a slow
@@ -45,8 +45,8 @@ fn Keeper.level_in_fill(self, delivery: Delivery) -> Reading? {
 
 // The latest fill's average flow, by its tank's rise and its tower's draw.
 fn Keeper.seen_flow(self, delivery: Delivery) -> Flow? {
-  // A pump moves a sensor's step in this time, so a sound cistern's count doesn't get to three.
-  step_time = @site.timing.check / 30
+  // If the cistern's sensor is sound, the count doesn't get to three of its steps.
+  step_time = @site.timing.step_time()
   if @ledger.tally.time(@now()) < step_time * 3 { return none }
 
   (from, to) = (try delivery.from, try delivery.to)

@@ -49,6 +49,6 @@ fn Keeper.spare_litres(self) -> Litres? {
   if @is_cistern_held() { return 0 }
   level = try @cistern_level()
   slowest = @slowest_flow() else return 0
-  margin = slowest * @shortest_run().ms() / 1h.ms()
+  margin = site.litres_rounded_down(slowest, @shortest_run())
   max(level - @site.cistern.reserve_litres - margin, 0)
 }

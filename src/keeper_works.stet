@@ -215,7 +215,7 @@ fn Keeper.leaves_top_up(self, at: Size) -> Bool {
   level = @tanks[at].levels.fresh(@now(), @site.timing) else return false
   room = tank.full_litres - level.litres
   if @job()?.tank == at { return room <= 0 }
-  room <= @site.smallest_flow() * @site.timing.check.ms() / 1h.ms()
+  room <= site.litres_rounded_down(@site.smallest_flow(), @site.timing.check)
 }
 
 fn Keeper.narrow_top_up(edit self, take remaining: List<Text>) {

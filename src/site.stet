@@ -11,6 +11,17 @@ pub type Rate = Int where 1 <= it <= 100_000_000
 // Litres per hour. For a level, it's positive when the level rises.
 pub type Flow = Int
 
+// What a flow moves in this time, in whole litres.
+pub fn litres_rounded_up(flow: Flow, ran: Duration) -> Int {
+  (flow * ran.micros()).ceil_div(1h.micros())
+}
+
+// This leaves out any part of a millisecond too.
+pub fn litres_rounded_down(flow: Flow, ran: Duration) -> Int { flow * ran.ms() / 1h.ms() }
+
+expect litres_rounded_down(12_000, 1s) == 3 and litres_rounded_up(12_000, 1s) == 4
+expect litres_rounded_down(12_000, 3s) == 10 and litres_rounded_up(12_000, 3s) == 10
+
 pub type Name = Text where not it.is_blank(), "can't be blank"
 
 pub data Cistern { sensor: Setting, reserve_litres: Litres }
@@ -53,10 +64,16 @@ pub fn Timing.lease(self) -> Duration { @stale }
 // How long the water takes to settle after a pump starts or stops.
 pub fn Timing.settle(self) -> Duration { @stale }
 
-// In litres. A check has to be long enough for a pump to move 30 of any sensor's steps.
+// A check has to be long enough for a pump to move this many of any sensor's steps.
+const steps_per_check = 30
+
+// In litres.
 pub fn Timing.coarsest_step(self, pump: Pump) -> Int {
-  pump.litres_per_hour * @check.ms() / 1h.ms() / 30
+  litres_rounded_down(pump.litres_per_hour, @check) / steps_per_check
 }
+
+// How long a pump may take to move one of a sensor's steps.
+pub fn Timing.step_time(self) -> Duration { @check / steps_per_check }
 
 // The limit for a call to a device, which leaves time to try again before a reading is stale or a
 // lease ends.

@@ -15,10 +15,6 @@ fn Run.time(self, now: Uptime) -> Duration {
   max(end - @from, 0s)
 }
 
-pub fn litres_moved(rate: Flow, ran: Duration) -> Int {
-  (rate * ran.micros()).ceil_div(1h.micros())
-}
-
 pub data Tally {
   reading: Litres = 0,
   last_seen: Uptime = 0s,
@@ -40,7 +36,7 @@ pub fn Tally.litres(self, now: Uptime) -> Int {
   claim result == @total(now)
 
   run = @run else return @earlier_litres
-  @earlier_litres + litres_moved(run.rate, run.time(now))
+  @earlier_litres + site.litres_rounded_up(run.rate, run.time(now))
 }
 
 pub fn Tally.time(self, now: Uptime) -> Duration { @earlier_time + (@run?.time(now) else 0s) }
@@ -100,6 +96,6 @@ pub fn Tally.needs_saving(self, now: Uptime, timing: Timing) -> Bool {
 // The latest fill was judged dry or blocked, so only what was seen to arrive has left the cistern.
 pub fn Tally.after_failed_fill(self, arrived: Flow, now: Uptime) -> Tally {
   run = @run else return self
-  moved = litres_moved(max(arrived, 0), run.time(now))
+  moved = site.litres_rounded_up(max(arrived, 0), run.time(now))
   Tally { ..self, run: none, earlier_litres: @earlier_litres + moved }
 }
