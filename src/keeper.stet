@@ -225,12 +225,7 @@ pub fn Keeper.observe(edit self, vessel: Vessel, reading: Reading) {
       }
 
       @cistern.add(reading, @site.timing)
-      latest = @cistern.latest() else panic("a reading was just added")
-      if latest.litres != @ledger.tally.reading and edit @delivery is some(delivery) {
-        delivery.from = delivery.to
-      }
-
-      @ledger.set_tally(@ledger.tally.after_reading(latest, @site.timing))
+      @count_cistern_reading()
     }
     :tank(at) => {
       edit state = @tanks[at]
@@ -239,7 +234,7 @@ pub fn Keeper.observe(edit self, vessel: Vessel, reading: Reading) {
       is_low = level.litres <= @site.tanks[at].low_litres
       if is_low and state.levels.is_evidence(level) { state.has_run_low = true }
       if level.litres >= @site.tanks[at].full_litres { state.has_run_low = false }
-      if @delivery?.job.tank == at { @follow_delivery() }
+      @count_tank_reading(at)
     }
   }
 }

@@ -187,7 +187,7 @@ fn Keeper.settle_suspicion(edit self, resting_since: Uptime, date: Moment) {
   }
 
   if suspicion.was_pump_held {
-    @settle_count(suspicion, idle)
+    @count_unjudged_fill(suspicion, idle)
     return
   }
 

@@ -176,9 +176,7 @@ fn Keeper.begin_fill(edit self) -> Order {
   job = Job { tank, pump: @next_pump(tank) else return :stop }
   pump = copy @site.pumps[job.pump]
   @ledger.record_start(pump.name, pump.starts_per_hour)
-  @ledger.set_tally(@ledger.tally.after_start(pump.litres_per_hour, @now()))
-  draw = @tower(tank)?.draw else panic("a tank that's waiting has a fresh reading")
-  @delivery = Delivery { job, began: @now(), draw, from: @tanks[tank].levels.steady(@site.timing) }
+  @count_start(job)
   began_empty = @tanks[job.tank].levels.is_empty(@site.timing.coarsest_step(pump))
   @phase = :filling(Fill { job, began: @now(), before: @rates_before(job), began_empty })
   @news.push("Starting {pump.name} to fill {@site.tanks[job.tank].name}.")
@@ -354,10 +352,7 @@ pub fn Keeper.hear(edit self, answer: Answer, now: Uptime) {
   }
 
   @ledger.advance_to(now)
-  if @phase is :filling(_) and answer is not :refused {
-    @ledger.set_tally(@ledger.tally.after_lease(until: @now() + @site.timing.lease()))
-  }
-
+  @count_answer(@phase, answer)
   if answer.panel_state != @logged_answer?.panel_state and @phase is not :filling(_) {
     @logged_answer = answer
     @news.push("The panel is {answer.panel_state}.")
@@ -378,10 +373,7 @@ pub fn Keeper.hear(edit self, answer: Answer, now: Uptime) {
       @end_fill("the panel says that it isn't running")
     }
     (:filling(fill), :error | :unknown) if fill.confirmed is none => @balked[fill.job.pump] = @now()
-    (:stopping(_), :done) => {
-      @ledger.set_tally(@ledger.tally.after_stop(@now()))
-      @phase = :resting(@now())
-    }
+    (:stopping(_), :done) => @phase = :resting(@now())
     // Someone is running a pump by hand, and may be filling any tank.
     (:resting(_) | :stopping(_), :refused) => {
       if @phase is :resting(_) { @phase = :stopping(none) }

@@ -1,13 +1,11 @@
-// What the pumps have moved since the cistern's reading last changed. A sensor that's stuck goes on
-// answering, so the cistern is taken to hold this much less than it reads. Wherever it's unknown
-// how long a pump ran, the count takes the longest.
+// The saved sum of the keeper's count, whose rules are in keeper_count.stet. Wherever it's unknown
+// how long a pump ran, the sum takes the longest.
 import time
 import ./gauge { Reading }
 import ./ledger { Uptime }
 import ./site { Flow, Litres, Rate, Timing }
 
-// The part of a fill that counts. While it's open, `until` is when the pump's lease ends. `rate` is
-// the pump's rated flow, or the flow that was seen to reach the tank if that's more.
+// The part of a fill that counts. While it's open, `until` is when the pump's lease ends.
 pub data Run { rate: Rate, from: Uptime, until: Uptime, is_open: Bool }
 
 fn Run.time(self, now: Uptime) -> Duration {
@@ -93,9 +91,9 @@ pub fn Tally.needs_saving(self, now: Uptime, timing: Timing) -> Bool {
   @time(now) >= timing.lease() / 2
 }
 
-// The latest fill was judged dry or blocked, so only what was seen to arrive has left the cistern.
-pub fn Tally.after_failed_fill(self, arrived: Flow, now: Uptime) -> Tally {
+// Counts the latest fill's litres at this flow for good, and drops its time.
+pub fn Tally.settled_at(self, flow: Flow, now: Uptime) -> Tally {
   run = @run else return self
-  moved = site.litres_rounded_up(max(arrived, 0), run.time(now))
+  moved = site.litres_rounded_up(max(flow, 0), run.time(now))
   Tally { ..self, run: none, earlier_litres: @earlier_litres + moved }
 }
