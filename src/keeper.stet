@@ -110,11 +110,11 @@ pub type Keeper {
 
   claim every method { identical(@site, old @site) }
   claim every method except [hear] { @last_answer == old @last_answer }
-  claim every method except [hear, heed, heed_replacements, replace_pump] {
+  claim every method except [hear, change_phase, heed, heed_replacements, replace_pump] {
     identical(@balked, old @balked)
   }
 
-  claim every method except [hear, record_refusal, heed, heed_tank] {
+  claim every method except [hear, continue_or_settle, record_refusal, heed, heed_tank] {
     identical(@refusals.jobs, old @refusals.jobs)
       and identical(@refusals.passed_over, old @refusals.passed_over)
   }

@@ -80,8 +80,9 @@ pub fn Rig.run(edit self, time: Duration) {
       if roof.has_sensor { @keeper.observe(:tank(at), @reading(roof.litres)) }
     }
 
-    answer = @send(@keeper.decide(@uptime(), Moment.epoch(), @can_save))
-    @keeper.hear(answer, @uptime())
+    order = @keeper.decide(@uptime(), Moment.epoch(), @can_save)
+    answer = @send(order)
+    @keeper.hear(order, answer, @uptime())
   }
 }
 
@@ -356,7 +357,7 @@ fn Rig.answer_fill(edit self, answers: [Answer]) {
     if given == answers.size { @keeper.end_fill("the test says so") }
     order = @keeper.decide(@uptime(), Moment.epoch(), true)
     _ = @send(order)
-    @keeper.hear(if order is :stop { :done } else { answers[given] }, @uptime())
+    @keeper.hear(order, if order is :stop { :done } else { answers[given] }, @uptime())
     if order is not :stop { given += 1 }
   }
 }
@@ -2589,6 +2590,6 @@ test "a sensor's wildest readings can't crash the keeper" {
     rig.keeper.observe(:cistern, Reading { litres: 40_000, taken: start + 5s * i })
   }
 
-  rig.keeper.hear(:done, start + 100s)
+  rig.keeper.hear(:keep(Job { pump: 0, tank: 0 }), :done, start + 100s)
   expect rig.keeper.decide(start + 100s, Moment.epoch(), true) is :keep(_)
 }

@@ -39,16 +39,32 @@ fn Keeper.has_run_for_check(self, fill: Fill) -> Bool {
   fill.confirmed is some(confirmed) and @now() - confirmed.first > @site.timing.check
 }
 
-// None for a start that went unanswered, unless the panel goes on to say that it's running.
-fn Keeper.trial_after(self, answer: Answer) -> Trial? {
-  :filling(fill) = @phase else return @refusals.trial
-  if @has_run_for_check(fill) { return @refusals.trial }
-  is_start = fill.confirmed is none and @last_answer is :done
+// Removes the latest start's trial, and returns it as this answer leaves it. A start that went
+// unanswered has none unless the panel goes on to say that it's running, since a refusal to keep it
+// may only mean that it never arrived.
+fn Keeper.take_trial(edit self, order: Order, answer: Answer) -> Trial? {
+  trial = @refusals.trial.take()
+  :filling(fill) = @phase else return trial
+  if @has_run_for_check(fill) { return trial }
   match answer {
     :done => Trial { job: fill.job, is_refusal: false }
-    :refused | :error if is_start => Trial { job: fill.job, is_refusal: true }
+    :refused | :error if order is :start(_) => Trial { job: fill.job, is_refusal: true }
     :refused if fill.confirmed is not none => Trial { job: fill.job, is_refusal: true }
-    else => @refusals.trial
+    else => trial
+  }
+}
+
+fn Keeper.continue_or_settle(edit self, trial: Trial) {
+  proved require if @phase is :filling(fill) {
+    trial.job == fill.job and trial.is_refusal == (fill.confirmed is none)
+  }
+
+  if @phase is :filling(fill) and not @has_run_for_check(fill) {
+    @refusals.trial = trial
+  } else if trial.is_refusal {
+    @record_refusal(trial.job)
+  } else {
+    @refusals.forget(trial.job.tank)
   }
 }
 

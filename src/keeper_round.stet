@@ -297,8 +297,8 @@ fn Keeper.disturb_gauges(edit self) {
 
 // ## Hearing the answer
 
-// Takes the panel's answer to the latest order.
-pub fn Keeper.hear(edit self, answer: Answer, now: Uptime) {
+// Takes the panel's answer to the order that was just sent.
+pub fn Keeper.hear(edit self, order: Order, answer: Answer, now: Uptime) {
   claim @last_answer == answer and @ledger.clock == max(old @ledger.clock, now)
 
   // The rest begins just when the panel confirms the stop. Only a refusal ends a rest or a fill.
@@ -330,7 +330,7 @@ pub fn Keeper.hear(edit self, answer: Answer, now: Uptime) {
   claim every tank: Size {
     if (old self).stays_accepted(tank, @now()) {
       not @refusals.passed_over.has(tank) and not @was_refused(tank)
-    } else if (old self).is_refused_by(answer, tank, @now())
+    } else if (old self).is_refused_by(order, answer, tank, @now())
         and ((old @refusals.passed_over).has(tank)
           or ((old self).was_refused(tank) and @has_tried_every_pump(tank))) {
       @refusals.passed_over.get(tank) == @now()
@@ -352,15 +352,28 @@ pub fn Keeper.hear(edit self, answer: Answer, now: Uptime) {
   }
 
   @ledger.advance_to(now)
-  @count_answer(@phase, answer)
-  if answer.panel_state != @logged_answer?.panel_state and @phase is not :filling(_) {
+  @last_answer = answer
+  ordered_in = copy @phase
+  @count_answer(ordered_in, answer)
+  @log_answer(ordered_in, answer)
+
+  // A trial ends with its fill, so it can only be settled once the phase has changed.
+  trial = @take_trial(order, answer)
+  @change_phase(answer)
+  if trial is some(it) { @continue_or_settle(it) }
+}
+
+// Logs a change in the panel's state, except in a fill, whose end is logged with its reason.
+fn Keeper.log_answer(edit self, ordered_in: Phase, answer: Answer) {
+  if answer.panel_state != @logged_answer?.panel_state and ordered_in is not :filling(_) {
     @logged_answer = answer
     @news.push("The panel is {answer.panel_state}.")
   }
+}
 
-  trial = @trial_after(answer)
-  @refusals.trial = none
-  @last_answer = answer
+fn Keeper.change_phase(edit self, answer: Answer) {
+  proved require @refusals.trial is none
+
   match (copy @phase, answer) {
     (:filling(fill), :done) => {
       @count_run_time(fill)
@@ -381,11 +394,5 @@ pub fn Keeper.hear(edit self, answer: Answer, now: Uptime) {
       for edit state in @tanks { state.levels.disturb_until(until) }
     }
     (_, :error | :unknown) | (:resting(_), :done) => {}
-  }
-
-  if @phase is :filling(fill) and not @has_run_for_check(fill) {
-    @refusals.trial = trial
-  } else if trial is some(ended) {
-    if ended.is_refusal { @record_refusal(ended.job) } else { @refusals.forget(ended.job.tank) }
   }
 }

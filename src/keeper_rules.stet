@@ -107,11 +107,17 @@ pub spec fn Keeper.is_set_aside(self, tank: Size) -> Bool {
 
 // With this answer, a start into the tank counts as refused. The panel refuses it, or refuses to
 // keep it within a check of accepting it, or it got an error and ends unconfirmed.
-pub spec fn Keeper.is_refused_by(self, answer: Answer, tank: Size, now: Uptime) -> Bool {
+pub spec fn Keeper.is_refused_by(
+  self,
+  order: Order,
+  answer: Answer,
+  tank: Size,
+  now: Uptime,
+) -> Bool {
   got_error = @refusals.trial is some(trial) and trial.job.tank == tank and trial.is_refusal
   :filling(fill) = @phase else return got_error
   answer is :refused and fill.job.tank == tank and match fill.confirmed {
-    none => @last_answer is :done or got_error
+    none => order is :start(_) or got_error
     some(confirmed) => now - confirmed.first <= @site.timing.check
   }
 }

@@ -365,9 +365,10 @@ fn Runner.send(edit self, order: Order) {
 
   claim before Panel.send(_, plan, sent) { sent == order and identical(plan, old @keeper.site) }
   claim last Panel.send returned answer and @keeper.last_answer == answer
+  claim before Keeper.hear(_, answered, _, _) { answered == order }
 
   answer = @panel.send(@keeper.site, order)
-  @keeper.hear(answer, @clock.now())
+  @keeper.hear(order, answer, @clock.now())
 }
 
 fn Runner.needs_save(self) -> Bool {
