@@ -100,7 +100,7 @@ pub type Keeper {
   claim if @suspicion is some(it) {
     @can_read_holds
       and has_unheld_vessels(@site, it.job, @planned)
-      and (it.was_pump_held or is_unheld(@site, it.job, @planned))
+      and (it.is_only_for_count or is_unheld(@site, it.job, @planned))
   }
   claim if not @can_read_holds or works.is_standing(@planned.holds, :cistern) { @cistern.is_held }
 

@@ -1858,7 +1858,7 @@ test "a hold ends a fill or its check unjudged, even if it's released before the
   rig.run(5s)
   expect rig.world.running()?.pump != "P1"
   if wait == 7m and target is :pump(_) and failure is :dry | :weak {
-    expect rig.keeper.suspicion?.was_pump_held == true
+    expect rig.keeper.suspicion?.is_only_for_count == true
   } else {
     expect rig.keeper.suspicion is none
   }

@@ -15,8 +15,8 @@ pub data Suspicion {
   job: Job,
   measured: Measured,
   was_cut_short: Bool,
-  // If so, the check only decides whether the fill stays in the count.
-  was_pump_held: Bool = false,
+  // Its pump was held, so the check only decides whether the fill stays in the count.
+  is_only_for_count: Bool = false,
 }
 
 fn Suspicion.pump_looked_bad(self) -> Bool {
@@ -186,7 +186,7 @@ fn Keeper.settle_suspicion(edit self, resting_since: Uptime, date: Moment) {
     return
   }
 
-  if suspicion.was_pump_held {
+  if suspicion.is_only_for_count {
     @count_unjudged_fill(suspicion, idle)
     return
   }

@@ -37,7 +37,7 @@ pub fn Keeper.decide(edit self, now: Uptime, date: Moment, can_save: Bool) -> Or
   // flow.
   claim @ledger.tally.total(@now()) == (old @ledger.tally).total(@now())
     or Keeper.judged_flows returned _
-    or (old @suspicion is some(suspicion) and suspicion.was_pump_held and @suspicion is none)
+    or (old @suspicion is some(suspicion) and suspicion.is_only_for_count and @suspicion is none)
   claim if result is :keep(_) { @ledger.tally == old @ledger.tally }
   claim if result is :start(job) {
     @ledger.tally.run is some(run)
@@ -69,7 +69,7 @@ pub fn Keeper.decide(edit self, now: Uptime, date: Moment, can_save: Bool) -> Or
 
   // A check that ends is judged, unless its pump was held, it began late or had too few readings.
   claim if old @suspicion is some(suspicion)
-      and not suspicion.was_pump_held
+      and not suspicion.is_only_for_count
       and (old self).rested_promptly(suspicion.job)
       and @has_rested(@site.timing.stale + @site.timing.check) {
     Keeper.rates_after returned none or Keeper.judged_flows(suspicion: suspicion) returned _
@@ -121,7 +121,7 @@ pub fn Keeper.decide(edit self, now: Uptime, date: Moment, can_save: Bool) -> Or
   }
 
   claim before Keeper.judged_flows(keeper, suspicion, _) {
-    is_unheld(keeper.site, suspicion.job, keeper.planned) and not suspicion.was_pump_held
+    is_unheld(keeper.site, suspicion.job, keeper.planned) and not suspicion.is_only_for_count
   }
 
   // A fresh reading that has stood still through five checks of pumping is listed, outside a hold.

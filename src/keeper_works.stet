@@ -22,7 +22,7 @@ pub fn Keeper.heed(edit self, latest: Works, now: Uptime) {
       and if old @suspicion is some(it)
           and it.measured.least.are_under(70)
           and not was_vessel_held(@site, job, latest, since) {
-            @suspicion == Suspicion { ..it, was_pump_held: true }
+            @suspicion == Suspicion { ..it, is_only_for_count: true }
           } else {
             @suspicion is none
           }
@@ -74,16 +74,7 @@ pub fn Keeper.heed(edit self, latest: Works, now: Uptime) {
   @ledger.advance_to(now)
   heeded = @ledger.progress.heeded
   @news.append(latest.news(@planned, heeded))
-  if @job_in_hand() is some(job) and @interruption(job, latest) is some(target) {
-    check = copy @suspicion
-    @end_unjudged("{target.describe()} was held")
-
-    // The levels can still show that the fill was dry, so that it doesn't stay in the count.
-    if target is :pump(_) and check is some(it) and it.pump_looked_bad() {
-      @suspicion = Suspicion { ..it, was_pump_held: true }
-    }
-  }
-
+  @interrupt_job(latest)
   @heed_replacements(latest)
 
   if latest.was_held_since(:cistern, heeded) { @cistern.hold() }
@@ -150,31 +141,57 @@ pub fn Keeper.lose_holds(edit self, now: Uptime) {
   for edit state in @tanks { state.levels.disturb_until(now) }
 }
 
-// What the job involves that's held, or has been since the keeper last heeded the works. It's only
-// the pump if neither vessel is.
-pub fn Keeper.interruption(self, job: Job, latest: Works) -> Target? {
-  involved: List<Target> = [
-    :cistern,
-    :tank(@site.tanks[job.tank].name),
-    :pump(@site.pumps[job.pump].name),
-  ]
-  involved.first_where(target => latest.was_held_since(target, @ledger.progress.heeded))
-}
+// ## A job that a hold interrupts
 
 // The job whose fill or check is under way.
 fn Keeper.job_in_hand(self) -> Job? { @job() else @suspicion?.job }
 
+// The job whose check is under way, unless that's only for the count.
+fn Keeper.check_to_judge(self) -> Job? {
+  if @suspicion is some(it) and not it.is_only_for_count { it.job } else { none }
+}
+
+// Something that the job involves and that's held, or has been since the works were last heeded.
+pub fn Keeper.interruption(self, job: Job, latest: Works) -> Target? {
+  @held_vessel(job, latest) else @if_held(:pump(@site.pumps[job.pump].name), latest)
+}
+
+fn Keeper.held_vessel(self, job: Job, latest: Works) -> Target? {
+  @if_held(:cistern, latest) else @if_held(:tank(@site.tanks[job.tank].name), latest)
+}
+
+fn Keeper.if_held(self, target: Target, latest: Works) -> Target? {
+  if latest.was_held_since(target, @ledger.progress.heeded) { target } else { none }
+}
+
+fn Keeper.interrupt_job(edit self, latest: Works) {
+  job = @job_in_hand() else return
+  target = @interruption(job, latest) else return
+  reason = "{target.describe()} was held"
+
+  // The levels can still show that the fill was dry, so that it doesn't stay in the count.
+  if @suspicion?.pump_looked_bad() == true and @held_vessel(job, latest) is none {
+    @call_off_verdict(reason)
+  } else {
+    @end_unjudged(reason)
+  }
+}
+
+// Ends any fill. Any check goes on, but only for the count.
+fn Keeper.call_off_verdict(edit self, reason: Str) {
+  if @check_to_judge() is not none { @news.push("The flows won't be judged: {reason}.") }
+  @end_fill(reason)
+  if edit @suspicion is some(it) { it.is_only_for_count = true }
+}
+
+// Ends any fill, and any check too.
 fn Keeper.end_unjudged(edit self, reason: Str) {
   claim every name: Text {
     @wear(name) == (old self).wear(name)
       or (old @phase is :filling(fill) and @site.pumps[fill.job.pump].name == name)
   }
 
-  if @suspicion is some(it) and not it.was_pump_held {
-    @news.push("The flows won't be judged: {reason}.")
-  }
-
-  @end_fill(reason)
+  @call_off_verdict(reason)
   @suspicion = none
 }
 
@@ -277,6 +294,6 @@ fn Keeper.replace_pump(edit self, name: Str) {
 
   // The old pump's flows mustn't excuse the new one's, but what's yet to be judged goes on as it
   // was.
-  in_hand: Job? = if @suspicion?.was_pump_held == true { none } else { @job_in_hand() }
-  @checked.retain((job, _) => job.pump != pump or job == in_hand)
+  to_judge = @job() else @check_to_judge()
+  @checked.retain((job, _) => job.pump != pump or job == to_judge)
 }
