@@ -34,6 +34,7 @@ claim never uses keeper.Keeper.clear except [runner.Runner.clear_faults]
 claim never uses Folder.request_clear except [manager.clear]
 claim never uses works.Works.release except [manager.release]
 claim never uses works.Works.replace_pump except [manager.replace_pump]
+claim never uses Folder.change_works except [manager.record]
 
 claim never uses Folder.change_works except [
   manager.hold,

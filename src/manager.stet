@@ -5,7 +5,7 @@ import system
 import ./folder { Folder }
 import ./ledger { Fault, Ledger }
 import ./report
-import ./works { Target }
+import ./works { Target, Works }
 
 // A running keeper writes its overview in every round, and no round should take this long.
 const overview_life = 1m
@@ -61,45 +61,43 @@ pub fn clear(state: Folder, number: Int) -> Text {
   "Cleared fault {number}: {fault.finding.problem.title} at {subject}.\n"
 }
 
-pub fn hold(state: Folder, target: Target, why: Text?) -> Text {
+// ## Planned works
+
+// Every change to the works goes through here, so that its number is one that no keeper has heeded.
+fn record(state: Folder, command: readonly fn(edit Works) fails error.Error) {
   progress = used_ledger(state).progress
-  reason: Text? = if why?.is_blank() == true { none } else { why }
   state.change_works((edit planned) => {
     planned.number_after(progress)
-    planned.hold(target, reason)
+    command(edit planned)
   })
+}
 
-  "Held {printf.replace_control_chars(target.describe())}.\n"
+fn confirmation(verb: Str, target: Target) -> Text {
+  "{verb} {printf.replace_control_chars(target.describe())}.\n"
+}
+
+pub fn hold(state: Folder, target: Target, why: Text?) -> Text {
+  reason: Text? = if why?.is_blank() == true { none } else { why }
+  record(state, (edit planned) => planned.hold(target, reason))
+  confirmation("Held", target)
 }
 
 pub fn release(state: Folder, target: Target) -> Text {
-  progress = used_ledger(state).progress
-  state.change_works((edit planned) => {
-    planned.number_after(progress)
+  record(state, (edit planned) => {
     if not planned.release(target) {
       fail error.other(system.unquoted_line("{target.describe()} isn't held"))
     }
   })
 
-  "Released {printf.replace_control_chars(target.describe())}.\n"
+  confirmation("Released", target)
 }
 
 pub fn top_up(state: Folder) -> Text {
-  progress = used_ledger(state).progress
-  state.change_works((edit planned) => {
-    planned.number_after(progress)
-    planned.ask_for_top_up()
-  })
-
+  record(state, (edit planned) => planned.ask_for_top_up())
   "Topping up.\n"
 }
 
 pub fn replace_pump(state: Folder, name: Str) -> Text {
-  progress = used_ledger(state).progress
-  state.change_works((edit planned) => {
-    planned.number_after(progress)
-    planned.replace_pump(name)
-  })
-
-  "Replaced pump {printf.replace_control_chars(name)}.\n"
+  record(state, (edit planned) => planned.replace_pump(name))
+  confirmation("Replaced", :pump(name))
 }
