@@ -63,18 +63,18 @@ data Options {
 }
 
 type Command =
-  | run(Run)                // poll the levels and work the pumps, until stopped
-  | status                  // show the hours of supply remaining, and the suspected faults
-  | clear(fault: Int)       // clear the fault that has this number, once it's repaired
-  | hold(Target, Hold)      // keep a pump, a tank or the cistern out of use, for planned works
-  | release(Target)         // put what's held back to work
-  | top_up                  // fill every tank, whatever its low mark
-  | replace(Part, Replace)  // record that a new pump has been fitted
+  | run(SiteOption)            // poll the levels and work the pumps, until stopped
+  | status                     // show the hours of supply remaining, and the suspected faults
+  | clear(fault: Int)          // clear the fault that has this number, once it's repaired
+  | hold(Target, Hold)         // keep a pump, a tank or the cistern out of use, for planned works
+  | release(Target)            // put what's held back to work
+  | top_up                     // fill every tank, whatever its low mark
+  | replace(Part, SiteOption)  // record that a new pump has been fitted
 
 // What can be replaced.
 type Part = | pump(name: Text)
 
-data Run {
+data SiteOption {
   site: cli.File,  // the JSON file that describes the tanks and pumps
 }
 
@@ -83,39 +83,54 @@ data Hold {
   why: Text?,      // a reason for the status to show
 }
 
-data Replace {
-  site: cli.File,  // the JSON file that describes the tanks and pumps
-}
-
 Options is cli.Cli { state as "--state FOLDER", command as "COMMAND" }
-Run is cli.Cli { site as "--site FILE" }
+SiteOption is cli.Cli { site as "--site FILE" }
 Hold is cli.Cli { site as "--site FILE", why as "--why TEXT" }
-Replace is cli.Cli { site as "--site FILE" }
 
-fn load_site() -> Site {
-  settings.load(() => {
-    match cli.given<Options>().command {
-      :run(options) => settings.read_json<Site>(options.site.path())
-      :hold(_, options) => settings.read_json<Site>(options.site.path())
-      :replace(_, options) => settings.read_json<Site>(options.site.path())
-      else => panic("only `run`, `hold` and `replace` load the site")
-    }
-  })
+fn Command.site_file(self) -> Path {
+  match self {
+    :run(SiteOption { site: file })
+      | :hold(_, Hold { site: file, .. })
+      | :replace(_, SiteOption { site: file }) => file.path()
+    :status | :clear(_) | :release(_) | :top_up => fail error.other("this command has no --site")
+  }
 }
 
-fn check_site_has(target: Target) {
+// `settings.load` can't be handed the command, so it reads the command line again.
+fn load_site() -> Site {
+  settings.load(() => settings.read_json<Site>(cli.given<Options>().command.site_file()))
+}
+
+// Fails if the command holds or replaces something that the site lacks.
+fn Command.check_target(self) {
+  target: Target = match self {
+    :hold(held, _) => held
+    :replace(:pump(name), _) => :pump(name)
+    :run(_) | :status | :clear(_) | :release(_) | :top_up => return
+  }
+
   if not load_site().has(target) {
     fail error.other(system.unquoted_line("the site has no {target.describe()}"))
   }
 }
 
+// A mistake is in the command or the site's file, and a failure is anything else.
+table Trouble | exit_code: u8 {
+  mistake     | 2
+  failure     | 1
+}
+
+fn report(trouble: Trouble, reason: LogLine) -> u8 {
+  io.report(trouble.exit_code, "pumpkeeper: {reason}")
+}
+
 fn run_keeper(state: Folder) -> u8 {
-  plan = load_site() catch e { return io.report(2, "pumpkeeper: {e}") }
-  equipment = runner.Equipment.new(plan) catch e { return io.report(2, "pumpkeeper: {e}") }
+  plan = load_site() catch e { return report(:mistake, "{e}") }
+  equipment = runner.Equipment.new(plan) catch e { return report(:mistake, "{e}") }
   (exit_code, received) = sockets.until_signal([:int, :term, :hup], runner.grace, () => {
     // The runner logs when a device stops answering, and not each call that fails.
     with Http = client.new_pool(quiet: true) {
-      runner.run(plan, equipment, state) catch e { return io.report(1, "pumpkeeper: {e}") }
+      runner.run(plan, equipment, state) catch e { return report(:failure, "{e}") }
     }
 
     0
@@ -127,25 +142,20 @@ fn run_keeper(state: Folder) -> u8 {
 
 fn main() -> u8 {
   options = cli.read<Options>("pumpkeeper") catch e { return cli.report(e) }
+  options.command.check_target() catch e { return report(:mistake, "{e}") }
   state = Folder { path: options.state.path() }
   {
     match options.command {
       :run(_) => return run_keeper(state)
       :status => io.write_stdout(manager.status(state))
       :clear(fault) => io.write_stdout(manager.clear(state, fault))
-      :hold(target, given) => {
-        check_site_has(target) catch e { return io.report(2, "pumpkeeper: {e}") }
-        io.write_stdout(manager.hold(state, target, given.why))
-      }
+      :hold(target, given) => io.write_stdout(manager.hold(state, target, given.why))
       :release(target) => io.write_stdout(manager.release(state, target))
       :top_up => io.write_stdout(manager.top_up(state))
-      :replace(:pump(name), _) => {
-        check_site_has(:pump(name)) catch e { return io.report(2, "pumpkeeper: {e}") }
-        io.write_stdout(manager.replace_pump(state, name))
-      }
+      :replace(:pump(name), _) => io.write_stdout(manager.replace_pump(state, name))
     }
   } catch e {
-    return io.report(1, "pumpkeeper: {e}")
+    return report(:failure, "{e}")
   }
 
   0
