@@ -24,7 +24,8 @@ pub data Motor {
   name: Text,
   rated: Int = rated_flow,
   strength: F64 = 1.0,
-  is_tripped: Bool = false,
+  is_tripped: Bool = false,  // The panel refuses every start of it.
+  is_unknown: Bool = false,  // The panel answers any order to run it with an error.
 }
 
 pub data Run { pump: Text, tank: Text, began: Duration, until: Duration }
@@ -75,8 +76,8 @@ pub fn Building.advance_to(edit self, now: Duration) {
 fn hours(time: Duration) -> F64 { time.float_seconds() / 3600.0 }
 
 fn Building.pump(edit self, run: Run, for_hours: F64) {
-  motor = @motors.first_where(motor => motor.name == run.pump) else panic("no such pump")
-  edit roof = @roofs.first_where(roof => roof.name == run.tank) else panic("no such tank")
+  motor = @motor(run.pump)
+  edit roof = @roof(run.tank)
   if roof.is_blocked { return }
   moved = F64(motor.rated) * motor.strength * for_hours
   @cistern -= moved
@@ -87,33 +88,43 @@ fn Building.pump(edit self, run: Run, for_hours: F64) {
   expect roof.litres <= F64(roof.full + rated_flow / 30)
 }
 
-// The panel's three orders. Each returns false if it's refused.
+// ## The panel
 
-pub fn Building.start(edit self, pump: Str, tank: Str, lease: Duration) -> Bool {
-  if @running() is not none or @is_tripped(pump) { return false }
-  if @roofs.any(roof => roof.name == tank and roof.is_jammed) { return false }
-  @runs.push(Run { pump, tank, began: @now, until: @now + lease })
-  expect @runs.count(run => run.pump == pump and @now - run.began <= 1h) <= @starts_per_hour
-  true
+pub table Reply | status: u16 {
+  done          | 200
+  refused       | 409
+  error         | 500
 }
 
-pub fn Building.keep(edit self, pump: Str, tank: Str, lease: Duration) -> Bool {
-  if not (@running() is some(run) and run.pump == pump and run.tank == tank) { return false }
-  ran = @now - @runs[@runs.size - 1].began
-  if @roofs.any(roof => roof.name == tank and ran >= (roof.drops_runs_after else forever)) {
+pub fn Building.start(edit self, pump: Str, tank: Str, lease: Duration) -> Reply {
+  if @motor(pump).is_unknown or @roof(tank).gives_errors { return :error }
+  if @running() is not none or @motor(pump).is_tripped or @roof(tank).is_jammed { return :refused }
+  @runs.push(Run { pump, tank, began: @now, until: @now + lease })
+  expect @runs.count(run => run.pump == pump and @now - run.began <= 1h) <= @starts_per_hour
+  :done
+}
+
+pub fn Building.keep(edit self, pump: Str, tank: Str, lease: Duration) -> Reply {
+  if @motor(pump).is_unknown { return :error }
+  if not (@running() is some(run) and run.pump == pump and run.tank == tank) { return :refused }
+  if @now - @runs[@runs.size - 1].began >= (@roof(tank).drops_runs_after else forever) {
     _ = @stop()
-    return false
+    return :refused
   }
 
   @runs[@runs.size - 1].until = @now + lease
-  true
+  :done
 }
 
-pub fn Building.stop(edit self) -> Bool {
+pub fn Building.stop(edit self) -> Reply {
   if @running() is not none { @runs[@runs.size - 1].until = @now }
-  true
+  :done
 }
 
-fn Building.is_tripped(self, pump: Str) -> Bool {
-  @motors.any(motor => motor.name == pump and motor.is_tripped)
+fn Building.motor(self, name: Str) -> read Motor {
+  @motors.first_where(motor => motor.name == name) else panic("no such pump")
+}
+
+fn Building.roof(self, name: Str) -> edit Roof {
+  @roofs[@roofs.find_where(roof => roof.name == name) else panic("no such tank")]
 }

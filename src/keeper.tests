@@ -32,9 +32,8 @@ pub data Rig {
   link: Link = :working,
   loses_starts: Bool = false,
   can_save: Bool = true,
-  sensor_step: Int = 1,            // The sensors round down to this many litres.
-  unknown_pumps: List<Size> = [],  // The panel answers any order to run these with an error.
-  downtime: Duration = 0s,         // The keeper's clock stands still while no keeper runs.
+  sensor_step: Int = 1,     // The sensors round down to this many litres.
+  downtime: Duration = 0s,  // The keeper's clock stands still while no keeper runs.
 }
 
 pub fn rig_of(take world: Building) -> Rig {
@@ -57,15 +56,18 @@ fn Rig.send(edit self, order: Order) -> Answer {
 
   if @link is :loses_orders or (@loses_starts and order is :start(_)) { return :unknown }
   if @link is :refuses_orders { return :refused }
-  if order is :start(job) | :keep(job) and @unknown_pumps.has(job.pump) { return :error }
-  if order is :start(job) and @world.roofs[job.tank].gives_errors { return :error }
-  is_done = match order {
+  reply = match order {
     :start(job) => @world.start(@world.motors[job.pump].name, @world.roofs[job.tank].name, 30s)
     :keep(job) => @world.keep(@world.motors[job.pump].name, @world.roofs[job.tank].name, 30s)
     :stop => @world.stop()
   }
 
-  if @link is :loses_answers { :unknown } else if is_done { :done } else { :refused }
+  if @link is :loses_answers { return :unknown }
+  match reply {
+    :done => :done
+    :refused => :refused
+    :error => :error
+  }
 }
 
 pub fn Rig.run(edit self, time: Duration) {
@@ -234,7 +236,7 @@ test "another pump is tried when the panel won't run one" {
 
 test "another pump is tried when the panel gives an error for one" {
   var rig = rig_of(Building { ..with_tanks([1000]), starts_per_hour: 60 })
-  rig.unknown_pumps = [0]
+  rig.world.motors[0].is_unknown = true
   rig.run(2m)
   expect rig.world.history() == "P2>A"
 }
@@ -2459,7 +2461,7 @@ test "whatever keeps the pumps from starting, a tower lasts to the low end of th
     match state {
       :sound => {}
       :tripped => rig.world.motors[at].is_tripped = true
-      :unknown_to_panel => rig.unknown_pumps.push(at)
+      :unknown_to_panel => rig.world.motors[at].is_unknown = true
       :out_of_starts => for _ in 0..2 { rig.keeper.ledger.record_start(name, 2) }
       :out => rig.list(:weak_pump, name)
       :held => rig.hold(:pump(name))

@@ -29,12 +29,7 @@ Devices is Peers {
       return level(roof.litres + @tank_offset)
     }
 
-    if request.route is ["POST", "start"]
-        and @world.roofs.any(roof => roof.gives_errors and roof.name == request.text_at("tank")) {
-      return FakeResponse { status: 500 }
-    }
-
-    is_done = match request.route {
+    reply = match request.route {
       ["POST", "start"] => @world.start(
         request.text_at("pump"),
         request.text_at("tank"),
@@ -49,7 +44,7 @@ Devices is Peers {
       else => return FakeResponse { status: 404 }
     }
 
-    FakeResponse { status: if is_done { 200 } else { 409 } }
+    FakeResponse { status: reply.status }
   }
 }
 
