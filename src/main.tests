@@ -96,6 +96,15 @@ fn shut_down(keeper: HostProcess) {
   expect keeper.wait_for_exit(30s) == 143
 }
 
+type Crash = kill | power_cut
+
+fn crash(keeper: HostProcess, how: Crash) {
+  match how {
+    :kill => keeper.signal(:kill)
+    :power_cut => power_loss()
+  }
+}
+
 test "it fills a low tank, and says so" {
   Peers.world.roofs[0].litres = 3900.0
   with_site(story: () => {
@@ -258,12 +267,12 @@ test "power cuts and changes of date earn a pump no more starts" {
 
 test "a stuck sensor doesn't cost the reserve, though the keeper keeps dying" {
   Peers.world = Building { ..with_tanks([500, 600]), cistern: 8000.0, stuck_reading: 8000.0 }
-  is_power_cut = each(false, true)
+  how = each(Crash.all)
   with_site(story: () => {
     for _ in 0..8 {
       keeper = start_command(keeper_command)
       wait(6m)
-      if is_power_cut { power_loss() } else { keeper.signal(:kill) }
+      crash(keeper, how)
     }
 
     expect not is_pumping() and 5000.0 <= Peers.world.cistern < 6000.0
@@ -277,7 +286,7 @@ test "a strong pump's count survives a kill or a power cut in its fill" {
   with_site(story: () => {
     first = start_command(keeper_command)
     wait(10m)
-    if each(true, false) { first.signal(:kill) } else { power_loss() }
+    crash(first, each(Crash.all))
     wait(1m)
     second = start_command(keeper_command)
     wait(12m, jumps: 200)
@@ -536,6 +545,9 @@ test "whatever is wrong with an address, its refusal depends only on whose it is
 
 // ## The manager's commands
 
+// How the status begins if no keeper has left an overview.
+const no_keeper = "The keeper isn't reporting, so the supply is unknown.\n\n"
+
 fn status() -> Text {
   result = run_command("status --state state")
   expect result.exit_code == 0
@@ -706,7 +718,6 @@ test "the status lists a leak that the street hid" {
 
 test "a leak in an existing state folder is shown, and can be cleared once" {
   evidence = "P1 should move 12,000 L/h; 12,000 L/h left the cistern and 7,200 L/h reached A"
-  no_keeper = "The keeper isn't reporting, so the supply is unknown.\n\n"
   with_site(story: () => {
     write_file(
       "state/ledger.json",
@@ -804,7 +815,7 @@ test "a power cut just after a pump was measured as sound doesn't get its line b
 test "a fault can be cleared while no keeper runs" {
   with_site(story: () => {
     shut_down(judge_first_pump())
-    expect status().starts_with("The keeper isn't reporting")
+    expect status().starts_with(no_keeper)
     expect run_command("clear 1 --state state").exit_code == 0
     keeper = start_command(keeper_command)
     wait(90s)  // P2 has run less, so it's tried first.
@@ -904,9 +915,7 @@ fn use_folder() {
 
 // The status's lines for the works, while no keeper reports and no fault is listed.
 fn works_lines() -> Text {
-  status()
-    .trim_prefix("The keeper isn't reporting, so the supply is unknown.\n\n")
-    .trim_suffix("No suspected faults.\n")
+  status().trim_prefix(no_keeper).trim_suffix("No suspected faults.\n")
 }
 
 test "each kind of thing is held, and can be released once" {
@@ -954,7 +963,7 @@ test "a held pump stops, and stays off after a kill or a power cut" {
     wait(6s)
     expect not is_pumping() and first.stderr().contains("The manager held pump P1.")
     wait(8m)
-    if each(true, false) { first.signal(:kill) } else { power_loss() }
+    crash(first, each(Crash.all))
     second = start_command(keeper_command)
     wait(1m)
     expect Peers.world.history() == "P1>A P2>A P2>A"
@@ -1148,14 +1157,12 @@ test "works are planned in a folder from before there were holds" {
     expect run_command("clear 1 --state state").exit_code == 0
     expect run_command(top_up_command) == CommandResult { stdout: "Topping up.\n" }
     expect status()
-      == "The keeper isn't reporting, so the supply is unknown.\n\n"
-        + "Held: tank Ipê\nHeld: pump P1 (new bearings)\nTopping up.\n\nNo suspected faults.\n"
+      == "{no_keeper}Held: tank Ipê\nHeld: pump P1 (new bearings)\nTopping up.\n\nNo suspected faults.\n"
   })
 }
 
 test "a folder whose count went by the rated flow is shown, held and cleared" {
   evidence = "it has read 15,000 litres while the pumps ran for 3,017 litres"
-  no_keeper = "The keeper isn't reporting, so the supply is unknown.\n\n"
   held = "Held: pump P1 (lost its prime)\n\n"
   faults = "Suspected faults:\n1. Stuck sensor at the cistern: {evidence}. "
     + "Pumping goes by that count, down to the reserve. Found 2027-01-08 05:52:13 UTC.\n"
@@ -1261,7 +1268,7 @@ test "a replacement leaves the status's holds and faults, and adds no line" {
     hold("pump P2 --why 'new pump'")
     replace_pump("P2")
     expect status()
-      == "The keeper isn't reporting, so the supply is unknown.\n\nHeld: pump P2 (new pump)\n\n"
+      == "{no_keeper}Held: pump P2 (new pump)\n\n"
         + "Suspected faults:\n1. Weak pump at P2: {evidence}. The pump is out of service. "
         + "Found 2027-01-07 09:13:00 UTC.\n"
   })
@@ -1303,7 +1310,7 @@ test "the next keeper acts on a replacement just once, and the pump can be repla
     wait(35m)
     expect first.stderr().contains("Stopping P1: the tank is full.")
     expect Peers.world.history() == "P1>A" and hours_run() == "0.5 1500.0"
-    if each(true, false) { first.signal(:kill) } else { power_loss() }
+    crash(first, each(Crash.all))
     second = start_command(keeper_command)
     wait(6s)
     expect hours_run() == "0.5 1500.0"
@@ -1324,7 +1331,7 @@ test "the old hours don't come back, whenever the keeper dies after a replacemen
     wait(12s)
     replace_pump("P1")
     wait(each(0s, 6s))
-    if each(true, false) { first.signal(:kill) } else { power_loss() }
+    crash(first, each(Crash.all))
     second = start_command(keeper_command)
     wait(6s)
     expect hours_run() == "0.0 1500.0"
