@@ -1616,6 +1616,8 @@ fn Rig.uncounted(self) -> F64 {
   @world.cistern_reading() - @world.cistern - F64(@keeper.counted_litres())
 }
 
+type Aftermath = wild_reading | impossible_readings | drained_in_hold | new_draw
+
 test "a fill's count isn't moved by a wild sensor, or by what's done to its tank afterward" {
   var rig = stuck_rig([4010], 40_000)
   rig.hold(:pump("P2"))
@@ -1624,15 +1626,15 @@ test "a fill's count isn't moved by a wild sensor, or by what's done to its tank
   rig.misread(is_cistern: false, litres: 0)  // This starts the fill.
   rig.run(10m)
   rig.hold(:pump("P1"))
-  match each(0..4) {
-    0 => rig.misread(is_cistern: false, litres: each(0, 9000))
-    1 => for _ in 0..20 { rig.misread(is_cistern: false, litres: 65_535) }
-    2 => {
+  match each(Aftermath.all) {
+    :wild_reading => rig.misread(is_cistern: false, litres: each(0, 9000))
+    :impossible_readings => for _ in 0..20 { rig.misread(is_cistern: false, litres: 65_535) }
+    :drained_in_hold => {
       rig.hold(:tank("A"))
       rig.world.roofs[0].litres = 0.0
       rig.release(:tank("A"))
     }
-    else => {
+    :new_draw => {
       rig.run(1m)
       rig.world.roofs[0].draw = each(-12_000.0, 0.0, 9000.0)
     }
@@ -1829,18 +1831,20 @@ test "whenever a pump is held in its check, the tank gets all the spare water an
   if strength is none { expect rig.world.cistern <= 5400.0 }
 }
 
+type Spoiler = vessel_held | holds_unreadable | restart | pumping_by_hand | silent_tank
+
 test "a held pump's fill stays in the count if the levels can't show that it was dry" {
   var rig = rig_of(Building { ..with_tanks([1000]), motors: [building.Motor { name: "P1" }] })
   rig.suffer(:dry)
   rig.finish_first_run()
   rig.hold(:pump("P1"))
   rig.run(each(0s, 1m))
-  match each(0..5) {
-    0 => rig.hold(each(Target.cistern, :tank("A")))
-    1 => rig.can_read_holds = false
-    2 => rig.restart()
-    3 => rig.link = :refuses_orders
-    else => rig.world.roofs[0].has_sensor = false
+  match each(Spoiler.all) {
+    :vessel_held => rig.hold(each(Target.cistern, :tank("A")))
+    :holds_unreadable => rig.can_read_holds = false
+    :restart => rig.restart()
+    :pumping_by_hand => rig.link = :refuses_orders
+    :silent_tank => rig.world.roofs[0].has_sensor = false
   }
 
   rig.run(10m)
@@ -2168,13 +2172,15 @@ test "a tank that's released just before a top-up is in it, unless it's nearly f
   expect rig.world.history() == history
 }
 
+type Obstacle = cistern_held | pumps_held | stale_reading | jammed_valve
+
 test "a top-up waits for a held cistern or pump, a stale reading or a jammed valve" {
   var rig = topping_rig(with_tanks([7000]))
-  match each(0..4) {
-    0 => rig.hold(:cistern)
-    1 => for pump in ["P1", "P2"] { rig.hold(:pump(pump)) }
-    2 => rig.world.roofs[0].has_sensor = false
-    else => rig.world.roofs[0].is_jammed = true
+  match each(Obstacle.all) {
+    :cistern_held => rig.hold(:cistern)
+    :pumps_held => for pump in ["P1", "P2"] { rig.hold(:pump(pump)) }
+    :stale_reading => rig.world.roofs[0].has_sensor = false
+    :jammed_valve => rig.world.roofs[0].is_jammed = true
   }
 
   rig.run(20m)
@@ -2485,17 +2491,19 @@ test "with every pump out, only the tanks' own water counts" {
     and 115m < it.best <= 2h
 }
 
+type Risk = silent_panel | cistern_leak | line_leak | outdraws_one_pump | outdraws_both_pumps
+
 test "the cistern isn't counted on while its water may not arrive" {
   var rig = rig_of(with_tanks([8000]))
-  match each(0..5) {
-    0 => rig.link = :loses_orders
-    1 => rig.world.street = -1500.0
-    2 => rig.list(:line_leak, "A")
-    3 => {
+  match each(Risk.all) {
+    :silent_panel => rig.link = :loses_orders
+    :cistern_leak => rig.world.street = -1500.0
+    :line_leak => rig.list(:line_leak, "A")
+    :outdraws_one_pump => {
       rig = rig_of(unequal_building([8000]))
-      rig.world.roofs[0].draw = 7200.0  // The smaller pump can't keep up.
+      rig.world.roofs[0].draw = 7200.0
     }
-    else => rig.world.roofs[0].draw = 14_400.0
+    :outdraws_both_pumps => rig.world.roofs[0].draw = 14_400.0
   }
 
   rig.run(20m)
