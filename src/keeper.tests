@@ -90,6 +90,77 @@ pub fn Rig.run(edit self, time: Duration) {
 
 fn Rig.restart(edit self) { @keeper = Keeper.new(@keeper.site, @keeper.ledger) }
 
+// ## Drawn stories
+
+// Each test draws from its own kinds of step, by a `where`. The details are drawn separately, since
+// a `where` on cases that hold values gives far less varied stories.
+type Step =
+  | cistern_sensor
+  | tank_sensor
+  | sensor_sticks
+  | silent_tanks
+  | wild_reading
+  | link
+  | pump
+  | lost_prime
+  | leak
+  | draw
+  | street
+  | restart
+  | outage
+  | clear
+  | hold_or_release
+  | brief_hold
+  | top_up
+  | replace_pump
+
+// A step uses whichever of these it needs.
+data Details {
+  is_first: Bool,  // Which of two tanks, pumps or wild readings it is.
+  is_sound: Bool,  // Whether the sensor or the pump works from now on.
+  number: u8,
+  link: Link,
+}
+
+fn Rig.take_step(edit self, step: Step, details: Details) {
+  (at, number) = (pick(details.is_first), Int(details.number))
+  target = first_job[number % 3]
+  match step {
+    :cistern_sensor => @world.has_cistern_sensor = details.is_sound
+    :tank_sensor => @world.roofs[at].has_sensor = details.is_sound
+    :sensor_sticks => @world.stuck_reading = @world.cistern_reading()
+    :silent_tanks => {
+      for edit roof in @world.roofs { roof.has_sensor = false }
+      @run(2m)
+      for edit roof in @world.roofs { roof.has_sensor = true }
+    }
+    :wild_reading => @misread(is_cistern: false, litres: if details.is_first { 65_535 } else { 0 })
+    :link => @link = details.link
+    :pump => @world.motors[at].strength = if details.is_sound { 1.0 } else { 0.3 }
+    :lost_prime => @suffer(:dry)
+    :leak => @world.roofs[at].line_loses = F64(number % 101) / 100.0
+    :draw => @world.roofs[at].draw = F64(number) * 10.0
+    :street => @world.street = F64(number) * 100.0
+    :restart => @restart()
+    :outage => {
+      @restart()
+      @world.advance_to(@world.now + 5s * number)
+      @downtime += 5s * number
+    }
+    :clear => @keeper.clear(number % 4)
+    :hold_or_release => if not @planned.release(target) { @hold(target) }
+    :brief_hold => {
+      @hold(target)
+      @run(1m)
+      @release(target)
+    }
+    :top_up => @planned.ask_for_top_up()
+    :replace_pump => @planned.replace_pump(@world.motors[at].name)
+  }
+}
+
+// ## Filling
+
 test "a tank is filled from its low mark to its full mark" {
   var rig = rig_of(with_tanks([4500, 8000]))
   rig.run(59m)
@@ -1670,27 +1741,17 @@ test "a fill that goes dry partway counts for the water that it had brought" {
   expect rig.keeper.ledger.is_out("P1") and -50.0 < rig.uncounted() < 10.0
 }
 
-type Upset = sticks | silence(Bool) | link(Link) | dies(rounds: u8)
+type Upset = Step where it is :sensor_sticks | :cistern_sensor | :link | :outage
 type NearReserve = Int where 5000 <= it <= 12_000
 
 // The building checks the reserve.
 test "whenever the cistern's sensor sticks, and whatever else fails, the reserve is left" (
   cistern: NearReserve,
-  story: List<(Upset, Pause)>,
+  story: List<(Upset, Details, Pause)>,
 ) {
   var rig = rig_of(Building { ..unequal_building([500, 600]), cistern: F64(cistern) })
-  for (upset, rounds) in story {
-    match upset {
-      :sticks => rig.world.stuck_reading = rig.world.cistern_reading()
-      :silence(is_silent) => rig.world.has_cistern_sensor = not is_silent
-      :link(link) => rig.link = link
-      :dies(down) => {
-        rig.restart()
-        rig.world.advance_to(rig.world.now + 5s * Int(down))
-        rig.downtime += 5s * Int(down)
-      }
-    }
-
+  for (upset, details, rounds) in story {
+    rig.take_step(upset, details)
     rig.run(5s * rounds)
   }
 
@@ -1705,25 +1766,7 @@ type Strength = Int where 100 <= it <= 150
 type UsualDraw = Int where 1 <= it <= 2500
 
 // Each may cut a fill short, or hide its end from the keeper.
-type Break = restart | tanks_go_silent | wild_reading(is_high: Bool) | hold(u8) | loses_prime
-
-fn Rig.suffer_break(edit self, what: Break) {
-  match what {
-    :restart => @restart()
-    :tanks_go_silent => {
-      for edit roof in @world.roofs { roof.has_sensor = false }
-      @run(2m)
-      for edit roof in @world.roofs { roof.has_sensor = true }
-    }
-    :wild_reading(is_high) => @misread(is_cistern: false, litres: if is_high { 65_535 } else { 0 })
-    :hold(which) => {
-      @hold(first_job[which % 3])
-      @run(1m)
-      @release(first_job[which % 3])
-    }
-    :loses_prime => @suffer(:dry)
-  }
-}
+type Break = Step where it is :restart | :silent_tanks | :wild_reading | :brief_hold | :lost_prime
 
 // The building checks the reserve. What's left is the margin for a start, and up to a dry fill for
 // each break.
@@ -1732,7 +1775,7 @@ test "however strong the pumps, a stuck sensor's count follows the water that re
   draws: [UsualDraw; 2],
   is_coarse: Bool,
   sticks_after: u8,
-  story: [(Pause, Break?); 5],
+  story: [(Pause, Break?, Details); 5],
 ) {
   var world = Building { ..with_tanks([500, 600]), cistern: 20_000.0 }
   for at in 0..2 {
@@ -1744,14 +1787,14 @@ test "however strong the pumps, a stuck sensor's count follows the water that re
   var rig = Rig { ..rig_of(world), sensor_step: if is_coarse { 20 } else { 1 } }
   rig.run(5s * Int(sticks_after))
   rig.world.stuck_reading = rig.world.cistern
-  for (rounds, what) in story {
+  for (rounds, what, details) in story {
     rig.run(15s + 5s * rounds)
-    if what is some(it) { rig.suffer_break(it) }
+    if what is some(it) { rig.take_step(it, details) }
   }
 
   rig.planned.ask_for_top_up()  // A restart or a hold may have left a tank half full.
   rig.run(150m)
-  expect rig.world.cistern < 6300.0 + 800.0 * F64(story.count(((_, what)) => what is not none))
+  expect rig.world.cistern < 6300.0 + 800.0 * F64(story.count(((_, what, _)) => what is not none))
 }
 
 // ## Holds
@@ -2321,29 +2364,16 @@ test "a pump is replaced though the keeper's site lacks it" {
   expect rig.keeper.ledger.run_time("P1") == 0s and rig.wear() == [1500h]
 }
 
-type Upkeep = replace_pump(is_first: Bool) | hold_or_release(u8) | top_up | restart
+type Upkeep = Step where it is :replace_pump | :hold_or_release | :top_up | :restart
 
 test "a pump's hours are what the building saw it run since it was last replaced" (
-  story: List<(Upkeep, Pause)>,
+  story: List<(Upkeep, Details, Pause)>,
 ) {
   var rig = rig_of(with_tanks([1000, 3000])), fitted = [0s, 0s]
-  for (upkeep, rounds) in story {
-    match upkeep {
-      :replace_pump(is_first) => {
-        rig.planned.replace_pump(rig.world.motors[pick(is_first)].name)
-        fitted[pick(is_first)] = rig.world.now + 5s
-      }
-      :hold_or_release(which) => {
-        target = first_job[which % 3]
-        if not rig.planned.release(target) { rig.hold(target) }
-      }
-      :top_up => rig.planned.ask_for_top_up()
-      :restart => {
-        _ = rig.world.stop()
-        rig.restart()
-      }
-    }
-
+  for (upkeep, details, rounds) in story {
+    if upkeep is :replace_pump { fitted[pick(details.is_first)] = rig.world.now + 5s }
+    if upkeep is :restart { _ = rig.world.stop() }  // No keeper records the rest of a lease.
+    rig.take_step(upkeep, details)
     rig.run(5s * rounds)
     for at, motor in rig.world.motors {
       ran = rig.world.runs
@@ -2356,51 +2386,19 @@ test "a pump's hours are what the building saw it run since it was last replaced
 
 // ## Anything at all
 
-type Happening =
-  | cistern_sensor(is_working: Bool)
-  | tank_sensor(is_first: Bool, is_working: Bool)
-  | link(Link)
-  | pump(is_first: Bool, is_strong: Bool)
-  | leak(is_first: Bool, percent: u8)
-  | draw(is_first: Bool, tens: u8)
-  | street(hundreds: u8)
-  | restart
-  | clear(u8)
-  | hold_or_release(u8)
-  | top_up
-  | replace_pump(is_first: Bool)
+type Happening = Step
+  where it is :cistern_sensor | :tank_sensor | :link | :pump | :leak | :draw | :street | :restart
+    | :clear | :hold_or_release | :top_up | :replace_pump
 
 type Pause = Int where 1 <= it <= 120
 
 // The building checks the starts, the reserve and the overflow.
 test "whatever happens, the building comes to no harm, and recovers" (
-  story: List<(Happening, Pause)>,
+  story: List<(Happening, Details, Pause)>,
 ) {
   var rig = rig_of(Building { ..with_tanks([3900, 500]), cistern: 12_000.0, starts_per_hour: 2 })
-  for (happening, rounds) in story {
-    match happening {
-      :cistern_sensor(is_working) => rig.world.has_cistern_sensor = is_working
-      :tank_sensor(is_first, is_working) => rig.world.roofs[pick(is_first)].has_sensor = is_working
-      :link(link) => rig.link = link
-      :pump(is_first, is_strong) => rig.world.motors[pick(is_first)].strength = if is_strong {
-        1.0
-      } else {
-        0.3
-      }
-      :leak(is_first, percent) =>
-        rig.world.roofs[pick(is_first)].line_loses = F64(percent % 101) / 100.0
-      :draw(is_first, tens) => rig.world.roofs[pick(is_first)].draw = F64(tens) * 10.0
-      :street(hundreds) => rig.world.street = F64(hundreds) * 100.0
-      :restart => rig.restart()
-      :clear(number) => rig.keeper.clear(number % 4)
-      :hold_or_release(which) => {
-        target = first_job[which % 3]
-        if not rig.planned.release(target) { rig.hold(target) }
-      }
-      :top_up => rig.planned.ask_for_top_up()
-      :replace_pump(is_first) => rig.planned.replace_pump(rig.world.motors[pick(is_first)].name)
-    }
-
+  for (happening, details, rounds) in story {
+    rig.take_step(happening, details)
     out = rig.world.motors.map(motor => motor.name).filter(name => rig.keeper.ledger.is_out(name))
     cut_off =
       rig.world.roofs.map(roof => roof.name).filter(name => rig.keeper.ledger.is_cut_off(name))
