@@ -70,19 +70,24 @@ fn Rig.send(edit self, order: Order) -> Answer {
   }
 }
 
+// Plays a round, as far as the keeper's decision.
+fn Rig.next_order(edit self) -> Order {
+  @world.advance_to(@world.now + 5s)
+  if @can_read_holds { @keeper.heed(@planned, @uptime()) } else { @keeper.lose_holds(@uptime()) }
+  if @world.has_cistern_sensor {
+    @keeper.observe(:cistern, @reading(@world.cistern_reading()))
+  }
+
+  for at, roof in @world.roofs {
+    if roof.has_sensor { @keeper.observe(:tank(at), @reading(roof.litres)) }
+  }
+
+  @keeper.decide(@uptime(), Moment.epoch(), @can_save)
+}
+
 pub fn Rig.run(edit self, time: Duration) {
   for _ in 0..time / 5s {
-    @world.advance_to(@world.now + 5s)
-    if @can_read_holds { @keeper.heed(@planned, @uptime()) } else { @keeper.lose_holds(@uptime()) }
-    if @world.has_cistern_sensor {
-      @keeper.observe(:cistern, @reading(@world.cistern_reading()))
-    }
-
-    for at, roof in @world.roofs {
-      if roof.has_sensor { @keeper.observe(:tank(at), @reading(roof.litres)) }
-    }
-
-    order = @keeper.decide(@uptime(), Moment.epoch(), @can_save)
+    order = @next_order()
     answer = @send(order)
     @keeper.hear(order, answer, @uptime())
   }
@@ -424,11 +429,8 @@ test "a pump that's still tripped doesn't get every retry, however long the chec
 fn Rig.answer_fill(edit self, answers: [Answer]) {
   var given = 0
   while given == 0 or @keeper.phase is not :resting(_) {
-    @world.advance_to(@world.now + 5s)
-    @keeper.observe(:cistern, @reading(@world.cistern))
-    @keeper.observe(:tank(0), @reading(@world.roofs[0].litres))
     if given == answers.size { @keeper.end_fill("the test says so") }
-    order = @keeper.decide(@uptime(), Moment.epoch(), true)
+    order = @next_order()
     _ = @send(order)
     @keeper.hear(order, if order is :stop { :done } else { answers[given] }, @uptime())
     if order is not :stop { given += 1 }
