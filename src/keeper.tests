@@ -93,7 +93,111 @@ pub fn Rig.run(edit self, time: Duration) {
   }
 }
 
+// ## Buildings
+
+// P2 is half the size of P1.
+fn unequal_building(levels: [Int]) -> Building {
+  var world = with_tanks(levels)
+  world.motors[1].rated = 6000
+  world
+}
+
+fn thirsty_building(levels: [Int]) -> Building {
+  var world = with_tanks(levels)
+  for edit roof in world.roofs {
+    roof.draw = 2000.0
+    roof.usual_draw = 2000
+  }
+
+  world
+}
+
+fn stuck_rig(levels: [Int], cistern: Int) -> Rig {
+  rig_of(Building { ..with_tanks(levels), cistern: F64(cistern), stuck_reading: F64(cistern) })
+}
+
+// ## Acting on the rig
+
 fn Rig.restart(edit self) { @keeper = Keeper.new(@keeper.site, @keeper.ledger) }
+
+fn Rig.finish_first_run(edit self) {
+  while @world.runs.is_empty() or @world.running() is not none { @run(5s) }
+}
+
+fn Rig.hold(edit self, target: Target) { @planned.hold(target, none) }
+
+fn Rig.release(edit self, target: Target) { expect @planned.release(target) }
+
+// What the first fill involves.
+const first_job: List<Target> = [:cistern, :tank("A"), :pump("P1")]
+
+fn Rig.list(edit self, problem: Problem, subject: Str) {
+  @keeper.list_fault(Finding { problem, subject, evidence: "" }, Moment.epoch())
+}
+
+table Failure | faults: Str      | history: Str {
+  dry         | "dry_running P1" | "P1>A P2>A"
+  weak        | "weak_pump P1"   | "P1>A P2>A"
+  leak        | "line_leak A"    | "P1>A P2>A"
+  burst       | "burst_line A"   | "P1>A"
+}
+
+fn Rig.suffer(edit self, failure: Failure) {
+  match failure {
+    :dry => @world.motors[0].strength = 0.0
+    :weak => @world.motors[0].strength = 0.5
+    :leak => @world.roofs[0].line_loses = 0.5
+    :burst => @world.roofs[0].line_loses = 1.0
+  }
+}
+
+// For one round, the cistern's sensor or A's says this in place of the truth.
+fn Rig.misread(edit self, is_cistern: Bool, litres: Litres) {
+  vessel: Vessel = if is_cistern { :cistern } else { :tank(0) }
+  @keeper.observe(vessel, Reading { litres, taken: @world.now + 5s })
+  @run(5s)
+}
+
+// ## What the keeper has done
+
+fn Rig.overview(self) -> Text { report.overview(@keeper, @can_save) }
+
+fn Rig.tries(self, tank: Str) -> Int {
+  @keeper.news.count(line => line.ends_with("to fill {tank}."))
+}
+
+fn Rig.has_paused(self) -> Bool {
+  @keeper.news.any(line => line.contains("the flows look wrong"))
+}
+
+// The listed faults, as in "weak_pump P1, line_leak A".
+fn Rig.faults(self) -> Text {
+  @keeper.ledger.faults.map(it => "{it.finding.problem.name} {it.finding.subject}").join(", ")
+}
+
+const stuck = "stuck_sensor the cistern"
+
+// A street that holds a full cistern perfectly still looks like a stuck sensor.
+fn faults_of_street(street: F64) -> Str {
+  if street >= F64(building.rated_flow) { stuck } else { "" }
+}
+
+// ## Drawn values
+
+// In rounds.
+type Pause = Int where 1 <= it <= 120
+
+type Minutes = Int where 0 <= it <= 90
+
+type LowLevel = Int where 100 <= it <= 4000
+
+// A pump's real flow, as a percentage of its rating.
+type WeakPercent = Int where 20 <= it <= 65
+type Strength = Int where 100 <= it <= 150
+
+fn pick(is_first: Bool) -> Size {
+  if is_first { 0 } else { 1 }
+}
 
 // ## Drawn stories
 
@@ -368,10 +472,6 @@ test "whatever the panel does, the log's last word on it is soon true" (
 
 // ## A tank that the panel refuses
 
-fn Rig.tries(self, tank: Str) -> Int {
-  @keeper.news.count(line => line.ends_with("to fill {tank}."))
-}
-
 test "a jammed valve doesn't keep water from the other tower" {
   var rig = rig_of(with_tanks([100, 200]))
   rig.world.roofs[0].is_jammed = true
@@ -643,22 +743,6 @@ test "however many pumps are tripped, a sound one only stands idle while they're
 
 // ## Faults
 
-// The listed faults, as in "weak_pump P1, line_leak A".
-fn Rig.faults(self) -> Text {
-  @keeper.ledger.faults.map(it => "{it.finding.problem.name} {it.finding.subject}").join(", ")
-}
-
-const stuck = "stuck_sensor the cistern"
-
-// A street that holds a full cistern perfectly still looks like a stuck sensor.
-fn faults_of_street(street: F64) -> Str {
-  if street >= F64(building.rated_flow) { stuck } else { "" }
-}
-
-fn Rig.list(edit self, problem: Problem, subject: Str) {
-  @keeper.list_fault(Finding { problem, subject, evidence: "" }, Moment.epoch())
-}
-
 // A building whose tower A needs water, with coarse or fine sensors, and a street that's on or off.
 fn varied_rig() -> Rig {
   var rig = rig_of(with_tanks([1000, 8000]))
@@ -666,22 +750,6 @@ fn varied_rig() -> Rig {
   rig.world.street = each(0.0, 7000.0)
   rig.world.cistern = 30_000.0
   rig
-}
-
-table Failure | faults: Str      | history: Str {
-  dry         | "dry_running P1" | "P1>A P2>A"
-  weak        | "weak_pump P1"   | "P1>A P2>A"
-  leak        | "line_leak A"    | "P1>A P2>A"
-  burst       | "burst_line A"   | "P1>A"
-}
-
-fn Rig.suffer(edit self, failure: Failure) {
-  match failure {
-    :dry => @world.motors[0].strength = 0.0
-    :weak => @world.motors[0].strength = 0.5
-    :leak => @world.roofs[0].line_loses = 0.5
-    :burst => @world.roofs[0].line_loses = 1.0
-  }
 }
 
 test "each failure is named, whether it's there at the start or comes in the middle of a fill" {
@@ -820,13 +888,6 @@ test "a line is blamed just if the pump that fails there hasn't filled it since 
       :repair => for fault in listed { rig.keeper.clear(fault.number) }
     }
   }
-}
-
-// P2 is half the size of P1.
-fn unequal_building(levels: [Int]) -> Building {
-  var world = with_tanks(levels)
-  world.motors[1].rated = 6000
-  world
 }
 
 test "each pump is judged by its own rated flow" {
@@ -986,10 +1047,6 @@ fn street_fed_building() -> Building {
   world.roofs[0].full = 6000
   world.roofs[0].draw = 1500.0
   world
-}
-
-fn Rig.finish_first_run(edit self) {
-  while @world.runs.is_empty() or @world.running() is not none { @run(5s) }
 }
 
 // Expects a leak at A and no other fault, and these flows in its evidence, to within 300 L/h.
@@ -1218,17 +1275,11 @@ test "a loss of under a quarter is never listed" (day: SteadyDay, percent: Sound
   expect rig.faults() == ""
 }
 
-type WeakPercent = Int where 20 <= it <= 65
-
 test "a weak pump isn't taken for a leak" (day: SteadyDay, percent: WeakPercent) {
   var rig = day.rig(0)
   rig.world.motors[0].strength = F64(percent) / 100.0
   rig.run(10m)
   expect rig.faults() == "weak_pump P1"
-}
-
-fn Rig.has_paused(self) -> Bool {
-  @keeper.news.any(line => line.contains("the flows look wrong"))
 }
 
 test "a sound fill isn't paused, if its tower's draw was measured or is its usual one" (
@@ -1514,7 +1565,6 @@ test "a rush is no fault, unless it ends within a minute of the pump's stop" (
 
 // Up to what an open drain, or a failing sensor, may show.
 type AnyDraw = Int where 500 <= it <= 30_000
-type Minutes = Int where 0 <= it <= 90
 
 fn Rig.time_pumped(self) -> Duration {
   1s * @world.runs.sum(run => (min(run.until, @world.now) - run.began).seconds())
@@ -1549,10 +1599,6 @@ test "whatever the tower drew before, pumping that brings no water comes to an e
 }
 
 // ## A stuck sensor at the cistern
-
-fn stuck_rig(levels: [Int], cistern: Int) -> Rig {
-  rig_of(Building { ..with_tanks(levels), cistern: F64(cistern), stuck_reading: F64(cistern) })
-}
 
 test "a stuck sensor is listed, and costs neither the reserve nor a pump" {
   var rig = stuck_rig([1000, 3000], 7000)
@@ -1663,16 +1709,6 @@ test "a stuck sensor doesn't cost the reserve, though the pumps are a quarter ov
   expect 5000.0 <= rig.world.cistern <= 5400.0 and rig.faults() == stuck
 }
 
-fn thirsty_building(levels: [Int]) -> Building {
-  var world = with_tanks(levels)
-  for edit roof in world.roofs {
-    roof.draw = 2000.0
-    roof.usual_draw = 2000
-  }
-
-  world
-}
-
 test "a stuck sensor doesn't cost the reserve over hours of strong pumping, even with a restart" {
   var world = Building { ..thirsty_building([500, 500, 500, 500]), stuck_reading: 40_000.0 }
   for edit motor in world.motors { motor.strength = 1.15 }
@@ -1764,7 +1800,6 @@ test "whenever the cistern's sensor sticks, and whatever else fails, the reserve
   expect rig.keeper.spare_litres() == 0
 }
 
-type Strength = Int where 100 <= it <= 150
 type UsualDraw = Int where 1 <= it <= 2500
 
 // Each may cut a fill short, or hide its end from the keeper.
@@ -1800,12 +1835,6 @@ test "however strong the pumps, a stuck sensor's count follows the water that re
 }
 
 // ## Holds
-
-fn Rig.hold(edit self, target: Target) { @planned.hold(target, none) }
-fn Rig.release(edit self, target: Target) { expect @planned.release(target) }
-
-// What the first fill involves.
-const first_job: List<Target> = [:cistern, :tank("A"), :pump("P1")]
 
 test "another pump takes over from a held one, even after a restart" {
   var rig = rig_of(with_tanks([1000]))
@@ -2392,8 +2421,6 @@ type Happening = Step
   where it is :cistern_sensor | :tank_sensor | :link | :pump | :leak | :draw | :street | :restart
     | :clear | :hold_or_release | :top_up | :replace_pump
 
-type Pause = Int where 1 <= it <= 120
-
 // The building checks the starts, the reserve and the overflow.
 test "whatever happens, the building comes to no harm, and recovers" (
   story: List<(Happening, Details, Pause)>,
@@ -2426,10 +2453,6 @@ test "whatever happens, the building comes to no harm, and recovers" (
   expect rig.faults() == "" and rig.world.roofs.all(roof => roof.litres > 3000.0)
 }
 
-fn pick(is_first: Bool) -> Size {
-  if is_first { 0 } else { 1 }
-}
-
 // ## The supply
 
 test "the first tower goes dry within the hours that were forecast" {
@@ -2448,7 +2471,6 @@ test "the first tower goes dry within the hours that were forecast" {
 }
 
 type PumpState = sound | tripped | unknown_to_panel | out_of_starts | out | held
-type LowLevel = Int where 100 <= it <= 4000
 
 test "whatever keeps the pumps from starting, a tower lasts to the low end of the supply" (
   states: [PumpState; 2],
@@ -2511,8 +2533,6 @@ test "the cistern isn't counted on while its water may not arrive" {
     and it.worst == rig.keeper.tower(0)?.time_left()
 }
 
-fn Rig.overview(self) -> Text { report.overview(@keeper, @can_save) }
-
 fn Rig.later_forecast(edit self) -> Forecast {
   @run(1m)
   @keeper.forecast(@can_save) else panic("the readings that count are fresh")
@@ -2569,13 +2589,6 @@ test "with every tank held the supply is unknown, and a hold's note comes before
 }
 
 // ## Wild readings
-
-// For one round, the cistern's sensor or A's says this in place of the truth.
-fn Rig.misread(edit self, is_cistern: Bool, litres: Litres) {
-  vessel: Vessel = if is_cistern { :cistern } else { :tank(0) }
-  @keeper.observe(vessel, Reading { litres, taken: @world.now + 5s })
-  @run(5s)
-}
 
 test "a wild reading starts no pump at the reserve, or into a full tank" {
   (cistern, tank, is_cistern, wild) = each((5010.0, 1000, true, 65_535), (40_000.0, 9000, false, 0))
