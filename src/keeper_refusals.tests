@@ -3,8 +3,6 @@ import ./building { Building, with_tanks }
 
 // ## A tank that the panel refuses
 
-import ./building { Building, with_tanks }
-
 test "a jammed valve doesn't keep water from the other tower" {
   var rig = rig_of(with_tanks([100, 200]))
   rig.world.roofs[0].is_jammed = true
