@@ -35,6 +35,13 @@ fn Keeper.count_cistern_reading(edit self) {
 }
 
 fn Keeper.count_start(edit self, job: Job) {
+  claim identical(self, Keeper { ..old self, ledger: @ledger, delivery: @delivery })
+  claim @ledger.differs_only_in_tally(old @ledger)
+  claim @ledger.tally.total(@now()) == (old @ledger.tally).total(@now())
+  claim @ledger.tally.run is some(run)
+    and run.from == @now()
+    and run.rate == @site.pumps[job.pump].litres_per_hour
+
   @ledger.set_tally(@ledger.tally.after_start(@site.pumps[job.pump].litres_per_hour, @now()))
   draw = @tower(job.tank)?.draw else panic("a tank that's waiting has a fresh reading")
   from = @tanks[job.tank].levels.steady(@site.timing)

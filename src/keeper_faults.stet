@@ -167,6 +167,8 @@ fn Keeper.suspect_hidden_leak(edit self, fill: Fill) {
 // ## Judging a check
 
 fn Keeper.settle_suspicion(edit self, resting_since: Uptime, date: Moment) {
+  claim if old @suspicion is none { identical(self, old self) }
+  claim if @now() - resting_since >= @site.timing.stale + @site.timing.check { @suspicion is none }
   claim if (old @ledger).has(:stuck_sensor, "the cistern") {
     @ledger.has(:stuck_sensor, "the cistern")
   }

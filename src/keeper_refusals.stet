@@ -46,10 +46,10 @@ fn Keeper.take_trial(edit self, order: Order, answer: Answer) -> Trial? {
   trial = @refusals.trial.take()
   :filling(fill) = @phase else return trial
   if @has_run_for_check(fill) { return trial }
-  match answer {
-    :done => Trial { job: fill.job, is_refusal: false }
-    :refused | :error if order is :start(_) => Trial { job: fill.job, is_refusal: true }
-    :refused if fill.confirmed is not none => Trial { job: fill.job, is_refusal: true }
+  match (fill.confirmed, answer) {
+    (_, :done) => Trial { job: fill.job, is_refusal: false }
+    (none, :refused | :error) if order is :start(_) => Trial { job: fill.job, is_refusal: true }
+    (some(_), :refused) => Trial { job: fill.job, is_refusal: true }
     else => trial
   }
 }

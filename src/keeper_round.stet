@@ -165,6 +165,14 @@ pub fn Keeper.is_still_safe(edit self, job: Job, now: Uptime) -> Bool {
 fn Keeper.begin_fill(edit self) -> Order {
   proved require @phase is :resting(_) and @suspicion is none
 
+  claim match result {
+    :start(job) => @is_filling(job, @now()) and has_counted(@ledger, @site.pumps[job.pump])
+    :keep(_) => false
+    :stop => identical(self, old self) and not (@has_waiting_tank() and @has_ready_pump())
+  }
+
+  claim if result is :start(job) { @is_safe(job) and @has_had_water(job.pump) }
+  claim if result is :start(job) { @is_worth_starting(job.pump) and @is_least_worn(job) }
   claim if result is :start(job) { @is_most_urgent(job.tank) }
   claim if result is :start(job) {
     @ledger.tally.run is some(run)

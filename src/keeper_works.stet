@@ -153,6 +153,8 @@ fn Keeper.check_to_judge(self) -> Job? {
 
 // Something that the job involves and that's held, or has been since the works were last heeded.
 pub fn Keeper.interruption(self, job: Job, latest: Works) -> Target? {
+  require job.pump < @site.pumps.size and job.tank < @site.tanks.size
+
   @held_vessel(job, latest) else @if_held(:pump(@site.pumps[job.pump].name), latest)
 }
 
@@ -165,6 +167,11 @@ fn Keeper.if_held(self, target: Target, latest: Works) -> Target? {
 }
 
 fn Keeper.interrupt_job(edit self, latest: Works) {
+  claim if @suspicion is some(it) {
+    has_unheld_vessels(@site, it.job, latest)
+      and (it.is_only_for_count or is_unheld(@site, it.job, latest))
+  }
+
   job = @job_in_hand() else return
   target = @interruption(job, latest) else return
   reason = "{target.describe()} was held"
