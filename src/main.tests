@@ -850,6 +850,38 @@ test "a stray file among the requests clears no fault" {
   })
 }
 
+test "the status lists each fault with its effect, but not one that the manager has asked to clear" {
+  burst = "P1 should move 12,000 L/h; 12,000 L/h left the cistern and 0 L/h reached Álamo"
+  dry = "should move 12,000 L/h; 0 L/h left the cistern and 0 L/h reached Zimbro"
+  blocked = "P2 {dry}, and another pump failed there too"
+  leak = "it lost 1,500 L/h with every pump off"
+  with_site(story: () => {
+    write_file(
+      "state/ledger.json",
+      """
+        \{"clock":18000000,"faults":[
+        \{"number":1,"found":"2027-01-08T01:00:00Z","finding":\{"problem":"burst_line",
+        "subject":"Álamo","evidence":"{burst}","filling":"Álamo"\}\},
+        \{"number":2,"found":"2027-01-08T02:00:00Z","finding":\{"problem":"dry_running",
+        "subject":"P1","evidence":"P1 {dry}","filling":"Zimbro"\}\},
+        \{"number":3,"found":"2027-01-08T03:00:00Z","finding":\{"problem":"blocked_line",
+        "subject":"Zimbro","evidence":"{blocked}","filling":"Zimbro"\}\},
+        \{"number":4,"found":"2027-01-08T04:00:00Z","finding":\{"problem":"cistern_leak",
+        "subject":"the cistern","evidence":"{leak}"\}\}],"faults_found":4\}
+        """,
+    )
+
+    for request in ["2", "01"] { write_file("state/clear/{request}", "") }
+    expect status()
+      == "{no_keeper}Suspected faults:\n"
+        + "1. Burst pipe or stuck sensor at Álamo: {burst}. "
+        + "The tank isn't being filled. Found 2027-01-08 01:00:00 UTC.\n"
+        + "3. Blocked pipe or valve at Zimbro: {blocked}. "
+        + "The tank isn't being filled. Found 2027-01-08 03:00:00 UTC.\n"
+        + "4. Likely leak at the cistern: {leak}. Pumping goes on. Found 2027-01-08 04:00:00 UTC.\n"
+  })
+}
+
 test "a request that can't be removed holds up neither the next one nor the status" {
   with_site(story: () => {
     write_file("state/ledger.json", ledger_with_both_pumps_out())
@@ -1158,6 +1190,57 @@ test "works are planned in a folder from before there were holds" {
     expect run_command(top_up_command) == CommandResult { stdout: "Topping up.\n" }
     expect status()
       == "{no_keeper}Held: tank Ipê\nHeld: pump P1 (new bearings)\nTopping up.\n\nNo suspected faults.\n"
+  })
+}
+
+test "commands carry on from works that a keeper has heeded, even once they're removed" {
+  with_site(story: () => {
+    write_file("site.json", site_file(6).replace(`"A"`, `"Álamo"`).replace(`"B"`, `"Zimbro"`))
+    write_file(
+      "state/ledger.json",
+      `{"clock": 600000, "progress": {"heeded": 5, "topping_up": ["Zimbro"]}}`,
+    )
+
+    write_file(
+      "state/works.json",
+      """
+        \{"last_command":5,"holds":[\{"target":\{"pump":"Velha"\},"why":"sold","placed":1\},
+        \{"target":"cistern","why":"cleaning","placed":2\},
+        \{"target":\{"tank":"Álamo"\},"why":"painting","placed":3\}],
+        "top_up":5,"replacements":\{"P1":4\}\}
+        """,
+    )
+
+    expect run_command(hold_command("tank Zimbro --why ' '"))
+      == CommandResult { stdout: "Held tank Zimbro.\n" }
+    expect status()
+      == "{no_keeper}Held: the cistern (cleaning)\nHeld: tank Zimbro\nHeld: tank Álamo (painting)\n"
+        + "Held: pump Velha (sold)\n\nNo suspected faults.\n"
+    expect run_command(release_command("pump Velha"))
+      == CommandResult { stdout: "Released pump Velha.\n" }
+
+    scenarios.remove_file("state/works.json")
+    write_file(
+      "state/ledger.json",
+      `{"clock": 600000, "progress": {"heeded": 9, "topping_up": []}}`,
+    )
+    expect run_command(top_up_command) == CommandResult { stdout: "Topping up.\n" }
+    expect status() == "{no_keeper}Topping up.\n\nNo suspected faults.\n"
+  })
+}
+
+test "a command says whether the works are damaged, or the site's file has a mistake" {
+  with_site(story: () => {
+    use_folder()
+    write_file("state/works.json", `{"last_command": 1, "holds": [`)
+    held = run_command(hold_command("cistern"))
+    expect held.exit_code == 1 and held.stdout == "" and held.stderr.contains("damaged")
+
+    mistake = Mistake.short_check
+    write_file("site.json", site_file(6).replace(mistake.right, mistake.wrong))
+    replaced = run_command(replace_command("pump P1"))
+    expect replaced.exit_code == 2 and replaced.stdout == ""
+    expect replaced.stderr.contains("check_seconds")
   })
 }
 
