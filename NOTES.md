@@ -61,7 +61,8 @@ README.md lists what the levels can't show, and how long trying a pump can take,
   of them that didn't fail to run when last told to.
 
 ### Checks and faults
-- One fill is enough to list a fault. It isn't judged if the panel refuses a stop during its check.
+- One fill is enough to list a fault. It isn't judged if it ends before a pause and a check have
+  passed, or if the panel refuses a stop during its check.
 - A pump's flows into a tank are measured as sound by a whole check that shows no fault, or only a
   leak. Its later failure there still blames the line if any other pump has gone out there since.
 - With the default timing and the sensors answering, a leak in a fill of ten minutes or more is
